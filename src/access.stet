@@ -1,0 +1,30 @@
+// Who is calling, and what their role lets them do.
+import codec
+import error
+import server/auth
+import server/config
+import server/http
+import server/saved_state { Tx }
+import ./state { database }
+
+pub const administrator_name = "administrator"
+pub const administrator_role = 1
+
+// Operators and supervisors are told apart by their stored rows, inside the change that they make.
+const crew_role = 0
+
+pub fn sign_in(request: http.SignInRequest, administrator: config.Tokens) -> auth.SignIn<Text> {
+  if auth.verify_token(request.bearer(), administrator) is some(proof) {
+    return auth.by_proof(proof, administrator_role)
+  }
+
+  auth.by_hash(request.bearer(), hash => {
+    (name, _) =
+      database.state().people.find(it => it.token_hash, codec.hex(hash)) else return :unknown
+    :found(name, crew_role)
+  })
+}
+
+pub fn check_administrator(tx: Tx) {
+  if tx.role != administrator_role { fail error.forbidden("only the administrator may do this") }
+}

@@ -1,0 +1,23 @@
+// Helpers for the tests that run the real server on a simulated network, disk and clock.
+import server/scenarios { Reply, TestClient, as_user }
+import ./main
+
+const admin_token = "a-token-for-the-administrator-in-tests"
+
+pub fn with_server(scene: fn()) {
+  scenarios.run(main.main, settings: ["ADMIN_TOKEN={admin_token}"], scene)
+}
+
+pub fn with_token(name: Str, token: Str) -> TestClient {
+  as_user(name).with_header("authorization", "Bearer {token}")
+}
+
+pub fn admin() -> TestClient { with_token("administrator", admin_token) }
+
+pub fn post_person(name: Str, role: Str) -> Reply {
+  admin().post("/people", "\{\"name\":\"{name}\",\"role\":\"{role}\"}")
+}
+
+pub fn hire(name: Str, role: Str) -> TestClient {
+  with_token(name, post_person(name, role).text_at("token"))
+}
