@@ -4,10 +4,14 @@ import server/saved_state { Tx }
 import server/store
 import ./access
 import ./model/person { Person }
+import ./model/record { Entry, Event }
 
 pub type State {
   // By name. Nobody is ever removed, so a name always means the same person.
   pub people: store.Table<Text, Person, store.InMemory, PersonIndexes> = store.Table(),
+  // By number, from 1. It grows with every wind reading, so it's kept on disk.
+  pub record: store.Table<Int, Entry, store.OnDisk, EntryIndexes> = store.Table(),
+  pub readonly entry_count: Int = 0,
 }
 
 pub State is store.Tables
@@ -22,6 +26,19 @@ PersonIndexes is store.Indexes<Text, Person> {
   }
 }
 
+pub data EntryIndexes { kind: store.Index<Text> }
+
+EntryIndexes is store.Indexes<Int, Entry> {
+  fn add_keys(edit self, _number: Int, entry: Entry) { @kind.add(entry.event.kind()) }
+}
+
+// Adds an entry to the record, and returns its number.
+pub fn State.write_down(edit self, tx: Tx, take event: Event) -> Int {
+  @entry_count += 1
+  @record.insert(@entry_count, Entry { at: tx.now, by: tx.user_id, event })
+  @entry_count
+}
+
 pub State is saved_state.Stored {
   // A token may be revoked while a request that used it is still on its way.
   fn check_caller(self, user: saved_state.AppUser, _now: Moment) {
@@ -30,12 +47,24 @@ pub State is saved_state.Stored {
   }
 
   fn rules(before: State, after: State, edit tx: Tx) {
-    State { people } = after
+    State { people, record, entry_count } = after
 
     same_people = people.all_changes(before.people, (_, _, _) => false)
     tx.guard_rule(
       "only the administrator changes people",
       same_people or tx.role == access.administrator_role,
     )
+
+    only_added = record.all_changes(before.record, (_, old_entry, new_entry) => {
+      old_entry is none
+        and new_entry is some(entry)
+        and entry.by == tx.user_id
+        and entry.at == tx.now
+    })
+
+    tx.guard_rule("the record is only added to, in the caller's name", only_added)
+
+    is_recorded = entry_count > before.entry_count and record.has(entry_count)
+    tx.guard_rule("every change is recorded", same_people or is_recorded)
   }
 }

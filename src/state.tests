@@ -1,18 +1,54 @@
 // These tests break each rule in `State.rules` on purpose. The routes never do, so nothing else
 // would notice if a rule were weakened or removed.
+import ./model/record { PersonAdded }
+
+const now = Moment.from_seconds(1_800_000_000)
+const some_event = Event.person_added(PersonAdded { person: "sue", role: :supervisor })
+const supervisor = Person { role: :supervisor, token_hash: none }
+
+fn tx_of(user: Str) -> Tx {
+  role = if user == access.administrator_name { access.administrator_role } else { 0 }
+  saved_state.fake_tx(user, now, role)
+}
 
 // Returns the name of the rule that `user` breaks by this edit, or "" if it's allowed.
-fn broken_rule(before: State, user: Str, make_edit: fn(edit State)) -> Text {
-  role = if user == access.administrator_name { access.administrator_role } else { 0 }
-  var after = copy before, tx = saved_state.fake_tx(user, Moment.epoch(), role: role)
+fn broken_if_unrecorded(before: State, user: Str, make_edit: fn(edit State)) -> Text {
+  var after = copy before, tx = tx_of(user)
   make_edit(edit after)
   saved_state.run_rules(before, after, edit tx)
   tx.broken_rule?.text() else ""
 }
 
+// The same, for an edit that comes with an entry in the record.
+fn broken_rule(before: State, user: Str, make_edit: fn(edit State)) -> Text {
+  broken_if_unrecorded(before, user, state => {
+    make_edit(edit state)
+    _ = state.write_down(tx_of(user), some_event)
+  })
+}
+
 test "only the administrator changes people" {
-  sue = Person { role: :supervisor, token_hash: none }
-  expect broken_rule(State {}, "administrator", state => state.people.put("sue", sue)) == ""
-  expect broken_rule(State {}, "sue", state => state.people.put("sue", sue))
+  expect broken_rule(State {}, "administrator", state => state.people.put("sue", supervisor)) == ""
+  expect broken_rule(State {}, "sue", state => state.people.put("sue", supervisor))
     == "only the administrator changes people"
+}
+
+test "the record is only added to, in the caller's name" {
+  rule = "the record is only added to, in the caller's name"
+  var before = State {}
+  _ = before.write_down(tx_of("sam"), some_event)
+  entry = Entry { at: now, by: "sue", event: some_event }
+  expect broken_rule(before, "sue", state => state.record.remove(1)) == rule
+  expect broken_rule(before, "sue", state => state.record.put(1, entry)) == rule
+  expect broken_rule(before, "sam", state => state.record.put(9, entry)) == rule
+  expect broken_rule(before, "sue", state => state.record.put(9, Entry { ..entry, at: now - 1s }))
+    == rule
+}
+
+test "every change is recorded" {
+  expect broken_if_unrecorded(
+    State {},
+    "administrator",
+    state => state.people.put("sue", supervisor),
+  ) == "every change is recorded"
 }

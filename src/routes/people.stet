@@ -8,6 +8,7 @@ import server/verbs { Verbs }
 import /src/access
 import /src/model/names { Name }
 import /src/model/person { Person, Role }
+import /src/model/record { PersonAdded }
 import /src/state { database }
 
 pub fn add_routes(edit router: http.Router<Text>) { router.write("POST /people", add_person) }
@@ -23,6 +24,7 @@ fn add_person(caller: Staff<Text>, request: Request, new: NewPerson) -> Response
 
     token = auth.new_token()
     state.people.insert(new.name, Person { role: new.role, token_hash: codec.hex(token.hash) })
+    _ = state.write_down(tx, :person_added(PersonAdded { person: new.name, role: new.role }))
     http.json(201, json.encode(new)).with_token("token", token)
   })
 }
