@@ -1,4 +1,5 @@
 // Helpers for the tests that run the real server on a simulated network, disk and clock.
+import json
 import server/scenarios { Reply, TestClient, as_user }
 import ./main
 
@@ -20,4 +21,9 @@ pub fn post_person(name: Str, role: Str) -> Reply {
 
 pub fn hire(name: Str, role: Str) -> TestClient {
   with_token(name, post_person(name, role).text_at("token"))
+}
+
+// A scene starts on 2027-03-01, just after 09:00 UTC.
+pub fn qualify_until(name: Str, until: Str) -> Reply {
+  admin().put("/people/{name}/qualification", json.object().put("until", until).finish())
 }

@@ -4,7 +4,7 @@ import server/saved_state { Tx }
 import server/store
 import ./access
 import ./model/person { Person }
-import ./model/record { Entry, Event }
+import ./model/events { Entry, Event }
 
 pub type State {
   // By name. Nobody is ever removed, so a name always means the same person.

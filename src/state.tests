@@ -1,6 +1,6 @@
 // These tests break each rule in `State.rules` on purpose. The routes never do, so nothing else
 // would notice if a rule were weakened or removed.
-import ./model/record { PersonAdded }
+import ./model/events { PersonAdded }
 
 const now = Moment.from_seconds(1_800_000_000)
 const some_event = Event.person_added(PersonAdded { person: "sue", role: :supervisor })

@@ -1,5 +1,5 @@
-import server/scenarios { anonymous, kill, start }
-import /src/scenes { post_person, hire, with_server, with_token }
+import server/scenarios { anonymous, kill, start, wait }
+import /src/scenes { admin, hire, post_person, qualify_until, with_server, with_token }
 
 with scenarios
 
@@ -22,5 +22,44 @@ test "a name belongs to one person, however it's spelled" {
     expect post_person("sue", "operator").status() == 409
     expect post_person("Sue", "supervisor").status() == 400
     expect post_person("administrator", "supervisor").status() == 409
+  })
+}
+
+test "a replaced or revoked token stops working" {
+  with_server(() => {
+    first = hire("sue", "supervisor")
+    second = with_token("sue", admin().post("/people/sue/token", "").text_at("token"))
+    expect first.get("/people").status() == 401 and second.get("/people").status() == 200
+
+    _ = qualify_until("sue", "2030-01-01T00:00:00Z")
+    expect admin().delete("/people/sue/token").status() == 201
+    expect second.get("/people").status() == 401
+    expect admin().get("/people").json_at("people.0")
+      == `{"name":"sue","role":"supervisor","has_token":false,"qualified":false,"qualified_until":null}`
+  })
+}
+
+test "a supervisor is qualified until that expires or is withdrawn" {
+  with_server(() => {
+    sue = hire("sue", "supervisor")
+    expect sue.get("/people").json_at("people.0.qualified") == "false"
+    expect qualify_until("sue", "2027-03-01T09:05:00Z").status() == 201
+    expect sue.get("/people").json_at("people.0.qualified") == "true"
+    wait(5m)
+    expect sue.get("/people").json_at("people.0.qualified") == "false"
+
+    _ = qualify_until("sue", "2030-01-01T00:00:00Z")
+    expect admin().delete("/people/sue/qualification").status() == 201
+    expect sue.get("/people").json_at("people.0.qualified") == "false"
+  })
+}
+
+test "nobody qualifies themselves, and only supervisors can be qualified" {
+  with_server(() => {
+    sue = hire("sue", "supervisor")
+    _ = hire("oli", "operator")
+    expect sue.put("/people/sue/qualification", `{"until":"2030-01-01T00:00:00Z"}`).status() == 403
+    expect qualify_until("oli", "2030-01-01T00:00:00Z").text_at("error") == "not_a_supervisor"
+    expect qualify_until("administrator", "2030-01-01T00:00:00Z").status() == 404
   })
 }

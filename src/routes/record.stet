@@ -1,10 +1,11 @@
-// The route for reading the record.
+// The route for reading the record, and the reply that shows what a write added to it.
 import json { Json }
-import server/http { Request, SignedIn }
+import server/http { Request, Response, SignedIn }
+import server/saved_state { Tx }
 import server/verbs { Verbs }
-import /src/model/record { Entry, Event }
-import /src/state { database }
 import ./paging { PageSize }
+import /src/model/events { Entry, Event }
+import /src/state { database, State }
 
 pub fn add_routes(edit router: http.Router<Text>) { router.read("GET /record", list_entries) }
 
@@ -12,6 +13,13 @@ data EntryView is Json { number: Int, at: Moment, by: Text, event: Event }
 
 fn view_of(number: Int, entry: Entry) -> EntryView? {
   EntryView { number, at: entry.at, by: entry.by, event: entry.event }
+}
+
+// Records the event, and returns its entry as the reply. An entry stays true, so it's safe to send
+// again to a client that repeats an idempotency key.
+pub fn confirm(edit state: State, tx: Tx, event: Event) -> Response {
+  number = state.write_down(tx, event)
+  http.json_of(201, EntryView { number, at: tx.now, by: tx.user_id, event })
 }
 
 data Wanted is http.Query { kind: Text?, from: Text = "", limit: PageSize = 50 }

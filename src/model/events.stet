@@ -1,0 +1,28 @@
+// The entries of the permanent record.
+import json { Json }
+import ./names { Name }
+import ./person { Role }
+
+pub data Entry { at: Moment, by: Text, event: Event }
+
+pub type Event =
+  | person_added(PersonAdded)
+  | token_replaced(AboutPerson)
+  | token_revoked(AboutPerson)
+  | qualified(Qualified)
+  | disqualified(AboutPerson)
+
+pub Event is Json { tag = :member("kind") }
+
+pub data PersonAdded { person: Name, role: Role }
+pub data AboutPerson { person: Name }
+pub data Qualified { person: Name, until: Moment }
+
+// The same word as "kind" in the event's JSON.
+pub table Event.kind(self) -> Str {
+  :person_added(_)   => "person_added"
+  :token_replaced(_) => "token_replaced"
+  :token_revoked(_)  => "token_revoked"
+  :qualified(_)      => "qualified"
+  :disqualified(_)   => "disqualified"
+}
