@@ -27,3 +27,16 @@ pub fn hire(name: Str, role: Str) -> TestClient {
 pub fn qualify_until(name: Str, until: Str) -> Reply {
   admin().put("/people/{name}/qualification", json.object().put("until", until).finish())
 }
+
+// The peak depends on the middle station, and that on the valley. The lake stands alone.
+pub const line = `
+  {
+    "sections": ["lower", "upper", "spur"],
+    "stations": {
+      "valley": { "sections": ["lower"], "stations": [], "checklist": ["brakes", "doors"] },
+      "middle": { "sections": [], "stations": ["valley"], "checklist": ["brakes"] },
+      "peak": { "sections": ["upper"], "stations": ["middle"], "checklist": ["brakes"] },
+      "lake": { "sections": ["spur"], "stations": [], "checklist": ["brakes"] }
+    }
+  }
+  `

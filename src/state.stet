@@ -3,12 +3,14 @@ import error
 import server/saved_state { Tx }
 import server/store
 import ./access
-import ./model/person { Person }
 import ./model/events { Entry, Event }
+import ./model/layout { Layout }
+import ./model/person { Person }
 
 pub type State {
   // By name. Nobody is ever removed, so a name always means the same person.
   pub people: store.Table<Text, Person, store.InMemory, PersonIndexes> = store.Table(),
+  pub layout: Frozen<Layout> = Frozen.of(Layout.empty()),
   // By number, from 1. It grows with every wind reading, so it's kept on disk.
   pub record: store.Table<Int, Entry, store.OnDisk, EntryIndexes> = store.Table(),
   pub readonly entry_count: Int = 0,
@@ -47,12 +49,12 @@ pub State is saved_state.Stored {
   }
 
   fn rules(before: State, after: State, edit tx: Tx) {
-    State { people, record, entry_count } = after
+    State { people, layout, record, entry_count } = after
 
-    same_people = people.all_changes(before.people, (_, _, _) => false)
+    same_setup = people.all_changes(before.people, (_, _, _) => false) and layout == before.layout
     tx.guard_rule(
-      "only the administrator changes people",
-      same_people or tx.role == access.administrator_role,
+      "only the administrator changes the setup",
+      same_setup or tx.role == access.administrator_role,
     )
 
     only_added = record.all_changes(before.record, (_, old_entry, new_entry) => {
@@ -65,6 +67,6 @@ pub State is saved_state.Stored {
     tx.guard_rule("the record is only added to, in the caller's name", only_added)
 
     is_recorded = entry_count > before.entry_count and record.has(entry_count)
-    tx.guard_rule("every change is recorded", same_people or is_recorded)
+    tx.guard_rule("every change is recorded", same_setup or is_recorded)
   }
 }

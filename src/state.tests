@@ -1,6 +1,7 @@
 // These tests break each rule in `State.rules` on purpose. The routes never do, so nothing else
 // would notice if a rule were weakened or removed.
 import ./model/events { PersonAdded }
+import ./model/names { Name }
 
 const now = Moment.from_seconds(1_800_000_000)
 const some_event = Event.person_added(PersonAdded { person: "sue", role: :supervisor })
@@ -27,10 +28,21 @@ fn broken_rule(before: State, user: Str, make_edit: fn(edit State)) -> Text {
   })
 }
 
-test "only the administrator changes people" {
-  expect broken_rule(State {}, "administrator", state => state.people.put("sue", supervisor)) == ""
-  expect broken_rule(State {}, "sue", state => state.people.put("sue", supervisor))
-    == "only the administrator changes people"
+type SetupChange = people | layout
+
+fn change_setup(edit state: State, change: SetupChange) {
+  match change {
+    :people => state.people.put("sue", supervisor)
+    :layout =>
+      state.layout = Frozen.of(Layout { ..Layout.empty(), sections: Set<Name>.of(["spur"]) })
+  }
+}
+
+test "only the administrator changes the setup" {
+  change = each(SetupChange.all)
+  expect broken_rule(State {}, "administrator", state => change_setup(edit state, change)) == ""
+  expect broken_rule(State {}, "sue", state => change_setup(edit state, change))
+    == "only the administrator changes the setup"
 }
 
 test "the record is only added to, in the caller's name" {
@@ -46,9 +58,7 @@ test "the record is only added to, in the caller's name" {
 }
 
 test "every change is recorded" {
-  expect broken_if_unrecorded(
-    State {},
-    "administrator",
-    state => state.people.put("sue", supervisor),
-  ) == "every change is recorded"
+  change = each(SetupChange.all)
+  expect broken_if_unrecorded(State {}, "administrator", state => change_setup(edit state, change))
+    == "every change is recorded"
 }

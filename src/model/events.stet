@@ -1,5 +1,6 @@
 // The entries of the permanent record.
 import json { Json }
+import ./layout { Layout }
 import ./names { Name }
 import ./person { Role }
 
@@ -11,6 +12,7 @@ pub type Event =
   | token_revoked(AboutPerson)
   | qualified(Qualified)
   | disqualified(AboutPerson)
+  | layout_set(Layout)
 
 pub Event is Json { tag = :member("kind") }
 
@@ -25,4 +27,5 @@ pub table Event.kind(self) -> Str {
   :token_revoked(_)  => "token_revoked"
   :qualified(_)      => "qualified"
   :disqualified(_)   => "disqualified"
+  :layout_set(_)     => "layout_set"
 }

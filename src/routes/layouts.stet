@@ -1,0 +1,33 @@
+// The routes for the layout, which the administrator replaces as a whole.
+import error
+import server/http { Request, Response, SignedIn, Staff }
+import server/verbs { Verbs }
+import /src/access
+import /src/model/layout { Layout }
+import /src/state { database }
+import ./record { confirm }
+
+pub fn add_routes(edit router: http.Router<Text>) {
+  router.read("GET /layout", show_layout)
+
+  // This leaves room for the largest layout that the types allow.
+  // allow(mass-assignment): the administrator sets every field of the layout.
+  router.with(http.Options { max_body: 4_000_000 }, group => group.write("PUT /layout", set_layout))
+}
+
+fn show_layout(_: SignedIn<Text>, request: Request) -> Layout {
+  database.read(request, state => copy state.layout.value)
+}
+
+fn set_layout(caller: Staff<Text>, request: Request, layout: Layout) -> Response {
+  error.check(
+    layout.is_complete(),
+    "a station depends on something that isn't in the layout",
+    code: "unknown_dependency",
+  )
+  database.write(request, caller, (state, tx) => {
+    access.check_administrator(tx)
+    state.layout = Frozen.of(layout)
+    confirm(edit state, tx, :layout_set(layout))
+  })
+}
