@@ -1,0 +1,113 @@
+// The wind readings, and whether they show that it has been calm for long enough.
+import json { Json }
+
+// Two readings may be this far apart, and the latest may be this old. Any longer is a gap.
+pub const max_gap = 10m
+
+type Hundredths = Decimal(2)
+pub type Speed = Hundredths where 0 <= it <= 1000  // in metres per second
+pub type Minutes = Int where 1 <= it <= 1440
+
+pub data Policy { limit_mps: Speed, calm_minutes: Minutes }
+pub data Reading { at: Moment, speed_mps: Speed }
+
+pub type Condition = no_policy | gust | stale | settling | calm
+pub Condition is Json
+
+// All that has to be known of the readings so far. The readings themselves are in the record.
+pub data Wind {
+  policy: Policy? = none,
+  latest: Reading? = none,
+  calm_since: Moment? = none,  // when the unbroken run of calm readings began
+}
+
+// Whether the latest reading is over the limit, however long ago it was taken.
+pub fn Wind.is_gusting(self) -> Bool {
+  @policy is some(policy) and @latest is some(latest) and latest.speed_mps > policy.limit_mps
+}
+
+// Whether a reading at this time would follow the latest without a gap. If the clock has been set
+// back, nobody can tell how long it has been, so that's a gap too.
+fn Wind.is_fresh(self, now: Moment) -> Bool {
+  @latest is some(latest) and 0s <= now - latest.at <= max_gap
+}
+
+pub fn Wind.condition(self, now: Moment) -> Condition {
+  // It's calm only if the readings that were taken show it.
+  claim every history: List<Reading> {
+    if result is :calm and @sums_up(history) {
+      @policy is some(policy) and shows_calm(history, policy, now)
+    }
+  }
+
+  policy = @policy else return :no_policy
+  if @is_gusting() { return :gust }
+  if not @is_fresh(now) { return :stale }
+
+  // The time since the latest reading doesn't count, since nothing shows that it was calm.
+  if @calm_since is some(since)
+      and @latest is some(latest)
+      and latest.at - since >= 1m * policy.calm_minutes {
+    :calm
+  } else {
+    :settling
+  }
+}
+
+pub fn Wind.add(edit self, reading: Reading) {
+  claim every history: List<Reading> {
+    if (old self).sums_up(history) { @sums_up(history + [reading]) }
+  }
+
+  claim @policy == old @policy and @latest == reading
+
+  is_calm = @policy is some(policy) and reading.speed_mps <= policy.limit_mps
+  if not is_calm {
+    @calm_since = none
+  } else if @calm_since is none or not @is_fresh(reading.at) {
+    @calm_since = reading.at
+  }
+
+  @latest = reading
+}
+
+// A lower limit restarts the count, since the readings so far were judged by the higher one.
+pub fn Wind.set_policy(edit self, policy: Policy) {
+  claim every history: List<Reading> {
+    if (old self).sums_up(history) { @sums_up(history) }
+  }
+
+  claim @policy == policy
+
+  if not (@policy is some(earlier) and earlier.limit_mps <= policy.limit_mps) { @calm_since = none }
+  @policy = policy
+}
+
+// ## What the claims mean
+// `history` is every reading ever taken, in the order that they were logged.
+
+// No reading from `start` on is over the limit, and none comes over ten minutes after the one
+// before.
+spec fn is_calm_from(history: [Reading], start: Int, limit: Speed) -> Bool {
+  0 <= start < history.size
+    and every i in start..history.size { history[i].speed_mps <= limit }
+    and every i in start + 1..history.size { 0s <= history[i].at - history[i - 1].at <= 10m }
+}
+
+spec fn shows_calm(history: [Reading], policy: Policy, now: Moment) -> Bool {
+  history.last() is some(latest) and 0s <= now - latest.at <= 10m and any start in 0..history.size {
+    is_calm_from(history, start, policy.limit_mps)
+      and latest.at - history[start].at >= 1m * policy.calm_minutes
+  }
+}
+
+spec fn Wind.sums_up(self, history: [Reading]) -> Bool {
+  @latest == history.last()
+    and if @calm_since is some(since) {
+      @policy is some(policy) and any start in 0..history.size {
+        is_calm_from(history, start, policy.limit_mps) and history[start].at == since
+      }
+    }
+}
+
+pub proof fn starts_with_no_readings() { claim Wind {}.sums_up([]) }
