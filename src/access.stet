@@ -5,7 +5,7 @@ import server/auth
 import server/config
 import server/http
 import server/saved_state { Tx }
-import ./state { database }
+import ./state { database, State }
 
 pub const administrator_name = "administrator"
 pub const administrator_role = 1
@@ -27,4 +27,11 @@ pub fn sign_in(request: http.SignInRequest, administrator: config.Tokens) -> aut
 
 pub fn check_administrator(tx: Tx) {
   if tx.role != administrator_role { fail error.forbidden("only the administrator may do this") }
+}
+
+// The crew is the operators and the supervisors.
+pub fn check_crew(state: State, tx: Tx) {
+  if not state.people.has(tx.user_id) {
+    fail error.forbidden("only an operator or a supervisor may do this")
+  }
 }

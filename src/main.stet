@@ -10,12 +10,14 @@ import server/saved_state_disk
 import ./access
 import ./routes/layouts
 import ./routes/people
+import ./routes/readings
 import ./routes/record
 import ./state { database }
 
 fn add_routes(edit router: http.Router<Text>) {
   people.add_routes(edit router)
   layouts.add_routes(edit router)
+  readings.add_routes(edit router)
   record.add_routes(edit router)
   router.health("/healthz", () => true)
 }

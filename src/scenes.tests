@@ -1,6 +1,6 @@
 // Helpers for the tests that run the real server on a simulated network, disk and clock.
 import json
-import server/scenarios { Reply, TestClient, as_user }
+import server/scenarios { Reply, TestClient, as_user, wait }
 import ./main
 
 const admin_token = "a-token-for-the-administrator-in-tests"
@@ -40,3 +40,18 @@ pub const line = `
     }
   }
   `
+
+// The calm has to last two minutes.
+pub fn set_wind_limit(limit: Int) -> Reply {
+  admin().put("/wind/policy", json.object().put("limit_mps", limit).put("calm_minutes", 2).finish())
+}
+
+pub fn log_wind(client: TestClient, speed: Int) -> Reply {
+  client.post("/wind/readings", json.object().put("speed_mps", speed).finish())
+}
+
+pub fn log_calm(client: TestClient) {
+  expect log_wind(client, 3).status() == 201
+  wait(2m)
+  expect log_wind(client, 3).status() == 201
+}

@@ -6,11 +6,13 @@ import ./access
 import ./model/events { Entry, Event }
 import ./model/layout { Layout }
 import ./model/person { Person }
+import ./model/wind { Wind }
 
 pub type State {
   // By name. Nobody is ever removed, so a name always means the same person.
   pub people: store.Table<Text, Person, store.InMemory, PersonIndexes> = store.Table(),
   pub layout: Frozen<Layout> = Frozen.of(Layout.empty()),
+  pub wind: Wind = Wind.new(),
   // By number, from 1. It grows with every wind reading, so it's kept on disk.
   pub record: store.Table<Int, Entry, store.OnDisk, EntryIndexes> = store.Table(),
   pub readonly entry_count: Int = 0,
@@ -49,9 +51,11 @@ pub State is saved_state.Stored {
   }
 
   fn rules(before: State, after: State, edit tx: Tx) {
-    State { people, layout, record, entry_count } = after
+    State { people, layout, wind, record, entry_count } = after
 
-    same_setup = people.all_changes(before.people, (_, _, _) => false) and layout == before.layout
+    same_setup = people.all_changes(before.people, (_, _, _) => false)
+      and layout == before.layout
+      and wind.policy == before.wind.policy
     tx.guard_rule(
       "only the administrator changes the setup",
       same_setup or tx.role == access.administrator_role,
@@ -66,7 +70,8 @@ pub State is saved_state.Stored {
 
     tx.guard_rule("the record is only added to, in the caller's name", only_added)
 
+    is_unchanged = same_setup and wind == before.wind
     is_recorded = entry_count > before.entry_count and record.has(entry_count)
-    tx.guard_rule("every change is recorded", same_setup or is_recorded)
+    tx.guard_rule("every change is recorded", is_unchanged or is_recorded)
   }
 }

@@ -2,6 +2,7 @@
 // would notice if a rule were weakened or removed.
 import ./model/events { PersonAdded }
 import ./model/names { Name }
+import ./model/wind { Policy }
 
 const now = Moment.from_seconds(1_800_000_000)
 const some_event = Event.person_added(PersonAdded { person: "sue", role: :supervisor })
@@ -28,11 +29,12 @@ fn broken_rule(before: State, user: Str, make_edit: fn(edit State)) -> Text {
   })
 }
 
-type SetupChange = people | layout
+type SetupChange = people | layout | wind_policy
 
 fn change_setup(edit state: State, change: SetupChange) {
   match change {
     :people => state.people.put("sue", supervisor)
+    :wind_policy => state.wind.set_policy(Policy { limit_mps: 99, calm_minutes: 1 })
     :layout =>
       state.layout = Frozen.of(Layout { ..Layout.empty(), sections: Set<Name>.of(["spur"]) })
   }

@@ -3,6 +3,7 @@ import json { Json }
 import ./layout { Layout }
 import ./names { Name }
 import ./person { Role }
+import ./wind { Policy, Speed }
 
 pub data Entry { at: Moment, by: Text, event: Event }
 
@@ -13,19 +14,24 @@ pub type Event =
   | qualified(Qualified)
   | disqualified(AboutPerson)
   | layout_set(Layout)
+  | wind_policy_set(Policy)
+  | wind_logged(WindLogged)
 
 pub Event is Json { tag = :member("kind") }
 
 pub data PersonAdded { person: Name, role: Role }
 pub data AboutPerson { person: Name }
 pub data Qualified { person: Name, until: Moment }
+pub data WindLogged { speed_mps: Speed, gust: Bool }
 
 // The same word as "kind" in the event's JSON.
 pub table Event.kind(self) -> Str {
-  :person_added(_)   => "person_added"
-  :token_replaced(_) => "token_replaced"
-  :token_revoked(_)  => "token_revoked"
-  :qualified(_)      => "qualified"
-  :disqualified(_)   => "disqualified"
-  :layout_set(_)     => "layout_set"
+  :person_added(_)    => "person_added"
+  :token_replaced(_)  => "token_replaced"
+  :token_revoked(_)   => "token_revoked"
+  :qualified(_)       => "qualified"
+  :disqualified(_)    => "disqualified"
+  :layout_set(_)      => "layout_set"
+  :wind_policy_set(_) => "wind_policy_set"
+  :wind_logged(_)     => "wind_logged"
 }

@@ -1,10 +1,11 @@
 // The wind readings, and whether they show that it has been calm for long enough.
 import json { Json }
+import server/store
 
 // Two readings may be this far apart, and the latest may be this old. Any longer is a gap.
 pub const max_gap = 10m
 
-type Hundredths = Decimal(2)
+pub type Hundredths = Decimal(2)
 pub type Speed = Hundredths where 0 <= it <= 1000  // in metres per second
 pub type Minutes = Int where 1 <= it <= 1440
 
@@ -15,10 +16,18 @@ pub type Condition = no_policy | gust | stale | settling | calm
 pub Condition is Json
 
 // All that has to be known of the readings so far. The readings themselves are in the record.
-pub data Wind {
-  policy: Policy? = none,
-  latest: Reading? = none,
-  calm_since: Moment? = none,  // when the unbroken run of calm readings began
+pub type Wind {
+  pub readonly policy: Policy? = none,
+  pub readonly latest: Reading? = none,
+  pub readonly calm_since: Moment? = none,  // when the unbroken run of calm readings began
+}
+
+pub Wind is store.Row
+
+pub fn Wind.new() -> Wind {
+  claim result.sums_up([])
+
+  Wind {}
 }
 
 // Whether the latest reading is over the limit, however long ago it was taken.
@@ -109,5 +118,3 @@ spec fn Wind.sums_up(self, history: [Reading]) -> Bool {
       }
     }
 }
-
-pub proof fn starts_with_no_readings() { claim Wind {}.sums_up([]) }

@@ -1,0 +1,65 @@
+// The routes for wind readings, and for what counts as calm.
+import json { Json }
+import server/http { Request, Response, SignedIn, Staff }
+import server/verbs { Verbs }
+import /src/access
+import /src/model/events { WindLogged }
+import /src/model/wind { Condition, Minutes, Policy, Reading, Speed, max_gap }
+import /src/state { database }
+import ./record { confirm }
+
+pub fn add_routes(edit router: http.Router<Text>) {
+  router.read("GET /wind", show_wind)
+  router.write("PUT /wind/policy", set_policy)
+
+  // A gust has to count even if its sender hangs up.
+  router.with(
+    http.Options { slow: :finish },
+    group => group.write("POST /wind/readings", log_reading),
+  )
+}
+
+data WindView {
+  condition: Condition,
+  calm_since: Moment?,
+  latest: Reading?,
+  policy: Policy?,
+  max_gap_seconds: Int,
+}
+
+WindView is Json { writes_null = true }
+
+fn show_wind(_: SignedIn<Text>, request: Request) -> WindView {
+  current = database.read(request, state => state.wind)
+  condition = current.condition(Clock.now())
+  WindView {
+    condition,
+    calm_since: if condition is :settling | :calm { current.calm_since } else { none },
+    latest: current.latest,
+    policy: current.policy,
+    max_gap_seconds: max_gap.seconds(),
+  }
+}
+
+data NewPolicy is Json { limit_mps: Speed, calm_minutes: Minutes }
+
+fn set_policy(caller: Staff<Text>, request: Request, new: NewPolicy) -> Response {
+  database.write(request, caller, (state, tx) => {
+    access.check_administrator(tx)
+    policy = Policy { limit_mps: new.limit_mps, calm_minutes: new.calm_minutes }
+    state.wind.set_policy(policy)
+    confirm(edit state, tx, :wind_policy_set(policy))
+  })
+}
+
+// A reading has no time of its own, so that nobody can fill in a gap afterward.
+data NewReading is Json { speed_mps: Speed }
+
+fn log_reading(caller: SignedIn<Text>, request: Request, new: NewReading) -> Response {
+  database.write(request, caller, (state, tx) => {
+    access.check_crew(state, tx)
+    state.wind.add(Reading { at: tx.now, speed_mps: new.speed_mps })
+    logged = WindLogged { speed_mps: new.speed_mps, gust: state.wind.is_gusting() }
+    confirm(edit state, tx, :wind_logged(logged))
+  })
+}
