@@ -35,3 +35,12 @@ pub fn check_crew(state: State, tx: Tx) {
     fail error.forbidden("only an operator or a supervisor may do this")
   }
 }
+
+pub fn check_qualified(state: State, tx: Tx) {
+  if not state.is_qualified(tx.user_id, tx.now) {
+    fail error.forbidden(
+      "only a supervisor who is currently qualified may do this",
+      code: "not_qualified",
+    )
+  }
+}

@@ -8,6 +8,7 @@ import server/http
 import server/saved_state
 import server/saved_state_disk
 import ./access
+import ./routes/faults
 import ./routes/layouts
 import ./routes/people
 import ./routes/readings
@@ -18,6 +19,7 @@ fn add_routes(edit router: http.Router<Text>) {
   people.add_routes(edit router)
   layouts.add_routes(edit router)
   readings.add_routes(edit router)
+  faults.add_routes(edit router)
   record.add_routes(edit router)
   router.health("/healthz", () => true)
 }

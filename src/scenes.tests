@@ -55,3 +55,19 @@ pub fn log_calm(client: TestClient) {
   wait(2m)
   expect log_wind(client, 3).status() == 201
 }
+
+pub fn hire_signer(name: Str) -> TestClient {
+  signer = hire(name, "supervisor")
+  expect qualify_until(name, "2030-01-01T00:00:00Z").status() == 201
+  signer
+}
+
+pub fn report(client: TestClient, section: Str) -> Reply {
+  client.post("/sections/{section}/faults", `{"description":"a broken strand"}`)
+}
+
+// `reported` is the reply to the fault's report.
+pub fn clear(client: TestClient, reported: Reply) -> Reply {
+  (section, fault) = (reported.text_at("event.section"), reported.int_at("event.fault"))
+  client.post("/sections/{section}/faults/{fault}/clear", `{"note":"spliced"}`)
+}

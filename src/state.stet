@@ -3,16 +3,20 @@ import error
 import server/saved_state { Tx }
 import server/store
 import ./access
-import ./model/events { Entry, Event }
+import ./model/events { Entry, Event, Remark }
 import ./model/layout { Layout }
 import ./model/person { Person }
 import ./model/wind { Wind }
+
+pub data Fault { at: Moment, by: Text, description: Remark }
 
 pub type State {
   // By name. Nobody is ever removed, so a name always means the same person.
   pub people: store.Table<Text, Person, store.InMemory, PersonIndexes> = store.Table(),
   pub layout: Frozen<Layout> = Frozen.of(Layout.empty()),
   pub wind: Wind = Wind.new(),
+  // The faults that are still open, by section and number.
+  pub faults: store.Table<(Text, Int), Fault> = store.Table(),
   // By number, from 1. It grows with every wind reading, so it's kept on disk.
   pub record: store.Table<Int, Entry, store.OnDisk, EntryIndexes> = store.Table(),
   pub readonly entry_count: Int = 0,
@@ -36,6 +40,12 @@ EntryIndexes is store.Indexes<Int, Entry> {
   fn add_keys(edit self, _number: Int, entry: Entry) { @kind.add(entry.event.kind()) }
 }
 
+pub fn State.is_qualified(self, name: Str, now: Moment) -> Bool {
+  @people.get(name) is some(person) and person.is_qualified(now)
+}
+
+pub fn State.has_fault(self, section: Str) -> Bool { @faults.count_under(section) > 0 }
+
 // Adds an entry to the record, and returns its number.
 pub fn State.write_down(edit self, tx: Tx, take event: Event) -> Int {
   @entry_count += 1
@@ -51,7 +61,7 @@ pub State is saved_state.Stored {
   }
 
   fn rules(before: State, after: State, edit tx: Tx) {
-    State { people, layout, wind, record, entry_count } = after
+    State { people, layout, wind, faults, record, entry_count } = after
 
     same_setup = people.all_changes(before.people, (_, _, _) => false)
       and layout == before.layout
@@ -60,6 +70,10 @@ pub State is saved_state.Stored {
       "only the administrator changes the setup",
       same_setup or tx.role == access.administrator_role,
     )
+
+    is_signer = before.is_qualified(tx.user_id, tx.now)
+    faults_stay = faults.all_changes(before.faults, (_, old_fault, _) => old_fault is none)
+    tx.guard_rule("only a qualified supervisor clears a fault", faults_stay or is_signer)
 
     only_added = record.all_changes(before.record, (_, old_entry, new_entry) => {
       old_entry is none
@@ -70,7 +84,8 @@ pub State is saved_state.Stored {
 
     tx.guard_rule("the record is only added to, in the caller's name", only_added)
 
-    is_unchanged = same_setup and wind == before.wind
+    is_unchanged =
+      same_setup and wind == before.wind and faults.all_changes(before.faults, (_, _, _) => false)
     is_recorded = entry_count > before.entry_count and record.has(entry_count)
     tx.guard_rule("every change is recorded", is_unchanged or is_recorded)
   }

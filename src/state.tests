@@ -64,3 +64,26 @@ test "every change is recorded" {
   expect broken_if_unrecorded(State {}, "administrator", state => change_setup(edit state, change))
     == "every change is recorded"
 }
+
+const broken_strand = Fault { at: now, by: "oli", description: "a broken strand" }
+
+// Sue and Sam are qualified, and Lea's qualification has just run out.
+fn staffed() -> State {
+  var state = State {}
+  for (name, until) in [("sue", now + 1h), ("sam", now + 1h), ("lea", now)] {
+    state.people.put(name, Person { ..supervisor, qualified_until: until })
+  }
+
+  state
+}
+
+test "only a qualified supervisor clears a fault" {
+  var before = staffed()
+  before.faults.put(("lower", 1), broken_strand)
+  expect broken_rule(before, "sue", state => state.faults.remove(("lower", 1))) == ""
+  expect broken_rule(
+    before,
+    each("lea", "administrator"),
+    state => state.faults.remove(("lower", 1)),
+  ) == "only a qualified supervisor clears a fault"
+}

@@ -5,6 +5,9 @@ import ./names { Name }
 import ./person { Role }
 import ./wind { Policy, Speed }
 
+pub type Remark = Text
+  where not it.is_blank() and it.size <= 4000, "must have 1 to 4,000 bytes of text"
+
 pub data Entry { at: Moment, by: Text, event: Event }
 
 pub type Event =
@@ -16,6 +19,8 @@ pub type Event =
   | layout_set(Layout)
   | wind_policy_set(Policy)
   | wind_logged(WindLogged)
+  | fault_reported(FaultReported)
+  | fault_cleared(FaultCleared)
 
 pub Event is Json { tag = :member("kind") }
 
@@ -23,6 +28,8 @@ pub data PersonAdded { person: Name, role: Role }
 pub data AboutPerson { person: Name }
 pub data Qualified { person: Name, until: Moment }
 pub data WindLogged { speed_mps: Speed, gust: Bool }
+pub data FaultReported { section: Name, fault: Int, description: Remark }
+pub data FaultCleared { section: Name, fault: Int, note: Remark }
 
 // The same word as "kind" in the event's JSON.
 pub table Event.kind(self) -> Str {
@@ -34,4 +41,6 @@ pub table Event.kind(self) -> Str {
   :layout_set(_)      => "layout_set"
   :wind_policy_set(_) => "wind_policy_set"
   :wind_logged(_)     => "wind_logged"
+  :fault_reported(_)  => "fault_reported"
+  :fault_cleared(_)   => "fault_cleared"
 }

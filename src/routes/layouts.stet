@@ -27,6 +27,12 @@ fn set_layout(caller: Staff<Text>, request: Request, layout: Layout) -> Response
   )
   database.write(request, caller, (state, tx) => {
     access.check_administrator(tx)
+    if state.layout.sections.any(
+      section => state.has_fault(section) and not layout.sections.has(section)
+    ) {
+      fail error.conflict("a section with an open fault can't be removed", code: "open_fault")
+    }
+
     state.layout = Frozen.of(layout)
     confirm(edit state, tx, :layout_set(layout))
   })

@@ -1,0 +1,74 @@
+// The routes for faults on sections.
+import error
+import json { Json }
+import server/http { Request, Response, SignedIn }
+import server/verbs { Verbs }
+import /src/access
+import /src/model/events { FaultCleared, FaultReported, Remark }
+import /src/model/names { Name }
+import /src/state { database, Fault }
+import ./paging { PageSize }
+import ./record { confirm }
+
+pub fn add_routes(edit router: http.Router<Text>) {
+  router.read("GET /faults", list_faults)
+  router.write("POST /sections/:section/faults/:fault/clear", clear_fault)
+
+  // A fault has to count even if its reporter hangs up.
+  router.with(http.Options { slow: :finish }, group => {
+    group.write("POST /sections/:section/faults", report_fault)
+  })
+}
+
+data Wanted is http.Query { from: Text = "", limit: PageSize = 50 }
+data FaultView { section: Text, fault: Int, at: Moment, by: Text, description: Text }
+
+data Faults { faults: List<FaultView>, next: Text? }
+Faults is Json { writes_null = true }
+
+fn list_faults(_: SignedIn<Text>, request: Request, wanted: Wanted) -> Faults {
+  database.read(request, state => {
+    page = state.faults.all().page(wanted.from, wanted.limit, ((section, fault), row) => {
+      some(FaultView { section, fault, at: row.at, by: row.by, description: row.description })
+    })
+
+    Faults { faults: page.items, next: page.next }
+  })
+}
+
+data Report is Json { description: Remark }
+
+fn report_fault(
+  caller: SignedIn<Text>,
+  request: Request,
+  section: Name,
+  report: Report,
+) -> Response {
+  database.write(request, caller, (state, tx) => {
+    access.check_crew(state, tx)
+    if not state.layout.sections.has(section) { fail error.not_found("there's no such section") }
+
+    // A fault is known by the number of the entry that reports it.
+    fault = state.entry_count + 1
+    description = report.description
+    state.faults.insert((section, fault), Fault { at: tx.now, by: tx.user_id, description })
+    confirm(edit state, tx, :fault_reported(FaultReported { section, fault, description }))
+  })
+}
+
+data Repair is Json { note: Remark }
+
+fn clear_fault(
+  caller: SignedIn<Text>,
+  request: Request,
+  section: Name,
+  fault: Int,
+  repair: Repair,
+) -> Response {
+  database.write(request, caller, (state, tx) => {
+    access.check_qualified(state, tx)
+    if not state.faults.has((section, fault)) { fail error.not_found("there's no such open fault") }
+    state.faults.remove((section, fault))
+    confirm(edit state, tx, :fault_cleared(FaultCleared { section, fault, note: repair.note }))
+  })
+}
