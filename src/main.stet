@@ -10,9 +10,11 @@ import server/saved_state_disk
 import ./access
 import ./routes/faults
 import ./routes/layouts
+import ./routes/opening
 import ./routes/people
 import ./routes/readings
 import ./routes/record
+import ./routes/status
 import ./state { database }
 
 fn add_routes(edit router: http.Router<Text>) {
@@ -20,6 +22,8 @@ fn add_routes(edit router: http.Router<Text>) {
   layouts.add_routes(edit router)
   readings.add_routes(edit router)
   faults.add_routes(edit router)
+  opening.add_routes(edit router)
+  status.add_routes(edit router)
   record.add_routes(edit router)
   router.health("/healthz", () => true)
 }

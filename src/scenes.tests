@@ -71,3 +71,20 @@ pub fn clear(client: TestClient, reported: Reply) -> Reply {
   (section, fault) = (reported.text_at("event.section"), reported.int_at("event.fault"))
   client.post("/sections/{section}/faults/{fault}/clear", `{"note":"spliced"}`)
 }
+
+// Oli is an operator, and Sue and Sam are qualified supervisors.
+pub data Crew { oli: TestClient, sue: TestClient, sam: TestClient }
+
+pub fn set_up_line() -> Crew {
+  expect admin().put("/layout", line).status() == 201
+  expect set_wind_limit(15).status() == 201
+  Crew { oli: hire("oli", "operator"), sue: hire_signer("sue"), sam: hire_signer("sam") }
+}
+
+pub fn do_checks(client: TestClient, station: Str) {
+  status = client.get("/stations/{station}")
+  for i in 0..status.int_at("checks_left.size") {
+    item = status.text_at("checks_left.{i}")
+    expect client.post("/stations/{station}/checks/{item}", "").status() == 201
+  }
+}

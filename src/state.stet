@@ -1,11 +1,15 @@
 // The stored data, and the rules that every change to it has to follow.
 import error
+import time { TimeOfDay }
 import server/saved_state { Tx }
 import server/store
 import ./access
+import ./model/days
 import ./model/events { Entry, Event, Remark }
 import ./model/layout { Layout }
+import ./model/names { Name }
 import ./model/person { Person }
+import ./model/rounds { Round }
 import ./model/wind { Wind }
 
 pub data Fault { at: Moment, by: Text, description: Remark }
@@ -17,6 +21,9 @@ pub type State {
   pub wind: Wind = Wind.new(),
   // The faults that are still open, by section and number.
   pub faults: store.Table<(Text, Int), Fault> = store.Table(),
+  pub day_start: TimeOfDay = TimeOfDay { hour: 0, minute: 0, second: 0, ms: 0 },  // in UTC
+  // By station. A row may be left from an earlier day, so read it with `current_round`.
+  pub rounds: store.Table<Name, Round> = store.Table(),
   // By number, from 1. It grows with every wind reading, so it's kept on disk.
   pub record: store.Table<Int, Entry, store.OnDisk, EntryIndexes> = store.Table(),
   pub readonly entry_count: Int = 0,
@@ -46,6 +53,33 @@ pub fn State.is_qualified(self, name: Str, now: Moment) -> Bool {
 
 pub fn State.has_fault(self, section: Str) -> Bool { @faults.count_under(section) > 0 }
 
+pub fn State.is_blocked(self, station: Name) -> Bool {
+  @layout.sections_behind(station).any(section => @has_fault(section))
+}
+
+// Returns the station's round for today, which is a new one if nothing has been done yet.
+pub fn State.current_round(self, station: Name, now: Moment) -> Round {
+  if @rounds.get(station) is some(round) and round.day.includes(now) { return round }
+  Round { day: days.day_of(now, @day_start) }
+}
+
+// Voids all that has been done to open the station. Returns whether any of it still counted.
+pub fn State.end_round(edit self, station: Name, now: Moment) -> Bool {
+  was_current = @rounds.get(station) is some(round) and round.day.includes(now)
+  @rounds.remove(station)
+  was_current
+}
+
+// Ends the round of each station that a fault blocks, and returns those that this stops.
+pub fn State.stop_blocked_stations(edit self, now: Moment) -> List<Name> {
+  var stopped = List<Name>()
+  for station in @rounds.all().keys() {
+    if @is_blocked(station) and @end_round(station, now) { stopped.push(station) }
+  }
+
+  stopped
+}
+
 // Adds an entry to the record, and returns its number.
 pub fn State.write_down(edit self, tx: Tx, take event: Event) -> Int {
   @entry_count += 1
@@ -61,11 +95,12 @@ pub State is saved_state.Stored {
   }
 
   fn rules(before: State, after: State, edit tx: Tx) {
-    State { people, layout, wind, faults, record, entry_count } = after
+    State { people, layout, wind, faults, day_start, rounds, record, entry_count } = after
 
     same_setup = people.all_changes(before.people, (_, _, _) => false)
       and layout == before.layout
       and wind.policy == before.wind.policy
+      and day_start == before.day_start
     tx.guard_rule(
       "only the administrator changes the setup",
       same_setup or tx.role == access.administrator_role,
@@ -84,8 +119,10 @@ pub State is saved_state.Stored {
 
     tx.guard_rule("the record is only added to, in the caller's name", only_added)
 
-    is_unchanged =
-      same_setup and wind == before.wind and faults.all_changes(before.faults, (_, _, _) => false)
+    is_unchanged = same_setup
+      and wind == before.wind
+      and faults.all_changes(before.faults, (_, _, _) => false)
+      and rounds.all_changes(before.rounds, (_, _, _) => false)
     is_recorded = entry_count > before.entry_count and record.has(entry_count)
     tx.guard_rule("every change is recorded", is_unchanged or is_recorded)
   }

@@ -29,12 +29,13 @@ fn broken_rule(before: State, user: Str, make_edit: fn(edit State)) -> Text {
   })
 }
 
-type SetupChange = people | layout | wind_policy
+type SetupChange = people | layout | wind_policy | day_start
 
 fn change_setup(edit state: State, change: SetupChange) {
   match change {
     :people => state.people.put("sue", supervisor)
     :wind_policy => state.wind.set_policy(Policy { limit_mps: 99, calm_minutes: 1 })
+    :day_start => state.day_start = state.day_start.plus(1h)
     :layout =>
       state.layout = Frozen.of(Layout { ..Layout.empty(), sections: Set<Name>.of(["spur"]) })
   }

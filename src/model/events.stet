@@ -1,5 +1,6 @@
 // The entries of the permanent record.
 import json { Json }
+import time { TimeOfDay }
 import ./layout { Layout }
 import ./names { Name }
 import ./person { Role }
@@ -16,11 +17,13 @@ pub type Event =
   | token_revoked(AboutPerson)
   | qualified(Qualified)
   | disqualified(AboutPerson)
-  | layout_set(Layout)
+  | layout_set(LayoutSet)
   | wind_policy_set(Policy)
   | wind_logged(WindLogged)
   | fault_reported(FaultReported)
   | fault_cleared(FaultCleared)
+  | day_start_set(DayStartSet)
+  | check_done(CheckDone)
 
 pub Event is Json { tag = :member("kind") }
 
@@ -28,8 +31,13 @@ pub data PersonAdded { person: Name, role: Role }
 pub data AboutPerson { person: Name }
 pub data Qualified { person: Name, until: Moment }
 pub data WindLogged { speed_mps: Speed, gust: Bool }
-pub data FaultReported { section: Name, fault: Int, description: Remark }
 pub data FaultCleared { section: Name, fault: Int, note: Remark }
+pub data DayStartSet { starts_at_utc: TimeOfDay }
+pub data CheckDone { station: Name, item: Name }
+
+// `stopped` is the stations that this closed, or whose checks and signatures it voided.
+pub data LayoutSet { layout: Layout, stopped: List<Name> }
+pub data FaultReported { section: Name, fault: Int, description: Remark, stopped: List<Name> }
 
 // The same word as "kind" in the event's JSON.
 pub table Event.kind(self) -> Str {
@@ -43,4 +51,6 @@ pub table Event.kind(self) -> Str {
   :wind_logged(_)     => "wind_logged"
   :fault_reported(_)  => "fault_reported"
   :fault_cleared(_)   => "fault_cleared"
+  :day_start_set(_)   => "day_start_set"
+  :check_done(_)      => "check_done"
 }

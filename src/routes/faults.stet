@@ -52,7 +52,8 @@ fn report_fault(
     fault = state.entry_count + 1
     description = report.description
     state.faults.insert((section, fault), Fault { at: tx.now, by: tx.user_id, description })
-    confirm(edit state, tx, :fault_reported(FaultReported { section, fault, description }))
+    stopped = state.stop_blocked_stations(tx.now)
+    confirm(edit state, tx, :fault_reported(FaultReported { section, fault, description, stopped }))
   })
 }
 

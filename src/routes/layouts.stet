@@ -2,10 +2,12 @@
 import error
 import server/http { Request, Response, SignedIn, Staff }
 import server/verbs { Verbs }
-import /src/access
-import /src/model/layout { Layout }
-import /src/state { database }
 import ./record { confirm }
+import /src/access
+import /src/model/events { LayoutSet }
+import /src/model/layout { Layout }
+import /src/model/names { Name }
+import /src/state { database, State }
 
 pub fn add_routes(edit router: http.Router<Text>) {
   router.read("GET /layout", show_layout)
@@ -33,7 +35,21 @@ fn set_layout(caller: Staff<Text>, request: Request, layout: Layout) -> Response
       fail error.conflict("a section with an open fault can't be removed", code: "open_fault")
     }
 
-    state.layout = Frozen.of(layout)
-    confirm(edit state, tx, :layout_set(layout))
+    stopped = replace_layout(edit state, layout, tx.now)
+    confirm(edit state, tx, :layout_set(LayoutSet { layout, stopped }))
   })
+}
+
+// A station starts its round again if it no longer has the checklist and the sections that it was
+// checked for. Returns the stations that this stops.
+fn replace_layout(edit state: State, layout: Layout, now: Moment) -> List<Name> {
+  var stopped = List<Name>()
+  for name in state.rounds.all().keys() {
+    is_same = layout.stations.get(name)?.checklist == state.layout.stations.get(name)?.checklist
+      and layout.sections_behind(name) == state.layout.sections_behind(name)
+    if not is_same and state.end_round(name, now) { stopped.push(name) }
+  }
+
+  state.layout = Frozen.of(layout)
+  stopped
 }

@@ -1,0 +1,53 @@
+// The routes that say how each station stands.
+import error
+import json { Json }
+import server/http { Request, SignedIn }
+import server/verbs { Verbs }
+import /src/model/names { Name }
+import /src/model/rounds { Mark }
+import /src/model/wind { Condition }
+import /src/state { database, State }
+
+pub fn add_routes(edit router: http.Router<Text>) {
+  router.read("GET /stations", list_stations)
+  router.read("GET /stations/:station", show_station)
+}
+
+data Status {
+  station: Text,
+  faulty_sections: List<Name>,
+  wind: Condition,
+  checks_done: Map<Text, Mark>,
+  checks_left: List<Name>,
+}
+
+Status is Json { writes_null = true }
+
+fn status_of(state: State, name: Name, now: Moment) -> Status {
+  station = error.found(state.layout.stations.get(name))
+  round = state.current_round(name, now)
+  Status {
+    station: name,
+    faulty_sections: state.layout.sections_behind(name)
+      .keys()
+      .filter(section => state.has_fault(section)),
+    wind: state.wind.condition(now),
+    checks_done: round.checks,
+    checks_left: station.checklist.keys().filter(item => not round.checks.has(item)),
+  }
+}
+
+data Statuses is Json { stations: List<Status> }
+
+// The clock is read after the state, so that nothing in the state is from the future.
+fn list_stations(_: SignedIn<Text>, request: Request) -> Statuses {
+  (state, now) = (database.state(), Clock.now())
+  request.compute(() => Statuses {
+    stations: state.layout.stations.keys().map(name => status_of(state, name, now)),
+  })
+}
+
+fn show_station(_: SignedIn<Text>, station: Name) -> Status {
+  (state, now) = (database.state(), Clock.now())
+  status_of(state, station, now)
+}
