@@ -88,3 +88,16 @@ pub fn do_checks(client: TestClient, station: Str) {
     expect client.post("/stations/{station}/checks/{item}", "").status() == 201
   }
 }
+
+pub fn signs(client: TestClient, station: Str) -> Reply {
+  client.post("/stations/{station}/signatures", "")
+}
+
+// Does all that these stations need, short of opening them.
+pub fn Crew.prepare(self, stations: [Str]) {
+  log_calm(@oli)
+  for station in stations {
+    do_checks(@oli, station)
+    expect signs(@sue, station).status() == 201 and signs(@sam, station).status() == 201
+  }
+}

@@ -9,7 +9,7 @@ import ./model/events { Entry, Event, Remark }
 import ./model/layout { Layout }
 import ./model/names { Name }
 import ./model/person { Person }
-import ./model/rounds { Round }
+import ./model/rounds { Obstacle, Round }
 import ./model/wind { Wind }
 
 pub data Fault { at: Moment, by: Text, description: Remark }
@@ -63,6 +63,23 @@ pub fn State.current_round(self, station: Name, now: Moment) -> Round {
   Round { day: days.day_of(now, @day_start) }
 }
 
+// Returns those whose signatures on this round count now.
+pub fn State.qualified_signers(self, round: Round, now: Moment) -> List<Text> {
+  round.signatures.keys().filter(name => @is_qualified(name, now))
+}
+
+// Returns all that keeps the station from opening now.
+pub fn State.obstacles(self, station: Name, now: Moment) -> List<Obstacle> {
+  checklist = error.found(@layout.stations.get(station)).checklist
+  round = @current_round(station, now)
+  var found = List<Obstacle>()
+  if @is_blocked(station) { found.push(:fault) }
+  if not checklist.all(item => round.checks.has(item)) { found.push(:checks_unfinished) }
+  if @wind.condition(now) is not :calm { found.push(:wind_not_calm) }
+  if @qualified_signers(round, now).size < 2 { found.push(:signatures_missing) }
+  found
+}
+
 // Voids all that has been done to open the station. Returns whether any of it still counted.
 pub fn State.end_round(edit self, station: Name, now: Moment) -> Bool {
   was_current = @rounds.get(station) is some(round) and round.day.includes(now)
@@ -78,6 +95,28 @@ pub fn State.stop_blocked_stations(edit self, now: Moment) -> List<Name> {
   }
 
   stopped
+}
+
+// If the latest reading is a gust, every signature lapses. Returns the stations that this stops.
+pub fn State.stop_if_gusting(edit self, now: Moment) -> List<Name> {
+  var stopped = List<Name>()
+  if not @wind.is_gusting() { return stopped }
+  for station in @rounds.all().keys() {
+    round = @rounds.get(station) else panic("its key was just listed")
+    if round.signatures.is_empty() { continue }
+    @rounds.put(station, Round { ..round, signatures: Map() })
+    if round.day.includes(now) { stopped.push(station) }
+  }
+
+  stopped
+}
+
+// A token may be changed because it was stolen, so what it has signed no longer counts.
+pub fn State.void_signatures_of(edit self, name: Str) {
+  for station in @rounds.all().keys() {
+    var round = @rounds.get(station) else panic("its key was just listed")
+    if round.signatures.swap_remove(name) is not none { @rounds.put(station, round) }
+  }
 }
 
 // Adds an entry to the record, and returns its number.

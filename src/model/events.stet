@@ -18,25 +18,28 @@ pub type Event =
   | qualified(Qualified)
   | disqualified(AboutPerson)
   | layout_set(LayoutSet)
-  | wind_policy_set(Policy)
+  | wind_policy_set(PolicySet)
   | wind_logged(WindLogged)
   | fault_reported(FaultReported)
   | fault_cleared(FaultCleared)
   | day_start_set(DayStartSet)
   | check_done(CheckDone)
+  | signed(Signed)
 
 pub Event is Json { tag = :member("kind") }
 
 pub data PersonAdded { person: Name, role: Role }
 pub data AboutPerson { person: Name }
 pub data Qualified { person: Name, until: Moment }
-pub data WindLogged { speed_mps: Speed, gust: Bool }
 pub data FaultCleared { section: Name, fault: Int, note: Remark }
 pub data DayStartSet { starts_at_utc: TimeOfDay }
 pub data CheckDone { station: Name, item: Name }
+pub data Signed { station: Name }
 
-// `stopped` is the stations that this closed, or whose checks and signatures it voided.
+// `stopped` is the stations that this closed, or whose checks or signatures it voided.
 pub data LayoutSet { layout: Layout, stopped: List<Name> }
+pub data PolicySet { policy: Policy, stopped: List<Name> }
+pub data WindLogged { speed_mps: Speed, gust: Bool, stopped: List<Name> }
 pub data FaultReported { section: Name, fault: Int, description: Remark, stopped: List<Name> }
 
 // The same word as "kind" in the event's JSON.
@@ -53,4 +56,5 @@ pub table Event.kind(self) -> Str {
   :fault_cleared(_)   => "fault_cleared"
   :day_start_set(_)   => "day_start_set"
   :check_done(_)      => "check_done"
+  :signed(_)          => "signed"
 }

@@ -1,10 +1,16 @@
 // A round is one station's progress toward opening. It lasts until its day ends or the station is
 // shut down, and the next one starts from nothing.
+import json { Json }
 import ./days { Day }
 
 pub data Mark { at: Moment, by: Text }
 
 pub data Round {
   day: Day,
-  checks: Map<Text, Mark> = Map(),  // by checklist item
+  checks: Map<Text, Mark> = Map(),        // by checklist item
+  signatures: Map<Text, Moment> = Map(),  // by signer
 }
+
+// What can keep a station from opening.
+pub type Obstacle = fault | checks_unfinished | wind_not_calm | signatures_missing
+pub Obstacle is Json

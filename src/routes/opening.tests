@@ -1,5 +1,8 @@
 import server/scenarios { move_clock }
-import /src/scenes { admin, clear, do_checks, line, report, set_up_line, with_server }
+import /src/scenes {
+  Crew, admin, clear, do_checks, hire, line, log_calm, log_wind, report, set_up_line,
+  set_wind_limit, signs, with_server,
+}
 
 with scenarios
 
@@ -59,5 +62,59 @@ test "a new layout stops just the stations whose checklists or sections it chang
 
     changed = if was == "" { copy line } else { line.replace(was, now) }
     expect admin().put("/layout", changed).json_at("event.stopped") == stopped
+  })
+}
+
+test "a qualified supervisor signs once, and only when all else is ready" {
+  with_server(() => {
+    Crew { oli, sue, sam: _ } = set_up_line()
+    fault = report(oli, "spur")
+    expect signs(sue, "lake").text_at("error") == "fault"
+    _ = clear(sue, fault)
+    expect signs(sue, "lake").text_at("error") == "checks_unfinished"
+    do_checks(oli, "lake")
+    expect signs(sue, "lake").text_at("error") == "wind_not_calm"
+    log_calm(oli)
+
+    for other in [oli, admin(), hire("lea", "supervisor")] {
+      expect signs(other, "lake").status() == 403
+    }
+
+    expect signs(sue, "lake").status() == 201
+    expect signs(sue, "lake").text_at("error") == "already_signed"
+    expect oli.get("/stations/lake").json_at("obstacles") == `["signatures_missing"]`
+  })
+}
+
+type Setback = fault | gust | lower_limit
+
+test "signatures lapse if a fault or a gust follows, even once it has passed" {
+  with_server(() => {
+    crew = set_up_line()
+    crew.prepare(["peak"])
+    expect crew.oli.get("/stations/peak").json_at("obstacles") == `[]`
+    match each(Setback.all) {
+      :fault => expect clear(crew.sue, report(crew.oli, "lower")).status() == 201
+      :gust => expect log_wind(crew.oli, 16).json_at("event.stopped") == `["peak"]`
+      :lower_limit => {
+        expect set_wind_limit(2).json_at("event.stopped") == `["peak"]`
+        _ = set_wind_limit(15)
+      }
+    }
+
+    log_calm(crew.oli)
+    do_checks(crew.oli, "peak")
+    expect crew.oli.get("/stations/peak").json_at("obstacles") == `["signatures_missing"]`
+    expect crew.oli.get("/stations/peak").json_at("signatures") == `[]`
+  })
+}
+
+test "a signature is void once the token that gave it is changed" {
+  with_server(() => {
+    crew = set_up_line()
+    crew.prepare(["lake"])
+    expect admin().call(each("POST", "DELETE"), "/people/sue/token", "").status() == 201
+    lake = crew.oli.get("/stations/lake")
+    expect lake.int_at("signatures.size") == 1 and lake.text_at("signatures.0.by") == "sam"
   })
 }

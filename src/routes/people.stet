@@ -76,6 +76,7 @@ fn replace_token(caller: Staff<Text>, request: Request, name: Name) -> Response 
     person = error.found(state.people.get(name))
     token = auth.new_token()
     state.people.put(name, Person { ..person, token_hash: codec.hex(token.hash) })
+    state.void_signatures_of(name)
     confirm(edit state, tx, :token_replaced(AboutPerson { person: name }))
       .with_token("token", token)
   })
@@ -87,6 +88,7 @@ fn revoke_token(caller: Staff<Text>, request: Request, name: Name) -> Response {
     access.check_administrator(tx)
     person = error.found(state.people.get(name))
     state.people.put(name, Person { ..person, token_hash: none, qualified_until: none })
+    state.void_signatures_of(name)
     confirm(edit state, tx, :token_revoked(AboutPerson { person: name }))
   })
 }

@@ -2,11 +2,11 @@
 import json { Json }
 import server/http { Request, Response, SignedIn, Staff }
 import server/verbs { Verbs }
+import ./record { confirm }
 import /src/access
-import /src/model/events { WindLogged }
+import /src/model/events { PolicySet, WindLogged }
 import /src/model/wind { Condition, Minutes, Policy, Reading, Speed, max_gap }
 import /src/state { database }
-import ./record { confirm }
 
 pub fn add_routes(edit router: http.Router<Text>) {
   router.read("GET /wind", show_wind)
@@ -48,7 +48,8 @@ fn set_policy(caller: Staff<Text>, request: Request, new: NewPolicy) -> Response
     access.check_administrator(tx)
     policy = Policy { limit_mps: new.limit_mps, calm_minutes: new.calm_minutes }
     state.wind.set_policy(policy)
-    confirm(edit state, tx, :wind_policy_set(policy))
+    stopped = state.stop_if_gusting(tx.now)  // A lower limit can make the latest reading a gust.
+    confirm(edit state, tx, :wind_policy_set(PolicySet { policy, stopped }))
   })
 }
 
@@ -59,7 +60,8 @@ fn log_reading(caller: SignedIn<Text>, request: Request, new: NewReading) -> Res
   database.write(request, caller, (state, tx) => {
     access.check_crew(state, tx)
     state.wind.add(Reading { at: tx.now, speed_mps: new.speed_mps })
-    logged = WindLogged { speed_mps: new.speed_mps, gust: state.wind.is_gusting() }
+    stopped = state.stop_if_gusting(tx.now)
+    logged = WindLogged { speed_mps: new.speed_mps, gust: state.wind.is_gusting(), stopped }
     confirm(edit state, tx, :wind_logged(logged))
   })
 }

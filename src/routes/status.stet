@@ -4,7 +4,7 @@ import json { Json }
 import server/http { Request, SignedIn }
 import server/verbs { Verbs }
 import /src/model/names { Name }
-import /src/model/rounds { Mark }
+import /src/model/rounds { Mark, Obstacle }
 import /src/model/wind { Condition }
 import /src/state { database, State }
 
@@ -13,12 +13,16 @@ pub fn add_routes(edit router: http.Router<Text>) {
   router.read("GET /stations/:station", show_station)
 }
 
+data Signature { at: Moment, by: Text, qualified: Bool }
+
 data Status {
   station: Text,
+  obstacles: List<Obstacle>,
   faulty_sections: List<Name>,
   wind: Condition,
   checks_done: Map<Text, Mark>,
   checks_left: List<Name>,
+  signatures: List<Signature>,
 }
 
 Status is Json { writes_null = true }
@@ -28,12 +32,18 @@ fn status_of(state: State, name: Name, now: Moment) -> Status {
   round = state.current_round(name, now)
   Status {
     station: name,
+    obstacles: state.obstacles(name, now),
     faulty_sections: state.layout.sections_behind(name)
       .keys()
       .filter(section => state.has_fault(section)),
     wind: state.wind.condition(now),
     checks_done: round.checks,
     checks_left: station.checklist.keys().filter(item => not round.checks.has(item)),
+    signatures: round.signatures.map((by, at) => Signature {
+      at,
+      by,
+      qualified: state.is_qualified(by, now),
+    }),
   }
 }
 
