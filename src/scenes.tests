@@ -101,3 +101,23 @@ pub fn Crew.prepare(self, stations: [Str]) {
     expect signs(@sue, station).status() == 201 and signs(@sam, station).status() == 201
   }
 }
+
+pub fn opens(client: TestClient, station: Str) -> Reply {
+  client.post("/stations/{station}/open", "")
+}
+
+pub fn shuts_down(client: TestClient, station: Str) -> Reply {
+  client.post("/stations/{station}/shutdown", `{"reason":"a door jammed"}`)
+}
+
+pub fn is_open(station: Str) -> Bool {
+  admin().get("/stations/{station}").json_at("open") == "true"
+}
+
+// Sets up the line, and opens these stations.
+pub fn set_up_open(stations: [Str]) -> Crew {
+  crew = set_up_line()
+  crew.prepare(stations)
+  for station in stations { expect opens(crew.oli, station).status() == 200 }
+  crew
+}

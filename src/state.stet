@@ -97,21 +97,28 @@ pub fn State.stop_blocked_stations(edit self, now: Moment) -> List<Name> {
   stopped
 }
 
-// If the latest reading is a gust, every signature lapses. Returns the stations that this stops.
+// If the latest reading is a gust, every open station shuts down, and the others' signatures lapse.
+// Returns the stations that this stops.
 pub fn State.stop_if_gusting(edit self, now: Moment) -> List<Name> {
   var stopped = List<Name>()
   if not @wind.is_gusting() { return stopped }
   for station in @rounds.all().keys() {
     round = @rounds.get(station) else panic("its key was just listed")
-    if round.signatures.is_empty() { continue }
-    @rounds.put(station, Round { ..round, signatures: Map() })
+    if round.permit is not none {
+      @rounds.remove(station)
+    } else if not round.signatures.is_empty() {
+      @rounds.put(station, Round { ..round, signatures: Map() })
+    } else {
+      continue
+    }
+
     if round.day.includes(now) { stopped.push(station) }
   }
 
   stopped
 }
 
-// A token may be changed because it was stolen, so what it has signed no longer counts.
+// A token may be changed because it was stolen, so what it has signed can no longer open a station.
 pub fn State.void_signatures_of(edit self, name: Str) {
   for station in @rounds.all().keys() {
     var round = @rounds.get(station) else panic("its key was just listed")

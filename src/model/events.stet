@@ -25,6 +25,8 @@ pub type Event =
   | day_start_set(DayStartSet)
   | check_done(CheckDone)
   | signed(Signed)
+  | opened(Opened)
+  | shut_down(ShutDown)
 
 pub Event is Json { tag = :member("kind") }
 
@@ -35,6 +37,8 @@ pub data FaultCleared { section: Name, fault: Int, note: Remark }
 pub data DayStartSet { starts_at_utc: TimeOfDay }
 pub data CheckDone { station: Name, item: Name }
 pub data Signed { station: Name }
+pub data Opened { station: Name, signers: (Text, Text), until: Moment }
+pub data ShutDown { station: Name, reason: Remark }
 
 // `stopped` is the stations that this closed, or whose checks or signatures it voided.
 pub data LayoutSet { layout: Layout, stopped: List<Name> }
@@ -57,4 +61,6 @@ pub table Event.kind(self) -> Str {
   :day_start_set(_)   => "day_start_set"
   :check_done(_)      => "check_done"
   :signed(_)          => "signed"
+  :opened(_)          => "opened"
+  :shut_down(_)       => "shut_down"
 }

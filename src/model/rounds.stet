@@ -5,10 +5,14 @@ import ./days { Day }
 
 pub data Mark { at: Moment, by: Text }
 
+// The permission to carry passengers. `by` asked for it, on the signatures of `signers`.
+pub data Permit { at: Moment, by: Text, signers: (Text, Text) }
+
 pub data Round {
   day: Day,
   checks: Map<Text, Mark> = Map(),        // by checklist item
   signatures: Map<Text, Moment> = Map(),  // by signer
+  permit: Permit? = none,
 }
 
 // What can keep a station from opening.

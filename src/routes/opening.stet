@@ -3,12 +3,14 @@ import error
 import json { Json }
 import time { TimeOfDay }
 import server/http { Request, Response, SignedIn, Staff }
+import server/rules
 import server/verbs { Verbs }
 import ./record { confirm }
+import ./status { status_of }
 import /src/access
-import /src/model/events { CheckDone, DayStartSet, Signed }
+import /src/model/events { CheckDone, DayStartSet, Opened, Remark, ShutDown, Signed }
 import /src/model/names { Name }
-import /src/model/rounds { Mark, Obstacle }
+import /src/model/rounds { Mark, Obstacle, Permit }
 import /src/state { database }
 
 pub fn add_routes(edit router: http.Router<Text>) {
@@ -16,6 +18,12 @@ pub fn add_routes(edit router: http.Router<Text>) {
   router.write("PUT /day", set_day_start)
   router.write("POST /stations/:station/checks/:item", complete_check)
   router.write("POST /stations/:station/signatures", sign)
+  router.write("POST /stations/:station/open", open)
+
+  // A shutdown has to count even if its sender hangs up.
+  router.with(http.Options { slow: :finish }, group => {
+    group.write("POST /stations/:station/shutdown", shut_down)
+  })
 }
 
 data DayStart is Json { starts_at_utc: TimeOfDay }
@@ -65,11 +73,15 @@ fn complete_check(caller: SignedIn<Text>, request: Request, station: Name, item:
 fn sign(caller: SignedIn<Text>, request: Request, station: Name) -> Response {
   database.write(request, caller, (state, tx) => {
     access.check_qualified(state, tx)
+    var round = state.current_round(station, tx.now)
+    if round.permit is not none {
+      fail error.conflict("the station is open", code: "already_open")
+    }
+
     for obstacle in state.obstacles(station, tx.now) {
       if obstacle is not :signatures_missing { fail refusal(obstacle) }
     }
 
-    var round = state.current_round(station, tx.now)
     if round.signatures.has(tx.user_id) {
       fail error.conflict("you have already signed", code: "already_signed")
     }
@@ -77,5 +89,45 @@ fn sign(caller: SignedIn<Text>, request: Request, station: Name) -> Response {
     round.signatures[tx.user_id] = tx.now
     state.rounds.put(station, round)
     confirm(edit state, tx, :signed(Signed { station }))
+  })
+}
+
+// This ignores idempotency keys, since a stored reply could say "open" after a gust had closed the
+// station. It's safe to repeat anyway: a station that's open stays as it is.
+fn open(caller: SignedIn<Text>, request: Request, station: Name) -> Response {
+  database.write(request, rules.caller(caller).ignore_idempotency_key(), (state, tx) => {
+    access.check_crew(state, tx)
+    var round = state.current_round(station, tx.now)
+    if round.permit is none {
+      if state.obstacles(station, tx.now).first() is some(obstacle) { fail refusal(obstacle) }
+      [first, second, ..] = state.qualified_signers(round, tx.now) else panic("there's no obstacle")
+      round.permit = Permit { at: tx.now, by: tx.user_id, signers: (first, second) }
+      _ = state.write_down(tx, :opened(Opened {
+        station,
+        signers: (first, second),
+        until: round.day.end(),
+      }))
+
+      state.rounds.put(station, round)
+    }
+
+    http.json_of(200, status_of(state, station, tx.now))
+  })
+}
+
+data Shutdown is Json { reason: Remark }
+
+// On a closed station, this voids the checks and signatures so far.
+fn shut_down(
+  caller: SignedIn<Text>,
+  request: Request,
+  station: Name,
+  shutdown: Shutdown,
+) -> Response {
+  database.write(request, caller, (state, tx) => {
+    access.check_crew(state, tx)
+    if not state.layout.stations.has(station) { fail error.not_found("there's no such station") }
+    state.rounds.remove(station)
+    confirm(edit state, tx, :shut_down(ShutDown { station, reason: shutdown.reason }))
   })
 }

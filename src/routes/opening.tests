@@ -1,7 +1,7 @@
-import server/scenarios { move_clock }
+import server/scenarios { move_clock, wait }
 import /src/scenes {
-  Crew, admin, clear, do_checks, hire, line, log_calm, log_wind, report, set_up_line,
-  set_wind_limit, signs, with_server,
+  Crew, admin, clear, do_checks, hire, hire_signer, is_open, line, log_calm, log_wind, opens,
+  qualify_until, report, set_up_line, set_up_open, set_wind_limit, shuts_down, signs, with_server,
 }
 
 with scenarios
@@ -116,5 +116,99 @@ test "a signature is void once the token that gave it is changed" {
     expect admin().call(each("POST", "DELETE"), "/people/sue/token", "").status() == 201
     lake = crew.oli.get("/stations/lake")
     expect lake.int_at("signatures.size") == 1 and lake.text_at("signatures.0.by") == "sam"
+  })
+}
+
+test "a station opens on two signatures, once, and until its day ends" {
+  with_server(() => {
+    crew = set_up_line()
+    log_calm(crew.oli)
+    do_checks(crew.oli, "lake")
+    _ = signs(crew.sue, "lake")
+    expect opens(crew.oli, "lake").text_at("error") == "signatures_missing"
+    _ = signs(crew.sam, "lake")
+    expect opens(admin(), "lake").status() == 403 and not is_open("lake")
+
+    opened = opens(crew.oli, "lake")
+    expect opened.json_at("permit.signers") == `["sue","sam"]`
+    expect opened.text_at("permit.until") == "2027-03-02T00:00:00.000Z"
+    expect opens(crew.sue, "lake").json_at("permit") == opened.json_at("permit")
+    expect admin().get("/record?kind=opened").int_at("entries.size") == 1
+    expect signs(hire_signer("lea"), "lake").text_at("error") == "already_open"
+
+    _ = admin().put("/day", `{"starts_at_utc":"08:00"}`)
+    move_clock(14h)
+    expect is_open("lake")
+    move_clock(1h)
+    expect not is_open("lake") and opens(crew.oli, "lake").text_at("error") == "checks_unfinished"
+  })
+}
+
+test "both signers have to be qualified at the moment of opening" {
+  with_server(() => {
+    crew = set_up_line()
+    _ = qualify_until("sue", "2027-03-01T09:05:00Z")
+    crew.prepare(["lake"])
+    if each(true, false) { wait(3m) } else { _ = admin().delete("/people/sue/qualification") }
+    expect opens(crew.oli, "lake").text_at("error") == "signatures_missing"
+
+    _ = signs(hire_signer("lea"), "lake")
+    expect opens(crew.oli, "lake").json_at("permit.signers") == `["sam","lea"]`
+  })
+}
+
+test "a gap after the signatures holds the opening up until it has been calm again" {
+  with_server(() => {
+    crew = set_up_line()
+    crew.prepare(["lake"])
+    move_clock(11m)
+    expect opens(crew.oli, "lake").text_at("error") == "wind_not_calm"
+    _ = log_wind(crew.oli, 3)
+    expect opens(crew.oli, "lake").text_at("error") == "wind_not_calm"
+    log_calm(crew.oli)
+    expect opens(crew.oli, "lake").status() == 200
+  })
+}
+
+test "a fault closes the stations that depend on it, and clearing it reopens none" {
+  with_server(() => {
+    crew = set_up_open(["valley", "middle", "peak", "lake"])
+    _ = clear(crew.sue, report(crew.oli, "upper"))
+    expect not is_open("peak") and is_open("middle") and is_open("valley")
+    _ = clear(crew.sue, report(crew.oli, "lower"))
+    expect not is_open("middle") and not is_open("valley") and is_open("lake")
+  })
+}
+
+test "an open station closes if a new layout puts a faulty section behind it" {
+  with_server(() => {
+    _ = report(set_up_open(["peak"]).oli, "spur")
+    _ = admin()
+      .put("/layout", line.replace(`"sections": ["lower"]`, `"sections": ["lower", "spur"]`))
+    expect not is_open("peak")
+  })
+}
+
+test "after a gust or a shutdown, everything has to be done again" {
+  with_server(() => {
+    crew = set_up_open(["lake"])
+    stop = if each(true, false) { log_wind(crew.oli, 16) } else { shuts_down(crew.oli, "lake") }
+    expect stop.status() == 201 and not is_open("lake")
+    log_calm(crew.oli)
+    expect crew.oli.get("/stations/lake").json_at("obstacles")
+      == `["checks_unfinished","signatures_missing"]`
+    crew.prepare(["lake"])
+    expect opens(crew.oli, "lake").status() == 200
+  })
+}
+
+test "a repeated request to open never gets an old permission" {
+  with_server(() => {
+    crew = set_up_line()
+    crew.prepare(["lake"])
+    retrying = crew.oli.with_header("idempotency-key", "morning")
+    expect opens(retrying, "lake").status() == 200
+    _ = log_wind(crew.oli, 16)
+    expect opens(retrying, "lake").status() == 409
   })
 }

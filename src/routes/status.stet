@@ -15,8 +15,12 @@ pub fn add_routes(edit router: http.Router<Text>) {
 
 data Signature { at: Moment, by: Text, qualified: Bool }
 
-data Status {
+data PermitView { at: Moment, by: Text, signers: (Text, Text), until: Moment }
+
+pub data Status {
   station: Text,
+  open: Bool,
+  permit: PermitView?,
   obstacles: List<Obstacle>,
   faulty_sections: List<Name>,
   wind: Condition,
@@ -25,14 +29,21 @@ data Status {
   signatures: List<Signature>,
 }
 
-Status is Json { writes_null = true }
+pub Status is Json { writes_null = true }
 
-fn status_of(state: State, name: Name, now: Moment) -> Status {
+pub fn status_of(state: State, name: Name, now: Moment) -> Status {
   station = error.found(state.layout.stations.get(name))
   round = state.current_round(name, now)
   Status {
     station: name,
-    obstacles: state.obstacles(name, now),
+    open: round.permit is not none,
+    permit: round.permit.map(permit => PermitView {
+      at: permit.at,
+      by: permit.by,
+      signers: permit.signers,
+      until: round.day.end(),
+    }),
+    obstacles: if round.permit is none { state.obstacles(name, now) } else { [] },
     faulty_sections: state.layout.sections_behind(name)
       .keys()
       .filter(section => state.has_fault(section)),
