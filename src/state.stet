@@ -11,6 +11,7 @@ import ./model/names { Name }
 import ./model/person { Person }
 import ./model/rounds { Obstacle, Round }
 import ./model/wind { Wind }
+import ./safety
 
 pub data Fault { at: Moment, by: Text, description: Remark }
 
@@ -97,12 +98,26 @@ pub fn State.stop_blocked_stations(edit self, now: Moment) -> List<Name> {
   stopped
 }
 
+spec fn has_lapsed(was: Round, round: Round) -> Bool {
+  round.day == was.day
+    and identical(round.checks, was.checks)
+    and round.signatures.is_empty()
+    and round.permit is none
+}
+
 // If the latest reading is a gust, every open station shuts down, and the others' signatures lapse.
 // Returns the stations that this stops.
 pub fn State.stop_if_gusting(edit self, now: Moment) -> List<Name> {
   var stopped = List<Name>()
   if not @wind.is_gusting() { return stopped }
+  spec earlier = @rounds
   for station in @rounds.all().keys() {
+    invariant every name: Name {
+      if @rounds.row(name) is some(round) {
+        earlier.row(name) is some(was) and (identical(round, was) or has_lapsed(was, round))
+      }
+    }
+
     round = @rounds.get(station) else panic("its key was just listed")
     if round.permit is not none {
       @rounds.remove(station)
@@ -141,35 +156,49 @@ pub State is saved_state.Stored {
   }
 
   fn rules(before: State, after: State, edit tx: Tx) {
-    State { people, layout, wind, faults, day_start, rounds, record, entry_count } = after
+    // A new table won't compile until it's listed here, so that it gets a rule.
+    State {
+      people: _,
+      layout: _,
+      wind: _,
+      faults: _,
+      day_start: _,
+      rounds: _,
+      record: _,
+      entry_count: _,
+    } = after
 
-    same_setup = people.all_changes(before.people, (_, _, _) => false)
-      and layout == before.layout
-      and wind.policy == before.wind.policy
-      and day_start == before.day_start
-    tx.guard_rule(
+    kept_setup = tx.keeps_rule(
       "only the administrator changes the setup",
-      same_setup or tx.role == access.administrator_role,
+      tx.role == access.administrator_role or safety.has_same_setup(before, after),
     )
+    proved require kept_setup
 
-    is_signer = before.is_qualified(tx.user_id, tx.now)
-    faults_stay = faults.all_changes(before.faults, (_, old_fault, _) => old_fault is none)
-    tx.guard_rule("only a qualified supervisor clears a fault", faults_stay or is_signer)
+    kept_faults = tx.keeps_rule(
+      "only a qualified supervisor clears a fault",
+      safety.only_signers_clear_faults(before, after, tx),
+    )
+    proved require kept_faults
 
-    only_added = record.all_changes(before.record, (_, old_entry, new_entry) => {
-      old_entry is none
-        and new_entry is some(entry)
-        and entry.by == tx.user_id
-        and entry.at == tx.now
-    })
+    kept_marks = tx.keeps_rule(
+      "people check and sign in their own names, for today",
+      safety.marks_are_genuine(before, after, tx),
+    )
+    proved require kept_marks
 
-    tx.guard_rule("the record is only added to, in the caller's name", only_added)
+    kept_permits = tx.keeps_rule(
+      "a station opens only when it's ready",
+      safety.permits_are_earned(before, after, tx.now),
+    )
+    proved require kept_permits
 
-    is_unchanged = same_setup
-      and wind == before.wind
-      and faults.all_changes(before.faults, (_, _, _) => false)
-      and rounds.all_changes(before.rounds, (_, _, _) => false)
-    is_recorded = entry_count > before.entry_count and record.has(entry_count)
-    tx.guard_rule("every change is recorded", is_unchanged or is_recorded)
+    kept_record = tx.keeps_rule(
+      "the record is only added to, in the caller's name",
+      safety.record_only_grows(before, after, tx),
+    )
+    proved require kept_record
+
+    kept_recorded = tx.keeps_rule("every change is recorded", safety.is_recorded(before, after))
+    proved require kept_recorded
   }
 }

@@ -1,8 +1,10 @@
 // These tests break each rule in `State.rules` on purpose. The routes never do, so nothing else
 // would notice if a rule were weakened or removed.
+import ./model/days { Day }
 import ./model/events { PersonAdded }
-import ./model/names { Name }
-import ./model/wind { Policy }
+import ./model/layout { Station }
+import ./model/rounds { Mark, Permit }
+import ./model/wind { Policy, Reading }
 
 const now = Moment.from_seconds(1_800_000_000)
 const some_event = Event.person_added(PersonAdded { person: "sue", role: :supervisor })
@@ -87,4 +89,76 @@ test "only a qualified supervisor clears a fault" {
     each("lea", "administrator"),
     state => state.faults.remove(("lower", 1)),
   ) == "only a qualified supervisor clears a fault"
+}
+
+const ready_round = Round {
+  day: Day { start: now - 9h },
+  checks: Map.of_pairs([("brakes", Mark { at: now, by: "oli" })]),
+  signatures: Map.of_pairs([("sue", now), ("lea", now), ("sam", now)]),
+}
+
+fn ready_to_open() -> State {
+  var state = staffed(), line = Layout.empty()
+  line.stations["lake"] = Station {
+    sections: Set(),
+    stations: Set(),
+    checklist: Set<Name>.of(["brakes"]),
+  }
+
+  state.layout = Frozen.of(line)
+  state.wind.set_policy(Policy { limit_mps: 15, calm_minutes: 1 })
+  for at in [now - 1m, now] { state.wind.add(Reading { at, speed_mps: 3 }) }
+  state.rounds.put("lake", ready_round)
+  state
+}
+
+fn edit_round(edit state: State, change: fn(edit Round)) {
+  expect state.rounds.update("lake", change)
+}
+
+test "people check and sign in their own names, for today" {
+  rule = "people check and sign in their own names, for today"
+  user = each("kim", "sue")
+  expected = if user == "kim" { "" } else { rule }
+  expect broken_rule(
+    ready_to_open(),
+    user,
+    state => edit_round(edit state, round => round.signatures["kim"] = now),
+  ) == expected
+  expect broken_rule(
+    ready_to_open(),
+    user,
+    state => edit_round(edit state, round => round.checks["doors"] = Mark { at: now, by: "kim" }),
+  ) == expected
+  expect broken_rule(
+    ready_to_open(),
+    user,
+    state => edit_round(edit state, round => round.day.start += 1h),
+  ) == rule
+}
+
+fn broken_by_opening(before: State, first: Str, second: Str) -> Text {
+  permit = Permit { at: now, by: "oli", signers: (first, second) }
+  broken_rule(before, "oli", state => edit_round(edit state, round => round.permit = permit))
+}
+
+type Flaw = unchecked | gust | unsigned | yesterday
+
+test "a station opens only when it's ready" {
+  rule = "a station opens only when it's ready"
+  var state = ready_to_open()
+  expect broken_by_opening(state, "sue", "sam") == ""
+  expect broken_by_opening(state, "sue", "sue") == rule
+  expect broken_by_opening(state, "sue", "lea") == rule
+    and broken_by_opening(state, "lea", "sue") == rule
+
+  match each(Flaw.all) {
+    :unchecked => edit_round(edit state, round => round.checks = Map())
+    :gust => state.wind.add(Reading { at: now, speed_mps: 16 })
+    :unsigned => edit_round(edit state, round => round.signatures = Map.of_pairs([("sue", now)]))
+    :yesterday => edit_round(edit state, round => round.day.start -= 24h)
+  }
+
+  expect broken_by_opening(state, "sue", "sam") == rule
+    and broken_by_opening(state, "sam", "sue") == rule
 }

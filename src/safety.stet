@@ -1,0 +1,85 @@
+// What every change to the stored data has to keep true. `State.rules` applies these. They don't
+// call `State.obstacles` or the other helpers that the routes use, so that one slip can't be in
+// both.
+import server/saved_state { Tx }
+import ./model/names { Name }
+import ./model/rounds { Permit, Round }
+import ./state { State }
+
+fn may_sign(state: State, name: Str, now: Moment) -> Bool {
+  state.people.get(name) is some(person)
+    and person.role is :supervisor
+    and person.qualified_until is some(until)
+    and now < until
+}
+
+fn is_today(round: Round, now: Moment) -> Bool { round.day.start <= now < round.day.start + 24h }
+
+pub fn has_same_setup(before: State, after: State) -> Bool {
+  after.people.all_changes(before.people, (_, _, _) => false)
+    and after.layout == before.layout
+    and after.wind.policy == before.wind.policy
+    and after.day_start == before.day_start
+}
+
+pub fn only_signers_clear_faults(before: State, after: State, tx: Tx) -> Bool {
+  may_sign(before, tx.user_id, tx.now)
+    or after.faults.all_changes(before.faults, (_, old_fault, _) => old_fault is none)
+}
+
+// Each check and signature was already in that day's round, or the caller is giving it now. So none
+// is forged, carried over to another day, or brought back once it has lapsed.
+pub fn marks_are_genuine(before: State, after: State, tx: Tx) -> Bool {
+  after.rounds.all_changes(before.rounds, (_, old_round, new_round) => {
+    round = new_round else return true
+    kept = if old_round is some(was) and was.day == round.day {
+      was
+    } else {
+      Round { day: round.day }
+    }
+
+    round.checks.all((item, mark) => {
+      kept.checks.get(item) == mark or (mark.by == tx.user_id and is_today(round, tx.now))
+    })
+      and round.signatures.all((signer, _) => {
+        kept.signatures.has(signer) or (signer == tx.user_id and is_today(round, tx.now))
+      })
+  })
+}
+
+// A permit was already there, for the same day, or the station has just earned it.
+pub fn permits_are_earned(before: State, after: State, now: Moment) -> Bool {
+  after.rounds.all_changes(before.rounds, (station, old_round, new_round) => {
+    round = new_round else return true
+    permit = round.permit else return true
+    was = old_round else return false
+    was.day == round.day and (was.permit == permit or is_earned(before, station, was, permit, now))
+  })
+}
+
+fn is_earned(state: State, name: Name, round: Round, permit: Permit, now: Moment) -> Bool {
+  station = state.layout.stations.get(name) else return false
+  (first, second) = permit.signers
+  is_today(round, now)
+    and station.checklist.all(item => round.checks.has(item))
+    and state.wind.condition(now) is :calm
+    and first != second
+    and round.signatures.has(first)
+    and round.signatures.has(second)
+    and may_sign(state, first, now)
+    and may_sign(state, second, now)
+}
+
+pub fn record_only_grows(before: State, after: State, tx: Tx) -> Bool {
+  after.record.all_changes(before.record, (_, old_entry, new_entry) => {
+    old_entry is none and new_entry is some(entry) and entry.by == tx.user_id and entry.at == tx.now
+  })
+}
+
+pub fn is_recorded(before: State, after: State) -> Bool {
+  is_unchanged = has_same_setup(before, after)
+    and after.wind == before.wind
+    and after.faults.all_changes(before.faults, (_, _, _) => false)
+    and after.rounds.all_changes(before.rounds, (_, _, _) => false)
+  is_unchanged or (after.entry_count > before.entry_count and after.record.has(after.entry_count))
+}
