@@ -32,42 +32,74 @@ spec fn Layout.rests_on(self, name: Name, section: Name) -> Bool {
   @stations.get(name) is some(station) and station.sections.has(section)
 }
 
-// A list of stations, each of which depends directly on the next.
-spec fn Layout.is_chain(self, chain: [Name]) -> Bool {
-  chain.size >= 1 and every i in 1..chain.size { @links(chain[i - 1], chain[i]) }
+spec data Steps { count: Int }
+
+// Whether this many links lead from one station to the other.
+spec fn Layout.leads_in(self, from: Name, to: Name, count: Int) -> Bool {
+  if count <= 0 { return from == to }
+  any last: Name { @leads_in(from, last, count - 1) and @links(last, to) }
 }
 
-// A group of stations that no dependency leads out of.
+spec fn Layout.leads(self, from: Name, to: Name) -> Bool {
+  any steps: Steps { steps.count >= 0 and @leads_in(from, to, steps.count) }
+}
+
+// What "depends on a section, directly or through others" means in the claims.
+pub spec fn Layout.depends_on(self, name: Name, section: Name) -> Bool {
+  any other: Name { @leads(name, other) and @rests_on(other, section) }
+}
+
+// A group of stations that no link leads out of.
 spec fn Layout.encloses(self, group: Set<Name>) -> Bool {
   every from: Name, to: Name {
     if group.has(from) and @links(from, to) { group.has(to) }
   }
 }
 
-proof fn chain_stays_inside(layout: Layout, chain: [Name], group: Set<Name>, at: Int) {
-  require layout.encloses(group) and layout.is_chain(chain)
-  require 0 <= at < chain.size and group.has(chain[0])
-  claim group.has(chain[at])
+proof fn leads_by(layout: Layout, from: Name, to: Name, steps: Steps) {
+  require steps.count >= 0 and layout.leads_in(from, to, steps.count)
+  claim layout.leads(from, to)
+}
 
-  if at > 0 { chain_stays_inside(layout, chain, group, at - 1) }
+proof fn leads_further(layout: Layout, start: Name, from: Name, to: Name) {
+  require layout.leads(start, from) and layout.links(from, to)
+  claim layout.leads(start, to)
+
+  prove every steps: Steps {
+    if steps.count >= 0 and layout.leads_in(start, from, steps.count) { layout.leads(start, to) }
+  } by {
+    leads_by(layout, start, to, Steps { count: steps.count + 1 })
+  }
+}
+
+proof fn stays_inside(layout: Layout, start: Name, group: Set<Name>, count: Int) {
+  require layout.encloses(group) and group.has(start)
+  claim every name: Name {
+    if layout.leads_in(start, name, count) { group.has(name) }
+  }
+
+  if count > 0 { stays_inside(layout, start, group, count - 1) }
 }
 
 // Returns `start`, and each station that it depends on, directly or through others. Stations may
 // depend on each other in a circle.
-pub fn Layout.stations_behind(self, start: Name) -> Set<Name> {
-  claim result.has(start) and @encloses(result)
+fn Layout.stations_behind(self, start: Name) -> Set<Name> {
+  claim every name: Name { result.has(name) == @leads(start, name) }
 
   var found = Set<Name>(), waiting: List<Name> = [start]
   found.add(start)
+  proof leads_by(self, start, start, Steps { count: 0 })
   while waiting.pop() is some(name) {
-    invariant found.has(start)
+    invariant found.has(start) and every next in waiting { found.has(next) }
+    invariant every known in found { @leads(start, known) }
     invariant every from: Name, to: Name {
       if found.has(from) and @links(from, to) { found.has(to) or waiting.has(from) }
     }
 
     station = @stations.get(name) else continue
     for other in station.stations {
-      invariant found.has(start)
+      invariant found.has(start) and found.has(name) and every next in waiting { found.has(next) }
+      invariant every known in found { @leads(start, known) }
       invariant every to in station.stations { found.has(to) or _rest.has(to) }
       invariant every from: Name, to: Name {
         if found.has(from) and @links(from, to) {
@@ -76,10 +108,17 @@ pub fn Layout.stations_behind(self, start: Name) -> Set<Name> {
       }
 
       if not found.has(other) {
+        proof leads_further(self, start, name, other)
         found.add(other)
         waiting.push(other)
       }
     }
+  }
+
+  prove every steps: Steps, name: Name {
+    if @leads_in(start, name, steps.count) { found.has(name) }
+  } by {
+    stays_inside(self, start, found, steps.count)
   }
 
   found
@@ -87,24 +126,12 @@ pub fn Layout.stations_behind(self, start: Name) -> Set<Name> {
 
 // Returns each section that the station depends on, directly or through other stations.
 pub fn Layout.sections_behind(self, name: Name) -> Set<Name> {
-  // However long a chain of stations is, a section at its end counts for the one at its start.
-  claim every chain: List<Name>, section: Name {
-    if @is_chain(chain) and chain[0] == name and @rests_on(chain[chain.size - 1], section) {
-      result.has(section)
-    }
-  }
+  claim every section: Name { result.has(section) == @depends_on(name, section) }
 
   behind = @stations_behind(name)
-  prove every chain: List<Name> {
-    if @is_chain(chain) and chain[0] == name { behind.has(chain[chain.size - 1]) }
-  } by {
-    if @is_chain(chain) and chain[0] == name {
-      chain_stays_inside(self, chain, behind, chain.size - 1)
-    }
-  }
-
   var found = Set<Name>()
   for other in behind {
+    invariant every section in found { @depends_on(name, section) }
     invariant every done: Name, section: Name {
       if behind.has(done) and not _rest.has(done) and @rests_on(done, section) {
         found.has(section)
