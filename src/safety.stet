@@ -83,3 +83,31 @@ pub fn is_recorded(before: State, after: State) -> Bool {
     and after.rounds.all_changes(before.rounds, (_, _, _) => false)
   is_unchanged or (after.entry_count > before.entry_count and after.record.has(after.entry_count))
 }
+
+// A station that a fault blocks has no permit, no signatures and no checks.
+pub spec fn faults_block(state: State) -> Bool {
+  every station: Name {
+    if state.rounds.row(station) is not none { is_clear_of_faults(state, station) }
+  }
+}
+
+pub spec fn is_clear_of_faults(state: State, station: Name) -> Bool {
+  every section: Name, fault: Int {
+    if state.faults.row((section, fault)) is not none {
+      not state.layout.depends_on(station, section)
+    }
+  }
+}
+
+// While the latest reading is over the limit, no station has a permit or a signature.
+pub spec fn gusts_close(state: State) -> Bool {
+  if state.wind.policy is some(policy)
+      and state.wind.latest is some(latest)
+      and latest.speed_mps > policy.limit_mps {
+    every station: Name {
+      if state.rounds.row(station) is some(round) {
+        round.permit is none and round.signatures.is_empty()
+      }
+    }
+  }
+}

@@ -55,6 +55,8 @@ pub fn State.is_qualified(self, name: Str, now: Moment) -> Bool {
 pub fn State.has_fault(self, section: Str) -> Bool { @faults.count_under(section) > 0 }
 
 pub fn State.is_blocked(self, station: Name) -> Bool {
+  claim if not result { safety.is_clear_of_faults(self, station) }
+
   @layout.sections_behind(station).any(section => @has_fault(section))
 }
 
@@ -91,7 +93,14 @@ pub fn State.end_round(edit self, station: Name, now: Moment) -> Bool {
 // Ends the round of each station that a fault blocks, and returns those that this stops.
 pub fn State.stop_blocked_stations(edit self, now: Moment) -> List<Name> {
   var stopped = List<Name>()
-  for station in @rounds.all().keys() {
+  stations = @rounds.all().keys()
+  for done, station in stations {
+    invariant every name: Name {
+      if @rounds.row(name) is not none {
+        stations[done..].has(name) or safety.is_clear_of_faults(self, name)
+      }
+    }
+
     if @is_blocked(station) and @end_round(station, now) { stopped.push(station) }
   }
 
@@ -111,7 +120,14 @@ pub fn State.stop_if_gusting(edit self, now: Moment) -> List<Name> {
   var stopped = List<Name>()
   if not @wind.is_gusting() { return stopped }
   spec earlier = @rounds
-  for station in @rounds.all().keys() {
+  stations = @rounds.all().keys()
+  for done, station in stations {
+    invariant every name: Name {
+      if @rounds.row(name) is some(round) {
+        stations[done..].has(name) or (round.permit is none and round.signatures.is_empty())
+      }
+    }
+
     invariant every name: Name {
       if @rounds.row(name) is some(round) {
         earlier.row(name) is some(was) and (identical(round, was) or has_lapsed(was, round))
@@ -146,6 +162,10 @@ pub fn State.write_down(edit self, tx: Tx, take event: Event) -> Int {
   @entry_count += 1
   @record.insert(@entry_count, Entry { at: tx.now, by: tx.user_id, event })
   @entry_count
+}
+
+pub proof fn a_new_line_is_safe() {
+  claim safety.faults_block(State {}) and safety.gusts_close(State {})
 }
 
 pub State is saved_state.Stored {
@@ -200,5 +220,11 @@ pub State is saved_state.Stored {
 
     kept_recorded = tx.keeps_rule("every change is recorded", safety.is_recorded(before, after))
     proved require kept_recorded
+
+    // These are about rows that a change may not touch, so they're proved but never run.
+    if not tx.skips_proof {
+      proved require if safety.faults_block(before) { safety.faults_block(after) }
+      proved require if safety.gusts_close(before) { safety.gusts_close(after) }
+    }
   }
 }

@@ -44,7 +44,14 @@ fn set_layout(caller: Staff<Text>, request: Request, layout: Layout) -> Response
 // checked for. Returns the stations that this stops.
 fn replace_layout(edit state: State, layout: Layout, now: Moment) -> List<Name> {
   var stopped = List<Name>()
-  for name in state.rounds.all().keys() {
+  stations = state.rounds.all().keys()
+  for done, name in stations {
+    invariant every kept: Name, section: Name {
+      if state.rounds.row(kept) is not none and layout.depends_on(kept, section) {
+        stations[done..].has(kept) or state.layout.depends_on(kept, section)
+      }
+    }
+
     is_same = layout.stations.get(name)?.checklist == state.layout.stations.get(name)?.checklist
       and layout.sections_behind(name) == state.layout.sections_behind(name)
     if not is_same and state.end_round(name, now) { stopped.push(name) }
