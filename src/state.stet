@@ -42,10 +42,13 @@ PersonIndexes is store.Indexes<Text, Person> {
   }
 }
 
-pub data EntryIndexes { kind: store.Index<Text> }
+pub data EntryIndexes { kind: store.Index<Text>, station: store.Index<Text> }
 
 EntryIndexes is store.Indexes<Int, Entry> {
-  fn add_keys(edit self, _number: Int, entry: Entry) { @kind.add(entry.event.kind()) }
+  fn add_keys(edit self, _number: Int, entry: Entry) {
+    @kind.add(entry.event.kind())
+    for name in entry.event.stations() { @station.add(name) }
+  }
 }
 
 pub fn State.is_qualified(self, name: Str, now: Moment) -> Bool {

@@ -64,3 +64,24 @@ pub table Event.kind(self) -> Str {
   :opened(_)          => "opened"
   :shut_down(_)       => "shut_down"
 }
+
+// The stations in whose own records this event belongs.
+pub fn Event.stations(self) -> List<Name> {
+  match self {
+    :check_done(check) => [check.station]
+    :signed(signed) => [signed.station]
+    :opened(opened) => [opened.station]
+    :shut_down(shutdown) => [shutdown.station]
+    :layout_set(change) => change.stopped
+    :wind_policy_set(change) => change.stopped
+    :wind_logged(reading) => reading.stopped
+    :fault_reported(report) => report.stopped
+    :person_added(_)
+      | :token_replaced(_)
+      | :token_revoked(_)
+      | :qualified(_)
+      | :disqualified(_)
+      | :fault_cleared(_)
+      | :day_start_set(_) => []
+  }
+}

@@ -1,4 +1,5 @@
 // The route for reading the record, and the reply that shows what a write added to it.
+import error
 import json { Json }
 import server/http { Request, Response, SignedIn }
 import server/saved_state { Tx }
@@ -22,14 +23,23 @@ pub fn confirm(edit state: State, tx: Tx, event: Event) -> Response {
   http.json_of(201, EntryView { number, at: tx.now, by: tx.user_id, event })
 }
 
-data Wanted is http.Query { kind: Text?, from: Text = "", limit: PageSize = 50 }
+data Wanted is http.Query { kind: Text?, station: Text?, from: Text = "", limit: PageSize = 50 }
 
 data Entries { entries: List<EntryView>, next: Text? }
 Entries is Json { writes_null = true }
 
 fn list_entries(_: SignedIn<Text>, request: Request, wanted: Wanted) -> Entries {
+  error.check(
+    wanted.kind is none or wanted.station is none,
+    "give a kind or a station, but not both",
+  )
   database.read(request, state => {
-    page = if wanted.kind is some(kind) {
+    page = if wanted.station is some(station) {
+      state.record
+        .all_with_key(it => it.station, station)
+        .reversed()
+        .page(wanted.from, wanted.limit, view_of)
+    } else if wanted.kind is some(kind) {
       state.record
         .all_with_key(it => it.kind, kind)
         .reversed()

@@ -1,5 +1,5 @@
 import server/scenarios { anonymous, power_loss, start }
-import /src/scenes { admin, hire, with_server }
+import /src/scenes { admin, hire, report, set_up_open, with_server }
 
 with scenarios
 
@@ -27,5 +27,22 @@ test "the record can be read by kind" {
     _ = hire("oli", "operator")
     expect admin().get("/record?kind=person_added").int_at("entries.size") == 1
     expect admin().get("/record?kind=opened").int_at("entries.size") == 0
+  })
+}
+
+test "a station's record shows how it came to open, and what closed it" {
+  with_server(() => {
+    oli = set_up_open(["peak", "lake"]).oli
+    _ = report(oli, "lower")
+
+    peak = oli.get("/record?station=peak")
+    story = List.filled_by(
+      peak.int_at("entries.size"),
+      i => "{peak.text_at("entries.{i}.by")} {peak.text_at("entries.{i}.event.kind")}",
+    )
+    expect story
+      == ["oli fault_reported", "oli opened", "sam signed", "sue signed", "oli check_done"]
+    expect oli.get("/record?station=lake").text_at("entries.0.event.kind") == "opened"
+    expect oli.get("/record?station=lake&kind=signed").status() == 400
   })
 }
