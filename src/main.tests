@@ -1,0 +1,107 @@
+// Races, crashes and generated requests, against the whole server.
+import tasks
+import server/access_test { Customer }
+import server/request_search
+import server/scenarios { Reply, power_loss, start }
+import ./scenes {
+  admin, clear, hire, hire_signer, is_open, line, log_wind, opens, report, set_up_line, set_up_open,
+  set_wind_limit, shuts_down, signs, with_server, Crew, do_checks, log_calm,
+}
+
+with scenarios
+
+type Stop = fault | gust | shutdown
+
+fn stop_the_peak(crew: Crew, stop: Stop) -> Reply {
+  match stop {
+    :fault => report(crew.oli, "lower")
+    :gust => log_wind(crew.oli, 16)
+    :shutdown => shuts_down(crew.oli, "peak")
+  }
+}
+
+test "a station ends up closed if it's stopped just as it opens" {
+  stop = each(Stop.all)
+  with_server(() => {
+    crew = set_up_line()
+    crew.prepare(["peak"])
+    replies = simulate(only: [], () => tasks.map_index(3, i => {
+      if i == 1 { stop_the_peak(crew, stop) } else { opens(crew.sue, "peak") }
+    }))
+
+    expect replies[1].status() == 201 and not is_open("peak")
+    was_opened = replies.any(reply => reply.status() == 200)
+    expect admin().get("/record?kind=opened").int_at("entries.size")
+      == if was_opened { 1 } else { 0 }
+  })
+}
+
+test "one person who signs twice at once has still signed once" {
+  with_server(() => {
+    crew = set_up_line()
+    log_calm(crew.oli)
+    do_checks(crew.oli, "lake")
+    statuses = simulate(only: [], () => tasks.map_index(2, _ => signs(crew.sue, "lake").status()))
+    expect statuses.sorted() == [201, 409]
+    expect opens(crew.oli, "lake").text_at("error") == "signatures_missing"
+  })
+}
+
+test "whatever fails, an acknowledged stop holds, and a retry is recorded once" {
+  set_time_limit(5m)
+  stop = each(Stop.all)
+  with_server(() => {
+    usual = set_up_open(["peak"])
+    crew = Crew { ..usual, oli: usual.oli.with_header("idempotency-key", "stop") }
+    reply = simulate(() => stop_the_peak(crew, stop))
+    if reply.end is :status(201) { expect not is_open("peak") }
+
+    // The station and its record agree, even if the reply was lost.
+    latest = admin().get("/record?station=peak").text_at("entries.0.event.kind")
+    expect is_open("peak") == (latest == "opened")
+
+    expect stop_the_peak(crew, stop).status() == 201
+    power_loss()
+    start([])
+    expect not is_open("peak")
+    expect admin().get("/record").text_at("entries.1.event.kind") == "opened"
+  })
+}
+
+// The set-up passes through every state, so that the searches below can reach each route.
+fn set_up_crew(name: Str) -> Customer {
+  (oli, sue, sam) =
+    (hire("{name}-oli", "operator"), hire_signer("{name}-sue"), hire_signer("{name}-sam"))
+  _ = hire_signer("{name}-spare")
+  _ = admin().post("/people/{name}-spare/token", "")
+  _ = admin().delete("/people/{name}-spare/qualification")
+  _ = admin().delete("/people/{name}-spare/token")
+  _ = admin().put("/layout", line)
+  _ = admin().put("/day", `{"starts_at_utc":"03:00"}`)
+  _ = set_wind_limit(15)
+  _ = clear(sue, report(oli, "spur"))
+  _ = shuts_down(oli, "lake")
+  Crew { oli, sue, sam }.prepare(["lake"])
+  _ = opens(oli, "lake")
+  _ = report(oli, "upper")
+
+  setup_routes = "POST PUT DELETE /people/* /layout /day /wind/policy"
+  Customer {
+    people: [admin(), sue, sam, oli],
+    refused: [
+      (sue, setup_routes),
+      (oli, setup_routes),
+      (oli, "POST /stations/:station/signatures /sections/:section/faults/:fault/clear"),
+    ],
+  }
+}
+
+test "each route refuses strangers, and the roles that may not use it" {
+  set_time_limit(5m)
+  access_test.run(with_server, set_up_crew, [:shared("/*")])
+}
+
+test "no sequence of requests breaks a rule or panics" (seed: request_search.Seed) {
+  set_time_limit(5m)
+  request_search.run(with_server, seed, set_up_crew)
+}
