@@ -2,7 +2,7 @@
 import tasks
 import server/access_test { Customer }
 import server/request_search
-import server/scenarios { Reply, power_loss, start }
+import server/scenarios { Reply, main_host, power_loss, start }
 import ./scenes {
   admin, clear, hire, hire_signer, is_open, line, log_wind, opens, report, set_up_line, set_up_open,
   set_wind_limit, shuts_down, signs, with_server, Crew, do_checks, log_calm,
@@ -104,4 +104,18 @@ test "each route refuses strangers, and the roles that may not use it" {
 test "no sequence of requests breaks a rule or panics" (seed: request_search.Seed) {
   set_time_limit(5m)
   request_search.run(with_server, seed, set_up_crew)
+}
+
+test "a fault, a gust or a shutdown is saved even when the disk is full" {
+  stop = each(Stop.all)
+  with_server(() => {
+    crew = set_up_line()
+    crew.prepare(["peak"])
+    if each(true, false) { _ = opens(crew.oli, "peak") } else { _ = shuts_down(crew.oli, "peak") }
+
+    // `set_disk_fault(:full)` would also fail writes to the space that the store holds in reserve.
+    main_host().edit_disk(disk => disk.free_bytes = 0)
+    expect log_wind(crew.oli, 3).status() == 507
+    expect stop_the_peak(crew, stop).status() == 201 and not is_open("peak")
+  })
 }

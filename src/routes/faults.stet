@@ -48,6 +48,8 @@ fn report_fault(
     access.check_crew(state, tx)
     if not state.layout.sections.has(section) { fail error.not_found("there's no such section") }
 
+    tx.allow_when_full()
+
     // A fault is known by the number of the entry that reports it.
     fault = state.entry_count + 1
     description = report.description

@@ -127,6 +127,7 @@ fn shut_down(
   database.write(request, caller, (state, tx) => {
     access.check_crew(state, tx)
     if not state.layout.stations.has(station) { fail error.not_found("there's no such station") }
+    tx.allow_when_full()
     state.rounds.remove(station)
     confirm(edit state, tx, :shut_down(ShutDown { station, reason: shutdown.reason }))
   })

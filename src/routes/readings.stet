@@ -60,6 +60,7 @@ fn log_reading(caller: SignedIn<Text>, request: Request, new: NewReading) -> Res
   database.write(request, caller, (state, tx) => {
     access.check_crew(state, tx)
     state.wind.add(Reading { at: tx.now, speed_mps: new.speed_mps })
+    if state.wind.is_gusting() { tx.allow_when_full() }
     stopped = state.stop_if_gusting(tx.now)
     logged = WindLogged { speed_mps: new.speed_mps, gust: state.wind.is_gusting(), stopped }
     confirm(edit state, tx, :wind_logged(logged))
