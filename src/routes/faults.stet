@@ -14,8 +14,8 @@ pub fn add_routes(edit router: http.Router<Text>) {
   router.read("GET /faults", list_faults)
   router.write("POST /sections/:section/faults/:fault/clear", clear_fault)
 
-  // A fault has to count even if its reporter hangs up.
-  router.with(http.Options { slow: :finish }, group => {
+  // A fault has to count even if its reporter hangs up, and however large the layout is.
+  router.with(http.Options { slow: :finish, cpu: 2s }, group => {
     group.write("POST /sections/:section/faults", report_fault)
   })
 }

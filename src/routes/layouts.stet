@@ -12,9 +12,12 @@ import /src/state { database, State }
 pub fn add_routes(edit router: http.Router<Text>) {
   router.read("GET /layout", show_layout)
 
-  // This leaves room for the largest layout that the types allow.
+  // This leaves room and time for the largest layout that the types allow.
   // allow(mass-assignment): the administrator sets every field of the layout.
-  router.with(http.Options { max_body: 4_000_000 }, group => group.write("PUT /layout", set_layout))
+  router.with(
+    http.Options { max_body: 4_000_000, cpu: 2s },
+    group => group.write("PUT /layout", set_layout),
+  )
 }
 
 fn show_layout(_: SignedIn<Text>, request: Request) -> Layout {

@@ -1,0 +1,72 @@
+// Runs the built server on the largest layout, in which every station depends on every other
+// station and on every section. Behavior, races and failures are tested in src/.
+import exec
+import json
+import settings
+import web
+
+const admin_token = "a-token-for-the-administrator-in-this-script"
+
+fn start() -> exec.Child {
+  program = settings.program("PROGRAM") else panic("PROGRAM isn't set")
+  options = exec.Start {
+    output: :pipe,
+    error: :inherit,
+    env: [exec.Variable { name: "ADMIN_TOKEN", value: admin_token }],
+    overrides: exec.any_environment(),
+  }
+
+  :started(server) = exec.start(program, options) else panic("the server didn't start")
+  if Exec.stream(server, :output)?.next() is none { panic("the server didn't start") }
+  server
+}
+
+fn client_with(token: Str) -> web.Client {
+  url = settings.url("URL") else panic("URL isn't set")
+  web.Client { site: web.site(url), auth: web.bearer_from_secret(copy token, url) }
+}
+
+fn longest_names(kind: Str, count: Size) -> List<Text> {
+  List.filled_by(count, i => "{kind}-{i}".pad_end(40, 'x'))
+}
+
+data Station { sections: List<Text>, stations: List<Text>, checklist: List<Text> }
+data Layout is json.Json { sections: List<Text>, stations: Map<Text, Station> }
+
+data Hired is json.Json { token: Text }
+data Event { stopped: List<Text> = [] }
+data Entry is json.Json { event: Event }
+data Status { faulty_sections: List<Text> }
+data Statuses is json.Json { stations: List<Status> }
+
+fn main() {
+  (stations, sections) = (longest_names("station", 100), longest_names("section", 200))
+  station = Station { sections, stations, checklist: longest_names("item", 100) }
+  layout = Layout { sections, stations: Map.of(stations, name => (copy name, copy station)) }
+  layout_json = json.encode(layout)
+  put_layout = web.Request { method: "PUT", body: :bytes("application/json", layout_json) }
+
+  var server = start()
+  admin = client_with(admin_token)
+  _ = admin.request("/layout", put_layout)
+  oli = client_with(admin.post_json<Hired>("/people", `{"name":"oli","role":"operator"}`).token)
+  for name in stations {
+    _ = oli.post("/stations/{name}/checks/{station.checklist[0]}", :empty)
+  }
+
+  // With a round under way at every station, these two requests do the most work of any.
+  _ = admin.request("/layout", put_layout)
+  report = json.object().put("description", "x".repeat(4000)).finish()
+  if oli.post_json<Entry>("/sections/{sections[199]}/faults", report).event.stopped.size != 100 {
+    panic("the fault didn't stop every station")
+  }
+
+  _ = exec.stop(server, :kill, 0s)
+  server = start()
+  listed = oli.get_json<Statuses>("/stations").stations
+  if listed.count(status => status.faulty_sections == [sections[199]]) != 100 {
+    panic("the fault is lost")
+  }
+
+  if exec.stop(server, :term, 10s) is not :exited(0) { panic("the server didn't stop cleanly") }
+}
