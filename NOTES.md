@@ -25,3 +25,29 @@ SPEC.md is silent on these. Each says what the service does for now.
 5. A signature or a permission never outlasts a fault, a gust, a shutdown or the day it was given.
 6. Only the administrator decides who is qualified, what depends on what, and what counts as calm.
 7. Everything that's done is in the record, with who did it, and the record is never rewritten.
+
+## Other rules
+- A gap is more than ten minutes between two readings, or since the latest one.
+- A reading is timed when it arrives. It's 0 to 1,000 m/s, with up to two decimals, and one exactly
+  at the limit is calm. The time since the latest reading doesn't count toward the calm.
+- A gust shuts down every open station. A station that's still closed keeps its checks.
+- Lowering the limit restarts the count, and is a gust if the latest reading is over the new limit.
+  Raising it excuses no earlier gust. The calm period is 1 to 1,440 minutes.
+- A fault voids the checks of the stations that it blocks, and they take no new ones until it's
+  cleared. Clearing it reopens nothing.
+- Supervisors can sign only when all else is ready. Signatures outlast a gap in the readings.
+- A supervisor may do all that an operator does, and may sign for checks that they did themselves.
+  The administrator can't check, log, report, sign, open or shut down.
+- A signature doesn't count while its signer isn't qualified, and is void once their token is
+  replaced or revoked. Neither closes a station that's already open.
+- Revoking a token also ends the qualification. A person's name and role never change.
+- Shutting down a station that's closed voids its checks and signatures so far.
+- A new layout shuts down each station whose checklist it changes, or whose sections it changes,
+  directly or through others. It can't remove a section that has an open fault.
+- A new start of the day applies to a station from the next time that it starts its checks afresh.
+- The machine's clock is trusted. Setting it back to before the latest reading is a gap. Setting it
+  back into an earlier day revives that day's permits, unless something else has ended them.
+- Faults, gusts and shutdowns are saved from a reserve when the disk is full. If one still can't be
+  saved, its sender gets an error and the station may still show as open.
+- A name is 1 to 40 lower-case letters, digits or hyphens, and a remark is up to 4,000 bytes. A line
+  has up to 100 stations and 200 sections, and a checklist has 1 to 100 items.
