@@ -46,7 +46,7 @@ SPEC.md is silent on these. Each says what the service does for now.
   directly or through others. It can't remove a section that has an open fault.
 - A new start of the day applies to a station from the next time that it starts its checks afresh.
 - The machine's clock is trusted. Setting it back to before the latest reading is a gap. Setting it
-  back into an earlier day revives that day's permits, unless something else has ended them.
+  back into an earlier day revives that day's permits only if no reading has been logged since.
 - Faults, gusts and shutdowns are saved from a reserve when the disk is full. If one still can't be
   saved, its sender gets an error and the station may still show as open.
 - A name is 1 to 40 lower-case letters, digits or hyphens, and a remark is up to 4,000 bytes. A line

@@ -152,6 +152,13 @@ pub fn State.stop_if_gusting(edit self, now: Moment) -> List<Name> {
   stopped
 }
 
+// Removes the rounds whose days are over, so that setting the clock back can't revive them.
+pub fn State.forget_past_rounds(edit self, now: Moment) {
+  for station in @rounds.all().keys() {
+    if @rounds.read(station, round => round.day.end() <= now) == true { @rounds.remove(station) }
+  }
+}
+
 // A token may be changed because it was stolen, so what it has signed can no longer open a station.
 pub fn State.void_signatures_of(edit self, name: Str) {
   for station in @rounds.all().keys() {

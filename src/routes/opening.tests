@@ -212,3 +212,13 @@ test "a repeated request to open never gets an old permission" {
     expect opens(retrying, "lake").status() == 409
   })
 }
+
+test "setting the clock back doesn't revive a permission once the next day's readings have begun" {
+  with_server(() => {
+    oli = set_up_open(["lake"]).oli
+    move_clock(16h)
+    _ = log_wind(oli, 3)
+    move_clock(-2h)
+    expect not is_open("lake")
+  })
+}

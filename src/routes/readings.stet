@@ -59,6 +59,7 @@ data NewReading is Json { speed_mps: Speed }
 fn log_reading(caller: SignedIn<Text>, request: Request, new: NewReading) -> Response {
   database.write(request, caller, (state, tx) => {
     access.check_crew(state, tx)
+    state.forget_past_rounds(tx.now)
     state.wind.add(Reading { at: tx.now, speed_mps: new.speed_mps })
     if state.wind.is_gusting() { tx.allow_when_full() }
     stopped = state.stop_if_gusting(tx.now)
