@@ -85,3 +85,7 @@ pub fn Event.stations(self) -> List<Name> {
       | :day_start_set(_) => []
   }
 }
+
+test "an event is indexed by the kind that its JSON shows" (event: Event) {
+  expect json.encode(event).starts_with("\{\"kind\":\"{event.kind()}\"")
+}
