@@ -2,8 +2,9 @@
 // call `State.obstacles` or the other helpers that the routes use, so that one slip can't be in
 // both.
 import server/saved_state { Tx }
+import ./model/layout { Layout }
 import ./model/names { Name }
-import ./model/rounds { Permit, Round }
+import ./model/rounds { Round }
 import ./state { State }
 
 fn may_sign(state: State, name: Str, now: Moment) -> Bool {
@@ -27,43 +28,87 @@ pub fn only_signers_clear_faults(before: State, after: State, tx: Tx) -> Bool {
     or after.faults.all_changes(before.faults, (_, old_fault, _) => old_fault is none)
 }
 
+// A fault bears the name of whoever reports it and the time, and stays so until it's cleared.
+pub fn faults_are_genuine(before: State, after: State, tx: Tx) -> Bool {
+  after.faults.all_changes(before.faults, (_, old_fault, new_fault) => {
+    fault = new_fault else return true
+    old_fault is none and fault.by == tx.user_id and fault.at == tx.now
+  })
+}
+
+// A round keeps its day, and a new one is for the day that's under way. A day that began at any
+// other time than the administrator's would run on into the next morning.
+pub fn days_start_on_time(before: State, after: State, now: Moment) -> Bool {
+  after.rounds.all_changes(before.rounds, (_, old_round, new_round) => {
+    round = new_round else return true
+    start = round.day.start
+    old_round?.day == round.day
+      or (is_today(round, now)
+        and start - start.round_down(24h) == Duration.from_ms(before.day_start.ms_since_midnight()))
+  })
+}
+
+// What had been done on this round's day, before the change.
+fn done_before(old_round: Round?, round: Round) -> Round {
+  if old_round is some(was) and was.day == round.day { was } else { Round { day: round.day } }
+}
+
 // Each check and signature was already in that day's round, or the caller is giving it now. So none
-// is forged, carried over to another day, or brought back once it has lapsed.
+// is forged, backdated, carried over to another day, or brought back once it has lapsed.
 pub fn marks_are_genuine(before: State, after: State, tx: Tx) -> Bool {
   after.rounds.all_changes(before.rounds, (_, old_round, new_round) => {
     round = new_round else return true
-    kept = if old_round is some(was) and was.day == round.day {
-      was
-    } else {
-      Round { day: round.day }
-    }
-
+    was = done_before(old_round, round)
     round.checks.all((item, mark) => {
-      kept.checks.get(item) == mark or (mark.by == tx.user_id and is_today(round, tx.now))
+      was.checks.get(item) == mark or is_given_now(round, mark.by, mark.at, tx)
     })
-      and round.signatures.all((signer, _) => {
-        kept.signatures.has(signer) or (signer == tx.user_id and is_today(round, tx.now))
+      and round.signatures.all((signer, at) => {
+        was.signatures.get(signer) == at or is_given_now(round, signer, at, tx)
       })
   })
 }
 
-// A permit was already there, for the same day, or the station has just earned it.
-pub fn permits_are_earned(before: State, after: State, now: Moment) -> Bool {
+fn is_given_now(round: Round, by: Str, at: Moment, tx: Tx) -> Bool {
+  by == tx.user_id and at == tx.now and is_today(round, tx.now)
+}
+
+// A signature was already there, or a qualified supervisor gives it to a station that's ready.
+pub fn signatures_are_earned(before: State, after: State, now: Moment) -> Bool {
   after.rounds.all_changes(before.rounds, (station, old_round, new_round) => {
     round = new_round else return true
-    permit = round.permit else return true
-    was = old_round else return false
-    was.day == round.day and (was.permit == permit or is_earned(before, station, was, permit, now))
+    was = done_before(old_round, round)
+    round.signatures.all((signer, at) => {
+      was.signatures.get(signer) == at
+        or (may_sign(before, signer, now) and is_ready(before, station, was, now))
+    })
   })
 }
 
-fn is_earned(state: State, name: Name, round: Round, permit: Permit, now: Moment) -> Bool {
+// A permit was already there, for the same day, or the caller is given it now, on two signatures.
+pub fn permits_are_earned(before: State, after: State, tx: Tx) -> Bool {
+  after.rounds.all_changes(before.rounds, (station, old_round, new_round) => {
+    round = new_round else return true
+    permit = round.permit else return true
+    was = done_before(old_round, round)
+    was.permit == permit
+      or (is_given_now(round, permit.by, permit.at, tx)
+        and is_ready(before, station, was, tx.now)
+        and is_signed_by(before, was, permit.signers, tx.now))
+  })
+}
+
+// This leaves faults to `faults_block`, by which a station that's blocked has no round at all.
+fn is_ready(state: State, name: Name, round: Round, now: Moment) -> Bool {
   station = state.layout.stations.get(name) else return false
-  (first, second) = permit.signers
   is_today(round, now)
+    and round.permit is none
     and station.checklist.all(item => round.checks.has(item))
     and state.wind.condition(now) is :calm
-    and first != second
+}
+
+fn is_signed_by(state: State, round: Round, signers: (Text, Text), now: Moment) -> Bool {
+  (first, second) = signers
+  first != second
     and round.signatures.has(first)
     and round.signatures.has(second)
     and may_sign(state, first, now)
@@ -110,4 +155,12 @@ pub spec fn gusts_close(state: State) -> Bool {
       }
     }
   }
+}
+
+// Whether the station has the same checklist in both, and depends on the same sections.
+pub spec fn is_laid_out_alike(was: Layout, layout: Layout, station: Name) -> Bool {
+  layout.stations.get(station)?.checklist == was.stations.get(station)?.checklist
+    and every section: Name {
+      layout.depends_on(station, section) == was.depends_on(station, section)
+    }
 }

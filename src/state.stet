@@ -58,7 +58,7 @@ pub fn State.is_qualified(self, name: Str, now: Moment) -> Bool {
 pub fn State.has_fault(self, section: Str) -> Bool { @faults.count_under(section) > 0 }
 
 pub fn State.is_blocked(self, station: Name) -> Bool {
-  claim if not result { safety.is_clear_of_faults(self, station) }
+  claim result == not safety.is_clear_of_faults(self, station)
 
   @layout.sections_behind(station).any(section => @has_fault(section))
 }
@@ -95,12 +95,23 @@ pub fn State.end_round(edit self, station: Name, now: Moment) -> Bool {
 
 // Ends the round of each station that a fault blocks, and returns those that this stops.
 pub fn State.stop_blocked_stations(edit self, now: Moment) -> List<Name> {
+  claim every name: Name {
+    if safety.is_clear_of_faults(self, name) {
+      identical(@rounds.row(name), old @rounds.row(name))
+    } else {
+      @rounds.row(name) is none
+    }
+  }
+
   var stopped = List<Name>()
+  spec earlier = @rounds
   stations = @rounds.all().keys()
   for done, station in stations {
     invariant every name: Name {
-      if @rounds.row(name) is not none {
-        stations[done..].has(name) or safety.is_clear_of_faults(self, name)
+      if stations[done..].has(name) or safety.is_clear_of_faults(self, name) {
+        identical(@rounds.row(name), earlier.row(name))
+      } else {
+        @rounds.row(name) is none
       }
     }
 
@@ -117,23 +128,34 @@ spec fn has_lapsed(was: Round, round: Round) -> Bool {
     and round.permit is none
 }
 
+spec fn is_after_gust(old_round: Round?, new_round: Round?) -> Bool {
+  was = old_round else return new_round is none
+  if was.permit is not none { return new_round is none }
+  if was.signatures.is_empty() { return identical(new_round, old_round) }
+  new_round is some(round) and has_lapsed(was, round)
+}
+
 // If the latest reading is a gust, every open station shuts down, and the others' signatures lapse.
 // Returns the stations that this stops.
 pub fn State.stop_if_gusting(edit self, now: Moment) -> List<Name> {
+  claim every name: Name {
+    if @wind.is_gusting() {
+      is_after_gust(old @rounds.row(name), @rounds.row(name))
+    } else {
+      identical(@rounds.row(name), old @rounds.row(name))
+    }
+  }
+
   var stopped = List<Name>()
   if not @wind.is_gusting() { return stopped }
   spec earlier = @rounds
   stations = @rounds.all().keys()
   for done, station in stations {
     invariant every name: Name {
-      if @rounds.row(name) is some(round) {
-        stations[done..].has(name) or (round.permit is none and round.signatures.is_empty())
-      }
-    }
-
-    invariant every name: Name {
-      if @rounds.row(name) is some(round) {
-        earlier.row(name) is some(was) and (identical(round, was) or has_lapsed(was, round))
+      if stations[done..].has(name) {
+        identical(@rounds.row(name), earlier.row(name))
+      } else {
+        is_after_gust(earlier.row(name), @rounds.row(name))
       }
     }
 
@@ -154,16 +176,58 @@ pub fn State.stop_if_gusting(edit self, now: Moment) -> List<Name> {
 
 // Removes the rounds whose days are over, so that setting the clock back can't revive them.
 pub fn State.forget_past_rounds(edit self, now: Moment) {
-  for station in @rounds.all().keys() {
+  claim every name: Name {
+    if old @rounds.row(name) is some(was) and now < was.day.end() {
+      identical(@rounds.row(name), old @rounds.row(name))
+    } else {
+      @rounds.row(name) is none
+    }
+  }
+
+  spec earlier = @rounds
+  stations = @rounds.all().keys()
+  for done, station in stations {
+    invariant every name: Name {
+      if stations[done..].has(name) or (earlier.row(name) is some(was) and now < was.day.end()) {
+        identical(@rounds.row(name), earlier.row(name))
+      } else {
+        @rounds.row(name) is none
+      }
+    }
+
     if @rounds.read(station, round => round.day.end() <= now) == true { @rounds.remove(station) }
   }
 }
 
+spec fn is_without(signer: Str, old_round: Round?, new_round: Round?) -> Bool {
+  was = old_round else return new_round is none
+  new_round is some(round)
+    and round.day == was.day
+    and identical(round.checks, was.checks)
+    and round.permit == was.permit
+    and not round.signatures.has(signer)
+    and every other: Text {
+      other == signer or round.signatures.get(other) == was.signatures.get(other)
+    }
+}
+
 // A token may be changed because it was stolen, so what it has signed can no longer open a station.
-pub fn State.void_signatures_of(edit self, name: Str) {
-  for station in @rounds.all().keys() {
+pub fn State.void_signatures_of(edit self, signer: Str) {
+  claim every name: Name { is_without(signer, old @rounds.row(name), @rounds.row(name)) }
+
+  spec earlier = @rounds
+  stations = @rounds.all().keys()
+  for done, station in stations {
+    invariant every name: Name {
+      if stations[done..].has(name) {
+        identical(@rounds.row(name), earlier.row(name))
+      } else {
+        is_without(signer, earlier.row(name), @rounds.row(name))
+      }
+    }
+
     var round = @rounds.get(station) else panic("its key was just listed")
-    if round.signatures.swap_remove(name) is not none { @rounds.put(station, round) }
+    if round.signatures.swap_remove(signer) is not none { @rounds.put(station, round) }
   }
 }
 
@@ -210,15 +274,33 @@ pub State is saved_state.Stored {
     )
     proved require kept_faults
 
+    kept_reports = tx.keeps_rule(
+      "a fault says who reported it, and when",
+      safety.faults_are_genuine(before, after, tx),
+    )
+    proved require kept_reports
+
     kept_marks = tx.keeps_rule(
       "people check and sign in their own names, for today",
       safety.marks_are_genuine(before, after, tx),
     )
     proved require kept_marks
 
+    kept_days = tx.keeps_rule(
+      "a round's day starts at the time that was set",
+      safety.days_start_on_time(before, after, tx.now),
+    )
+    proved require kept_days
+
+    kept_signatures = tx.keeps_rule(
+      "only a qualified supervisor signs, and only for a station that's ready",
+      safety.signatures_are_earned(before, after, tx.now),
+    )
+    proved require kept_signatures
+
     kept_permits = tx.keeps_rule(
       "a station opens only when it's ready",
-      safety.permits_are_earned(before, after, tx.now),
+      safety.permits_are_earned(before, after, tx),
     )
     proved require kept_permits
 

@@ -70,13 +70,14 @@ test "every change is recorded" {
 
 const broken_strand = Fault { at: now, by: "oli", description: "a broken strand" }
 
-// Sue and Sam are qualified, and Lea's qualification has just run out.
+// Sue, Sam and Kim are qualified, Lea's qualification has just run out, and Oli is an operator.
 fn staffed() -> State {
   var state = State {}
-  for (name, until) in [("sue", now + 1h), ("sam", now + 1h), ("lea", now)] {
+  for (name, until) in [("sue", now + 1h), ("sam", now + 1h), ("kim", now + 1h), ("lea", now)] {
     state.people.put(name, Person { ..supervisor, qualified_until: until })
   }
 
+  state.people.put("oli", Person { role: :operator, token_hash: none })
   state
 }
 
@@ -91,8 +92,28 @@ test "only a qualified supervisor clears a fault" {
   ) == "only a qualified supervisor clears a fault"
 }
 
+test "a fault says who reported it, and when" {
+  rule = "a fault says who reported it, and when"
+  var before = staffed()
+  before.faults.put(("lower", 7), broken_strand)
+  expect broken_rule(before, "oli", state => state.faults.put(("lower", 1), broken_strand)) == ""
+
+  (number, fault) = each(
+    (1, Fault { ..broken_strand, by: "sam" }),
+    (1, Fault { ..broken_strand, at: now - 1ms }),
+    (7, Fault { ..broken_strand, by: "sue", description: "a scratch" }),
+  )
+  expect broken_rule(
+    before,
+    if number == 7 { "sue" } else { "oli" },
+    state => state.faults.put(("lower", number), fault),
+  ) == rule
+}
+
+const today = Day { start: now - 8h }
+
 const ready_round = Round {
-  day: Day { start: now - 9h },
+  day: today,
   checks: Map.of_pairs([("brakes", Mark { at: now, by: "oli" })]),
   signatures: Map.of_pairs([("sue", now), ("lea", now), ("sam", now)]),
 }
@@ -137,12 +158,88 @@ test "people check and sign in their own names, for today" {
   ) == rule
 }
 
-fn broken_by_opening(before: State, first: Str, second: Str) -> Text {
-  permit = Permit { at: now, by: "oli", signers: (first, second) }
+test "a check or a signature can't be backdated" {
+  rule = "people check and sign in their own names, for today"
+  (before, earlier) = (ready_to_open(), now - 1ms)
+  signer = each("kim", "sue")
+  expect broken_rule(
+    before,
+    signer,
+    state => edit_round(edit state, round => round.signatures[signer] = earlier),
+  ) == rule
+  mark = Mark { at: earlier, by: "oli" }
+  expect broken_rule(
+    before,
+    "oli",
+    state => edit_round(edit state, round => round.checks[each("brakes", "doors")] = mark),
+  ) == rule
+}
+
+fn broken_by_starting(day: Day) -> Text {
+  var before = ready_to_open()
+  before.rounds.remove("lake")
+  broken_rule(before, "oli", state => state.rounds.put("lake", Round {
+    day,
+    checks: ready_round.checks,
+  }))
+}
+
+test "a round's day starts at the time that was set" {
+  expect broken_by_starting(today) == ""
+  expect broken_by_starting(Day { start: each(now, today.start + 1ms, today.start - 1h) })
+    == "a round's day starts at the time that was set"
+}
+
+type Flaw = unchecked | gust | settling | unsigned | yesterday
+
+fn spoil(edit state: State, flaw: Flaw) {
+  match flaw {
+    :unchecked => edit_round(edit state, round => round.checks = Map())
+    :gust => state.wind.add(Reading { at: now, speed_mps: 16 })
+    :settling => state.wind.set_policy(Policy { limit_mps: 15, calm_minutes: 2 })
+    :unsigned => edit_round(edit state, round => round.signatures = Map.of_pairs([("sue", now)]))
+    :yesterday => edit_round(edit state, round => round.day.start -= 24h)
+  }
+}
+
+fn broken_by_signing(before: State, signer: Str) -> Text {
+  broken_rule(
+    before,
+    signer,
+    state => edit_round(edit state, round => round.signatures[signer] = now),
+  )
+}
+
+test "only a qualified supervisor signs, and only for a station that's ready" {
+  rule = "only a qualified supervisor signs, and only for a station that's ready"
+  var state = ready_to_open()
+  edit_round(edit state, round => round.signatures = Map())
+  expect broken_by_signing(state, "kim") == ""
+  for other in ["lea", "oli", "administrator"] { expect broken_by_signing(state, other) == rule }
+
+  spoil(edit state, each(Flaw.unchecked, Flaw.gust, Flaw.settling))
+  expect broken_by_signing(state, "kim") == rule
+}
+
+const fair_permit = Permit { at: now, by: "oli", signers: ("sue", "sam") }
+
+fn broken_by_permit(before: State, permit: Permit) -> Text {
   broken_rule(before, "oli", state => edit_round(edit state, round => round.permit = permit))
 }
 
-type Flaw = unchecked | gust | unsigned | yesterday
+fn broken_by_opening(before: State, first: Str, second: Str) -> Text {
+  broken_by_permit(before, Permit { ..fair_permit, signers: (first, second) })
+}
+
+test "a permit says who asked for it, and when, and is never rewritten" {
+  rule = "a station opens only when it's ready"
+  var state = ready_to_open()
+  expect broken_by_permit(state, Permit { ..fair_permit, by: "sue" }) == rule
+  expect broken_by_permit(state, Permit { ..fair_permit, at: now - 1ms }) == rule
+
+  edit_round(edit state, round => round.permit = Permit { ..fair_permit, at: now - 1m })
+  expect broken_by_permit(state, fair_permit) == rule
+}
 
 test "a station opens only when it's ready" {
   rule = "a station opens only when it's ready"
@@ -152,13 +249,7 @@ test "a station opens only when it's ready" {
   expect broken_by_opening(state, "sue", "lea") == rule
     and broken_by_opening(state, "lea", "sue") == rule
 
-  match each(Flaw.all) {
-    :unchecked => edit_round(edit state, round => round.checks = Map())
-    :gust => state.wind.add(Reading { at: now, speed_mps: 16 })
-    :unsigned => edit_round(edit state, round => round.signatures = Map.of_pairs([("sue", now)]))
-    :yesterday => edit_round(edit state, round => round.day.start -= 24h)
-  }
-
+  spoil(edit state, each(Flaw.all))
   expect broken_by_opening(state, "sue", "sam") == rule
     and broken_by_opening(state, "sam", "sue") == rule
 }

@@ -7,6 +7,7 @@ import /src/access
 import /src/model/events { LayoutSet }
 import /src/model/layout { Layout }
 import /src/model/names { Name }
+import /src/safety
 import /src/state { database, State }
 
 pub fn add_routes(edit router: http.Router<Text>) {
@@ -46,20 +47,40 @@ fn set_layout(caller: Staff<Text>, request: Request, layout: Layout) -> Response
 // A station starts its round again if it no longer has the checklist and the sections that it was
 // checked for. Returns the stations that this stops.
 fn replace_layout(edit state: State, layout: Layout, now: Moment) -> List<Name> {
+  claim every name: Name {
+    if safety.is_laid_out_alike(old state.layout, layout, name) {
+      identical(state.rounds.row(name), old state.rounds.row(name))
+    } else {
+      state.rounds.row(name) is none
+    }
+  }
+
+  claim identical(state.layout.value, layout)
+
   var stopped = List<Name>()
+  spec earlier = state.rounds
   stations = state.rounds.all().keys()
   for done, name in stations {
-    invariant every kept: Name, section: Name {
-      if state.rounds.row(kept) is not none and layout.depends_on(kept, section) {
-        stations[done..].has(kept) or state.layout.depends_on(kept, section)
+    invariant every other: Name {
+      if stations[done..].has(other) or safety.is_laid_out_alike(state.layout, layout, other) {
+        identical(state.rounds.row(other), earlier.row(other))
+      } else {
+        state.rounds.row(other) is none
       }
     }
 
-    is_same = layout.stations.get(name)?.checklist == state.layout.stations.get(name)?.checklist
-      and layout.sections_behind(name) == state.layout.sections_behind(name)
-    if not is_same and state.end_round(name, now) { stopped.push(name) }
+    if not is_same_station(state.layout, layout, name) and state.end_round(name, now) {
+      stopped.push(name)
+    }
   }
 
   state.layout = Frozen.of(layout)
   stopped
+}
+
+fn is_same_station(was: Layout, layout: Layout, name: Name) -> Bool {
+  claim result == safety.is_laid_out_alike(was, layout, name)
+
+  layout.stations.get(name)?.checklist == was.stations.get(name)?.checklist
+    and layout.sections_behind(name) == was.sections_behind(name)
 }
