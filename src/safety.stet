@@ -14,7 +14,9 @@ fn may_sign(state: State, name: Str, now: Moment) -> Bool {
     and now < until
 }
 
-fn is_today(round: Round, now: Moment) -> Bool { round.day.start <= now < round.day.start + 24h }
+pub fn is_today(round: Round, now: Moment) -> Bool {
+  round.day.start <= now < round.day.start + 24h
+}
 
 pub fn has_same_setup(before: State, after: State) -> Bool {
   after.people.all_changes(before.people, (_, _, _) => false)
@@ -113,12 +115,6 @@ fn is_signed_by(state: State, round: Round, signers: (Text, Text), now: Moment) 
     and round.signatures.has(second)
     and may_sign(state, first, now)
     and may_sign(state, second, now)
-}
-
-pub fn record_only_grows(before: State, after: State, tx: Tx) -> Bool {
-  after.record.all_changes(before.record, (_, old_entry, new_entry) => {
-    old_entry is none and new_entry is some(entry) and entry.by == tx.user_id and entry.at == tx.now
-  })
 }
 
 pub fn is_recorded(before: State, after: State) -> Bool {

@@ -4,6 +4,7 @@ import time { TimeOfDay }
 import server/saved_state { Tx }
 import server/store
 import ./access
+import ./audit
 import ./model/days
 import ./model/events { Entry, Event, Remark }
 import ./model/layout { Layout }
@@ -304,11 +305,18 @@ pub State is saved_state.Stored {
     )
     proved require kept_permits
 
+    entry = audit.new_entry(before, after)
     kept_record = tx.keeps_rule(
       "the record is only added to, in the caller's name",
-      safety.record_only_grows(before, after, tx),
+      audit.record_only_grows(before, after, entry, tx),
     )
     proved require kept_record
+
+    kept_truth = tx.keeps_rule(
+      "an entry says what happened",
+      entry.map(added => audit.is_true(before, after, added)) else true,
+    )
+    proved require kept_truth
 
     kept_recorded = tx.keeps_rule("every change is recorded", safety.is_recorded(before, after))
     proved require kept_recorded

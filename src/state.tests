@@ -1,34 +1,19 @@
 // These tests break each rule in `State.rules` on purpose. The routes never do, so nothing else
 // would notice if a rule were weakened or removed.
+// audit.tests does the same for the rules about the record, and tries a fair change of each kind.
+import ./changes {
+  broken_rule, broken_strand, edit_round, fair_permit, now, ready_round, ready_to_open, staffed,
+  supervisor, today,
+}
 import ./model/days { Day }
-import ./model/events { PersonAdded }
-import ./model/layout { Station }
 import ./model/rounds { Mark, Permit }
 import ./model/wind { Policy, Reading }
 
-const now = Moment.from_seconds(1_800_000_000)
-const some_event = Event.person_added(PersonAdded { person: "sue", role: :supervisor })
-const supervisor = Person { role: :supervisor, token_hash: none }
-
-fn tx_of(user: Str) -> Tx {
-  role = if user == access.administrator_name { access.administrator_role } else { 0 }
-  saved_state.fake_tx(user, now, role)
-}
-
-// Returns the name of the rule that `user` breaks by this edit, or "" if it's allowed.
-fn broken_if_unrecorded(before: State, user: Str, make_edit: fn(edit State)) -> Text {
-  var after = copy before, tx = tx_of(user)
-  make_edit(edit after)
-  saved_state.run_rules(before, after, edit tx)
-  tx.broken_rule?.text() else ""
-}
-
-// The same, for an edit that comes with an entry in the record.
-fn broken_rule(before: State, user: Str, make_edit: fn(edit State)) -> Text {
-  broken_if_unrecorded(before, user, state => {
-    make_edit(edit state)
-    _ = state.write_down(tx_of(user), some_event)
-  })
+// Leaves the edit out of the record. That's the last rule to be tested, so breaking it means that
+// the others were kept.
+fn broken_by(before: State, user: Str, make_edit: fn(edit State)) -> Text {
+  rule = broken_rule(before, user, none, make_edit)
+  if rule == "every change is recorded" { "" } else { rule }
 }
 
 type SetupChange = people | layout | wind_policy | day_start
@@ -45,113 +30,52 @@ fn change_setup(edit state: State, change: SetupChange) {
 
 test "only the administrator changes the setup" {
   change = each(SetupChange.all)
-  expect broken_rule(State {}, "administrator", state => change_setup(edit state, change)) == ""
-  expect broken_rule(State {}, "sue", state => change_setup(edit state, change))
+  expect broken_by(State {}, "administrator", state => change_setup(edit state, change)) == ""
+  expect broken_by(State {}, "sue", state => change_setup(edit state, change))
     == "only the administrator changes the setup"
-}
-
-test "the record is only added to, in the caller's name" {
-  rule = "the record is only added to, in the caller's name"
-  var before = State {}
-  _ = before.write_down(tx_of("sam"), some_event)
-  entry = Entry { at: now, by: "sue", event: some_event }
-  expect broken_rule(before, "sue", state => state.record.remove(1)) == rule
-  expect broken_rule(before, "sue", state => state.record.put(1, entry)) == rule
-  expect broken_rule(before, "sam", state => state.record.put(9, entry)) == rule
-  expect broken_rule(before, "sue", state => state.record.put(9, Entry { ..entry, at: now - 1s }))
-    == rule
-}
-
-test "every change is recorded" {
-  change = each(SetupChange.all)
-  expect broken_if_unrecorded(State {}, "administrator", state => change_setup(edit state, change))
-    == "every change is recorded"
-}
-
-const broken_strand = Fault { at: now, by: "oli", description: "a broken strand" }
-
-// Sue, Sam and Kim are qualified, Lea's qualification has just run out, and Oli is an operator.
-fn staffed() -> State {
-  var state = State {}
-  for (name, until) in [("sue", now + 1h), ("sam", now + 1h), ("kim", now + 1h), ("lea", now)] {
-    state.people.put(name, Person { ..supervisor, qualified_until: until })
-  }
-
-  state.people.put("oli", Person { role: :operator, token_hash: none })
-  state
 }
 
 test "only a qualified supervisor clears a fault" {
   var before = staffed()
   before.faults.put(("lower", 1), broken_strand)
-  expect broken_rule(before, "sue", state => state.faults.remove(("lower", 1))) == ""
-  expect broken_rule(
-    before,
-    each("lea", "administrator"),
-    state => state.faults.remove(("lower", 1)),
-  ) == "only a qualified supervisor clears a fault"
+  expect broken_by(before, "sue", state => state.faults.remove(("lower", 1))) == ""
+  expect broken_by(before, each("lea", "administrator"), state => state.faults.remove(("lower", 1)))
+    == "only a qualified supervisor clears a fault"
 }
 
 test "a fault says who reported it, and when" {
   rule = "a fault says who reported it, and when"
   var before = staffed()
   before.faults.put(("lower", 7), broken_strand)
-  expect broken_rule(before, "oli", state => state.faults.put(("lower", 1), broken_strand)) == ""
+  expect broken_by(before, "oli", state => state.faults.put(("lower", 1), broken_strand)) == ""
 
   (number, fault) = each(
     (1, Fault { ..broken_strand, by: "sam" }),
     (1, Fault { ..broken_strand, at: now - 1ms }),
     (7, Fault { ..broken_strand, by: "sue", description: "a scratch" }),
   )
-  expect broken_rule(
+  expect broken_by(
     before,
     if number == 7 { "sue" } else { "oli" },
     state => state.faults.put(("lower", number), fault),
   ) == rule
 }
 
-const today = Day { start: now - 8h }
-
-const ready_round = Round {
-  day: today,
-  checks: Map.of_pairs([("brakes", Mark { at: now, by: "oli" })]),
-  signatures: Map.of_pairs([("sue", now), ("lea", now), ("sam", now)]),
-}
-
-fn ready_to_open() -> State {
-  var state = staffed(), line = Layout.empty()
-  line.stations["lake"] = Station {
-    sections: Set(),
-    stations: Set(),
-    checklist: Set<Name>.of(["brakes"]),
-  }
-
-  state.layout = Frozen.of(line)
-  state.wind.set_policy(Policy { limit_mps: 15, calm_minutes: 1 })
-  for at in [now - 1m, now] { state.wind.add(Reading { at, speed_mps: 3 }) }
-  state.rounds.put("lake", ready_round)
-  state
-}
-
-fn edit_round(edit state: State, change: fn(edit Round)) {
-  expect state.rounds.update("lake", change)
-}
-
 test "people check and sign in their own names, for today" {
   rule = "people check and sign in their own names, for today"
   user = each("kim", "sue")
   expected = if user == "kim" { "" } else { rule }
-  expect broken_rule(
+  expect broken_by(
     ready_to_open(),
     user,
     state => edit_round(edit state, round => round.signatures["kim"] = now),
   ) == expected
-  expect broken_rule(
+  expect broken_by(
     ready_to_open(),
     user,
     state => edit_round(edit state, round => round.checks["doors"] = Mark { at: now, by: "kim" }),
   ) == expected
-  expect broken_rule(
+  expect broken_by(
     ready_to_open(),
     user,
     state => edit_round(edit state, round => round.day.start += 1h),
@@ -162,13 +86,13 @@ test "a check or a signature can't be backdated" {
   rule = "people check and sign in their own names, for today"
   (before, earlier) = (ready_to_open(), now - 1ms)
   signer = each("kim", "sue")
-  expect broken_rule(
+  expect broken_by(
     before,
     signer,
     state => edit_round(edit state, round => round.signatures[signer] = earlier),
   ) == rule
   mark = Mark { at: earlier, by: "oli" }
-  expect broken_rule(
+  expect broken_by(
     before,
     "oli",
     state => edit_round(edit state, round => round.checks[each("brakes", "doors")] = mark),
@@ -178,7 +102,7 @@ test "a check or a signature can't be backdated" {
 fn broken_by_starting(day: Day) -> Text {
   var before = ready_to_open()
   before.rounds.remove("lake")
-  broken_rule(before, "oli", state => state.rounds.put("lake", Round {
+  broken_by(before, "oli", state => state.rounds.put("lake", Round {
     day,
     checks: ready_round.checks,
   }))
@@ -203,7 +127,7 @@ fn spoil(edit state: State, flaw: Flaw) {
 }
 
 fn broken_by_signing(before: State, signer: Str) -> Text {
-  broken_rule(
+  broken_by(
     before,
     signer,
     state => edit_round(edit state, round => round.signatures[signer] = now),
@@ -221,10 +145,8 @@ test "only a qualified supervisor signs, and only for a station that's ready" {
   expect broken_by_signing(state, "kim") == rule
 }
 
-const fair_permit = Permit { at: now, by: "oli", signers: ("sue", "sam") }
-
 fn broken_by_permit(before: State, permit: Permit) -> Text {
-  broken_rule(before, "oli", state => edit_round(edit state, round => round.permit = permit))
+  broken_by(before, "oli", state => edit_round(edit state, round => round.permit = permit))
 }
 
 fn broken_by_opening(before: State, first: Str, second: Str) -> Text {
