@@ -4,9 +4,9 @@ import ./access
 import ./model/events { Entry, Event }
 import ./model/names { Name }
 import ./model/person { Person }
-import ./model/rounds { Mark, Permit }
+import ./model/rounds { Mark, Permit, Round }
 import ./model/wind { Reading }
-import ./safety { is_today }
+import ./safety { done_before, is_today }
 import ./state { Fault, State }
 
 // Returns the entry that the change adds, if it adds one.
@@ -31,6 +31,7 @@ pub fn record_only_grows(before: State, after: State, entry: Entry?, tx: Tx) -> 
 // Whether what the entry says is so.
 pub fn is_true(before: State, after: State, entry: Entry) -> Bool {
   Entry { at, by, event } = entry
+  if not stopped_by(event).all(station => was_stopped(before, after, station, at)) { return false }
   match event {
     :person_added(added) => added.person != access.administrator_name
       and not before.people.has(added.person)
@@ -74,4 +75,97 @@ pub fn is_true(before: State, after: State, entry: Entry) -> Bool {
       and opened.until == round.day.start + 24h
     :shut_down(shutdown) => not after.rounds.has(shutdown.station)
   }
+}
+
+// The stations that an entry lists as stopped.
+pub fn stopped_by(event: Event) -> [Name] {
+  match event {
+    :layout_set(change) => change.stopped
+    :wind_policy_set(change) => change.stopped
+    :wind_logged(logged) => logged.stopped
+    :fault_reported(report) => report.stopped
+    else => []
+  }
+}
+
+// Whether the station lost today's round, or all of its signatures.
+fn was_stopped(before: State, after: State, station: Name, now: Moment) -> Bool {
+  was = before.rounds.get(station) else return false
+  if not is_today(was, now) { return false }
+  round = after.rounds.get(station) else return true
+  round.signatures.is_empty() and not was.signatures.is_empty()
+}
+
+// Whether the entry is about each thing that changed. `is_true` then holds it to the details.
+pub fn is_recorded(before: State, after: State, entry: Entry?, now: Moment) -> Bool {
+  Entry { event, .. } = entry else return is_unchanged(before, after)
+  after.people.all_changes(before.people, (name, _, _) => is_about_person(event, name))
+    and (event is :layout_set(_) or after.layout == before.layout)
+    and (event is :wind_logged(_) | :wind_policy_set(_) or after.wind == before.wind)
+    and (event is :day_start_set(_) or after.day_start == before.day_start)
+    and after.faults.all_changes(before.faults, (key, _, _) => is_about_fault(event, key))
+    and after.rounds.all_changes(before.rounds, (station, old_round, new_round) => {
+      shows_gains(event, station, old_round, new_round)
+        and shows_losses(event, station, old_round, new_round, now)
+    })
+}
+
+fn is_unchanged(before: State, after: State) -> Bool {
+  safety.has_same_setup(before, after)
+    and after.wind == before.wind
+    and after.faults.all_changes(before.faults, (_, _, _) => false)
+    and after.rounds.all_changes(before.rounds, (_, _, _) => false)
+}
+
+fn is_about_person(event: Event, name: Str) -> Bool {
+  match event {
+    :person_added(added) => added.person == name
+    :qualified(given) => given.person == name
+    :token_replaced(about) | :token_revoked(about) | :disqualified(about) => about.person == name
+    else => false
+  }
+}
+
+fn is_about_fault(event: Event, key: (Text, Int)) -> Bool {
+  match event {
+    :fault_reported(report) => report.section == key.0 and report.fault == key.1
+    :fault_cleared(repair) => repair.section == key.0 and repair.fault == key.1
+    else => false
+  }
+}
+
+// Each check, signature and permit that's new is the one in the entry.
+fn shows_gains(event: Event, station: Name, old_round: Round?, new_round: Round?) -> Bool {
+  round = new_round else return true
+  was = done_before(old_round, round)
+  round.checks.all((item, mark) => {
+    was.checks.get(item) == mark
+      or (event is :check_done(check) and check.station == station and check.item == item)
+  })
+    and ((event is :signed(signed) and signed.station == station)
+      or round.signatures.all((signer, at) => was.signatures.get(signer) == at))
+    and ((event is :opened(opened) and opened.station == station)
+      or round.permit is none
+      or round.permit == was.permit)
+}
+
+// A station loses nothing that counts today, unless the entry stops it or changes a signer's token.
+fn shows_losses(
+  event: Event,
+  station: Name,
+  old_round: Round?,
+  new_round: Round?,
+  now: Moment,
+) -> Bool {
+  was = old_round else return true
+  if not is_today(was, now) or stopped_by(event).has(station) { return true }
+  if event is :shut_down(shutdown) and shutdown.station == station { return true }
+  new_round is some(round)
+    and round.day == was.day
+    and (was.permit is none or round.permit is not none)
+    and was.checks.all((item, _) => round.checks.has(item))
+    and was.signatures.all((signer, _) => {
+      round.signatures.has(signer)
+        or (event is :token_replaced(about) | :token_revoked(about) and about.person == signer)
+    })
 }

@@ -178,3 +178,53 @@ test "the record is only added to, in the caller's name" {
     expect broken_rule(before, "sue", none, state => _ = state.write_down(tx, event)) == rule
   }
 }
+
+fn Deed.is_about_kim(self) -> Bool {
+  self is :replace_token | :revoke_token | :qualify | :disqualify
+}
+
+test "no change slips in under the entry for another" {
+  (shown, hidden) = (each(Deed.all), each(Deed.all))
+  if shown == hidden or shown.by != hidden.by { return }
+
+  // After the first of these, the second has nothing left to change.
+  if (shown, hidden) is (:revoke_token, :disqualify) | (:shut_down, :open) { return }
+
+  is_same_row =
+    (shown.is_about_kim() and hidden.is_about_kim()) or (shown, hidden) is (:open, :shut_down)
+  expect broken_rule(at_first(), shown.by, shown.event(), state => {
+    shown.do(edit state)
+    hidden.do(edit state)
+  }) == if is_same_row { untrue } else { "every change is recorded" }
+}
+
+fn broken_by_gust(before: State, stopped: List<Name>, make_edit: fn(edit State)) -> Text {
+  gust = WindLogged { speed_mps: 16, gust: true, stopped }
+  broken_rule(before, "oli", Event.wind_logged(gust), state => {
+    state.wind.add(Reading { at: now, speed_mps: 16 })
+    make_edit(edit state)
+  })
+}
+
+fn lapse(edit state: State) { edit_round(edit state, round => round.signatures = Map()) }
+
+test "an entry lists just the stations that it stopped" {
+  expect broken_by_gust(at_first(), ["lake"], lapse) == ""
+  expect broken_by_gust(at_first(), [], lapse) == "every change is recorded"
+  expect broken_by_gust(at_first(), ["lake", "peak"], lapse) == untrue
+  expect broken_by_gust(at_first(), ["lake"], _ => {}) == untrue
+}
+
+type Loss = check | signature | round
+
+test "nothing that a station has done today goes missing without an entry that says so" {
+  loss = each(Loss.all)
+  expect broken_rule(at_first(), "oli", Deed.check.event(), state => {
+    Deed.check.do(edit state)
+    match loss {
+      :check => edit_round(edit state, round => round.checks = Map())
+      :signature => edit_round(edit state, round => _ = round.signatures.swap_remove("sam"))
+      :round => state.rounds.remove("lake")
+    }
+  }) == "every change is recorded"
+}

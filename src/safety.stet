@@ -51,7 +51,7 @@ pub fn days_start_on_time(before: State, after: State, now: Moment) -> Bool {
 }
 
 // What had been done on this round's day, before the change.
-fn done_before(old_round: Round?, round: Round) -> Round {
+pub fn done_before(old_round: Round?, round: Round) -> Round {
   if old_round is some(was) and was.day == round.day { was } else { Round { day: round.day } }
 }
 
@@ -115,14 +115,6 @@ fn is_signed_by(state: State, round: Round, signers: (Text, Text), now: Moment) 
     and round.signatures.has(second)
     and may_sign(state, first, now)
     and may_sign(state, second, now)
-}
-
-pub fn is_recorded(before: State, after: State) -> Bool {
-  is_unchanged = has_same_setup(before, after)
-    and after.wind == before.wind
-    and after.faults.all_changes(before.faults, (_, _, _) => false)
-    and after.rounds.all_changes(before.rounds, (_, _, _) => false)
-  is_unchanged or (after.entry_count > before.entry_count and after.record.has(after.entry_count))
 }
 
 // A station that a fault blocks has no permit, no signatures and no checks.

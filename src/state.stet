@@ -94,6 +94,11 @@ pub fn State.end_round(edit self, station: Name, now: Moment) -> Bool {
   was_current
 }
 
+// Whether ending this round would void anything.
+pub spec fn is_current(old_round: Round?, now: Moment) -> Bool {
+  old_round is some(was) and was.day.includes(now)
+}
+
 // Ends the round of each station that a fault blocks, and returns those that this stops.
 pub fn State.stop_blocked_stations(edit self, now: Moment) -> List<Name> {
   claim every name: Name {
@@ -104,10 +109,18 @@ pub fn State.stop_blocked_stations(edit self, now: Moment) -> List<Name> {
     }
   }
 
+  claim every name: Name {
+    result.has(name) == (is_current(old @rounds.row(name), now) and @rounds.row(name) is none)
+  }
+
   var stopped = List<Name>()
   spec earlier = @rounds
   stations = @rounds.all().keys()
   for done, station in stations {
+    invariant every name: Name {
+      stopped.has(name) == (is_current(earlier.row(name), now) and @rounds.row(name) is none)
+    }
+
     invariant every name: Name {
       if stations[done..].has(name) or safety.is_clear_of_faults(self, name) {
         identical(@rounds.row(name), earlier.row(name))
@@ -136,6 +149,12 @@ spec fn is_after_gust(old_round: Round?, new_round: Round?) -> Bool {
   new_round is some(round) and has_lapsed(was, round)
 }
 
+spec fn is_hit_by_gust(old_round: Round?, now: Moment) -> Bool {
+  old_round is some(was)
+    and was.day.includes(now)
+    and (was.permit is not none or not was.signatures.is_empty())
+}
+
 // If the latest reading is a gust, every open station shuts down, and the others' signatures lapse.
 // Returns the stations that this stops.
 pub fn State.stop_if_gusting(edit self, now: Moment) -> List<Name> {
@@ -147,11 +166,20 @@ pub fn State.stop_if_gusting(edit self, now: Moment) -> List<Name> {
     }
   }
 
+  claim every name: Name {
+    result.has(name) == (@wind.is_gusting() and is_hit_by_gust(old @rounds.row(name), now))
+  }
+
   var stopped = List<Name>()
   if not @wind.is_gusting() { return stopped }
   spec earlier = @rounds
   stations = @rounds.all().keys()
   for done, station in stations {
+    invariant every name: Name {
+      stopped.has(name)
+        == (not stations[done..].has(name) and is_hit_by_gust(earlier.row(name), now))
+    }
+
     invariant every name: Name {
       if stations[done..].has(name) {
         identical(@rounds.row(name), earlier.row(name))
@@ -318,7 +346,8 @@ pub State is saved_state.Stored {
     )
     proved require kept_truth
 
-    kept_recorded = tx.keeps_rule("every change is recorded", safety.is_recorded(before, after))
+    kept_recorded =
+      tx.keeps_rule("every change is recorded", audit.is_recorded(before, after, entry, tx.now))
     proved require kept_recorded
 
     // These are about rows that a change may not touch, so they're proved but never run.

@@ -8,7 +8,7 @@ import /src/model/events { LayoutSet }
 import /src/model/layout { Layout }
 import /src/model/names { Name }
 import /src/safety
-import /src/state { database, State }
+import /src/state { database, is_current, State }
 
 pub fn add_routes(edit router: http.Router<Text>) {
   router.read("GET /layout", show_layout)
@@ -55,12 +55,22 @@ fn replace_layout(edit state: State, layout: Layout, now: Moment) -> List<Name> 
     }
   }
 
+  claim every name: Name {
+    result.has(name)
+      == (is_current(old state.rounds.row(name), now) and state.rounds.row(name) is none)
+  }
+
   claim identical(state.layout.value, layout)
 
   var stopped = List<Name>()
   spec earlier = state.rounds
   stations = state.rounds.all().keys()
   for done, name in stations {
+    invariant every other: Name {
+      stopped.has(other)
+        == (is_current(earlier.row(other), now) and state.rounds.row(other) is none)
+    }
+
     invariant every other: Name {
       if stations[done..].has(other) or safety.is_laid_out_alike(state.layout, layout, other) {
         identical(state.rounds.row(other), earlier.row(other))
