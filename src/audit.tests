@@ -150,12 +150,14 @@ test "a reading is counted as it's recorded, and at that time" {
   ) == untrue
 }
 
-test "a shutdown leaves no checks, signatures or permit" {
-  var before = at_first()
-  Deed.open.do(edit before)
-  left = Round { day: today, checks: ready_round.checks }
-  expect broken_rule(before, "oli", Deed.shut_down.event(), state => state.rounds.put("lake", left))
-    == untrue
+test "a shutdown leaves no checks or signatures, even at a station that was closed" {
+  left = each(Round { ..ready_round, signatures: Map() }, Round { ..ready_round, checks: Map() })
+  expect broken_rule(
+    at_first(),
+    "oli",
+    Deed.shut_down.event(),
+    state => state.rounds.put("lake", left),
+  ) == untrue
 }
 
 test "the record is only added to, in the caller's name" {
@@ -227,4 +229,12 @@ test "nothing that a station has done today goes missing without an entry that s
       :round => state.rounds.remove("lake")
     }
   }) == "every change is recorded"
+}
+
+test "only the crew works on the line" {
+  deed = each(Deed.all.filter(deed => deed.by == "oli"))
+  var before = at_first()
+  before.people.remove("oli")
+  expect broken_rule(before, "oli", deed.event(), state => deed.do(edit state))
+    == "only the crew works on the line"
 }

@@ -2,6 +2,7 @@
 // call `State.obstacles` or the other helpers that the routes use, so that one slip can't be in
 // both.
 import server/saved_state { Tx }
+import ./model/events { Entry }
 import ./model/layout { Layout }
 import ./model/names { Name }
 import ./model/rounds { Round }
@@ -115,6 +116,49 @@ fn is_signed_by(state: State, round: Round, signers: (Text, Text), now: Moment) 
     and round.signatures.has(second)
     and may_sign(state, first, now)
     and may_sign(state, second, now)
+}
+
+// A station that closes starts again from nothing, whatever closed it. So by `gusts_close`, a gust
+// voids an open station's checks.
+pub fn closing_ends_round(before: State, after: State) -> Bool {
+  after.rounds.all_changes(before.rounds, (_, old_round, new_round) => {
+    round = new_round else return true
+    done_before(old_round, round).permit is none or round.permit is not none
+  })
+}
+
+// Once a person's token is replaced or revoked, no station has their signature.
+pub fn new_tokens_void_signatures(before: State, after: State) -> Bool {
+  after.people.all_changes(before.people, (name, old_person, new_person) => {
+    was = old_person else return true
+    was.token_hash == new_person?.token_hash
+      or after.rounds.all().values().all(round => not round.signatures.has(name))
+  })
+}
+
+// Only the crew works on the line. Who else may do what is in the rules for the setup, for
+// signatures and for clearing faults.
+pub fn only_crew_works(before: State, entry: Entry?, tx: Tx) -> Bool {
+  Entry { event, .. } = entry else return true
+  is_work =
+    event is :wind_logged(_) | :fault_reported(_) | :check_done(_) | :opened(_) | :shut_down(_)
+  not is_work or before.people.has(tx.user_id)
+}
+
+// A station keeps its round only if it still has the checklist and the sections that it had.
+pub spec fn rounds_suit_layout(before: State, after: State) -> Bool {
+  every station: Name {
+    if after.rounds.row(station) is not none {
+      is_laid_out_alike(before.layout, after.layout, station)
+    }
+  }
+}
+
+// A fault stays on the line until it's cleared, so a new layout can't drop its section.
+pub spec fn faults_are_on_line(state: State) -> Bool {
+  every section: Name, fault: Int {
+    if state.faults.row((section, fault)) is not none { state.layout.sections.has(section) }
+  }
 }
 
 // A station that a fault blocks has no permit, no signatures and no checks.

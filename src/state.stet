@@ -269,6 +269,7 @@ pub fn State.write_down(edit self, tx: Tx, take event: Event) -> Int {
 
 pub proof fn a_new_line_is_safe() {
   claim safety.faults_block(State {}) and safety.gusts_close(State {})
+  claim safety.faults_are_on_line(State {})
 }
 
 pub State is saved_state.Stored {
@@ -333,12 +334,26 @@ pub State is saved_state.Stored {
     )
     proved require kept_permits
 
+    kept_closing =
+      tx.keeps_rule("a station that closes starts again", safety.closing_ends_round(before, after))
+    proved require kept_closing
+
+    kept_tokens = tx.keeps_rule(
+      "a changed token voids its signatures",
+      safety.new_tokens_void_signatures(before, after),
+    )
+    proved require kept_tokens
+
     entry = audit.new_entry(before, after)
     kept_record = tx.keeps_rule(
       "the record is only added to, in the caller's name",
       audit.record_only_grows(before, after, entry, tx),
     )
     proved require kept_record
+
+    kept_crew =
+      tx.keeps_rule("only the crew works on the line", safety.only_crew_works(before, entry, tx))
+    proved require kept_crew
 
     kept_truth = tx.keeps_rule(
       "an entry says what happened",
@@ -354,6 +369,8 @@ pub State is saved_state.Stored {
     if not tx.skips_proof {
       proved require if safety.faults_block(before) { safety.faults_block(after) }
       proved require if safety.gusts_close(before) { safety.gusts_close(after) }
+      proved require if safety.faults_are_on_line(before) { safety.faults_are_on_line(after) }
+      proved require safety.rounds_suit_layout(before, after)
     }
   }
 }

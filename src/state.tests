@@ -175,3 +175,21 @@ test "a station opens only when it's ready" {
   expect broken_by_opening(state, "sue", "sam") == rule
     and broken_by_opening(state, "sam", "sue") == rule
 }
+
+test "a station that closes starts again" {
+  var before = ready_to_open()
+  edit_round(edit before, round => round.permit = fair_permit)
+  expect broken_by(before, "oli", state => state.rounds.remove("lake")) == ""
+
+  left = Round { day: today, checks: ready_round.checks }
+  expect broken_by(before, "oli", state => state.rounds.put("lake", left))
+    == "a station that closes starts again"
+}
+
+test "a changed token voids its signatures" {
+  (token_hash, voided) = (each(some("new"), none), each("sue", "sam"))
+  expect broken_by(ready_to_open(), "administrator", state => {
+    expect state.people.update("sue", sue => sue.token_hash = token_hash)
+    state.void_signatures_of(voided)
+  }) == if voided == "sue" { "" } else { "a changed token voids its signatures" }
+}
