@@ -5,7 +5,7 @@ import ./model/events { Entry, Event }
 import ./model/names { Name }
 import ./model/person { Person }
 import ./model/rounds { Mark, Permit, Round }
-import ./model/wind { Reading }
+import ./model/wind { Policy, Reading, Wind }
 import ./safety { done_before, is_today }
 import ./state { Fault, State }
 
@@ -49,17 +49,11 @@ pub fn is_true(before: State, after: State, entry: Entry) -> Bool {
       and after.people.get(about.person) == Person { ..was, qualified_until: none }
     :layout_set(change) => after.layout.value == change.layout
     :day_start_set(change) => after.day_start == change.starts_at_utc
-    :wind_policy_set(change) => {
-      var expected = before.wind
-      expected.set_policy(change.policy)
-      after.wind == expected
-    }
-    :wind_logged(logged) => {
-      var expected = before.wind
-      expected.add(Reading { at, speed_mps: logged.speed_mps })
-      is_over = before.wind.policy is some(policy) and logged.speed_mps > policy.limit_mps
-      after.wind == expected and logged.gust == is_over
-    }
+    :wind_policy_set(change) => after.wind == with_policy(before.wind, change.policy)
+    :wind_logged(logged) => after.wind
+        == with_reading(before.wind, Reading { at, speed_mps: logged.speed_mps })
+      and logged.gust
+        == (before.wind.policy is some(policy) and logged.speed_mps > policy.limit_mps)
     :fault_reported(report) => report.fault == after.entry_count
       and before.layout.sections.has(report.section)
       and after.faults.get((report.section, report.fault))
@@ -75,6 +69,16 @@ pub fn is_true(before: State, after: State, entry: Entry) -> Bool {
       and opened.until == round.day.start + 24h
     :shut_down(shutdown) => not after.rounds.has(shutdown.station)
   }
+}
+
+pub fn with_reading(take wind: Wind, reading: Reading) -> Wind {
+  wind.add(reading)
+  wind
+}
+
+pub fn with_policy(take wind: Wind, policy: Policy) -> Wind {
+  wind.set_policy(policy)
+  wind
 }
 
 // The stations that an entry lists as stopped.

@@ -5,6 +5,7 @@ import server/saved_state { Tx }
 import server/store
 import ./access
 import ./audit
+import ./history
 import ./model/days
 import ./model/events { Entry, Event, Remark }
 import ./model/layout { Layout }
@@ -269,7 +270,7 @@ pub fn State.write_down(edit self, tx: Tx, take event: Event) -> Int {
 
 pub proof fn a_new_line_is_safe() {
   claim safety.faults_block(State {}) and safety.gusts_close(State {})
-  claim safety.faults_are_on_line(State {})
+  claim safety.faults_are_on_line(State {}) and history.wind_matches_record(State {})
 }
 
 pub State is saved_state.Stored {
@@ -371,6 +372,15 @@ pub State is saved_state.Stored {
       proved require if safety.gusts_close(before) { safety.gusts_close(after) }
       proved require if safety.faults_are_on_line(before) { safety.faults_are_on_line(after) }
       proved require safety.rounds_suit_layout(before, after)
+
+      proof history.wind_still_matches(before, after, entry)
+      proved require if history.wind_matches_record(before) { history.wind_matches_record(after) }
+
+      proof history.calm_is_on_record(before, tx.now)
+      proved require if history.wind_matches_record(before)
+          and entry?.event is some(:signed(_) | :opened(_)) {
+        history.record_shows_calm(before, tx.now)
+      }
     }
   }
 }

@@ -43,9 +43,9 @@ fn Wind.is_fresh(self, now: Moment) -> Bool {
 
 pub fn Wind.condition(self, now: Moment) -> Condition {
   // It's calm only if the readings that were taken show it.
-  claim every history: List<Reading> {
-    if result is :calm and @sums_up(history) {
-      @policy is some(policy) and shows_calm(history, policy, now)
+  claim every history: History {
+    if result is :calm and @sums_up(history.readings) {
+      @policy is some(policy) and shows_calm(history.readings, policy, now)
     }
   }
 
@@ -64,8 +64,8 @@ pub fn Wind.condition(self, now: Moment) -> Condition {
 }
 
 pub fn Wind.add(edit self, reading: Reading) {
-  claim every history: List<Reading> {
-    if (old self).sums_up(history) { @sums_up(history + [reading]) }
+  claim every history: History {
+    if (old self).sums_up(history.readings) { @sums_up(history.readings + [reading]) }
   }
 
   claim @policy == old @policy and @latest == reading
@@ -82,8 +82,8 @@ pub fn Wind.add(edit self, reading: Reading) {
 
 // A lower limit restarts the count, since the readings so far were judged by the higher one.
 pub fn Wind.set_policy(edit self, policy: Policy) {
-  claim every history: List<Reading> {
-    if (old self).sums_up(history) { @sums_up(history) }
+  claim every history: History {
+    if (old self).sums_up(history.readings) { @sums_up(history.readings) }
   }
 
   claim @policy == policy
@@ -95,6 +95,9 @@ pub fn Wind.set_policy(edit self, policy: Policy) {
 // ## What the claims mean
 // `history` is every reading ever taken, in the order that they were logged.
 
+// Unlike a List in code, this can be of any length, as the record can.
+pub spec data History { readings: List<Reading> }
+
 // No reading from `start` on is over the limit, and none comes over ten minutes after the one
 // before.
 spec fn is_calm_from(history: [Reading], start: Int, limit: Speed) -> Bool {
@@ -103,14 +106,14 @@ spec fn is_calm_from(history: [Reading], start: Int, limit: Speed) -> Bool {
     and every i in start + 1..history.size { 0s <= history[i].at - history[i - 1].at <= 10m }
 }
 
-spec fn shows_calm(history: [Reading], policy: Policy, now: Moment) -> Bool {
+pub spec fn shows_calm(history: [Reading], policy: Policy, now: Moment) -> Bool {
   history.last() is some(latest) and 0s <= now - latest.at <= 10m and any start in 0..history.size {
     is_calm_from(history, start, policy.limit_mps)
       and latest.at - history[start].at >= 1m * policy.calm_minutes
   }
 }
 
-spec fn Wind.sums_up(self, history: [Reading]) -> Bool {
+pub spec fn Wind.sums_up(self, history: [Reading]) -> Bool {
   @latest == history.last()
     and if @calm_since is some(since) {
       @policy is some(policy) and any start in 0..history.size {
