@@ -1,9 +1,30 @@
 // What the whole record shows, and why the stored data can be trusted to sum it up. None of this
 // runs. `State.rules` has every change keep it true, given the rules for its one entry.
 import ./audit
-import ./model/events { Entry }
+import ./model/events { Entry, Event }
+import ./model/layout { Layout }
+import ./model/names { Name }
+import ./model/rounds { Round }
 import ./model/wind { History, Policy, Reading, shows_calm }
+import ./safety
 import ./state { State }
+
+spec fn entry_at(state: State, number: Int) -> Entry? {
+  if 1 <= number <= state.entry_count { state.record.row(number) } else { none }
+}
+
+// The record is as it was, but for this entry at its end.
+spec fn adds(before: State, after: State, entry: Entry?) -> Bool {
+  after.entry_count == before.entry_count + (if entry is none { 0 } else { 1 })
+    and (entry is none or identical(after.record.row(after.entry_count), entry))
+    and every number: Int {
+      if number <= before.entry_count {
+        identical(after.record.row(number), before.record.row(number))
+      }
+    }
+}
+
+// ## The wind
 
 // The readings in the first `count` entries.
 spec fn readings_in(state: State, count: Int) -> [Reading] {
@@ -23,10 +44,6 @@ spec fn policy_in(state: State, count: Int) -> Policy? {
   policy_in(state, count - 1)
 }
 
-spec fn entry_at(state: State, number: Int) -> Entry? {
-  if 1 <= number <= state.entry_count { state.record.row(number) } else { none }
-}
-
 spec fn history_of(state: State) -> History {
   History { readings: readings_in(state, state.entry_count) }
 }
@@ -43,19 +60,8 @@ pub spec fn record_shows_calm(state: State, now: Moment) -> Bool {
     and shows_calm(history_of(state).readings, policy, now)
 }
 
-// The record is as it was, but for this entry at its end.
-pub spec fn adds(before: State, after: State, entry: Entry?) -> Bool {
-  after.entry_count == before.entry_count + (if entry is none { 0 } else { 1 })
-    and (entry is none or identical(after.record.row(after.entry_count), entry))
-    and every number: Int {
-      if number <= before.entry_count {
-        identical(after.record.row(number), before.record.row(number))
-      }
-    }
-}
-
 // The wind has taken in this entry, and nothing else.
-pub spec fn wind_follows(before: State, after: State, entry: Entry?) -> Bool {
+spec fn wind_follows(before: State, after: State, entry: Entry?) -> Bool {
   added = entry else return after.wind == before.wind
   match added.event {
     :wind_logged(logged) => after.wind
@@ -86,5 +92,97 @@ pub proof fn wind_still_matches(before: State, after: State, entry: Entry?) {
 pub proof fn calm_is_on_record(state: State, now: Moment) {
   claim if wind_matches_record(state) and state.wind.condition(now) is :calm {
     record_shows_calm(state, now)
+  }
+}
+
+// ## Openings
+
+// The station's latest opening in the first `count` entries, unless a later one should close it.
+spec fn opening_in(state: State, station: Name, count: Int) -> Entry? {
+  if count <= 0 { return none }
+  entry = try entry_at(state, count)
+  if entry.event is :opened(opened) and opened.station == station { return entry }
+  if closes(entry.event, state.layout, station) { return none }
+  opening_in(state, station, count - 1)
+}
+
+spec fn closes(event: Event, layout: Layout, station: Name) -> Bool {
+  audit.stopped_by(event).has(station) or match event {
+    :shut_down(shutdown) => shutdown.station == station
+    :wind_logged(logged) => logged.gust
+    :fault_reported(report) => layout.depends_on(station, report.section)
+    else => false
+  }
+}
+
+// Whether this entry gave the round its permit, on the round's own day.
+spec fn gave_permit(entry: Entry?, station: Name, round: Round) -> Bool {
+  entry is some(given)
+    and given.event is :opened(opened)
+    and opened.station == station
+    and round.permit is some(permit)
+    and permit.at == given.at
+    and permit.by == given.by
+    and permit.signers == opened.signers
+    and round.day.start <= given.at
+    and opened.until == round.day.start + 24h
+}
+
+pub spec fn permits_match_record(state: State) -> Bool {
+  state.entry_count >= 0 and every station: Name {
+    if state.rounds.row(station) is some(round) and round.permit is not none {
+      gave_permit(opening_in(state, station, state.entry_count), station, round)
+    }
+  }
+}
+
+// Whether the record has an opening of the station, with nothing since that should close it, and
+// whose time hasn't run out. That's a day at most.
+pub spec fn record_shows_open(state: State, station: Name, now: Moment) -> Bool {
+  opening_in(state, station, state.entry_count) is some(entry)
+    and entry.event is :opened(opened)
+    and now < opened.until <= entry.at + 24h
+}
+
+// The station's permit is given by this entry, or was there before and the entry doesn't bear on
+// it.
+spec fn permit_follows(before: State, after: State, entry: Entry?, station: Name) -> Bool {
+  round = after.rounds.row(station) else return true
+  if round.permit is none or gave_permit(entry, station, round) { return true }
+  before.rounds.row(station) is some(was)
+    and was.permit == round.permit
+    and was.day == round.day
+    and safety.is_laid_out_alike(before.layout, after.layout, station)
+    and if entry is some(added) {
+      not closes(added.event, after.layout, station)
+        and not (added.event is :opened(opened) and opened.station == station)
+    }
+}
+
+proof fn past_openings_stay(before: State, after: State, entry: Entry?, station: Name, count: Int) {
+  require adds(before, after, entry) and count <= before.entry_count
+  require safety.is_laid_out_alike(before.layout, after.layout, station)
+  claim identical(opening_in(after, station, count), opening_in(before, station, count))
+
+  if count > 0 { past_openings_stay(before, after, entry, station, count - 1) }
+}
+
+pub proof fn permits_still_match(before: State, after: State, entry: Entry?) {
+  claim if permits_match_record(before)
+      and adds(before, after, entry)
+      and (every station: Name { permit_follows(before, after, entry, station) }) {
+    permits_match_record(after)
+  }
+
+  if not adds(before, after, entry) { return }
+  prove every station: Name {
+    if safety.is_laid_out_alike(before.layout, after.layout, station) {
+      identical(
+        opening_in(after, station, before.entry_count),
+        opening_in(before, station, before.entry_count),
+      )
+    }
+  } by {
+    past_openings_stay(before, after, entry, station, before.entry_count)
   }
 }

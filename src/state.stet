@@ -270,7 +270,8 @@ pub fn State.write_down(edit self, tx: Tx, take event: Event) -> Int {
 
 pub proof fn a_new_line_is_safe() {
   claim safety.faults_block(State {}) and safety.gusts_close(State {})
-  claim safety.faults_are_on_line(State {}) and history.wind_matches_record(State {})
+  claim safety.faults_are_on_line(State {})
+  claim history.wind_matches_record(State {}) and history.permits_match_record(State {})
 }
 
 pub State is saved_state.Stored {
@@ -375,6 +376,9 @@ pub State is saved_state.Stored {
 
       proof history.wind_still_matches(before, after, entry)
       proved require if history.wind_matches_record(before) { history.wind_matches_record(after) }
+
+      proof history.permits_still_match(before, after, entry)
+      proved require if history.permits_match_record(before) { history.permits_match_record(after) }
 
       proof history.calm_is_on_record(before, tx.now)
       proved require if history.wind_matches_record(before)

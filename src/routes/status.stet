@@ -2,10 +2,13 @@
 import error
 import json { Json }
 import server/http { Request, SignedIn }
+import server/saved_state
 import server/verbs { Verbs }
+import /src/history
 import /src/model/names { Name }
 import /src/model/rounds { Mark, Obstacle }
 import /src/model/wind { Condition }
+import /src/safety
 import /src/state { database, State }
 
 pub fn add_routes(edit router: http.Router<Text>) {
@@ -31,7 +34,36 @@ pub data Status {
 
 pub Status is Json { writes_null = true }
 
+// Whether the status says `open`, and shows a permit, just when the station has one for today.
+spec fn is_accurate(status: Status, state: State, name: Name, now: Moment) -> Bool {
+  status.station == name
+    and if state.rounds.row(name) is some(round)
+        and round.permit is some(permit)
+        and round.day.start <= now < round.day.start + 24h {
+          status.open
+            and status.permit == PermitView {
+              at: permit.at,
+              by: permit.by,
+              signers: permit.signers,
+              until: round.day.start + 24h,
+            }
+        } else {
+          not status.open and status.permit is none
+        }
+}
+
 pub fn status_of(state: State, name: Name, now: Moment) -> Status {
+  claim succeeds == state.layout.stations.has(name)
+  claim if succeeds { is_accurate(result, state, name, now) }
+
+  // The crew is never told "open" behind a fault, in a gust, or once the opening has been undone or
+  // has run out. `State.rules` keeps each of the three conditions true.
+  claim if succeeds and result.open {
+    (if safety.faults_block(state) { safety.is_clear_of_faults(state, name) })
+      and (if safety.gusts_close(state) { result.wind is not :gust })
+      and (if history.permits_match_record(state) { history.record_shows_open(state, name, now) })
+  }
+
   station = error.found(state.layout.stations.get(name))
   round = state.current_round(name, now)
   Status {
@@ -62,6 +94,17 @@ data Statuses is Json { stations: List<Status> }
 
 // The clock is read after the state, so that nothing in the state is from the future.
 fn list_stations(_: SignedIn<Text>, request: Request) -> Statuses {
+  claim if succeeds {
+    any saved_state.Database<State>.state(_) returned state {
+      any Clock.now() returned now {
+        result.stations.size == state.layout.stations.size
+          and every i, name in state.layout.stations.keys() {
+            is_accurate(result.stations[i], state, name, now)
+          }
+      }
+    }
+  }
+
   (state, now) = (database.state(), Clock.now())
   request.compute(() => Statuses {
     stations: state.layout.stations.keys().map(name => status_of(state, name, now)),
@@ -69,6 +112,12 @@ fn list_stations(_: SignedIn<Text>, request: Request) -> Statuses {
 }
 
 fn show_station(_: SignedIn<Text>, station: Name) -> Status {
+  claim if succeeds {
+    any saved_state.Database<State>.state(_) returned state {
+      any Clock.now() returned now { is_accurate(result, state, station, now) }
+    }
+  }
+
   (state, now) = (database.state(), Clock.now())
   status_of(state, station, now)
 }
