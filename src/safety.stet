@@ -118,6 +118,14 @@ fn is_signed_by(state: State, round: Round, signers: (Text, Text), now: Moment) 
     and may_sign(state, second, now)
 }
 
+// Whether a station that's closed has all that it needs to open.
+pub spec fn may_open(state: State, station: Name, now: Moment) -> Bool {
+  state.rounds.row(station) is some(round)
+    and is_clear_of_faults(state, station)
+    and is_ready(state, station, round, now)
+    and any first: Text, second: Text { is_signed_by(state, round, (first, second), now) }
+}
+
 // A station that closes starts again from nothing, whatever closed it. So by `gusts_close`, a gust
 // voids an open station's checks.
 pub fn closing_ends_round(before: State, after: State) -> Bool {

@@ -4,14 +4,16 @@ import json { Json }
 import time { TimeOfDay }
 import server/http { Request, Response, SignedIn, Staff }
 import server/rules
+import server/saved_state { Tx }
 import server/verbs { Verbs }
 import ./record { confirm }
-import ./status { status_of }
+import ./status { Status, status_of }
 import /src/access
 import /src/model/events { CheckDone, DayStartSet, Opened, Remark, ShutDown, Signed }
 import /src/model/names { Name }
 import /src/model/rounds { Mark, Obstacle, Permit }
-import /src/state { database }
+import /src/safety
+import /src/state { database, State }
 
 pub fn add_routes(edit router: http.Router<Text>) {
   router.read("GET /day", show_day_start)
@@ -97,22 +99,32 @@ fn sign(caller: SignedIn<Text>, request: Request, station: Name) -> Response {
 fn open(caller: SignedIn<Text>, request: Request, station: Name) -> Response {
   database.write(request, rules.caller(caller).ignore_idempotency_key(), (state, tx) => {
     access.check_crew(state, tx)
-    var round = state.current_round(station, tx.now)
-    if round.permit is none {
-      if state.obstacles(station, tx.now).first() is some(obstacle) { fail refusal(obstacle) }
-      [first, second, ..] = state.qualified_signers(round, tx.now) else panic("there's no obstacle")
-      round.permit = Permit { at: tx.now, by: tx.user_id, signers: (first, second) }
-      _ = state.write_down(tx, :opened(Opened {
-        station,
-        signers: (first, second),
-        until: round.day.end(),
-      }))
-
-      state.rounds.put(station, round)
-    }
-
-    http.json_of(200, status_of(state, station, tx.now))
+    http.json_of(200, open_station(edit state, tx, station))
   })
+}
+
+fn open_station(edit state: State, tx: Tx, station: Name) -> Status {
+  // The rules would be kept if no station ever opened, so this says that one that's ready does.
+  claim if safety.may_open(old state, station, tx.now) { succeeds }
+  claim if succeeds {
+    result.open and status.is_accurate(result, state, station, tx.now)
+  }
+
+  var round = state.current_round(station, tx.now)
+  if round.permit is none {
+    if state.obstacles(station, tx.now).first() is some(obstacle) { fail refusal(obstacle) }
+    [first, second, ..] = state.qualified_signers(round, tx.now) else panic("there's no obstacle")
+    round.permit = Permit { at: tx.now, by: tx.user_id, signers: (first, second) }
+    _ = state.write_down(tx, :opened(Opened {
+      station,
+      signers: (first, second),
+      until: round.day.end(),
+    }))
+
+    state.rounds.put(station, round)
+  }
+
+  status_of(state, station, tx.now)
 }
 
 data Shutdown is Json { reason: Remark }

@@ -35,7 +35,7 @@ pub data Status {
 pub Status is Json { writes_null = true }
 
 // Whether the status says `open`, and shows a permit, just when the station has one for today.
-spec fn is_accurate(status: Status, state: State, name: Name, now: Moment) -> Bool {
+pub spec fn is_accurate(status: Status, state: State, name: Name, now: Moment) -> Bool {
   status.station == name
     and if state.rounds.row(name) is some(round)
         and round.permit is some(permit)
