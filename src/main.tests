@@ -119,3 +119,12 @@ test "a fault, a gust or a shutdown is saved even when the disk is full" {
     expect stop_the_peak(crew, stop).status() == 201 and not is_open("peak")
   })
 }
+
+test "a lower limit that makes the latest reading a gust is saved even when the disk is full" {
+  with_server(() => {
+    oli = set_up_open(["peak"]).oli
+    main_host().edit_disk(disk => disk.free_bytes = 0)
+    expect log_wind(oli, 3).status() == 507
+    expect set_wind_limit(2).status() == 201 and not is_open("peak")
+  })
+}
