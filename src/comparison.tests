@@ -1,125 +1,170 @@
-// Runs generated steps on the server and on a slow, plain model, and compares them. The model is
-// written from SPEC.md and NOTES.md. It keeps only a diary, and reads that back to answer anything.
-import server/scenarios { kill, move_clock, start }
+// Takes the same steps on the server and on the plain model in diary.tests, and compares each
+// refusal, and each station's status after every step.
+import json
+import time
+import server/scenarios { Reply, TestClient, kill, move_clock, start }
+import ./diary {
+  DayStart, Diary, Item, Pause, Period, Place, Plan, Section, Signer, Speed, Step, Term,
+}
 import ./scenes {
-  admin, clear, log_wind, opens, qualify_until, report, set_up_line, shuts_down, signs, hire_signer,
-  with_server,
+  admin, clear, hire_signer, line, log_wind, opens, qualify_until, report, set_up_line, shuts_down,
+  signs, with_server, with_token,
 }
 
-type Place = middle | peak | lake
-type Section = lower | upper | spur
-type Signer = sue | sam | lea
+with scenarios
 
-type Step =
-  | check(Place)
-  | sign(Place, Signer)
-  | open(Place)
-  | shut_down(Place)
-  | reading(is_gust: Bool)
-  | fault(Section)
-  | clear_faults
-  | set_qualified(Signer, Bool)
-  | pause(Pause)
-  | restart
-
-table Pause | minutes: Int {
-  short     | 3
-  long      | 8
-  night     | 900
+fn time_of(minute: Int) -> Text {
+  first_midnight = time.parse("2027-03-01T00:00:00Z") else panic("that's a time")
+  time.format(first_midnight + 1m * minute)
 }
 
-table rests_on(place: Place, section: Section) -> Bool {
-  :middle or :peak | :lower => true
-  :peak            | :upper => true
-  :lake            | :spur  => true
-  _                | _      => false
+table layout_of(plan: Plan) -> Text {
+  :usual          => copy line
+  :middle_on_spur => line.replace(`"sections": []`, `"sections": ["spur"]`)
+  :peak_on_valley => line.replace(`["middle"]`, `["valley"]`)
+  :doors_at_lake  => line.replace(`[], "checklist": ["brakes"]`, `[], "checklist": ["brakes", "doors"]`)
 }
 
-// The steps that were accepted, each with its minute of the first day. No pauses add up to just 2
-// or just 10 minutes, so the moments that the requests take can't change an answer.
-type Diary { lines: List<(Int, Step)> = [], minute: Int = 9 * 60 }
-
-// Whether `step` was taken today, with nothing since that voids it.
-fn Diary.stands(self, place: Place, step: Step) -> Bool {
-  for at, (minute, taken) in reverse @lines {
-    if minute / 1440 != @minute / 1440 { return false }
-    if taken == step { return true }
-    is_voided = match taken {
-      :shut_down(other) => other == place
-      :fault(section) => rests_on(place, section)
-      :reading(true) => step is not :check(_)
-        or Diary { lines: copy @lines[..at], minute }.stands(place, :open(place))
-      else => false
-    }
-
-    if is_voided { return false }
-  }
-
-  false
+// The fitter clears the faults, so that this doesn't depend on who may sign.
+type Clients {
+  oli: TestClient,
+  fitter: TestClient,
+  signers: List<TestClient>,
+  reports: List<Reply> = [],
 }
 
-fn Diary.is_blocked(self, place: Place) -> Bool {
-  for (_, step) in reverse @lines {
-    if step is :clear_faults { return false }
-    if step is :fault(section) and rests_on(place, section) { return true }
-  }
-
-  false
-}
-
-fn Diary.is_calm(self) -> Bool {
-  var later = @minute, latest: Int? = none
-  for (minute, step) in reverse @lines {
-    :reading(is_gust) = step else continue
-    if is_gust or later - minute > 10 { return false }
-    if (latest else minute) - minute >= 2 { return true }
-    later = minute
-    latest = latest else minute
-  }
-
-  false
-}
-
-fn Diary.is_qualified(self, signer: Signer) -> Bool {
-  for (_, step) in reverse @lines {
-    if step is :set_qualified(who, is_qualified) and who == signer { return is_qualified }
-  }
-
-  true
-}
-
-fn Diary.allows(self, step: Step) -> Bool {
+// Returns the reply, if the step is one request. `minute` is the diary's.
+fn Clients.send(edit self, step: Step, minute: Int) -> Reply? {
   match step {
-    :check(place) => not @is_blocked(place) and not @stands(place, step)
-    :sign(place, signer) => @is_ready(place)
-      and @is_qualified(signer)
-      and not @stands(place, step)
-      and not @stands(place, :open(place))
-    :open(place) => @stands(place, step)
-      or (@is_ready(place)
-        and Signer.all.count(
-          signer => @is_qualified(signer) and @stands(place, :sign(place, signer))
-        ) >= 2)
-    else => true
+    :check(place, item) => @oli.post("/stations/{place.name}/checks/{item.name}", "")
+    :sign(place, signer) => signs(@signers[Int(signer)], place.name)
+    :open(place) => opens(@oli, place.name)
+    :shut_down(place) => shuts_down(@oli, place.name)
+    :reading(speed) => log_wind(@oli, speed.mps)
+    :qualify(signer, term) => qualify_until(signer.name, time_of(minute + term.minutes))
+    :disqualify(signer) => admin().delete("/people/{signer.name}/qualification")
+    :revoke_token(signer) => admin().delete("/people/{signer.name}/token")
+    :set_layout(plan) => admin().put("/layout", layout_of(plan))
+    :set_policy(limit, period) => admin().put(
+      "/wind/policy",
+      json.object().put("limit_mps", limit.mps).put("calm_minutes", period.minutes).finish(),
+    )
+    :set_day_start(day) => {
+      at = "{(day.minute / 60).zero_pad(2)}:{(day.minute % 60).zero_pad(2)}"
+      admin().put("/day", json.object().put("starts_at_utc", at).finish())
+    }
+    :replace_token(signer) => {
+      reply = admin().post("/people/{signer.name}/token", "")
+      @signers[Int(signer)] = with_token(signer.name, reply.text_at("token"))
+      reply
+    }
+    :fault(section) => {
+      reply = report(@oli, section.name)
+      @reports.push(reply)
+      reply
+    }
+    :clear_faults => {
+      while @reports.pop() is some(reported) { expect clear(@fitter, reported).status() == 201 }
+      none
+    }
+    :pause(pause) => {
+      move_clock(1m * pause.minutes)
+      none
+    }
+    :restart => {
+      kill()
+      start([])
+      none
+    }
   }
 }
 
-fn Diary.is_ready(self, place: Place) -> Bool {
-  not @is_blocked(place) and @stands(place, :check(place)) and @is_calm()
+data ShownMark { by: Text }
+data ShownSignature { by: Text, qualified: Bool }
+data ShownPermit { by: Text, signers: (Text, Text), until: Text }
+
+data Shown {
+  station: Text,
+  open: Bool,
+  permit: ShownPermit?,
+  obstacles: List<Text>,
+  faulty_sections: List<Text>,
+  wind: Text,
+  checks_done: Map<Text, ShownMark>,
+  checks_left: List<Text>,
+  signatures: List<ShownSignature>,
+}
+
+data Listed is json.Json { stations: List<Shown> }
+
+fn compare_status(shown: Shown, diary: Diary, place: Place) {
+  done = diary.progress(place)
+  expect shown.station == place.name and shown.wind == diary.wind()
+  expect shown.obstacles == diary.obstacles(place, done)
+  expect Set.of(shown.faulty_sections)
+    == Set.of(diary.faulty_sections(place).map<Text>(it => it.name))
+  expect shown.checks_left == diary.checks_left(place, done).map<Text>(it => it.name)
+  expect shown.checks_done == Map.of(done.checks, item => (copy item.name, ShownMark { by: "oli" }))
+  expect shown.signatures.sorted_by(it => it.by[..])
+    == done.signers
+      .sorted_by(it => it.name)
+      .map(signer => ShownSignature { by: signer.name, qualified: diary.is_qualified(signer) })
+
+  expect shown.open == (done.opened_on is not none) and shown.open == (shown.permit is not none)
+  if shown.permit is some(permit) and done.opened_on is some(signers) {
+    expect permit.by == "oli" and permit.until == time_of(done.ends)
+
+    // If three have signed, nothing says which two the permit names.
+    expect signers.count(it => it.name == permit.signers.0 or it.name == permit.signers.1) == 2
+  }
+}
+
+table status_of(error_code: Str) -> Int {
+  "bad_key"       => 401
+  "not_qualified" => 403
+  "not_found"     => 404
+  else            => 409
+}
+
+fn compare(steps: [Step]) {
+  with_server(() => {
+    crew = set_up_line()
+    signers: List<TestClient> = [crew.sue, crew.sam, hire_signer("lea")]
+    var clients = Clients { oli: crew.oli, fitter: hire_signer("fitter"), signers }
+    var diary = Diary {}
+    for step in steps {
+      refusal = diary.refusal(step)
+      if clients.send(step, diary.minute) is some(reply) {
+        if refusal is some(code) {
+          expect reply.text_at("error") == code and reply.status() == status_of(code)
+        } else {
+          expect reply.status() == if step is :open(_) { 200 } else { 201 }
+        }
+      }
+
+      if refusal is none { diary.note(step) }
+
+      // The valley comes first, and takes no steps.
+      listed = json.decode<Listed>(crew.oli.get("/stations").body).stations
+      for index, place in Place.all { compare_status(listed[index + 1], diary, place) }
+    }
+  })
 }
 
 // Single steps seldom get as far as opening, so a move may be the whole morning's routine.
-type Move = one(Step) | get_ready(Place) | open_up(Place)
+type Move = one(Step) | two(Step, Step) | get_ready(Place) | open_up(Place)
 type Moves = List<Move> where it.size <= 14
 
 fn steps_of(move: Move) -> List<Step> {
   match move {
     :one(step) => [step]
+    :two(first, second) => [first, second]
     :get_ready(place) => [
-      :reading(false),
+      :reading(:even),
       :pause(:short),
-      :reading(false),
-      :check(place),
+      :reading(:even),
+      :check(place, :brakes),
+      :check(place, :doors),
       :sign(place, :sue),
       :sign(place, :sam),
     ]
@@ -127,57 +172,43 @@ fn steps_of(move: Move) -> List<Step> {
   }
 }
 
-test "the server agrees with a plain diary" (moves: Moves) with scenarios {
+test "the server agrees with a plain diary" (moves: Moves) {
   set_time_limit(5m)
-  with_server(() => {
-    crew = set_up_line()
-    (oli, fitter) = (crew.oli, hire_signer("fitter"))
-    signers = [crew.sue, crew.sam, hire_signer("lea")]
-    var diary = Diary {}, reports = List<scenarios.Reply>()
 
-    // Whatever has happened, each run ends by trying to open every station.
-    for step in moves.flat_map(steps_of) + Place.all.map(place => Step.open(place)) {
-      status = match step {
-        :check(place) => oli.post("/stations/{place.name}/checks/brakes", "").status()
-        :sign(place, signer) => signs(signers[Int(signer)], place.name).status()
-        :open(place) => opens(oli, place.name).status()
-        :shut_down(place) => shuts_down(oli, place.name).status()
-        :reading(is_gust) => log_wind(oli, if is_gust { 16 } else { 15 }).status()
-        :set_qualified(signer, true) => qualify_until(signer.name, "2030-01-01T00:00:00Z").status()
-        :set_qualified(signer, false) =>
-          admin().delete("/people/{signer.name}/qualification").status()
-        :fault(section) => {
-          reports.push(report(oli, section.name))
-          reports[reports.size - 1].status()
-        }
-        :clear_faults => {
-          while reports.pop() is some(reported) { expect clear(fitter, reported).status() == 201 }
-          200
-        }
-        :pause(pause) => {
-          move_clock(1m * pause.minutes)
-          diary.minute += pause.minutes
-          200
-        }
-        :restart => {
-          kill()
-          start([])
-          200
-        }
-      }
+  // Whatever has happened, each run ends by trying to open every station.
+  compare(moves.flat_map(steps_of) + Place.all.map(place => Step.open(place)))
+}
 
-      if diary.allows(step) {
-        expect status is 200 | 201
-        diary.lines.push((diary.minute, step))
-      } else {
-        expect status is 403 | 409
-      }
+// Generated runs meet any one of these only now and then, so each is also tried by itself.
+fn upsets(place: Place) -> List<List<Step>> {
+  [
+    [:shut_down(place)],
+    [:reading(:high)],
+    [:reading(:high), :set_policy(:high, :usual)],
+    [:set_policy(:low, :usual), :set_policy(:even, :usual)],
+    [:reading(:low), :set_policy(:low, :usual), :reading(:low), :pause(:short), :reading(:low)],
+    [:set_policy(:high, :usual), :reading(:high)],
+    [:set_policy(:even, :longer)],
+    [:pause(:long), :pause(:short)],
+    [:fault(:lower), :clear_faults],
+    [:fault(:spur), :set_layout(:middle_on_spur), :set_layout(:usual), :clear_faults],
+    [:set_layout(:peak_on_valley)],
+    [:set_layout(:doors_at_lake)],
+    [:qualify(:sue, :brief), :pause(:short)],
+    [:disqualify(:sue), :qualify(:sue, :years)],
+    [:disqualify(:sue), :sign(place, :lea)],
+    [:replace_token(:sue)],
+    [:revoke_token(:sam), :qualify(:sam, :years)],
+    [:set_day_start(:soon), :pause(:long)],
+    [:set_day_start(:soon), :shut_down(place), :check(place, :brakes), :pause(:long)],
+    [:set_day_start(:three), :pause(:night)],
+    [:restart],
+  ]
+}
 
-      listed = oli.get("/stations")
-      for index, place in Place.all {
-        expect listed.text_at("stations.{index + 1}.station") == place.name
-        expect listed.json_at("stations.{index + 1}.open") == "{diary.stands(place, :open(place))}"
-      }
-    }
-  })
+test "each upset does what the diary says, to a station that's ready or open" {
+  set_time_limit(5m)
+  place = each(Place.peak, Place.lake)
+  first = steps_of(each(Move.get_ready(place), Move.open_up(place)))
+  compare(first + each(upsets(place)) + [Step.open(place)] + steps_of(:open_up(place)))
 }

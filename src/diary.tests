@@ -1,0 +1,260 @@
+// A slow, plain model of the service, written from SPEC.md and NOTES.md. It keeps only a diary, and
+// reads that back to answer anything. comparison.tests compares the server with it.
+pub type Place = middle | peak | lake
+pub type Section = lower | upper | spur
+pub type Item = brakes | doors
+pub type Signer = sue | sam | lea
+
+// How the layout differs from the usual one in scenes.tests.
+pub type Plan =
+  | usual
+  | middle_on_spur  // The middle station also depends on the spur.
+  | peak_on_valley  // The peak depends on the valley directly, and not on the middle station.
+  | doors_at_lake   // The lake's checklist also has the doors.
+
+// Both the readings and the limits come from these.
+pub table Speed | mps: Int {
+  low           | 14
+  even          | 15
+  high          | 16
+}
+
+// No pauses add up to just 2, 5 or 10 minutes, so the moments that the requests take can't change
+// an answer about the wind.
+pub table Pause | minutes: Int {
+  short         | 3
+  long          | 8
+  night         | 900
+}
+
+pub table Period | minutes: Int {
+  usual          | 2
+  longer         | 5
+}
+
+// A scene starts at 09:00, so short pauses are enough to pass the last of these.
+pub table DayStart | minute: Int {
+  midnight         | 0
+  three            | 3 * 60
+  soon             | 9 * 60 + 10
+}
+
+pub table Term | minutes: Int {
+  brief        | 3
+  years        | 1_000_000
+}
+
+pub type Step =
+  | check(Place, Item)
+  | sign(Place, Signer)
+  | open(Place)
+  | shut_down(Place)
+  | reading(Speed)
+  | fault(Section)
+  | clear_faults
+  | qualify(Signer, Term)
+  | disqualify(Signer)
+  | replace_token(Signer)
+  | revoke_token(Signer)
+  | set_layout(Plan)
+  | set_policy(Speed, Period)
+  | set_day_start(DayStart)
+  | pause(Pause)
+  | restart
+
+table rests_on(plan: Plan, place: Place, section: Section) -> Bool {
+  _               | :middle or :peak | :lower => true
+  _               | :peak            | :upper => true
+  _               | :lake            | :spur  => true
+  :middle_on_spur | :middle or :peak | :spur  => true
+  _               | _                | _      => false
+}
+
+fn sections_of(plan: Plan, place: Place) -> List<Section> {
+  Section.all.filter(section => rests_on(plan, place, section))
+}
+
+fn checklist_of(plan: Plan, place: Place) -> List<Item> {
+  if plan is :doors_at_lake and place is :lake { [:brakes, :doors] } else { [:brakes] }
+}
+
+// The steps that were accepted, each with its minute since the first day's midnight.
+pub data Diary { lines: List<(Int, Step)> = [], minute: Int = 9 * 60 }
+
+pub fn Diary.note(edit self, step: Step) {
+  @lines.push((@minute, step))
+  if step is :pause(pause) { @minute += pause.minutes }
+}
+
+// The diary as it was just before this line was written.
+fn Diary.before(self, line: Int) -> Diary {
+  Diary { lines: copy @lines[..line], minute: @lines[line].0 }
+}
+
+fn Diary.plan(self) -> Plan {
+  for (_, step) in reverse @lines {
+    if step is :set_layout(plan) { return plan }
+  }
+
+  :usual
+}
+
+fn Diary.policy(self) -> (Speed, Period) {
+  for (_, step) in reverse @lines {
+    if step is :set_policy(limit, period) { return (limit, period) }
+  }
+
+  (:even, :usual)
+}
+
+fn Diary.limit(self) -> Int { @policy().0.mps }
+
+// The first minute after this one at which a day starts.
+fn Diary.next_morning(self) -> Int {
+  var start = DayStart.midnight, minute = @minute + 1
+  for (_, step) in @lines {
+    if step is :set_day_start(new) { start = new }
+  }
+
+  while minute % 1440 != start.minute { minute += 1 }
+  minute
+}
+
+pub fn Diary.is_qualified(self, signer: Signer) -> Bool {
+  for (minute, step) in reverse @lines {
+    if step is :qualify(who, term) and who == signer { return @minute < minute + term.minutes }
+    if step == :disqualify(signer) or step == :revoke_token(signer) { return false }
+  }
+
+  true
+}
+
+fn Diary.has_token(self, signer: Signer) -> Bool {
+  for (_, step) in reverse @lines {
+    if step == :replace_token(signer) { return true }
+    if step == :revoke_token(signer) { return false }
+  }
+
+  true
+}
+
+fn Diary.is_faulty(self, section: Section) -> Bool {
+  for (_, step) in reverse @lines {
+    if step is :clear_faults { return false }
+    if step == :fault(section) { return true }
+  }
+
+  false
+}
+
+pub fn Diary.faulty_sections(self, place: Place) -> List<Section> {
+  sections_of(@plan(), place).filter(section => @is_faulty(section))
+}
+
+fn Diary.latest_reading(self) -> (Int, Speed)? {
+  for (minute, step) in reverse @lines {
+    if step is :reading(speed) { return (minute, speed) }
+  }
+
+  none
+}
+
+pub fn Diary.wind(self) -> Str {
+  (latest, speed) = @latest_reading() else return "stale"
+  if speed.mps > @limit() { return "gust" }
+  if @minute - latest > 10 { return "stale" }
+
+  var later = latest
+  for line, (minute, step) in reverse @lines {
+    if step is :set_policy(limit, _) and limit.mps < @before(line).limit() { break }
+    :reading(earlier) = step else continue
+    if earlier.mps > @before(line).limit() or later - minute > 10 { break }
+    if latest - minute >= @policy().1.minutes { return "calm" }
+    later = minute
+  }
+
+  "settling"
+}
+
+// What has been done to open a station, and still stands. `ends` is the minute at which it runs
+// out, and `opened_on` is those whose signatures counted when it opened.
+pub data Progress {
+  ends: Int = 0,
+  checks: List<Item> = [],
+  signers: List<Signer> = [],
+  opened_on: List<Signer>? = none,
+}
+
+fn Progress.after_gust(self) -> Progress {
+  if @opened_on is none { Progress { ends: @ends, checks: @checks } } else { Progress {} }
+}
+
+pub fn Diary.progress(self, place: Place) -> Progress {
+  var done = Progress {}
+  for line, (minute, step) in @lines {
+    if minute >= done.ends { done = Progress {} }
+    then = @before(line)
+    match step {
+      :check(at, item) if at == place => {
+        if done.checks.is_empty() { done.ends = then.next_morning() }
+        done.checks.push(item)
+      }
+      :sign(at, signer) if at == place => done.signers.push(signer)
+      :open(at) if at == place and done.opened_on is none =>
+        done.opened_on = done.signers.filter(signer => then.is_qualified(signer))
+      :shut_down(at) if at == place => done = Progress {}
+      :fault(section) if rests_on(then.plan(), place, section) => done = Progress {}
+      :reading(speed) if speed.mps > then.limit() => done = done.after_gust()
+      :set_policy(limit, _) => if then.latest_reading() is some((_, speed))
+          and speed.mps > limit.mps {
+        done = done.after_gust()
+      }
+      :replace_token(who) | :revoke_token(who) => done.signers.retain(signer => signer != who)
+      :set_layout(plan) => if sections_of(plan, place) != sections_of(then.plan(), place)
+          or checklist_of(plan, place) != checklist_of(then.plan(), place) {
+        done = Progress {}
+      }
+      else => {}
+    }
+  }
+
+  if @minute < done.ends { done } else { Progress {} }
+}
+
+pub fn Diary.checks_left(self, place: Place, done: Progress) -> List<Item> {
+  checklist_of(@plan(), place).filter(item => not done.checks.has(item))
+}
+
+pub fn Diary.obstacles(self, place: Place, done: Progress) -> List<Text> {
+  var found = List<Text>()
+  if done.opened_on is not none { return found }
+  if not @faulty_sections(place).is_empty() { found.push("fault") }
+  if not @checks_left(place, done).is_empty() { found.push("checks_unfinished") }
+  if @wind() != "calm" { found.push("wind_not_calm") }
+  if done.signers.count(signer => @is_qualified(signer)) < 2 { found.push("signatures_missing") }
+  found
+}
+
+// Returns the error that the step gets, or none if it's accepted.
+pub fn Diary.refusal(self, step: Step) -> Text? {
+  match step {
+    :check(place, item) => {
+      if not checklist_of(@plan(), place).has(item) { return "not_found" }
+      if not @faulty_sections(place).is_empty() { return "fault" }
+      if @progress(place).checks.has(item) { "already_checked" } else { none }
+    }
+    :sign(place, signer) => {
+      done = @progress(place)
+      if not @has_token(signer) { return "bad_key" }
+      if not @is_qualified(signer) { return "not_qualified" }
+      if done.opened_on is not none { return "already_open" }
+      if @obstacles(place, done).first() is some(first) and first != "signatures_missing" {
+        return first
+      }
+
+      if done.signers.has(signer) { "already_signed" } else { none }
+    }
+    :open(place) => @obstacles(place, @progress(place)).first()
+    else => none
+  }
+}
