@@ -128,3 +128,22 @@ test "a lower limit that makes the latest reading a gust is saved even when the 
     expect set_wind_limit(2).status() == 201 and not is_open("peak")
   })
 }
+
+test "a signature that's on its way when its token is changed never stands" {
+  method = each("POST", "DELETE")
+  with_server(() => {
+    crew = set_up_line()
+    log_calm(crew.oli)
+    do_checks(crew.oli, "lake")
+    statuses = simulate(only: [], () => tasks.map_index(2, i => {
+      if i == 0 {
+        admin().call(method, "/people/sue/token", "").status()
+      } else {
+        signs(crew.sue, "lake").status()
+      }
+    }))
+
+    expect statuses is [201, 201 | 401]
+    expect crew.oli.get("/stations/lake").json_at("signatures") == `[]`
+  })
+}

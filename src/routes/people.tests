@@ -1,5 +1,9 @@
-import server/scenarios { anonymous, kill, start, wait }
-import /src/scenes { admin, hire, post_person, qualify_until, with_server, with_token }
+import codec
+import sha256
+import server/scenarios { Reply, anonymous, kill, start, wait }
+import /src/scenes {
+  admin, hire, post_person, qualify_until, set_up_open, signs, with_server, with_token,
+}
 
 with scenarios
 
@@ -61,5 +65,34 @@ test "nobody qualifies themselves, and only supervisors can be qualified" {
     expect sue.put("/people/sue/qualification", `{"until":"2030-01-01T00:00:00Z"}`).status() == 403
     expect qualify_until("oli", "2030-01-01T00:00:00Z").text_at("error") == "not_a_supervisor"
     expect qualify_until("administrator", "2030-01-01T00:00:00Z").status() == 404
+  })
+}
+
+test "a token is shown once, and no later reply has it or its hash" {
+  with_server(() => {
+    oli = set_up_open(["lake"]).oli
+    issued = if each(true, false) {
+      post_person("kim", "supervisor")
+    } else {
+      admin().post("/people/sue/token", "")
+    }
+
+    token = issued.text_at("token")
+    holder = with_token("holder", token)
+    var replies: List<Reply> = [post_person("kim", "operator"), post_person("sue", "operator")]
+    for client in [admin(), oli, holder, with_token("eve", "{token}x"), anonymous()] {
+      for path in [
+        "/people", "/record", "/stations", "/stations/lake", "/faults", "/wind", "/layout", "/day",
+      ] {
+        replies.push(client.get(path))
+      }
+
+      replies.push(signs(client, "peak"))
+    }
+
+    hash = codec.hex(sha256.sha256(token))
+    for reply in replies {
+      expect not reply.contains(token) and not reply.contains(hash)
+    }
   })
 }
