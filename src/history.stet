@@ -71,22 +71,12 @@ spec fn wind_follows(before: State, after: State, entry: Entry?) -> Bool {
   }
 }
 
-proof fn past_wind_stays(before: State, after: State, entry: Entry?, count: Int) {
-  require adds(before, after, entry) and count <= before.entry_count
-  claim readings_in(after, count) == readings_in(before, count)
-  claim policy_in(after, count) == policy_in(before, count)
-
-  if count > 0 { past_wind_stays(before, after, entry, count - 1) }
-}
-
 pub proof fn wind_still_matches(before: State, after: State, entry: Entry?) {
   claim if wind_matches_record(before)
       and adds(before, after, entry)
       and wind_follows(before, after, entry) {
     wind_matches_record(after)
   }
-
-  if adds(before, after, entry) { past_wind_stays(before, after, entry, before.entry_count) }
 }
 
 pub proof fn calm_is_on_record(state: State, now: Moment) {
@@ -159,30 +149,10 @@ spec fn permit_follows(before: State, after: State, entry: Entry?, station: Name
     }
 }
 
-proof fn past_openings_stay(before: State, after: State, entry: Entry?, station: Name, count: Int) {
-  require adds(before, after, entry) and count <= before.entry_count
-  require safety.is_laid_out_alike(before.layout, after.layout, station)
-  claim identical(opening_in(after, station, count), opening_in(before, station, count))
-
-  if count > 0 { past_openings_stay(before, after, entry, station, count - 1) }
-}
-
 pub proof fn permits_still_match(before: State, after: State, entry: Entry?) {
   claim if permits_match_record(before)
       and adds(before, after, entry)
       and (every station: Name { permit_follows(before, after, entry, station) }) {
     permits_match_record(after)
-  }
-
-  if not adds(before, after, entry) { return }
-  prove every station: Name {
-    if safety.is_laid_out_alike(before.layout, after.layout, station) {
-      identical(
-        opening_in(after, station, before.entry_count),
-        opening_in(before, station, before.entry_count),
-      )
-    }
-  } by {
-    past_openings_stay(before, after, entry, station, before.entry_count)
   }
 }

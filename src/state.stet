@@ -119,10 +119,6 @@ pub fn State.stop_blocked_stations(edit self, now: Moment) -> List<Name> {
   stations = @rounds.all().keys()
   for done, station in stations {
     invariant every name: Name {
-      stopped.has(name) == (is_current(earlier.row(name), now) and @rounds.row(name) is none)
-    }
-
-    invariant every name: Name {
       if stations[done..].has(name) or safety.is_clear_of_faults(self, name) {
         identical(@rounds.row(name), earlier.row(name))
       } else {

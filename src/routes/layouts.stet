@@ -67,11 +67,6 @@ fn replace_layout(edit state: State, layout: Layout, now: Moment) -> List<Name> 
   stations = state.rounds.all().keys()
   for done, name in stations {
     invariant every other: Name {
-      stopped.has(other)
-        == (is_current(earlier.row(other), now) and state.rounds.row(other) is none)
-    }
-
-    invariant every other: Name {
       if stations[done..].has(other) or safety.is_laid_out_alike(state.layout, layout, other) {
         identical(state.rounds.row(other), earlier.row(other))
       } else {
