@@ -68,24 +68,57 @@ Every route but `GET /healthz` needs a bearer token. The *crew* is the operators
 - A page has up to `?limit=` rows (50, or at most 200). Pass its `next` as `?from=` for the rest.
 
 ## What's proved
-These hold for every route, given that sign-in, the store and the machine's clock work:
+All of this takes it as given that sign-in, the store and the machine's clock work.
+
+**Opening.** For every route:
 - A station that depends on a faulty section, directly or through any number of others, has no
   permit, signatures or checks. While the latest reading is a gust, none has a permit or signatures.
-- A permit is given only if the station's whole checklist was done that day, the wind is calm, and
-  two different people signed that day who are both qualified at that moment.
-- A check or a signature is added only in the caller's own name. So one that has lapsed never comes
-  back unless it's given again, and none is carried into another day. Nor is a permit.
-- Only the administrator changes people, the layout, the wind policy or the start of the day, and
-  only a qualified supervisor clears a fault.
-- Every change adds an entry to the record in the caller's name, and no entry is edited or removed.
+- A signature is taken only from a supervisor who's qualified at that moment, for a closed station
+  whose whole checklist was done that day, while the wind is calm.
+- A permit needs the same checklist and calm, and that day's signatures of two different people who
+  are both qualified at that moment.
+- Calm means that the readings *in the record* span the whole period that was last recorded, with
+  none over its limit, no gap of over ten minutes, and the latest at most ten minutes old.
+- Each check, signature, permit and fault bears the name of its caller and the time of the change.
+  None is backdated, and no check, signature or permit comes back unless it's given again, or is
+  carried into another day. A day starts at the time that was set when its first check was done.
 
-It's also proved that the wind counts as calm only if the readings span the whole period, with none
-over the limit, no gap of over ten minutes, and the latest at most ten minutes old.
+**Closing.** For every route:
+- A shutdown leaves the station no permit, signatures or checks. So does anything else that takes
+  its permit away, such as a gust, and so does a new layout that changes its checklist or sections.
+- Once a person's token is changed, no station has their signature.
+
+**Who may act.** For every route:
+- Only the administrator changes people, the layout, the wind policy or the start of the day. Nobody
+  is removed or changes role, and a section with an open fault stays in the layout.
+- Only a qualified supervisor clears a fault. Only the crew checks, logs, reports, opens or shuts
+  down.
+
+**The record.** For every route:
+- Each change to the above adds one entry, under the next number, in the caller's name. No entry is
+  edited or removed.
+- What an entry says is what was saved, such as an opening's station and signers, a reading's speed,
+  and the stations that were stopped. Nothing else changes with it, except that what's left from
+  another day may be dropped. A shutdown's reason and a repair's note are saved nowhere else.
+
+**What the crew sees.** Of the status that `GET /stations`, `GET /stations/:station` and `open` make:
+- It says `open`, and shows the permit, exactly when the station has a permit for the day under way.
+- It never says so unless the record has that station's opening, less than 24 hours old and not yet
+  run out, with no shutdown of it, gust or fault behind it recorded since.
+- Once the caller is let in, `open` doesn't refuse a station that has no fault behind it, and has
+  its checks, its two signatures and a wind that the service counts as calm.
+
+Most of the rules for every route are also checked as each change is saved. Those about faults,
+gusts, new layouts and the record as a whole are only proved, for data that this service has saved
+from empty. Nothing tests data that was edited in some other way.
 
 ## What's only tested
-- That the routes save the reading or the fault that was sent, and that replies and the record's
-  entries say what happened. That includes showing a station as closed once its day is over.
-- That a shutdown closes the station and voids its checks and signatures.
-- That a station which is ready does open. Generated days are compared with a plain model.
-- Tokens, which crew routes refuse the administrator, races, crashes, a full disk, and the largest
-  layout.
+- That a route records what its request sent, and sends its status or entry as the right JSON.
+- The rest of a status, such as `obstacles` and `checks_left`, and the other replies, including
+  finding entries by station or kind.
+- That calm readings do come to count as calm, and that other fair requests are accepted. Generated
+  days are compared with a plain model, refusal by refusal and status by status, as the layout, the
+  wind policy, the start of the day, tokens and qualifications change.
+- That a layout which names an unknown station or section is refused.
+- Sign-in, that a new token differs from the old, and that no later reply shows a token or its hash.
+- Races, crashes, a full disk, and the largest layout.
