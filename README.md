@@ -81,12 +81,12 @@ All of this takes it as given that sign-in, the store and the machine's clock wo
   none over its limit, no gap of over ten minutes, and the latest at most ten minutes old.
 - Each check, signature, permit and fault bears the name of its caller and the time of the change.
   None is backdated, and no check, signature or permit comes back unless it's given again, or is
-  carried into another day. A day starts at the time that was set when its first check was done.
+  carried into another day. A station's day starts at the time that was set when it began afresh.
 
 **Closing.** For every route:
 - A shutdown leaves the station no permit, signatures or checks. So does anything else that takes
   its permit away, such as a gust, and so does a new layout that changes its checklist or sections.
-- Once a person's token is changed, no station has their signature.
+- Changing a person's token takes their signature off every station.
 
 **Who may act.** For every route:
 - Only the administrator changes people, the layout, the wind policy or the start of the day. Nobody
