@@ -202,6 +202,17 @@ test "after a gust or a shutdown, everything has to be done again" {
   })
 }
 
+test "a gust counts even if its speed has many decimals" {
+  with_server(() => {
+    crew = set_up_open(["lake"])
+    crew.prepare(["peak"])
+
+    // This is 100 km/h, as a program prints it.
+    expect crew.oli.post("/wind/readings", `{"speed_mps":27.77777777777778}`).status() == 201
+    expect not is_open("lake") and opens(crew.oli, "peak").text_at("error") == "wind_not_calm"
+  })
+}
+
 test "a repeated request to open never gets an old permission" {
   with_server(() => {
     crew = set_up_line()
