@@ -1,4 +1,5 @@
 import server/scenarios { kill, start, wait }
+import /src/model/wind { Speed }
 import /src/scenes { admin, hire, log_calm, log_wind, set_wind_limit, with_server }
 
 with scenarios
@@ -24,6 +25,42 @@ test "the count goes on through a restart, until a gap or a gust" {
     log_calm(oli)
     expect log_wind(oli, 16).json_at("event.gust") == "true"
     expect oli.get("/wind").text_at("condition") == "gust"
+  })
+}
+
+// A true speed, in trillionths of a metre per second.
+type Fine = Decimal(12)
+type TrueSpeed = Fine where 0 <= it <= 1000
+
+// The ways that a program might write it in JSON.
+fn spellings_of(speed: Fine) -> List<Text> {
+  ["{speed}", "{F64(speed)}", "\"{speed}\"", "{speed.units}e-12"]
+}
+
+fn fine(speed: Speed) -> Fine { Fine.units(speed.units * 10_000_000_000) }
+
+test "any real speed is logged, and is a gust just if it's over the limit" (
+  limit: Speed,
+  drawn: TrueSpeed,
+) {
+  with_server(() => {
+    oli = hire("oli", "operator")
+    policy = "\{\"limit_mps\":{limit},\"calm_minutes\":1\}"
+    expect admin().put("/wind/policy", policy).status() == 201
+
+    least = Fine.units(1)
+    for speed in [drawn, fine(limit) - least, fine(limit), fine(limit) + least] {
+      if not (0 <= speed <= 1000) { continue }
+      for spelling in spellings_of(speed) {
+        reply = oli.post("/wind/readings", "\{\"speed_mps\":{spelling}\}")
+        expect reply.status() == 201
+        expect reply.json_at("event.gust") == "{speed > fine(limit)}"
+
+        // The record never understates the wind, and is right to a hundredth.
+        expect Fine.read(reply.json_at("event.speed_mps")) is some(recorded)
+          and speed <= recorded < speed + 0.01
+      }
+    }
   })
 }
 
