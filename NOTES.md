@@ -28,11 +28,12 @@ SPEC.md is silent on these. Each says what the service does for now.
 
 ## Other rules
 - A gap is more than ten minutes between two readings, or since the latest one.
-- A reading is timed when it arrives. It's 0 to 1,000 m/s, with up to two decimals, and one exactly
-  at the limit is calm. The time since the latest reading doesn't count toward the calm.
+- A reading is timed when it arrives. It's 0 to 1,000 m/s, rounded up to two decimals, and one
+  exactly at the limit is calm. The time since the latest reading doesn't count toward the calm.
 - A gust shuts down every open station. A station that's still closed keeps its checks.
 - Lowering the limit restarts the count, and is a gust if the latest reading is over the new limit.
-  Raising it excuses no earlier gust. The calm period is 1 to 1,440 minutes.
+  Raising it excuses no earlier gust. It has up to two decimals, and the calm period is 1 to 1,440
+  minutes.
 - A fault voids the checks of the stations that it blocks, and they take no new ones until it's
   cleared. Clearing it reopens nothing.
 - Supervisors can sign only when all else is ready. Signatures outlast a gap in the readings.

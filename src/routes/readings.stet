@@ -5,7 +5,7 @@ import server/verbs { Verbs }
 import ./record { confirm }
 import /src/access
 import /src/model/events { PolicySet, WindLogged }
-import /src/model/wind { Condition, Minutes, Policy, Reading, Speed, max_gap }
+import /src/model/wind { Condition, Hundredths, Minutes, Policy, Reading, Speed, max_gap }
 import /src/state { database }
 
 pub fn add_routes(edit router: http.Router<Text>) {
@@ -53,17 +53,36 @@ fn set_policy(caller: Staff<Text>, request: Request, new: NewPolicy) -> Response
   })
 }
 
+// A speed as it's sent, with any number of decimals. It's rounded up, so that it's over a limit
+// just if it was before.
+data Measured { rounded: Speed }
+
+Measured is Shown {
+  fn text(self) -> Text { @rounded.text() }
+}
+
+Measured is FromText {
+  is_number = true
+  misfit = "must be a number from 0 to 1000"
+
+  fn read(text: Str) -> Measured? {
+    hundredths = try Hundredths.from_float(try text.to_float(), :up)
+    Measured { rounded: try Speed.of(hundredths) }
+  }
+}
+
 // A reading has no time of its own, so that nobody can fill in a gap afterward.
-data NewReading is Json { speed_mps: Speed }
+data NewReading is Json { speed_mps: Measured }
 
 fn log_reading(caller: SignedIn<Text>, request: Request, new: NewReading) -> Response {
+  speed_mps = new.speed_mps.rounded
   database.write(request, caller, (state, tx) => {
     access.check_crew(state, tx)
     state.forget_past_rounds(tx.now)
-    state.wind.add(Reading { at: tx.now, speed_mps: new.speed_mps })
+    state.wind.add(Reading { at: tx.now, speed_mps })
     if state.wind.is_gusting() { tx.allow_when_full() }
     stopped = state.stop_if_gusting(tx.now)
-    logged = WindLogged { speed_mps: new.speed_mps, gust: state.wind.is_gusting(), stopped }
+    logged = WindLogged { speed_mps, gust: state.wind.is_gusting(), stopped }
     confirm(edit state, tx, :wind_logged(logged))
   })
 }

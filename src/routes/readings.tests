@@ -64,11 +64,22 @@ test "any real speed is logged, and is a gust just if it's over the limit" (
   })
 }
 
+test "a speed with two decimals is read exactly" {
+  for units in 0..=100_000 {
+    speed = Hundredths.units(units)
+    expect Measured.read(speed.text()) is some(measured) and measured.rounded == speed
+  }
+}
+
 test "a reading can't be backdated or impossible" {
   with_server(() => {
     oli = hire("oli", "operator")
     for body in [`{"speed_mps":3,"at":"2027-03-01T08:00:00Z"}`, `{"speed_mps":-1}`, `{}`] {
       expect oli.post("/wind/readings", body).status() == 400
+    }
+
+    for speed in ["-0.001", "1000.001", "1e30", "1e400", "null", `"nan"`, `"inf"`, `""`] {
+      expect oli.post("/wind/readings", "\{\"speed_mps\":{speed}\}").status() == 400
     }
   })
 }
