@@ -2,29 +2,8 @@
 // station and on every section. Behavior, races and failures are tested in src/.
 import exec
 import json
-import settings
 import web
-
-const admin_token = "a-token-for-the-administrator-in-this-script"
-
-fn start() -> exec.Child {
-  program = settings.program("PROGRAM") else panic("PROGRAM isn't set")
-  options = exec.Start {
-    output: :pipe,
-    error: :inherit,
-    env: [exec.Variable { name: "ADMIN_TOKEN", value: admin_token }],
-    overrides: exec.any_environment(),
-  }
-
-  :started(server) = exec.start(program, options) else panic("the server didn't start")
-  if Exec.stream(server, :output)?.next() is none { panic("the server didn't start") }
-  server
-}
-
-fn client_with(token: Str) -> web.Client {
-  url = settings.url("URL") else panic("URL isn't set")
-  web.Client { site: web.site(url), auth: web.bearer_from_secret(copy token, url) }
-}
+import ./running { admin_token, client_with, hire, start }
 
 fn longest_names(kind: Str, count: Size) -> List<Text> {
   List.filled_by(count, i => "{kind}-{i}".pad_end(40, 'x'))
@@ -33,7 +12,6 @@ fn longest_names(kind: Str, count: Size) -> List<Text> {
 data Station { sections: List<Text>, stations: List<Text>, checklist: List<Text> }
 data Layout is json.Json { sections: List<Text>, stations: Map<Text, Station> }
 
-data Hired is json.Json { token: Text }
 data Event { stopped: List<Text> = [] }
 data Entry is json.Json { event: Event }
 data Status { faulty_sections: List<Text> }
@@ -49,7 +27,7 @@ fn main() {
   var server = start()
   admin = client_with(admin_token)
   _ = admin.request("/layout", put_layout)
-  oli = client_with(admin.post_json<Hired>("/people", `{"name":"oli","role":"operator"}`).token)
+  oli = hire("oli", "operator")
   for name in stations {
     _ = oli.post("/stations/{name}/checks/{station.checklist[0]}", :empty)
   }
