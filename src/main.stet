@@ -28,6 +28,10 @@ fn add_routes(edit router: http.Router<Text>) {
   router.health("/healthz", () => true)
 }
 
+// A cap on a caller's keys would refuse their next gust, fault or shutdown. It would save little
+// room, since the keys are on disk for a day, and each one's entry is in the record for good.
+const store_options = saved_state.Options { max_idempotency_keys_per_caller: system.no_limit }
+
 pub fn main() {
   system.private_file_modes()
   host = settings.host("HOST") else "127.0.0.1"
@@ -37,7 +41,7 @@ pub fn main() {
 
   // Check the settings first, since opening the data may upgrade it, and that can't be undone.
   http_config.validate(host)
-  with saved_state.Store = saved_state_disk.open(database) {
+  with saved_state.Store = saved_state_disk.open(database, store_options) {
     cores.each(config.core_count(port), _ => {
       http.serve(
         host,
