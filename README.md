@@ -62,13 +62,16 @@ Every route but `GET /healthz` needs a bearer token. The *crew* is the operators
 | `GET /record` | everyone | Newest first, in pages. `?station=peak` or `?kind=wind_logged` narrows it |
 
 - A write answers 201 with its entry in the record, and can be retried under an `idempotency-key`
-  header. `open` answers 200, and is decided afresh each time.
+  header for a day. A token or a very large layout isn't sent again, so that retry gets 409
+  `already_done`. `open` answers 200, and is decided afresh each time.
+- A request that's refused changes nothing. Send a gust, a fault or a shutdown until it gets 201.
 - A refusal looks like `{"error":"wind_not_calm","message":"…"}`. A station that isn't ready gets 409
   with `fault`, `checks_unfinished`, `wind_not_calm` or `signatures_missing`.
 - A page has up to `?limit=` rows (50, or at most 200). Pass its `next` as `?from=` for the rest.
 
 ## What's proved
-All of this takes it as given that sign-in, the store and the machine's clock work.
+All of this takes it as given that sign-in, the store and the machine's clock work. A gust, a fault
+or a shutdown here means one that was saved. That the service accepts them is only tested.
 
 **Opening.** For every route:
 - A station that depends on a faulty section, directly or through any number of others, has no
@@ -98,8 +101,9 @@ All of this takes it as given that sign-in, the store and the machine's clock wo
 - Each change to the above adds one entry, under the next number, in the caller's name. No entry is
   edited or removed.
 - What an entry says is what was saved, such as an opening's station and signers, a reading's speed,
-  and the stations that were stopped. Nothing else changes with it, except that what's left from
-  another day may be dropped. A shutdown's reason and a repair's note are saved nowhere else.
+  and the stations that were stopped. A shutdown's reason and a repair's note are saved nowhere else.
+- Nothing changes that the entry doesn't say, with two exceptions. A changed token voids signatures
+  without naming their stations, and what's left from another day may be dropped.
 
 **What the crew sees.** Of the status that `GET /stations`, `GET /stations/:station` and `open` make:
 - It says `open`, and shows the permit, exactly when the station has a permit for the day under way.
@@ -114,6 +118,9 @@ from empty. Nothing tests data that was edited in some other way.
 
 ## What's only tested
 - That a route records what its request sent, and sends its status or entry as the right JSON.
+- That a gust, a fault or a shutdown is accepted, even on a full disk or after a day of keyed
+  readings, and that a speed with many decimals falls on the right side of the limit.
+- That raising the limit excuses no earlier gust, and that a station isn't closed without cause.
 - The rest of a status, such as `obstacles` and `checks_left`, and the other replies, including
   finding entries by station or kind.
 - That calm readings do come to count as calm, and that other fair requests are accepted. Generated
