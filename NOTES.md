@@ -4,15 +4,33 @@
 SPEC.md is silent on these. Each says what the service does for now.
 
 - **Should a gap in the wind readings close a station that's already open?** It doesn't. The gap
-  stops any station from opening, and an open station's status shows that the readings are stale.
+  stops any station from opening, but one that's open stays so until its day ends, even after 23
+  hours with no reading. Its status then has `"wind":"stale"` and no obstacles.
 - **Should shutting one station down close those that depend on it?** It doesn't, and a station may
   open while one that it depends on is closed. Only faults travel along dependencies, so two
   stations may depend on each other.
 - **Is the wind measured in one place?** There's one series of readings and one limit for the whole
   line. A gust closes every station, but a silent anemometer isn't noticed while another reports.
-- **Who clears a fault?** One supervisor who is currently qualified.
+- **Who clears a fault?** One supervisor who is currently qualified, even the one who reported it.
 - **When is "each morning"?** A day starts at a time in UTC that the administrator sets, and at
   00:00 UTC until they do. It doesn't follow summer time, so choose an hour when nothing runs.
+  Left unset in the Americas, a permit from the late afternoon covers the next morning, with no new
+  checks. Setting it doesn't shorten a permit that's already given. It could be required instead.
+- **Should the administrator see other people's tokens?** They do, as they issue or replace one. So
+  they can sign as two supervisors, and the record shows only that the tokens were issued. To rule
+  that out, people would need a way to get a token that the administrator never sees.
+- **Should withdrawing a qualification void a signature?** It only suspends it, so it counts again
+  if the signer is qualified again that day.
+- **Should revoking a stolen token undo more than its signatures?** It doesn't. The stations that
+  it opened stay open, and its checks, readings and cleared faults stand.
+- **Should a refused reading restart the count?** It doesn't, so a gust that's malformed, or a
+  sensor's error code such as 9999, goes unnoticed if good readings come within ten minutes.
+- **Is ten minutes too long a gap for a short calm period?** It's the same for every period. With
+  a period of two minutes, a station can open though its latest reading is nine minutes old.
+- **Should a station's record show all that bears on it?** `?station=` has its checks, signatures,
+  openings and shutdowns, and the faults, gusts and setup changes that stopped it. It leaves out a
+  fault that came before that day's first check, the clearing of a fault, and a changed token that
+  voided a signature. Those are only in the whole record.
 
 ## Rules that must always hold
 1. No station is open while there's a fault on a section that it depends on, directly or through
@@ -46,8 +64,13 @@ SPEC.md is silent on these. Each says what the service does for now.
 - A new layout shuts down each station whose checklist it changes, or whose sections it changes,
   directly or through others. It can't remove a section that has an open fault.
 - A new start of the day applies to a station from the next time that it starts its checks afresh.
-- The machine's clock is trusted. Setting it back to before the latest reading is a gap. Setting it
-  back into an earlier day revives that day's permits only if no reading has been logged since.
+- The machine's clock is trusted. Setting it back to before the latest reading is a gap. But after a
+  step back of up to a minute, writes act as if time stood still, and only a status shows the gap.
+  Setting it back into an earlier day revives that day's permits only if no reading has been logged
+  since.
+- Data that's restored from a backup, or whose journal is cut short, lacks the latest faults and
+  shutdowns, and may show as open a station that they closed.
+- No quota limits a caller's writes, so a busy anemometer can always report a gust.
 - Faults, gusts and shutdowns are saved from a reserve when the disk is full. If one still can't be
   saved, its sender gets an error and the station may still show as open.
 - A name is 1 to 40 lower-case letters, digits or hyphens, and a remark is up to 4,000 bytes. A line
