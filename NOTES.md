@@ -70,7 +70,7 @@ SPEC.md is silent on these. Each says what the service does for now.
   since.
 - Data that's restored from a backup, or whose journal is cut short, lacks the latest faults and
   shutdowns, and may show as open a station that they closed.
-- No quota limits a caller's writes, so a busy anemometer can always report a gust.
+- No quota limits a caller's writes or idempotency keys, since it could refuse a gust.
 - Faults, gusts and shutdowns are saved from a reserve when the disk is full. If one still can't be
   saved, its sender gets an error and the station may still show as open.
 - A name is 1 to 40 lower-case letters, digits or hyphens, and a remark is up to 4,000 bytes. A line

@@ -101,7 +101,8 @@ or a shutdown here means one that was saved. That the service accepts them is on
 - Each change to the above adds one entry, under the next number, in the caller's name. No entry is
   edited or removed.
 - What an entry says is what was saved, such as an opening's station and signers, a reading's speed,
-  and the stations that were stopped. A shutdown's reason and a repair's note are saved nowhere else.
+  and the stations that were stopped. A shutdown's reason and a repair's note are only in their
+  entries.
 - Nothing changes that the entry doesn't say, with two exceptions. A changed token voids signatures
   without naming their stations, and what's left from another day may be dropped.
 
