@@ -1,4 +1,4 @@
-import server/scenarios { move_clock, wait }
+import server/scenarios { kill, move_clock, start, wait }
 import /src/scenes {
   Crew, admin, clear, do_checks, hire, hire_signer, is_open, line, log_calm, log_wind, opens,
   qualify_until, report, set_up_line, set_up_open, set_wind_limit, shuts_down, signs, with_server,
@@ -231,5 +231,24 @@ test "setting the clock back doesn't revive a permission once the next day's rea
     _ = log_wind(oli, 3)
     move_clock(-2h)
     expect not is_open("lake")
+  })
+}
+
+test "a small step back of the clock is no gap, in a status or for an opening" {
+  with_server(() => {
+    crew = set_up_open(["peak"])
+    crew.prepare(["valley"])
+    move_clock(-30s)
+    if each(false, true) {
+      kill()
+      start([])
+    }
+
+    expect crew.oli.get("/wind").text_at("condition") == "calm" and is_open("peak")
+    expect crew.oli.get("/stations/valley").json_at("obstacles") == `[]`
+    expect opens(crew.oli, "valley").status() == 200 and is_open("valley")
+
+    expect log_wind(crew.oli, 4).json_at("event.stopped") == `[]`
+    expect crew.oli.get("/wind").text_at("condition") == "calm" and is_open("peak")
   })
 }
