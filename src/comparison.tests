@@ -71,6 +71,10 @@ fn Clients.send(edit self, step: Step, minute: Int) -> Reply? {
       move_clock(1m * pause.minutes)
       none
     }
+    :set_clock_back(setback) => {
+      move_clock(-1m * setback.minutes)
+      none
+    }
     :restart => {
       kill()
       start([])
@@ -97,6 +101,9 @@ data Shown {
 
 data Listed is json.Json { stations: List<Shown> }
 
+data ShownPerson { name: Text, qualified: Bool }
+data People is json.Json { people: List<ShownPerson> }
+
 fn compare_status(shown: Shown, diary: Diary, place: Place) {
   done = diary.progress(place)
   expect shown.station == place.name and shown.wind == diary.wind()
@@ -116,6 +123,15 @@ fn compare_status(shown: Shown, diary: Diary, place: Place) {
 
     // If three have signed, nothing says which two the permit names.
     expect signers.count(it => it.name == permit.signers.0 or it.name == permit.signers.1) == 2
+  }
+}
+
+// The other replies that depend on the time.
+fn compare_wind_and_people(client: TestClient, diary: Diary) {
+  expect client.get("/wind").text_at("condition") == diary.wind()
+  people = json.decode<People>(client.get("/people").body).people
+  for signer in Signer.all {
+    expect people.has(ShownPerson { name: signer.name, qualified: diary.is_qualified(signer) })
   }
 }
 
@@ -147,6 +163,9 @@ fn compare(steps: [Step]) {
       // The valley comes first, and takes no steps.
       listed = json.decode<Listed>(crew.oli.get("/stations").body).stations
       for index, place in Place.all { compare_status(listed[index + 1], diary, place) }
+      if step is :pause(_) | :set_clock_back(_) | :restart {
+        compare_wind_and_people(crew.oli, diary)
+      }
     }
   })
 }
@@ -203,6 +222,11 @@ fn upsets(place: Place) -> List<List<Step>> {
     [:set_day_start(:soon), :shut_down(place), :check(place, :brakes), :pause(:long)],
     [:set_day_start(:three), :pause(:night)],
     [:restart],
+    [:set_clock_back(:small)],
+    [:set_clock_back(:small), :restart, :reading(:even)],
+    [:set_clock_back(:small), :set_clock_back(:small)],
+    [:set_clock_back(:large), :reading(:even)],
+    [:qualify(:sue, :brief), :pause(:short), :shut_down(:middle), :set_clock_back(:small)],
   ]
 }
 

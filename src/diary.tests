@@ -19,12 +19,16 @@ pub table Speed | mps: Int {
   high          | 16
 }
 
-// No pauses add up to just 2, 5 or 10 minutes, so the moments that the requests take can't change
-// an answer about the wind.
 pub table Pause | minutes: Int {
   short         | 3
   long          | 8
   night         | 900
+}
+
+// How far the clock is set back.
+pub table Setback | minutes: Int {
+  small           | 1
+  large           | 4
 }
 
 pub table Period | minutes: Int {
@@ -60,6 +64,7 @@ pub type Step =
   | set_policy(Speed, Period)
   | set_day_start(DayStart)
   | pause(Pause)
+  | set_clock_back(Setback)
   | restart
 
 table rests_on(plan: Plan, place: Place, section: Section) -> Bool {
@@ -78,12 +83,41 @@ fn checklist_of(plan: Plan, place: Place) -> List<Item> {
   if plan is :doors_at_lake and place is :lake { [:brakes, :doors] } else { [:brakes] }
 }
 
+const first_minute = 9 * 60
+
 // The steps that were accepted, each with its minute since the first day's midnight.
-pub data Diary { lines: List<(Int, Step)> = [], minute: Int = 9 * 60 }
+pub data Diary { lines: List<(Int, Step)> = [], minute: Int = first_minute }
 
 pub fn Diary.note(edit self, step: Step) {
   @lines.push((@minute, step))
-  if step is :pause(pause) { @minute += pause.minutes }
+
+  // Time stands still while the clock is up to a minute behind the record.
+  (clock, recorded) = (@clock(), @last_recorded())
+  @minute = if clock == recorded - 1 { recorded } else { clock }
+}
+
+fn Diary.clock(self) -> Int {
+  first_minute + @lines.sum(((_, step)) => match step {
+    :pause(pause) => pause.minutes
+    :set_clock_back(setback) => -setback.minutes
+    else => 0
+  })
+}
+
+// The minute of the record's latest entry.
+fn Diary.last_recorded(self) -> Int {
+  for line, (minute, step) in reverse @lines {
+    is_recorded = match step {
+      :pause(_) | :set_clock_back(_) | :restart => false
+      :open(place) => @before(line).progress(place).opened_on is none
+      :clear_faults => Section.all.any(section => @before(line).is_faulty(section))
+      else => true
+    }
+
+    if is_recorded { return minute }
+  }
+
+  first_minute
 }
 
 // The diary as it was just before this line was written.
@@ -159,16 +193,19 @@ fn Diary.latest_reading(self) -> (Int, Speed)? {
   none
 }
 
+// Requests take a moment, so ten of the diary's minutes are just over ten of the server's.
+fn is_gap(from: Int, to: Int) -> Bool { to < from or to - from >= 10 }
+
 pub fn Diary.wind(self) -> Str {
   (latest, speed) = @latest_reading() else return "stale"
   if speed.mps > @limit() { return "gust" }
-  if @minute - latest > 10 { return "stale" }
+  if is_gap(latest, @minute) { return "stale" }
 
   var later = latest
   for line, (minute, step) in reverse @lines {
     if step is :set_policy(limit, _) and limit.mps < @before(line).limit() { break }
     :reading(earlier) = step else continue
-    if earlier.mps > @before(line).limit() or later - minute > 10 { break }
+    if earlier.mps > @before(line).limit() or is_gap(minute, later) { break }
     if latest - minute >= @policy().1.minutes { return "calm" }
     later = minute
   }
@@ -189,13 +226,19 @@ fn Progress.after_gust(self) -> Progress {
   if @opened_on is none { Progress { ends: @ends, checks: @checks } } else { Progress {} }
 }
 
+// What's left of it at the diary's minute.
+fn Diary.standing(self, done: Progress) -> Progress {
+  if done.ends - 1440 <= @minute < done.ends { done } else { Progress {} }
+}
+
+// What time alone has ended comes back with the clock, until a reading or a new check follows.
 pub fn Diary.progress(self, place: Place) -> Progress {
   var done = Progress {}
   for line, (minute, step) in @lines {
-    if minute >= done.ends { done = Progress {} }
     then = @before(line)
     match step {
       :check(at, item) if at == place => {
+        done = then.standing(done)
         if done.checks.is_empty() { done.ends = then.next_morning() }
         done.checks.push(item)
       }
@@ -204,7 +247,10 @@ pub fn Diary.progress(self, place: Place) -> Progress {
         done.opened_on = done.signers.filter(signer => then.is_qualified(signer))
       :shut_down(at) if at == place => done = Progress {}
       :fault(section) if rests_on(then.plan(), place, section) => done = Progress {}
-      :reading(speed) if speed.mps > then.limit() => done = done.after_gust()
+      :reading(speed) => {
+        if minute >= done.ends { done = Progress {} }
+        if speed.mps > then.limit() { done = done.after_gust() }
+      }
       :set_policy(limit, _) => if then.latest_reading() is some((_, speed))
           and speed.mps > limit.mps {
         done = done.after_gust()
@@ -218,7 +264,7 @@ pub fn Diary.progress(self, place: Place) -> Progress {
     }
   }
 
-  if @minute < done.ends { done } else { Progress {} }
+  @standing(done)
 }
 
 pub fn Diary.checks_left(self, place: Place, done: Progress) -> List<Item> {
