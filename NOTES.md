@@ -43,6 +43,7 @@ SPEC.md is silent on these. Each says what the service does for now.
 5. A signature or a permission never outlasts a fault, a gust, a shutdown or the day it was given.
 6. Only the administrator decides who is qualified, what depends on what, and what counts as calm.
 7. Everything that's done is in the record, with who did it, and the record is never rewritten.
+8. A station's status agrees with what `open` would do at that moment.
 
 ## Other rules
 - A gap is more than ten minutes between two readings, or since the latest one.
@@ -64,8 +65,9 @@ SPEC.md is silent on these. Each says what the service does for now.
 - A new layout shuts down each station whose checklist it changes, or whose sections it changes,
   directly or through others. It can't remove a section that has an open fault.
 - A new start of the day applies to a station from the next time that it starts its checks afresh.
-- The machine's clock is trusted. Setting it back to before the latest reading is a gap. But after a
-  step back of up to a minute, writes act as if time stood still, and only a status shows the gap.
+- The machine's clock is trusted. While it's up to a minute behind the record's latest entry, reads
+  and writes act as if time stood still at that entry, even after a restart. That's no gap, and
+  closes nothing. Setting it further back, to before the latest reading, is a gap.
   Setting it back into an earlier day revives that day's permits only if no reading has been logged
   since.
 - Data that's restored from a backup, or whose journal is cut short, lacks the latest faults and

@@ -176,9 +176,14 @@ test "the record is only added to, in the caller's name" {
   ) == rule
   expect broken_rule(before, "sue", event, state => _ = state.write_down(tx_of("sue"), event))
     == rule
-  for tx in [tx_of("sam"), saved_state.fake_tx("sue", now - 1s)] {
+  for tx in [tx_of("sam"), saved_state.fake_tx("sue", now - 61s)] {
     expect broken_rule(before, "sue", none, state => _ = state.write_down(tx, event)) == rule
   }
+
+  expect broken_rule(before, "sue", none, state => {
+    number = state.write_down(tx_of("sue"), event)
+    state.record.put(number, Entry { ..entry, at: now - 1s })
+  }) == rule
 }
 
 fn Deed.is_about_kim(self) -> Bool {

@@ -27,7 +27,7 @@ pub fn has_same_setup(before: State, after: State) -> Bool {
 }
 
 pub fn only_signers_clear_faults(before: State, after: State, tx: Tx) -> Bool {
-  may_sign(before, tx.user_id, tx.now)
+  may_sign(before, tx.user_id, before.time_at(tx.now))
     or after.faults.all_changes(before.faults, (_, old_fault, _) => old_fault is none)
 }
 
@@ -35,7 +35,7 @@ pub fn only_signers_clear_faults(before: State, after: State, tx: Tx) -> Bool {
 pub fn faults_are_genuine(before: State, after: State, tx: Tx) -> Bool {
   after.faults.all_changes(before.faults, (_, old_fault, new_fault) => {
     fault = new_fault else return true
-    old_fault is none and fault.by == tx.user_id and fault.at == tx.now
+    old_fault is none and fault.by == tx.user_id and fault.at == before.time_at(tx.now)
   })
 }
 
@@ -59,20 +59,21 @@ pub fn done_before(old_round: Round?, round: Round) -> Round {
 // Each check and signature was already in that day's round, or the caller is giving it now. So none
 // is forged, backdated, carried over to another day, or brought back once it has lapsed.
 pub fn marks_are_genuine(before: State, after: State, tx: Tx) -> Bool {
+  now = before.time_at(tx.now)
   after.rounds.all_changes(before.rounds, (_, old_round, new_round) => {
     round = new_round else return true
     was = done_before(old_round, round)
     round.checks.all((item, mark) => {
-      was.checks.get(item) == mark or is_given_now(round, mark.by, mark.at, tx)
+      was.checks.get(item) == mark or is_given_now(round, mark.by, mark.at, tx, now)
     })
       and round.signatures.all((signer, at) => {
-        was.signatures.get(signer) == at or is_given_now(round, signer, at, tx)
+        was.signatures.get(signer) == at or is_given_now(round, signer, at, tx, now)
       })
   })
 }
 
-fn is_given_now(round: Round, by: Str, at: Moment, tx: Tx) -> Bool {
-  by == tx.user_id and at == tx.now and is_today(round, tx.now)
+fn is_given_now(round: Round, by: Str, at: Moment, tx: Tx, now: Moment) -> Bool {
+  by == tx.user_id and at == now and is_today(round, now)
 }
 
 // A signature was already there, or a qualified supervisor gives it to a station that's ready.
@@ -89,14 +90,15 @@ pub fn signatures_are_earned(before: State, after: State, now: Moment) -> Bool {
 
 // A permit was already there, for the same day, or the caller is given it now, on two signatures.
 pub fn permits_are_earned(before: State, after: State, tx: Tx) -> Bool {
+  now = before.time_at(tx.now)
   after.rounds.all_changes(before.rounds, (station, old_round, new_round) => {
     round = new_round else return true
     permit = round.permit else return true
     was = done_before(old_round, round)
     was.permit == permit
-      or (is_given_now(round, permit.by, permit.at, tx)
-        and is_ready(before, station, was, tx.now)
-        and is_signed_by(before, was, permit.signers, tx.now))
+      or (is_given_now(round, permit.by, permit.at, tx, now)
+        and is_ready(before, station, was, now)
+        and is_signed_by(before, was, permit.signers, now))
   })
 }
 

@@ -6,6 +6,7 @@ import server/store
 import ./access
 import ./audit
 import ./history
+import ./model/clock { steady_time }
 import ./model/days
 import ./model/events { Entry, Event, Remark }
 import ./model/layout { Layout }
@@ -30,6 +31,7 @@ pub type State {
   // By number, from 1. It grows with every wind reading, so it's kept on disk.
   pub record: store.Table<Int, Entry, store.OnDisk, EntryIndexes> = store.Table(),
   pub readonly entry_count: Int = 0,
+  pub readonly latest_entry_at: Moment? = none,
 }
 
 pub State is store.Tables
@@ -51,6 +53,23 @@ EntryIndexes is store.Indexes<Int, Entry> {
     @kind.add(entry.event.kind())
     for name in entry.event.stations() { @station.add(name) }
   }
+}
+
+// The time that reads and writes both go by. `tx.now` alone won't do, since it stands still through
+// a small step back of the clock only until a restart, and a read has none.
+pub fn State.time_at(self, clock_time: Moment) -> Moment {
+  whole_ms = clock_time.round_down(1ms)
+
+  // Data from an earlier release only has the time of its latest reading.
+  recorded = @latest_entry_at else @wind.latest?.at else return whole_ms
+  steady_time(whole_ms, recorded)
+}
+
+// For a read. The clock is read after the state, so that nothing in the state is from the future.
+pub fn state_and_time() -> (Frozen<State>, Moment) {
+  state = database.state()
+  now = state.time_at(Clock.now())
+  (state, now)
 }
 
 pub fn State.is_qualified(self, name: Str, now: Moment) -> Bool {
@@ -259,8 +278,10 @@ pub fn State.void_signatures_of(edit self, signer: Str) {
 
 // Adds an entry to the record, and returns its number.
 pub fn State.write_down(edit self, tx: Tx, take event: Event) -> Int {
+  at = @time_at(tx.now)
+  @latest_entry_at = at
   @entry_count += 1
-  @record.insert(@entry_count, Entry { at: tx.now, by: tx.user_id, event })
+  @record.insert(@entry_count, Entry { at, by: tx.user_id, event })
   @entry_count
 }
 
@@ -288,7 +309,10 @@ pub State is saved_state.Stored {
       rounds: _,
       record: _,
       entry_count: _,
+      latest_entry_at: _,
     } = after
+
+    now = before.time_at(tx.now)
 
     kept_setup = tx.keeps_rule(
       "only the administrator changes the setup",
@@ -316,13 +340,13 @@ pub State is saved_state.Stored {
 
     kept_days = tx.keeps_rule(
       "a round's day starts at the time that was set",
-      safety.days_start_on_time(before, after, tx.now),
+      safety.days_start_on_time(before, after, now),
     )
     proved require kept_days
 
     kept_signatures = tx.keeps_rule(
       "only a qualified supervisor signs, and only for a station that's ready",
-      safety.signatures_are_earned(before, after, tx.now),
+      safety.signatures_are_earned(before, after, now),
     )
     proved require kept_signatures
 
@@ -360,7 +384,7 @@ pub State is saved_state.Stored {
     proved require kept_truth
 
     kept_recorded =
-      tx.keeps_rule("every change is recorded", audit.is_recorded(before, after, entry, tx.now))
+      tx.keeps_rule("every change is recorded", audit.is_recorded(before, after, entry, now))
     proved require kept_recorded
 
     // These are about rows that a change may not touch, so they're proved but never run.
@@ -376,10 +400,10 @@ pub State is saved_state.Stored {
       proof history.permits_still_match(before, after, entry)
       proved require if history.permits_match_record(before) { history.permits_match_record(after) }
 
-      proof history.calm_is_on_record(before, tx.now)
+      proof history.calm_is_on_record(before, now)
       proved require if history.wind_matches_record(before)
           and entry?.event is some(:signed(_) | :opened(_)) {
-        history.record_shows_calm(before, tx.now)
+        history.record_shows_calm(before, now)
       }
     }
   }

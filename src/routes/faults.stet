@@ -52,9 +52,10 @@ fn report_fault(
 
     // A fault is known by the number of the entry that reports it.
     fault = state.entry_count + 1
+    now = state.time_at(tx.now)
     description = report.description
-    state.faults.insert((section, fault), Fault { at: tx.now, by: tx.user_id, description })
-    stopped = state.stop_blocked_stations(tx.now)
+    state.faults.insert((section, fault), Fault { at: now, by: tx.user_id, description })
+    stopped = state.stop_blocked_stations(now)
     confirm(edit state, tx, :fault_reported(FaultReported { section, fault, description, stopped }))
   })
 }

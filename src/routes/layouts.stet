@@ -39,7 +39,7 @@ fn set_layout(caller: Staff<Text>, request: Request, layout: Layout) -> Response
       fail error.conflict("a section with an open fault can't be removed", code: "open_fault")
     }
 
-    stopped = replace_layout(edit state, layout, tx.now)
+    stopped = replace_layout(edit state, layout, state.time_at(tx.now))
     confirm(edit state, tx, :layout_set(LayoutSet { layout, stopped }))
   })
 }

@@ -60,12 +60,13 @@ fn complete_check(caller: SignedIn<Text>, request: Request, station: Name, item:
     // A check that's made before a repair says nothing about the line after it.
     if state.is_blocked(station) { fail refusal(:fault) }
 
-    var round = state.current_round(station, tx.now)
+    now = state.time_at(tx.now)
+    var round = state.current_round(station, now)
     if round.checks.has(item) {
       fail error.conflict("that check has been done", code: "already_checked")
     }
 
-    round.checks[item] = Mark { at: tx.now, by: tx.user_id }
+    round.checks[item] = Mark { at: now, by: tx.user_id }
     state.rounds.put(station, round)
     confirm(edit state, tx, :check_done(CheckDone { station, item }))
   })
@@ -75,12 +76,13 @@ fn complete_check(caller: SignedIn<Text>, request: Request, station: Name, item:
 fn sign(caller: SignedIn<Text>, request: Request, station: Name) -> Response {
   database.write(request, caller, (state, tx) => {
     access.check_qualified(state, tx)
-    var round = state.current_round(station, tx.now)
+    now = state.time_at(tx.now)
+    var round = state.current_round(station, now)
     if round.permit is not none {
       fail error.conflict("the station is open", code: "already_open")
     }
 
-    for obstacle in state.obstacles(station, tx.now) {
+    for obstacle in state.obstacles(station, now) {
       if obstacle is not :signatures_missing { fail refusal(obstacle) }
     }
 
@@ -88,7 +90,7 @@ fn sign(caller: SignedIn<Text>, request: Request, station: Name) -> Response {
       fail error.conflict("you have already signed", code: "already_signed")
     }
 
-    round.signatures[tx.user_id] = tx.now
+    round.signatures[tx.user_id] = now
     state.rounds.put(station, round)
     confirm(edit state, tx, :signed(Signed { station }))
   })
@@ -99,22 +101,22 @@ fn sign(caller: SignedIn<Text>, request: Request, station: Name) -> Response {
 fn open(caller: SignedIn<Text>, request: Request, station: Name) -> Response {
   database.write(request, rules.caller(caller).ignore_idempotency_key(), (state, tx) => {
     access.check_crew(state, tx)
-    http.json_of(200, open_station(edit state, tx, station))
+    http.json_of(200, open_station(edit state, tx, station, state.time_at(tx.now)))
   })
 }
 
-fn open_station(edit state: State, tx: Tx, station: Name) -> Status {
+fn open_station(edit state: State, tx: Tx, station: Name, now: Moment) -> Status {
   // The rules would be kept if no station ever opened, so this says that one that's ready does.
-  claim if safety.may_open(old state, station, tx.now) { succeeds }
+  claim if safety.may_open(old state, station, now) { succeeds }
   claim if succeeds {
-    result.open and status.is_accurate(result, state, station, tx.now)
+    result.open and status.is_accurate(result, state, station, now)
   }
 
-  var round = state.current_round(station, tx.now)
+  var round = state.current_round(station, now)
   if round.permit is none {
-    if state.obstacles(station, tx.now).first() is some(obstacle) { fail refusal(obstacle) }
-    [first, second, ..] = state.qualified_signers(round, tx.now) else panic("there's no obstacle")
-    round.permit = Permit { at: tx.now, by: tx.user_id, signers: (first, second) }
+    if state.obstacles(station, now).first() is some(obstacle) { fail refusal(obstacle) }
+    [first, second, ..] = state.qualified_signers(round, now) else panic("there's no obstacle")
+    round.permit = Permit { at: now, by: tx.user_id, signers: (first, second) }
     _ = state.write_down(tx, :opened(Opened {
       station,
       signers: (first, second),
@@ -124,7 +126,7 @@ fn open_station(edit state: State, tx: Tx, station: Name) -> Status {
     state.rounds.put(station, round)
   }
 
-  status_of(state, station, tx.now)
+  status_of(state, station, now)
 }
 
 data Shutdown is Json { reason: Remark }

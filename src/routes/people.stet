@@ -4,6 +4,7 @@ import error
 import json { Json }
 import server/auth
 import server/http { Request, Response, SignedIn, Staff }
+import server/saved_state
 import server/verbs { Verbs }
 import ./paging { PageSize }
 import ./record { confirm }
@@ -11,7 +12,7 @@ import /src/access
 import /src/model/names { Name }
 import /src/model/person { Person, Role }
 import /src/model/events { AboutPerson, PersonAdded, Qualified }
-import /src/state { database }
+import /src/state { database, state_and_time }
 
 pub fn add_routes(edit router: http.Router<Text>) {
   router.read("GET /people", list_people)
@@ -38,8 +39,8 @@ data People { people: List<PersonView>, next: Text? }
 People is Json { writes_null = true }
 
 fn list_people(_: SignedIn<Text>, request: Request, wanted: Wanted) -> People {
-  now = Clock.now()
-  database.read(request, state => {
+  (saved, now) = state_and_time()
+  saved_state.read(request, saved, state => {
     page = state.people.all().page(wanted.from, wanted.limit, (name, person) => {
       some(PersonView {
         name,

@@ -6,7 +6,7 @@ import ./record { confirm }
 import /src/access
 import /src/model/events { PolicySet, WindLogged }
 import /src/model/wind { Condition, Hundredths, Minutes, Policy, Reading, Speed, max_gap }
-import /src/state { database }
+import /src/state { database, state_and_time }
 
 pub fn add_routes(edit router: http.Router<Text>) {
   router.read("GET /wind", show_wind)
@@ -29,9 +29,10 @@ data WindView {
 
 WindView is Json { writes_null = true }
 
-fn show_wind(_: SignedIn<Text>, request: Request) -> WindView {
-  current = database.read(request, state => state.wind)
-  condition = current.condition(Clock.now())
+fn show_wind(_: SignedIn<Text>) -> WindView {
+  (state, now) = state_and_time()
+  current = state.wind
+  condition = current.condition(now)
   WindView {
     condition,
     calm_since: if condition is :settling | :calm { current.calm_since } else { none },
@@ -46,9 +47,10 @@ data NewPolicy is Json { limit_mps: Speed, calm_minutes: Minutes }
 fn set_policy(caller: Staff<Text>, request: Request, new: NewPolicy) -> Response {
   database.write(request, caller, (state, tx) => {
     access.check_administrator(tx)
+    now = state.time_at(tx.now)
     policy = Policy { limit_mps: new.limit_mps, calm_minutes: new.calm_minutes }
     state.wind.set_policy(policy)
-    stopped = state.stop_if_gusting(tx.now)  // A lower limit can make the latest reading a gust.
+    stopped = state.stop_if_gusting(now)  // A lower limit can make the latest reading a gust.
     confirm(edit state, tx, :wind_policy_set(PolicySet { policy, stopped }))
   })
 }
@@ -78,10 +80,11 @@ fn log_reading(caller: SignedIn<Text>, request: Request, new: NewReading) -> Res
   speed_mps = new.speed_mps.rounded
   database.write(request, caller, (state, tx) => {
     access.check_crew(state, tx)
-    state.forget_past_rounds(tx.now)
-    state.wind.add(Reading { at: tx.now, speed_mps })
+    now = state.time_at(tx.now)
+    state.forget_past_rounds(now)
+    state.wind.add(Reading { at: now, speed_mps })
     if state.wind.is_gusting() { tx.allow_when_full() }
-    stopped = state.stop_if_gusting(tx.now)
+    stopped = state.stop_if_gusting(now)
     logged = WindLogged { speed_mps, gust: state.wind.is_gusting(), stopped }
     confirm(edit state, tx, :wind_logged(logged))
   })

@@ -19,8 +19,9 @@ fn view_of(number: Int, entry: Entry) -> EntryView? {
 // Records the event, and returns its entry as the reply. An entry stays true, so it's safe to send
 // again to a client that repeats an idempotency key.
 pub fn confirm(edit state: State, tx: Tx, event: Event) -> Response {
+  at = state.time_at(tx.now)
   number = state.write_down(tx, event)
-  http.json_of(201, EntryView { number, at: tx.now, by: tx.user_id, event })
+  http.json_of(201, EntryView { number, at, by: tx.user_id, event })
 }
 
 data Wanted is http.Query { kind: Text?, station: Text?, from: Text = "", limit: PageSize = 50 }

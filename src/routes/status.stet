@@ -9,7 +9,7 @@ import /src/model/names { Name }
 import /src/model/rounds { Mark, Obstacle }
 import /src/model/wind { Condition }
 import /src/safety
-import /src/state { database, State }
+import /src/state { State, state_and_time }
 
 pub fn add_routes(edit router: http.Router<Text>) {
   router.read("GET /stations", list_stations)
@@ -92,20 +92,19 @@ pub fn status_of(state: State, name: Name, now: Moment) -> Status {
 
 data Statuses is Json { stations: List<Status> }
 
-// The clock is read after the state, so that nothing in the state is from the future.
 fn list_stations(_: SignedIn<Text>, request: Request) -> Statuses {
   claim if succeeds {
     any saved_state.Database<State>.state(_) returned state {
-      any Clock.now() returned now {
+      any Clock.now() returned clock {
         result.stations.size == state.layout.stations.size
           and every i, name in state.layout.stations.keys() {
-            is_accurate(result.stations[i], state, name, now)
+            is_accurate(result.stations[i], state, name, state.time_at(clock))
           }
       }
     }
   }
 
-  (state, now) = (database.state(), Clock.now())
+  (state, now) = state_and_time()
   request.compute(() => Statuses {
     stations: state.layout.stations.keys().map(name => status_of(state, name, now)),
   })
@@ -114,10 +113,10 @@ fn list_stations(_: SignedIn<Text>, request: Request) -> Statuses {
 fn show_station(_: SignedIn<Text>, station: Name) -> Status {
   claim if succeeds {
     any saved_state.Database<State>.state(_) returned state {
-      any Clock.now() returned now { is_accurate(result, state, station, now) }
+      any Clock.now() returned clock { is_accurate(result, state, station, state.time_at(clock)) }
     }
   }
 
-  (state, now) = (database.state(), Clock.now())
+  (state, now) = state_and_time()
   status_of(state, station, now)
 }
