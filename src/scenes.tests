@@ -1,6 +1,6 @@
 // Helpers for the tests that run the real server on a simulated network, disk and clock.
 import json
-import server/scenarios { Reply, TestClient, as_user, wait }
+import server/scenarios { Reply, TestClient, as_user, move_clock, wait }
 import ./main
 
 const admin_token = "a-token-for-the-administrator-in-tests"
@@ -75,10 +75,14 @@ pub fn clear(client: TestClient, reported: Reply) -> Reply {
 // Oli is an operator, and Sue and Sam are qualified supervisors.
 pub data Crew { oli: TestClient, sue: TestClient, sam: TestClient }
 
+fn hire_crew() -> Crew {
+  Crew { oli: hire("oli", "operator"), sue: hire_signer("sue"), sam: hire_signer("sam") }
+}
+
 pub fn set_up_line() -> Crew {
   expect admin().put("/layout", line).status() == 201
   expect set_wind_limit(15).status() == 201
-  Crew { oli: hire("oli", "operator"), sue: hire_signer("sue"), sam: hire_signer("sam") }
+  hire_crew()
 }
 
 pub fn do_checks(client: TestClient, station: Str) {
@@ -93,13 +97,15 @@ pub fn signs(client: TestClient, station: Str) -> Reply {
   client.post("/stations/{station}/signatures", "")
 }
 
+pub fn Crew.check_and_sign(self, station: Str) {
+  do_checks(@oli, station)
+  expect signs(@sue, station).status() == 201 and signs(@sam, station).status() == 201
+}
+
 // Does all that these stations need, short of opening them.
 pub fn Crew.prepare(self, stations: [Str]) {
   log_calm(@oli)
-  for station in stations {
-    do_checks(@oli, station)
-    expect signs(@sue, station).status() == 201 and signs(@sam, station).status() == 201
-  }
+  for station in stations { @check_and_sign(station) }
 }
 
 pub fn opens(client: TestClient, station: Str) -> Reply {
@@ -120,4 +126,35 @@ pub fn set_up_open(stations: [Str]) -> Crew {
   crew.prepare(stations)
   for station in stations { expect opens(crew.oli, station).status() == 200 }
   crew
+}
+
+pub fn set_day_start(at: Str) -> Reply {
+  admin().put("/day", json.object().put("starts_at_utc", at).finish())
+}
+
+pub const short_line = `
+  {
+    "sections": ["lower"],
+    "stations": {
+      "valley": { "sections": ["lower"], "stations": [], "checklist": ["brakes"] },
+      "peak": { "sections": [], "stations": ["valley"], "checklist": ["brakes"] }
+    }
+  }
+  `
+
+// The calm has to last five minutes, and has, by readings at 09:00 and 09:05.
+pub fn set_up_short_line(day_start: Str? = "03:00") -> Crew {
+  if day_start is some(at) { expect set_day_start(at).status() == 201 }
+  expect admin().put("/layout", short_line).status() == 201
+  expect admin().put("/wind/policy", `{"limit_mps":15,"calm_minutes":5}`).status() == 201
+  crew = hire_crew()
+  expect log_wind(crew.oli, 4).status() == 201
+  move_clock(5m)
+  expect log_wind(crew.oli, 4).status() == 201
+  crew
+}
+
+pub fn Crew.open_up(self, station: Str) {
+  @check_and_sign(station)
+  expect opens(@oli, station).status() == 200
 }

@@ -1,0 +1,137 @@
+// What a gap in the wind readings does to the stations. Each scene is set up by 09:05.
+import time
+import server/scenarios { checkpoint, kill, move_clock, start }
+import ./scenes {
+  Crew, admin, is_open, log_wind, opens, report, set_day_start, set_up_short_line, set_wind_limit,
+  short_line, shuts_down, signs, with_server,
+}
+
+with scenarios
+
+fn with_peak_open(scene: fn(Crew)) {
+  with_server(() => {
+    crew = set_up_short_line()
+    crew.open_up("peak")
+    scene(crew)
+  })
+}
+
+// Logs a calm reading after this pause, and returns the stations that its entry lists.
+fn Crew.stopped_after(self, pause: Duration) -> Text {
+  move_clock(pause)
+  reply = log_wind(@oli, 4)
+  expect reply.status() == 201 and reply.json_at("event.gust") == "false"
+  reply.json_at("event.stopped")
+}
+
+test "a gap shuts an open station down at once, with no entry" {
+  with_peak_open(crew => {
+    record = admin().get("/record").body
+    latest = time.parse(admin().get("/wind").text_at("latest.at")) else panic("that's a time")
+    move_clock(latest + 10m - Moment.from_ms(checkpoint().at))
+    expect is_open("peak")
+
+    move_clock(1m)
+    if each(false, true) {
+      kill()
+      start([])
+    }
+
+    peak = crew.oli.get("/stations/peak")
+    expect peak.json_at("open") == "false" and peak.json_at("permit") == "null"
+    expect peak.text_at("wind") == "stale"
+    expect peak.json_at("checks_done") == `{}` and peak.json_at("signatures") == `[]`
+    expect peak.json_at("obstacles") == `["checks_unfinished","wind_not_calm","signatures_missing"]`
+    expect opens(crew.oli, "peak").text_at("error") == "checks_unfinished"
+    expect admin().get("/record").body == record
+  })
+}
+
+test "the reading that ends a gap lists what it closed, and brings nothing back" {
+  with_peak_open(crew => {
+    expect crew.stopped_after(11m) == `["peak"]`
+    expect admin().get("/record?station=peak").text_at("entries.0.event.kind") == "wind_logged"
+    expect crew.stopped_after(5m) == `[]`
+
+    peak = crew.oli.get("/stations/peak")
+    expect peak.json_at("open") == "false" and peak.text_at("wind") == "calm"
+    expect peak.json_at("obstacles") == `["checks_unfinished","signatures_missing"]`
+    crew.open_up("peak")
+  })
+}
+
+test "a check that's done during a gap counts" {
+  with_peak_open(crew => {
+    move_clock(11m)
+    expect crew.oli.post("/stations/peak/checks/brakes", "").status() == 201
+    expect crew.stopped_after(1m) == `[]` and crew.stopped_after(5m) == `[]`
+    expect opens(crew.oli, "peak").text_at("error") == "signatures_missing"
+    expect signs(crew.sue, "peak").status() == 201 and signs(crew.sam, "peak").status() == 201
+    expect opens(crew.oli, "peak").status() == 200
+  })
+}
+
+test "a station that's closed keeps its checks and signatures through a gap" {
+  with_server(() => {
+    crew = set_up_short_line()
+    crew.check_and_sign("valley")
+    expect crew.stopped_after(11m) == `[]` and crew.stopped_after(5m) == `[]`
+    expect opens(crew.oli, "valley").status() == 200
+  })
+}
+
+test "a long step back of the clock is a gap, even if it goes back past the start of the day" {
+  with_server(() => {
+    crew = set_up_short_line(each("03:00", "09:00"))
+    crew.open_up("peak")
+    move_clock(-30m)
+    expect not is_open("peak") and crew.oli.get("/stations/peak").text_at("wind") == "stale"
+    expect crew.stopped_after(0s) == `["peak"]`
+    for _ in 0..6 {
+      expect crew.stopped_after(5m) == `[]` and not is_open("peak")
+    }
+  })
+}
+
+table Meanwhile | is_listed: Bool {
+  day_ends      | false
+  shutdown      | false
+  fault         | false
+  new_checklist | false
+  same_layout   | true
+  new_token     | true
+  new_day_start | true
+  lower_limit   | true
+}
+
+test "only the reading lists a station that a gap closed, and not if it's been touched since" {
+  meanwhile = each(Meanwhile.all)
+  with_peak_open(crew => {
+    move_clock(if meanwhile is :day_ends { 18h } else { 11m })
+    reply = match meanwhile {
+      :shutdown => shuts_down(crew.oli, "peak")
+      :fault => report(crew.oli, "lower")
+      :new_checklist => admin().put("/layout", short_line.replace("brakes", "doors"))
+      :same_layout | :day_ends => admin().put("/layout", short_line)
+      :new_token => admin().post("/people/sue/token", "")
+      :new_day_start => set_day_start("04:00")
+      :lower_limit => set_wind_limit(3)
+    }
+
+    expect reply.status() == 201 and not reply.body.contains(`"stopped":["peak"]`)
+    expect set_wind_limit(15).json_at("event.stopped") == `[]` and not is_open("peak")
+    expect crew.stopped_after(1m) == if meanwhile.is_listed { `["peak"]` } else { `[]` }
+    expect not is_open("peak")
+  })
+}
+
+test "a gust that ends a gap lists what each of them stopped, in order" {
+  (opened, signed) = each(("peak", "valley"), ("valley", "peak"))
+  with_server(() => {
+    crew = set_up_short_line()
+    crew.open_up(opened)
+    crew.check_and_sign(signed)
+    move_clock(11m)
+    expect log_wind(crew.oli, 16).json_at("event.stopped") == `["peak","valley"]`
+  })
+}
