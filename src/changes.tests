@@ -67,6 +67,14 @@ pub fn ready_to_open() -> State {
   state
 }
 
+// The lake is open, and the latest reading is from this time.
+pub fn open_with_reading_at(at: Moment) -> State {
+  var state = ready_to_open()
+  edit_round(edit state, round => round.permit = fair_permit)
+  state.wind.add(Reading { at, speed_mps: 3 })
+  state
+}
+
 pub fn edit_round(edit state: State, change: fn(edit Round)) {
   expect state.rounds.update("lake", change)
 }

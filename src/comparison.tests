@@ -209,6 +209,22 @@ fn upsets(place: Place) -> List<List<Step>> {
     [:set_policy(:high, :usual), :reading(:high)],
     [:set_policy(:even, :longer)],
     [:pause(:long), :pause(:short)],
+    [:pause(:long), :pause(:short), :restart, :check(place, :brakes), :sign(place, :sue)],
+    [:pause(:long), :pause(:short), :replace_token(:sue), :set_layout(:peak_on_valley)],
+    [
+      :pause(:long),
+      :pause(:short),
+      :set_policy(:low, :usual),
+      :set_policy(:even, :usual),
+      :set_clock_back(:large),
+    ],
+    [
+      :pause(:long),
+      :pause(:short),
+      :set_policy(:low, :usual),
+      :set_policy(:even, :usual),
+      :set_day_start(:three),
+    ],
     [:fault(:lower), :clear_faults],
     [:fault(:spur), :set_layout(:middle_on_spur), :set_layout(:usual), :clear_faults],
     [:set_layout(:peak_on_valley)],

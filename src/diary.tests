@@ -196,6 +196,11 @@ fn Diary.latest_reading(self) -> (Int, Speed)? {
 // Requests take a moment, so ten of the diary's minutes are just over ten of the server's.
 fn is_gap(from: Int, to: Int) -> Bool { to < from or to - from >= 10 }
 
+fn Diary.has_gap(self) -> Bool {
+  (latest, _) = @latest_reading() else return true
+  is_gap(latest, @minute)
+}
+
 pub fn Diary.wind(self) -> Str {
   (latest, speed) = @latest_reading() else return "stale"
   if speed.mps > @limit() { return "gust" }
@@ -228,6 +233,7 @@ fn Progress.after_gust(self) -> Progress {
 
 // What's left of it at the diary's minute.
 fn Diary.standing(self, done: Progress) -> Progress {
+  if done.opened_on is not none and @has_gap() { return Progress {} }
   if done.ends - 1440 <= @minute < done.ends { done } else { Progress {} }
 }
 
@@ -248,7 +254,7 @@ pub fn Diary.progress(self, place: Place) -> Progress {
       :shut_down(at) if at == place => done = Progress {}
       :fault(section) if rests_on(then.plan(), place, section) => done = Progress {}
       :reading(speed) => {
-        if minute >= done.ends { done = Progress {} }
+        if minute >= done.ends or (done.opened_on is not none and then.has_gap()) { done = Progress {} }
         if speed.mps > then.limit() { done = done.after_gust() }
       }
       :set_policy(limit, _) => if then.latest_reading() is some((_, speed))

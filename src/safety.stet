@@ -19,6 +19,11 @@ pub fn is_today(round: Round, now: Moment) -> Bool {
   round.day.start <= now < round.day.start + 24h
 }
 
+// Whether no reading was taken in the ten minutes up to now.
+pub fn is_gap(state: State, now: Moment) -> Bool {
+  not (state.wind.latest is some(latest) and latest.at <= now and now - latest.at <= 10m)
+}
+
 pub fn has_same_setup(before: State, after: State) -> Bool {
   after.people.all_changes(before.people, (_, _, _) => false)
     and after.layout == before.layout
@@ -135,6 +140,13 @@ pub fn closing_ends_round(before: State, after: State) -> Bool {
     round = new_round else return true
     done_before(old_round, round).permit is none or round.permit is not none
   })
+}
+
+// The reading that ends a gap leaves no permit, so that none can count again.
+pub fn gaps_end_permits(before: State, after: State, now: Moment) -> Bool {
+  not is_gap(before, now)
+    or after.wind.latest == before.wind.latest
+    or after.rounds.all().values().all(round => round.permit is none)
 }
 
 // Once a person's token is replaced or revoked, no station has their signature.

@@ -360,6 +360,10 @@ pub State is saved_state.Stored {
       tx.keeps_rule("a station that closes starts again", safety.closing_ends_round(before, after))
     proved require kept_closing
 
+    kept_gaps =
+      tx.keeps_rule("no permit outlasts a gap", safety.gaps_end_permits(before, after, now))
+    proved require kept_gaps
+
     kept_tokens = tx.keeps_rule(
       "a changed token voids its signatures",
       safety.new_tokens_void_signatures(before, after),

@@ -2,8 +2,8 @@
 // would notice if a rule were weakened or removed.
 // audit.tests does the same for the rules about the record, and tries a fair change of each kind.
 import ./changes {
-  broken_rule, broken_strand, edit_round, fair_permit, now, ready_round, ready_to_open, staffed,
-  supervisor, today,
+  broken_rule, broken_strand, edit_round, fair_permit, now, open_with_reading_at, ready_round,
+  ready_to_open, staffed, supervisor, today,
 }
 import ./model/days { Day }
 import ./model/rounds { Mark, Permit }
@@ -184,6 +184,13 @@ test "a station that closes starts again" {
   left = Round { day: today, checks: ready_round.checks }
   expect broken_by(before, "oli", state => state.rounds.put("lake", left))
     == "a station that closes starts again"
+}
+
+test "no permit outlasts a gap" {
+  (latest, is_gap) = each((now - 10m, false), (now - 10m - 1ms, true), (now + 61s, true))
+  before = open_with_reading_at(latest)
+  expect broken_by(before, "oli", state => state.wind.add(Reading { at: now, speed_mps: 3 }))
+    == if is_gap { "no permit outlasts a gap" } else { "" }
 }
 
 test "a changed token voids its signatures" {

@@ -64,6 +64,9 @@ pub fn status_of(state: State, name: Name, now: Moment) -> Status {
       and (if history.permits_match_record(state) { history.record_shows_open(state, name, now) })
   }
 
+  // Nor is it ever told "open" in wind that nobody is measuring.
+  claim if succeeds and result.open { not safety.is_gap(state, now) }
+
   station = error.found(state.layout.stations.get(name))
   round = state.current_round(name, now)
   Status {
