@@ -3,9 +3,6 @@
 ## Open questions
 SPEC.md is silent on these. Each says what the service does for now.
 
-- **Should a gap in the wind readings close a station that's already open?** It doesn't. The gap
-  stops any station from opening, but one that's open stays so until its day ends, even after 23
-  hours with no reading. Its status then has `"wind":"stale"` and no obstacles.
 - **Should shutting one station down close those that depend on it?** It doesn't, and a station may
   open while one that it depends on is closed. Only faults travel along dependencies, so two
   stations may depend on each other.
@@ -44,9 +41,15 @@ SPEC.md is silent on these. Each says what the service does for now.
 6. Only the administrator decides who is qualified, what depends on what, and what counts as calm.
 7. Everything that's done is in the record, with who did it, and the record is never rewritten.
 8. A station's status agrees with what `open` would do at that moment.
+9. No station is open during a gap in the readings, and a permit that a gap ended never comes back.
 
 ## Other rules
 - A gap is more than ten minutes between two readings, or since the latest one.
+- A gap shuts down every open station from the moment that it begins. A station that's closed keeps
+  its checks and signatures, and checks done during the gap count.
+- A gap makes no entry. The reading that ends it lists under `stopped` each station that it closed,
+  unless that station's day is over, or a check, shutdown, fault or new layout has touched it since.
+  A fault, layout or lower limit during the gap doesn't list it, since it had nothing left to lose.
 - A reading is timed when it arrives. It's 0 to 1,000 m/s, rounded up to two decimals, and one
   exactly at the limit is calm. The time since the latest reading doesn't count toward the calm.
 - A gust shuts down every open station. A station that's still closed keeps its checks.
@@ -55,7 +58,7 @@ SPEC.md is silent on these. Each says what the service does for now.
   minutes.
 - A fault voids the checks of the stations that it blocks, and they take no new ones until it's
   cleared. Clearing it reopens nothing.
-- Supervisors can sign only when all else is ready. Signatures outlast a gap in the readings.
+- Supervisors can sign only when all else is ready.
 - A supervisor may do all that an operator does, and may sign for checks that they did themselves.
   The administrator can't check, log, report, sign, open or shut down.
 - A signature doesn't count while its signer isn't qualified, and is void once their token is

@@ -6,7 +6,7 @@ import ./model/names { Name }
 import ./model/person { Person }
 import ./model/rounds { Mark, Permit, Round }
 import ./model/wind { Policy, Reading, Wind }
-import ./safety { done_before, is_today }
+import ./safety { done_before, is_ended_by_gap, is_today }
 import ./state { Fault, State }
 
 // Returns the entry that the change adds, if it adds one.
@@ -34,7 +34,10 @@ pub fn record_only_grows(before: State, after: State, entry: Entry?, tx: Tx) -> 
 // Whether what the entry says is so.
 pub fn is_true(before: State, after: State, entry: Entry) -> Bool {
   Entry { at, by, event } = entry
-  if not stopped_by(event).all(station => was_stopped(before, after, station, at)) { return false }
+  if not stopped_by(event).all(station => was_stopped(before, after, station, entry)) {
+    return false
+  }
+
   match event {
     :person_added(added) => added.person != access.administrator_name
       and not before.people.has(added.person)
@@ -95,10 +98,17 @@ pub fn stopped_by(event: Event) -> [Name] {
   }
 }
 
-// Whether the station lost today's round, or all of its signatures.
-fn was_stopped(before: State, after: State, station: Name, now: Moment) -> Bool {
+// Whether the station lost today's round, or all of its signatures. If a gap closed it, only a
+// reading may list it.
+fn was_stopped(before: State, after: State, station: Name, entry: Entry) -> Bool {
   was = before.rounds.get(station) else return false
-  if not is_today(was, now) { return false }
+  if is_ended_by_gap(before.wind, was, entry.at) {
+    return entry.event is :wind_logged(_)
+      and entry.at < was.day.start + 24h
+      and not after.rounds.has(station)
+  }
+
+  if not is_today(was, entry.at) { return false }
   round = after.rounds.get(station) else return true
   round.signatures.is_empty() and not was.signatures.is_empty()
 }
@@ -112,8 +122,8 @@ pub fn is_recorded(before: State, after: State, entry: Entry?, now: Moment) -> B
     and (event is :day_start_set(_) or after.day_start == before.day_start)
     and after.faults.all_changes(before.faults, (key, _, _) => is_about_fault(event, key))
     and after.rounds.all_changes(before.rounds, (station, old_round, new_round) => {
-      shows_gains(event, station, old_round, new_round)
-        and shows_losses(event, station, old_round, new_round, now)
+      shows_gains(event, before.wind, station, old_round, new_round, now)
+        and shows_losses(event, before.wind, station, old_round, new_round, now)
     })
 }
 
@@ -142,9 +152,16 @@ fn is_about_fault(event: Event, key: (Text, Int)) -> Bool {
 }
 
 // Each check, signature and permit that's new is the one in the entry.
-fn shows_gains(event: Event, station: Name, old_round: Round?, new_round: Round?) -> Bool {
+fn shows_gains(
+  event: Event,
+  wind: Wind,
+  station: Name,
+  old_round: Round?,
+  new_round: Round?,
+  now: Moment,
+) -> Bool {
   round = new_round else return true
-  was = done_before(old_round, round)
+  was = done_before(wind, old_round, round, now)
   round.checks.all((item, mark) => {
     was.checks.get(item) == mark
       or (event is :check_done(check) and check.station == station and check.item == item)
@@ -157,8 +174,10 @@ fn shows_gains(event: Event, station: Name, old_round: Round?, new_round: Round?
 }
 
 // A station loses nothing that counts today, unless the entry stops it or changes a signer's token.
+// What a gap closed no longer counts, but a reading that drops it has to list it.
 fn shows_losses(
   event: Event,
+  wind: Wind,
   station: Name,
   old_round: Round?,
   new_round: Round?,
@@ -166,9 +185,11 @@ fn shows_losses(
 ) -> Bool {
   was = old_round else return true
   if not is_today(was, now) or stopped_by(event).has(station) { return true }
+  if is_ended_by_gap(wind, was, now) { return event is not :wind_logged(_) }
   if event is :shut_down(shutdown) and shutdown.station == station { return true }
   new_round is some(round)
     and round.day == was.day
+    and not round.closed_by_gap
     and (was.permit is none or round.permit is not none)
     and was.checks.all((item, _) => round.checks.has(item))
     and was.signatures.all((signer, _) => {

@@ -1,8 +1,8 @@
 // These tests make the record and the rest of the data disagree, in each way that a route might.
 import time { TimeOfDay }
 import ./changes {
-  broken_rule, broken_strand, edit_round, fair_permit, now, ready_round, ready_to_open, supervisor,
-  today, tx_of,
+  broken_rule, broken_strand, edit_round, fair_permit, now, open_with_reading_at, ready_round,
+  ready_to_open, supervisor, today, tx_of,
 }
 import ./model/events {
   AboutPerson, CheckDone, DayStartSet, FaultCleared, FaultReported, LayoutSet, Opened, PersonAdded,
@@ -222,7 +222,27 @@ test "an entry lists just the stations that it stopped" {
   expect broken_by_gust(at_first(), ["lake"], _ => {}) == untrue
 }
 
-type Loss = check | signature | round
+test "a station that a gap closed is listed by the reading, and by nothing else" {
+  before = open_with_reading_at(now - 11m)
+  is_listed = each(true, false)
+  stopped: List<Name> = if is_listed { ["lake"] } else { [] }
+  expect broken_rule(before, "oli", Event.wind_logged(WindLogged { ..calm, stopped }), state => {
+    Deed.log_wind.do(edit state)
+    state.rounds.remove("lake")
+  }) == if is_listed { "" } else { "every change is recorded" }
+
+  expect broken_rule(
+    before,
+    "oli",
+    Event.fault_reported(FaultReported { ..report, stopped }),
+    state => {
+      Deed.report.do(edit state)
+      state.rounds.remove("lake")
+    },
+  ) == if is_listed { untrue } else { "" }
+}
+
+type Loss = check | signature | round | false_gap
 
 test "nothing that a station has done today goes missing without an entry that says so" {
   loss = each(Loss.all)
@@ -232,6 +252,7 @@ test "nothing that a station has done today goes missing without an entry that s
       :check => edit_round(edit state, round => round.checks = Map())
       :signature => edit_round(edit state, round => _ = round.signatures.swap_remove("sam"))
       :round => state.rounds.remove("lake")
+      :false_gap => edit_round(edit state, round => round.closed_by_gap = true)
     }
   }) == "every change is recorded"
 }

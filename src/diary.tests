@@ -254,7 +254,10 @@ pub fn Diary.progress(self, place: Place) -> Progress {
       :shut_down(at) if at == place => done = Progress {}
       :fault(section) if rests_on(then.plan(), place, section) => done = Progress {}
       :reading(speed) => {
-        if minute >= done.ends or (done.opened_on is not none and then.has_gap()) { done = Progress {} }
+        if minute >= done.ends or (done.opened_on is not none and then.has_gap()) {
+          done = Progress {}
+        }
+
         if speed.mps > then.limit() { done = done.after_gust() }
       }
       :set_policy(limit, _) => if then.latest_reading() is some((_, speed))

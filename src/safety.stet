@@ -6,6 +6,7 @@ import ./model/events { Entry }
 import ./model/layout { Layout }
 import ./model/names { Name }
 import ./model/rounds { Round }
+import ./model/wind { Wind }
 import ./state { State }
 
 fn may_sign(state: State, name: Str, now: Moment) -> Bool {
@@ -20,8 +21,17 @@ pub fn is_today(round: Round, now: Moment) -> Bool {
 }
 
 // Whether no reading was taken in the ten minutes up to now.
-pub fn is_gap(state: State, now: Moment) -> Bool {
-  not (state.wind.latest is some(latest) and latest.at <= now and now - latest.at <= 10m)
+pub fn is_gap(wind: Wind, now: Moment) -> Bool {
+  not (wind.latest is some(latest) and latest.at <= now and now - latest.at <= 10m)
+}
+
+pub fn is_ended_by_gap(wind: Wind, round: Round, now: Moment) -> Bool {
+  round.closed_by_gap or (round.permit is not none and is_gap(wind, now))
+}
+
+// Whether what's in this stored round still counts.
+pub fn stands(wind: Wind, round: Round, now: Moment) -> Bool {
+  is_today(round, now) and not is_ended_by_gap(wind, round, now)
 }
 
 pub fn has_same_setup(before: State, after: State) -> Bool {
@@ -50,15 +60,26 @@ pub fn days_start_on_time(before: State, after: State, now: Moment) -> Bool {
   after.rounds.all_changes(before.rounds, (_, old_round, new_round) => {
     round = new_round else return true
     start = round.day.start
-    old_round?.day == round.day
+    (old_round is some(was) and continues(before.wind, was, round, now))
       or (is_today(round, now)
         and start - start.round_down(24h) == Duration.from_ms(before.day_start.ms_since_midnight()))
   })
 }
 
-// What had been done on this round's day, before the change.
-pub fn done_before(old_round: Round?, round: Round) -> Round {
-  if old_round is some(was) and was.day == round.day { was } else { Round { day: round.day } }
+// Whether these are the same round. One that a gap has ended stays ended, or is replaced.
+fn continues(wind: Wind, was: Round, round: Round, now: Moment) -> Bool {
+  was.day == round.day
+    and (not is_ended_by_gap(wind, was, now)
+      or (round.permit == was.permit and round.closed_by_gap == was.closed_by_gap))
+}
+
+// What had been done in this round, before the change.
+pub fn done_before(wind: Wind, old_round: Round?, round: Round, now: Moment) -> Round {
+  if old_round is some(was) and continues(wind, was, round, now) {
+    was
+  } else {
+    Round { day: round.day, closed_by_gap: false }
+  }
 }
 
 // Each check and signature was already in that day's round, or the caller is giving it now. So none
@@ -67,7 +88,7 @@ pub fn marks_are_genuine(before: State, after: State, tx: Tx) -> Bool {
   now = before.time_at(tx.now)
   after.rounds.all_changes(before.rounds, (_, old_round, new_round) => {
     round = new_round else return true
-    was = done_before(old_round, round)
+    was = done_before(before.wind, old_round, round, now)
     round.checks.all((item, mark) => {
       was.checks.get(item) == mark or is_given_now(round, mark.by, mark.at, tx, now)
     })
@@ -85,7 +106,7 @@ fn is_given_now(round: Round, by: Str, at: Moment, tx: Tx, now: Moment) -> Bool 
 pub fn signatures_are_earned(before: State, after: State, now: Moment) -> Bool {
   after.rounds.all_changes(before.rounds, (station, old_round, new_round) => {
     round = new_round else return true
-    was = done_before(old_round, round)
+    was = done_before(before.wind, old_round, round, now)
     round.signatures.all((signer, at) => {
       was.signatures.get(signer) == at
         or (may_sign(before, signer, now) and is_ready(before, station, was, now))
@@ -99,7 +120,7 @@ pub fn permits_are_earned(before: State, after: State, tx: Tx) -> Bool {
   after.rounds.all_changes(before.rounds, (station, old_round, new_round) => {
     round = new_round else return true
     permit = round.permit else return true
-    was = done_before(old_round, round)
+    was = done_before(before.wind, old_round, round, now)
     was.permit == permit
       or (is_given_now(round, permit.by, permit.at, tx, now)
         and is_ready(before, station, was, now)
@@ -110,7 +131,7 @@ pub fn permits_are_earned(before: State, after: State, tx: Tx) -> Bool {
 // This leaves faults to `faults_block`, by which a station that's blocked has no round at all.
 fn is_ready(state: State, name: Name, round: Round, now: Moment) -> Bool {
   station = state.layout.stations.get(name) else return false
-  is_today(round, now)
+  stands(state.wind, round, now)
     and round.permit is none
     and station.checklist.all(item => round.checks.has(item))
     and state.wind.condition(now) is :calm
@@ -135,16 +156,16 @@ pub spec fn may_open(state: State, station: Name, now: Moment) -> Bool {
 
 // A station that closes starts again from nothing, whatever closed it. So by `gusts_close`, a gust
 // voids an open station's checks.
-pub fn closing_ends_round(before: State, after: State) -> Bool {
+pub fn closing_ends_round(before: State, after: State, now: Moment) -> Bool {
   after.rounds.all_changes(before.rounds, (_, old_round, new_round) => {
     round = new_round else return true
-    done_before(old_round, round).permit is none or round.permit is not none
+    done_before(before.wind, old_round, round, now).permit is none or round.permit is not none
   })
 }
 
 // The reading that ends a gap leaves no permit, so that none can count again.
 pub fn gaps_end_permits(before: State, after: State, now: Moment) -> Bool {
-  not is_gap(before, now)
+  not is_gap(before.wind, now)
     or after.wind.latest == before.wind.latest
     or after.rounds.all().values().all(round => round.permit is none)
 }

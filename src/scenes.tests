@@ -56,6 +56,14 @@ pub fn log_calm(client: TestClient) {
   expect log_wind(client, 3).status() == 201
 }
 
+// Lets this many hours pass, with no gap in the readings.
+pub fn stay_calm(client: TestClient, hours: Int) {
+  for _ in 0..hours * 8 {
+    move_clock(1h / 8)
+    expect log_wind(client, 3).status() == 201
+  }
+}
+
 pub fn hire_signer(name: Str) -> TestClient {
   signer = hire(name, "supervisor")
   expect qualify_until(name, "2030-01-01T00:00:00Z").status() == 201

@@ -26,7 +26,7 @@ pub type State {
   // The faults that are still open, by section and number.
   pub faults: store.Table<(Text, Int), Fault> = store.Table(),
   pub day_start: TimeOfDay = TimeOfDay { hour: 0, minute: 0, second: 0, ms: 0 },  // in UTC
-  // By station. A row may be left from an earlier day, so read it with `current_round`.
+  // By station. A row's day may be over, or a gap may have ended it, so use `current_round`.
   pub rounds: store.Table<Name, Round> = store.Table(),
   // By number, from 1. It grows with every wind reading, so it's kept on disk.
   pub record: store.Table<Int, Entry, store.OnDisk, EntryIndexes> = store.Table(),
@@ -84,9 +84,19 @@ pub fn State.is_blocked(self, station: Name) -> Bool {
   @layout.sections_behind(station).any(section => @has_fault(section))
 }
 
-// Returns the station's round for today, which is a new one if nothing has been done yet.
+// A gap shuts down each open station. Nothing is saved as it begins, so the permit may still be in
+// the row.
+fn State.is_closed_by_gap(self, round: Round, now: Moment) -> Bool {
+  round.closed_by_gap or (round.permit is not none and not @wind.is_fresh(now))
+}
+
+fn State.still_counts(self, round: Round, now: Moment) -> Bool {
+  round.day.includes(now) and not @is_closed_by_gap(round, now)
+}
+
+// Returns the station's round, which is a new one if nothing that has been done still counts.
 pub fn State.current_round(self, station: Name, now: Moment) -> Round {
-  if @rounds.get(station) is some(round) and round.day.includes(now) { return round }
+  if @rounds.get(station) is some(round) and @still_counts(round, now) { return round }
   Round { day: days.day_of(now, @day_start) }
 }
 
@@ -109,14 +119,14 @@ pub fn State.obstacles(self, station: Name, now: Moment) -> List<Obstacle> {
 
 // Voids all that has been done to open the station. Returns whether any of it still counted.
 pub fn State.end_round(edit self, station: Name, now: Moment) -> Bool {
-  was_current = @rounds.get(station) is some(round) and round.day.includes(now)
+  was_current = @rounds.get(station) is some(round) and @still_counts(round, now)
   @rounds.remove(station)
   was_current
 }
 
 // Whether ending this round would void anything.
-pub spec fn is_current(old_round: Round?, now: Moment) -> Bool {
-  old_round is some(was) and was.day.includes(now)
+pub spec fn is_current(wind: Wind, old_round: Round?, now: Moment) -> Bool {
+  old_round is some(was) and safety.stands(wind, was, now)
 }
 
 // Ends the round of each station that a fault blocks, and returns those that this stops.
@@ -130,7 +140,8 @@ pub fn State.stop_blocked_stations(edit self, now: Moment) -> List<Name> {
   }
 
   claim every name: Name {
-    result.has(name) == (is_current(old @rounds.row(name), now) and @rounds.row(name) is none)
+    result.has(name)
+      == (is_current(@wind, old @rounds.row(name), now) and @rounds.row(name) is none)
   }
 
   var stopped = List<Name>()
@@ -156,18 +167,23 @@ spec fn has_lapsed(was: Round, round: Round) -> Bool {
     and identical(round.checks, was.checks)
     and round.signatures.is_empty()
     and round.permit is none
+    and round.closed_by_gap == was.closed_by_gap
 }
 
-spec fn is_after_gust(old_round: Round?, new_round: Round?) -> Bool {
+spec fn is_after_gust(wind: Wind, old_round: Round?, new_round: Round?, now: Moment) -> Bool {
   was = old_round else return new_round is none
+  if was.permit is not none and safety.is_gap(wind, now) {
+    return identical(new_round, some(Round { day: was.day, closed_by_gap: true }))
+  }
+
   if was.permit is not none { return new_round is none }
   if was.signatures.is_empty() { return identical(new_round, old_round) }
   new_round is some(round) and has_lapsed(was, round)
 }
 
-spec fn is_hit_by_gust(old_round: Round?, now: Moment) -> Bool {
+spec fn is_hit_by_gust(wind: Wind, old_round: Round?, now: Moment) -> Bool {
   old_round is some(was)
-    and was.day.includes(now)
+    and safety.stands(wind, was, now)
     and (was.permit is not none or not was.signatures.is_empty())
 }
 
@@ -176,14 +192,14 @@ spec fn is_hit_by_gust(old_round: Round?, now: Moment) -> Bool {
 pub fn State.stop_if_gusting(edit self, now: Moment) -> List<Name> {
   claim every name: Name {
     if @wind.is_gusting() {
-      is_after_gust(old @rounds.row(name), @rounds.row(name))
+      is_after_gust(@wind, old @rounds.row(name), @rounds.row(name), now)
     } else {
       identical(@rounds.row(name), old @rounds.row(name))
     }
   }
 
   claim every name: Name {
-    result.has(name) == (@wind.is_gusting() and is_hit_by_gust(old @rounds.row(name), now))
+    result.has(name) == (@wind.is_gusting() and is_hit_by_gust(@wind, old @rounds.row(name), now))
   }
 
   var stopped = List<Name>()
@@ -193,19 +209,22 @@ pub fn State.stop_if_gusting(edit self, now: Moment) -> List<Name> {
   for done, station in stations {
     invariant every name: Name {
       stopped.has(name)
-        == (not stations[done..].has(name) and is_hit_by_gust(earlier.row(name), now))
+        == (not stations[done..].has(name) and is_hit_by_gust(@wind, earlier.row(name), now))
     }
 
     invariant every name: Name {
       if stations[done..].has(name) {
         identical(@rounds.row(name), earlier.row(name))
       } else {
-        is_after_gust(earlier.row(name), @rounds.row(name))
+        is_after_gust(@wind, earlier.row(name), @rounds.row(name), now)
       }
     }
 
     round = @rounds.get(station) else panic("its key was just listed")
-    if round.permit is not none {
+    if round.permit is not none and not @wind.is_fresh(now) {
+      // The limit was lowered during a gap, which had closed the station first.
+      @rounds.put(station, Round { day: round.day, closed_by_gap: true })
+    } else if round.permit is not none {
       @rounds.remove(station)
     } else if not round.signatures.is_empty() {
       @rounds.put(station, Round { ..round, signatures: Map() })
@@ -213,10 +232,34 @@ pub fn State.stop_if_gusting(edit self, now: Moment) -> List<Name> {
       continue
     }
 
-    if round.day.includes(now) { stopped.push(station) }
+    if @still_counts(round, now) { stopped.push(station) }
   }
 
   stopped
+}
+
+spec fn is_hit_by_gap(wind: Wind, old_round: Round?, now: Moment) -> Bool {
+  old_round is some(was) and safety.is_ended_by_gap(wind, was, now)
+}
+
+// Removes the rounds that a gap has ended, and returns their stations. This has to come before a
+// reading is added, or their permits would count again.
+pub fn State.forget_rounds_closed_by_gap(edit self, now: Moment) -> List<Name> {
+  claim every name: Name {
+    result.has(name) == is_hit_by_gap(@wind, old @rounds.row(name), now)
+      and if result.has(name) {
+        @rounds.row(name) is none
+      } else {
+        identical(@rounds.row(name), old @rounds.row(name))
+      }
+  }
+
+  closed = @rounds.all().keys().filter(station => {
+    @rounds.read(station, round => @is_closed_by_gap(round, now)) == true
+  })
+
+  for station in closed { @rounds.remove(station) }
+  closed
 }
 
 // Removes the rounds whose days are over, so that setting the clock back can't revive them.
@@ -250,6 +293,7 @@ spec fn is_without(signer: Str, old_round: Round?, new_round: Round?) -> Bool {
     and round.day == was.day
     and identical(round.checks, was.checks)
     and round.permit == was.permit
+    and round.closed_by_gap == was.closed_by_gap
     and not round.signatures.has(signer)
     and every other: Text {
       other == signer or round.signatures.get(other) == was.signatures.get(other)
@@ -356,8 +400,10 @@ pub State is saved_state.Stored {
     )
     proved require kept_permits
 
-    kept_closing =
-      tx.keeps_rule("a station that closes starts again", safety.closing_ends_round(before, after))
+    kept_closing = tx.keeps_rule(
+      "a station that closes starts again",
+      safety.closing_ends_round(before, after, now),
+    )
     proved require kept_closing
 
     kept_gaps =

@@ -193,6 +193,17 @@ test "no permit outlasts a gap" {
     == if is_gap { "no permit outlasts a gap" } else { "" }
 }
 
+test "a station that a gap closed starts again from nothing" {
+  before = open_with_reading_at(now - 11m)
+  checks = Map<Text, Mark>.of_pairs([("brakes", Mark { at: now, by: "kim" })])
+  expect broken_by(before, "kim", state => state.rounds.put("lake", Round { day: today, checks }))
+    == ""
+
+  left = each(Round { ..ready_round, checks }, Round { ..ready_round, signatures: Map() })
+  expect broken_by(before, "kim", state => state.rounds.put("lake", left))
+    == "people check and sign in their own names, for today"
+}
+
 test "a changed token voids its signatures" {
   (token_hash, voided) = (each(some("new"), none), each("sue", "sam"))
   expect broken_by(ready_to_open(), "administrator", state => {

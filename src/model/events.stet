@@ -40,7 +40,8 @@ pub data Signed { station: Name }
 pub data Opened { station: Name, signers: (Text, Text), until: Moment }
 pub data ShutDown { station: Name, reason: Remark }
 
-// `stopped` is the stations that this closed, or whose checks or signatures it voided.
+// `stopped` is the stations that this closed, or whose checks or signatures it voided. A reading
+// also lists those that were closed by the gap that it ends.
 pub data LayoutSet { layout: Layout, stopped: List<Name> }
 pub data PolicySet { policy: Policy, stopped: List<Name> }
 pub data WindLogged { speed_mps: Speed, gust: Bool, stopped: List<Name> }

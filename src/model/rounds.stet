@@ -13,6 +13,8 @@ pub data Round {
   checks: Map<Text, Mark> = Map(),        // by checklist item
   signatures: Map<Text, Moment> = Map(),  // by signer
   permit: Permit? = none,
+  // Marks an empty round, which is kept only so that the reading that ends the gap can list it.
+  closed_by_gap: Bool = false,
 }
 
 // What can keep a station from opening.

@@ -37,7 +37,7 @@ pub fn Wind.is_gusting(self) -> Bool {
 
 // Whether a reading at this time would follow the latest without a gap. If the clock has been set
 // back, nobody can tell how long it has been, so that's a gap too.
-fn Wind.is_fresh(self, now: Moment) -> Bool {
+pub fn Wind.is_fresh(self, now: Moment) -> Bool {
   @latest is some(latest) and 0s <= now - latest.at <= max_gap
 }
 
@@ -86,7 +86,7 @@ pub fn Wind.set_policy(edit self, policy: Policy) {
     if (old self).sums_up(history.readings) { @sums_up(history.readings) }
   }
 
-  claim @policy == policy
+  claim @policy == policy and @latest == old @latest
 
   if not (@policy is some(earlier) and earlier.limit_mps <= policy.limit_mps) { @calm_since = none }
   @policy = policy

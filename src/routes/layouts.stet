@@ -57,7 +57,8 @@ fn replace_layout(edit state: State, layout: Layout, now: Moment) -> List<Name> 
 
   claim every name: Name {
     result.has(name)
-      == (is_current(old state.rounds.row(name), now) and state.rounds.row(name) is none)
+      == (is_current(state.wind, old state.rounds.row(name), now)
+        and state.rounds.row(name) is none)
   }
 
   claim identical(state.layout.value, layout)

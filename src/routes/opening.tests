@@ -1,7 +1,8 @@
 import server/scenarios { kill, move_clock, start, wait }
 import /src/scenes {
   Crew, admin, clear, do_checks, hire, hire_signer, is_open, line, log_calm, log_wind, opens,
-  qualify_until, report, set_up_line, set_up_open, set_wind_limit, shuts_down, signs, with_server,
+  qualify_until, report, set_up_line, set_up_open, set_wind_limit, shuts_down, signs, stay_calm,
+  with_server,
 }
 
 with scenarios
@@ -137,9 +138,9 @@ test "a station opens on two signatures, once, and until its day ends" {
     expect signs(hire_signer("lea"), "lake").text_at("error") == "already_open"
 
     _ = admin().put("/day", `{"starts_at_utc":"08:00"}`)
-    move_clock(14h)
+    stay_calm(crew.oli, hours: 14)
     expect is_open("lake")
-    move_clock(1h)
+    stay_calm(crew.oli, hours: 1)
     expect not is_open("lake") and opens(crew.oli, "lake").text_at("error") == "checks_unfinished"
   })
 }
@@ -227,10 +228,11 @@ test "a repeated request to open never gets an old permission" {
 test "setting the clock back doesn't revive a permission once the next day's readings have begun" {
   with_server(() => {
     oli = set_up_open(["lake"]).oli
+    do_checks(oli, "peak")
     move_clock(16h)
     _ = log_wind(oli, 3)
     move_clock(-2h)
-    expect not is_open("lake")
+    expect not is_open("lake") and oli.get("/stations/peak").json_at("checks_done") == `{}`
   })
 }
 

@@ -82,9 +82,10 @@ fn log_reading(caller: SignedIn<Text>, request: Request, new: NewReading) -> Res
     access.check_crew(state, tx)
     now = state.time_at(tx.now)
     state.forget_past_rounds(now)
+    closed_by_gap = state.forget_rounds_closed_by_gap(now)
     state.wind.add(Reading { at: now, speed_mps })
     if state.wind.is_gusting() { tx.allow_when_full() }
-    stopped = state.stop_if_gusting(now)
+    stopped = (closed_by_gap + state.stop_if_gusting(now)).sorted()
     logged = WindLogged { speed_mps, gust: state.wind.is_gusting(), stopped }
     confirm(edit state, tx, :wind_logged(logged))
   })

@@ -34,12 +34,14 @@ pub data Status {
 
 pub Status is Json { writes_null = true }
 
-// Whether the status says `open`, and shows a permit, just when the station has one for today.
+// Whether the status says `open`, and shows a permit, just when the station has one for today
+// that no gap has ended.
 pub spec fn is_accurate(status: Status, state: State, name: Name, now: Moment) -> Bool {
   status.station == name
     and if state.rounds.row(name) is some(round)
         and round.permit is some(permit)
-        and round.day.start <= now < round.day.start + 24h {
+        and round.day.start <= now < round.day.start + 24h
+        and not safety.is_ended_by_gap(state.wind, round, now) {
           status.open
             and status.permit == PermitView {
               at: permit.at,
@@ -65,7 +67,7 @@ pub fn status_of(state: State, name: Name, now: Moment) -> Status {
   }
 
   // Nor is it ever told "open" in wind that nobody is measuring.
-  claim if succeeds and result.open { not safety.is_gap(state, now) }
+  claim if succeeds and result.open { not safety.is_gap(state.wind, now) }
 
   station = error.found(state.layout.stations.get(name))
   round = state.current_round(name, now)
