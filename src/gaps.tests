@@ -2,7 +2,7 @@
 import time
 import server/scenarios { checkpoint, kill, move_clock, start }
 import ./scenes {
-  Crew, admin, is_open, log_wind, opens, report, set_day_start, set_up_short_line, set_wind_limit,
+  Crew, admin, is_open, log_wind, opens, report, start_days_at, set_up_short_line, set_wind_limit,
   short_line, shuts_down, signs, with_server,
 }
 
@@ -114,7 +114,7 @@ test "only the reading lists a station that a gap closed, and not if it's been t
       :new_checklist => admin().put("/layout", short_line.replace("brakes", "doors"))
       :same_layout | :day_ends => admin().put("/layout", short_line)
       :new_token => admin().post("/people/sue/token", "")
-      :new_day_start => set_day_start("04:00")
+      :new_day_start => start_days_at("04:00")
       :lower_limit => set_wind_limit(3)
     }
 

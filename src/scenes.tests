@@ -136,7 +136,7 @@ pub fn set_up_open(stations: [Str]) -> Crew {
   crew
 }
 
-pub fn set_day_start(at: Str) -> Reply {
+pub fn start_days_at(at: Str) -> Reply {
   admin().put("/day", json.object().put("starts_at_utc", at).finish())
 }
 
@@ -152,7 +152,7 @@ pub const short_line = `
 
 // The calm has to last five minutes, and has, by readings at 09:00 and 09:05.
 pub fn set_up_short_line(day_start: Str? = "03:00") -> Crew {
-  if day_start is some(at) { expect set_day_start(at).status() == 201 }
+  if day_start is some(at) { expect start_days_at(at).status() == 201 }
   expect admin().put("/layout", short_line).status() == 201
   expect admin().put("/wind/policy", `{"limit_mps":15,"calm_minutes":5}`).status() == 201
   crew = hire_crew()

@@ -1,8 +1,8 @@
 import server/scenarios { kill, move_clock, start, wait }
 import /src/scenes {
   Crew, admin, clear, do_checks, hire, hire_signer, is_open, line, log_calm, log_wind, opens,
-  qualify_until, report, set_up_line, set_up_open, set_wind_limit, shuts_down, signs, stay_calm,
-  with_server,
+  qualify_until, report, set_up_line, start_days_at, set_up_open, set_up_short_line, set_wind_limit,
+  shuts_down, signs, stay_calm, with_server,
 }
 
 with scenarios
@@ -252,5 +252,30 @@ test "a small step back of the clock is no gap, in a status or for an opening" {
 
     expect log_wind(crew.oli, 4).json_at("event.stopped") == `[]`
     expect crew.oli.get("/wind").text_at("condition") == "calm" and is_open("peak")
+  })
+}
+
+test "nothing is checked, signed or opened until the administrator says when the day starts" {
+  with_server(() => {
+    crew = set_up_short_line(day_start: none)
+    Crew { oli, sue, sam: _ } = crew
+    for reply in [
+      oli.post("/stations/peak/checks/brakes", ""),
+      signs(sue, "peak"),
+      opens(oli, "peak"),
+    ] {
+      expect reply.status() == 409 and reply.text_at("error") == "day_not_set"
+    }
+
+    expect oli.get("/day").json_at("starts_at_utc") == "null"
+    expect oli.get("/stations/peak").json_at("obstacles")
+      == `["day_not_set","checks_unfinished","signatures_missing"]`
+    expect signs(oli, "peak").status() == 403 and opens(admin(), "peak").status() == 403
+    expect signs(sue, "nowhere").status() == 404 and opens(oli, "nowhere").status() == 404
+    expect log_wind(oli, 4).status() == 201 and shuts_down(oli, "peak").status() == 201
+
+    expect start_days_at("00:00").status() == 201
+    expect oli.get("/day").text_at("starts_at_utc") == "00:00:00"
+    crew.open_up("peak")
   })
 }
