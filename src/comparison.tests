@@ -237,6 +237,7 @@ fn upsets(place: Place) -> List<List<Step>> {
     [:set_day_start(:soon), :pause(:long)],
     [:set_day_start(:soon), :shut_down(place), :check(place, :brakes), :pause(:long)],
     [:set_day_start(:three), :pause(:night)],
+    [:pause(:night), :set_policy(:low, :usual)],
     [:restart],
     [:set_clock_back(:small)],
     [:set_clock_back(:small), :restart, :reading(:even)],
