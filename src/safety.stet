@@ -61,6 +61,7 @@ pub fn days_start_on_time(before: State, after: State, now: Moment) -> Bool {
     round = new_round else return true
     start = round.day.start
     (old_round is some(was) and continues(before.wind, was, round, now))
+      or (round.closed_by_gap and old_round?.day == round.day)
       or (is_today(round, now)
         and start - start.round_down(24h) == Duration.from_ms(before.day_start.ms_since_midnight()))
   })
