@@ -144,7 +144,7 @@ table status_of(error_code: Str) -> Int {
 
 fn compare(steps: [Step]) {
   with_server(() => {
-    crew = set_up_line()
+    crew = set_up_line(day_start: none)
     signers: List<TestClient> = [crew.sue, crew.sam, hire_signer("lea")]
     var clients = Clients { oli: crew.oli, fitter: hire_signer("fitter"), signers }
     var diary = Diary {}
@@ -174,6 +174,11 @@ fn compare(steps: [Step]) {
 type Move = one(Step) | two(Step, Step) | get_ready(Place) | open_up(Place)
 type Moves = List<Move> where it.size <= 14
 
+// These come before the administrator gets round to setting the start of the day.
+type EarlyMoves = List<Move> where it.size <= 2
+
+const set_day: List<Step> = [:set_day_start(:midnight)]
+
 fn steps_of(move: Move) -> List<Step> {
   match move {
     :one(step) => [step]
@@ -191,11 +196,16 @@ fn steps_of(move: Move) -> List<Step> {
   }
 }
 
-test "the server agrees with a plain diary" (moves: Moves) {
+test "the server agrees with a plain diary" (early: EarlyMoves, moves: Moves) {
   set_time_limit(5m)
 
   // Whatever has happened, each run ends by trying to open every station.
-  compare(moves.flat_map(steps_of) + Place.all.map(place => Step.open(place)))
+  compare(
+    early.flat_map(steps_of)
+      + set_day
+      + moves.flat_map(steps_of)
+      + Place.all.map(place => Step.open(place))
+  )
 }
 
 // Generated runs meet any one of these only now and then, so each is also tried by itself.
@@ -237,7 +247,6 @@ fn upsets(place: Place) -> List<List<Step>> {
     [:set_day_start(:soon), :pause(:long)],
     [:set_day_start(:soon), :shut_down(place), :check(place, :brakes), :pause(:long)],
     [:set_day_start(:three), :pause(:night)],
-    [:pause(:night), :set_policy(:low, :usual)],
     [:restart],
     [:set_clock_back(:small)],
     [:set_clock_back(:small), :restart, :reading(:even)],
@@ -250,6 +259,6 @@ fn upsets(place: Place) -> List<List<Step>> {
 test "each upset does what the diary says, to a station that's ready or open" {
   set_time_limit(5m)
   place = each(Place.peak, Place.lake)
-  first = steps_of(each(Move.get_ready(place), Move.open_up(place)))
+  first = set_day + steps_of(each(Move.get_ready(place), Move.open_up(place)))
   compare(first + each(upsets(place)) + [Step.open(place)] + steps_of(:open_up(place)))
 }

@@ -143,6 +143,8 @@ fn Diary.policy(self) -> (Speed, Period) {
 
 fn Diary.limit(self) -> Int { @policy().0.mps }
 
+fn Diary.is_day_set(self) -> Bool { @lines.any(((_, step)) => step is :set_day_start(_)) }
+
 // The first minute after this one at which a day starts.
 fn Diary.next_morning(self) -> Int {
   var start = DayStart.midnight, minute = @minute + 1
@@ -283,6 +285,7 @@ pub fn Diary.checks_left(self, place: Place, done: Progress) -> List<Item> {
 pub fn Diary.obstacles(self, place: Place, done: Progress) -> List<Text> {
   var found = List<Text>()
   if done.opened_on is not none { return found }
+  if not @is_day_set() { found.push("day_not_set") }
   if not @faulty_sections(place).is_empty() { found.push("fault") }
   if not @checks_left(place, done).is_empty() { found.push("checks_unfinished") }
   if @wind() != "calm" { found.push("wind_not_calm") }
@@ -295,6 +298,7 @@ pub fn Diary.refusal(self, step: Step) -> Text? {
   match step {
     :check(place, item) => {
       if not checklist_of(@plan(), place).has(item) { return "not_found" }
+      if not @is_day_set() { return "day_not_set" }
       if not @faulty_sections(place).is_empty() { return "fault" }
       if @progress(place).checks.has(item) { "already_checked" } else { none }
     }

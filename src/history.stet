@@ -85,6 +85,12 @@ pub proof fn calm_is_on_record(state: State, now: Moment) {
   }
 }
 
+// ## The start of the day
+
+pub spec fn record_sets_day(state: State) -> Bool {
+  any number: Int { state.record.row(number)?.event is some(:day_start_set(_)) }
+}
+
 // ## Openings
 
 // The station's latest opening in the first `count` entries, unless a later one should close it.

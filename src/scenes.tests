@@ -87,7 +87,8 @@ fn hire_crew() -> Crew {
   Crew { oli: hire("oli", "operator"), sue: hire_signer("sue"), sam: hire_signer("sam") }
 }
 
-pub fn set_up_line() -> Crew {
+pub fn set_up_line(day_start: Str? = "00:00") -> Crew {
+  if day_start is some(at) { expect start_days_at(at).status() == 201 }
   expect admin().put("/layout", line).status() == 201
   expect set_wind_limit(15).status() == 201
   hire_crew()

@@ -450,6 +450,10 @@ pub State is saved_state.Stored {
       proof history.permits_still_match(before, after, entry)
       proved require if history.permits_match_record(before) { history.permits_match_record(after) }
 
+      proved require if entry?.event is some(:signed(_) | :opened(_)) {
+        history.record_sets_day(before)
+      }
+
       proof history.calm_is_on_record(before, now)
       proved require if history.wind_matches_record(before)
           and entry?.event is some(:signed(_) | :opened(_)) {
