@@ -9,10 +9,6 @@ SPEC.md is silent on these. Each says what the service does for now.
 - **Is the wind measured in one place?** There's one series of readings and one limit for the whole
   line. A gust closes every station, but a silent anemometer isn't noticed while another reports.
 - **Who clears a fault?** One supervisor who is currently qualified, even the one who reported it.
-- **When is "each morning"?** A day starts at a time in UTC that the administrator sets, and at
-  00:00 UTC until they do. It doesn't follow summer time, so choose an hour when nothing runs.
-  Left unset in the Americas, a permit from the late afternoon covers the next morning, with no new
-  checks. Setting it doesn't shorten a permit that's already given. It could be required instead.
 - **Should the administrator see other people's tokens?** They do, as they issue or replace one. So
   they can sign as two supervisors, and the record shows only that the tokens were issued. To rule
   that out, people would need a way to get a token that the administrator never sees.
@@ -42,6 +38,7 @@ SPEC.md is silent on these. Each says what the service does for now.
 7. Everything that's done is in the record, with who did it, and the record is never rewritten.
 8. A station's status agrees with what `open` would do at that moment.
 9. No station is open during a gap in the readings, and a permit that a gap ended never comes back.
+10. No station opens until the administrator has said when the day starts.
 
 ## Other rules
 - A gap is more than ten minutes between two readings, or since the latest one.
@@ -67,6 +64,12 @@ SPEC.md is silent on these. Each says what the service does for now.
 - Shutting down a station that's closed voids its checks and signatures so far.
 - A new layout shuts down each station whose checklist it changes, or whose sections it changes,
   directly or through others. It can't remove a section that has an open fault.
+- A day starts at a time in UTC that the administrator sets. It doesn't follow summer time, so
+  choose an hour when nothing runs.
+- Until it's set, `GET /day` gives null, and `day_not_set` is each closed station's first obstacle.
+  A check, a signature or an opening there gets 409 `day_not_set`, before any other 409.
+- In data from an earlier release, the start is set only if the record shows that it was. Its being
+  unset closes no station, and nor does a gap that had ended before the upgrade.
 - A new start of the day applies to a station from the next time that it starts its checks afresh.
 - The machine's clock is trusted. While it's up to a minute behind the record's latest entry, reads
   and writes act as if time stood still at that entry, even after a restart. That's no gap, and

@@ -31,6 +31,13 @@ pub fn record_only_grows(before: State, after: State, entry: Entry?, tx: Tx) -> 
   })
 }
 
+// That entry may be an old one, which is found as the server starts.
+pub fn day_start_has_entry(before: State, after: State) -> Bool {
+  after.day_start_entry == before.day_start_entry
+    or (after.day_start_entry is some(number)
+      and after.record.get(number)?.event is some(:day_start_set(_)))
+}
+
 // Whether what the entry says is so.
 pub fn is_true(before: State, after: State, entry: Entry) -> Bool {
   Entry { at, by, event } = entry
@@ -54,7 +61,8 @@ pub fn is_true(before: State, after: State, entry: Entry) -> Bool {
     :disqualified(about) => before.people.get(about.person) is some(was)
       and after.people.get(about.person) == Person { ..was, qualified_until: none }
     :layout_set(change) => after.layout.value == change.layout
-    :day_start_set(change) => after.day_start == change.starts_at_utc
+    :day_start_set(change) =>
+      after.day_start == change.starts_at_utc and after.day_start_entry == after.entry_count
     :wind_policy_set(change) => after.wind == with_policy(before.wind, change.policy)
     :wind_logged(logged) => after.wind
         == with_reading(before.wind, Reading { at, speed_mps: logged.speed_mps })

@@ -60,7 +60,10 @@ fn Deed.do(self, edit state: State) {
     :disqualify => edit_kim(edit state, kim => kim.qualified_until = none)
     :add_section => state.layout = Frozen.of(longer_line())
     :set_policy => state.wind.set_policy(lenient)
-    :set_day => state.day_start = three_oclock
+    :set_day => {
+      state.day_start = three_oclock
+      state.day_start_entry = 1
+    }
     :log_wind => state.wind.add(Reading { at: now, speed_mps: 4 })
     :report => state.faults.put(("lower", 1), broken_strand)
     :clear => state.faults.remove(("lower", 7))
@@ -184,6 +187,14 @@ test "the record is only added to, in the caller's name" {
     number = state.write_down(tx_of("sue"), event)
     state.record.put(number, Entry { ..entry, at: now - 1s })
   }) == rule
+}
+
+test "the day's start counts as set only by its entry" {
+  number = each(some(1), some(2), none)
+  expect broken_rule(at_first(), "administrator", Deed.hire.event(), state => {
+    Deed.hire.do(edit state)
+    state.day_start_entry = number
+  }) == "the day's start counts as set only by its entry"
 }
 
 fn Deed.is_about_kim(self) -> Bool {

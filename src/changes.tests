@@ -61,6 +61,7 @@ pub fn ready_to_open() -> State {
   }
 
   state.layout = Frozen.of(line)
+  state.day_start_entry = 0  // These tests leave the setup out of the record.
   state.wind.set_policy(Policy { limit_mps: 15, calm_minutes: 1 })
   for at in [now - 1m, now] { state.wind.add(Reading { at, speed_mps: 3 }) }
   state.rounds.put("lake", ready_round)

@@ -87,6 +87,12 @@ pub proof fn calm_is_on_record(state: State, now: Moment) {
 
 // ## The start of the day
 
+pub spec fn day_matches_record(state: State) -> Bool {
+  if state.day_start_entry is some(number) {
+    state.record.row(number)?.event is some(:day_start_set(_))
+  }
+}
+
 pub spec fn record_sets_day(state: State) -> Bool {
   any number: Int { state.record.row(number)?.event is some(:day_start_set(_)) }
 }

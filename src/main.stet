@@ -16,6 +16,7 @@ import ./routes/readings
 import ./routes/record
 import ./routes/status
 import ./state { database }
+import ./upgrade
 
 fn add_routes(edit router: http.Router<Text>) {
   people.add_routes(edit router)
@@ -42,6 +43,7 @@ pub fn main() {
   // Check the settings first, since opening the data may upgrade it, and that can't be undone.
   http_config.validate(host)
   with saved_state.Store = saved_state_disk.open(database, store_options) {
+    upgrade.find_day_start()
     cores.each(config.core_count(port), _ => {
       http.serve(
         host,

@@ -132,7 +132,8 @@ pub fn permits_are_earned(before: State, after: State, tx: Tx) -> Bool {
 // This leaves faults to `faults_block`, by which a station that's blocked has no round at all.
 fn is_ready(state: State, name: Name, round: Round, now: Moment) -> Bool {
   station = state.layout.stations.get(name) else return false
-  stands(state.wind, round, now)
+  state.day_start_entry is not none
+    and stands(state.wind, round, now)
     and round.permit is none
     and station.checklist.all(item => round.checks.has(item))
     and state.wind.condition(now) is :calm

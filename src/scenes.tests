@@ -3,7 +3,7 @@ import json
 import server/scenarios { Reply, TestClient, as_user, move_clock, wait }
 import ./main
 
-const admin_token = "a-token-for-the-administrator-in-tests"
+pub const admin_token = "a-token-for-the-administrator-in-tests"
 
 pub fn with_server(scene: fn()) {
   scenarios.run(main.main, settings: ["ADMIN_TOKEN={admin_token}"], scene)

@@ -26,6 +26,8 @@ pub type State {
   // The faults that are still open, by section and number.
   pub faults: store.Table<(Text, Int), Fault> = store.Table(),
   pub day_start: TimeOfDay = TimeOfDay { hour: 0, minute: 0, second: 0, ms: 0 },  // in UTC
+  // The number of the entry that set `day_start`. Until there is one, no round can begin.
+  pub day_start_entry: Int? = none,
   // By station. A row's day may be over, or a gap may have ended it, so use `current_round`.
   pub rounds: store.Table<Name, Round> = store.Table(),
   // By number, from 1. It grows with every wind reading, so it's kept on disk.
@@ -72,6 +74,8 @@ pub fn state_and_time() -> (Frozen<State>, Moment) {
   (state, now)
 }
 
+pub fn State.is_day_set(self) -> Bool { @day_start_entry is not none }
+
 pub fn State.is_qualified(self, name: Str, now: Moment) -> Bool {
   @people.get(name) is some(person) and person.is_qualified(now)
 }
@@ -110,6 +114,7 @@ pub fn State.obstacles(self, station: Name, now: Moment) -> List<Obstacle> {
   checklist = error.found(@layout.stations.get(station)).checklist
   round = @current_round(station, now)
   var found = List<Obstacle>()
+  if not @is_day_set() { found.push(:day_not_set) }
   if @is_blocked(station) { found.push(:fault) }
   if not checklist.all(item => round.checks.has(item)) { found.push(:checks_unfinished) }
   if @wind.condition(now) is not :calm { found.push(:wind_not_calm) }
@@ -331,7 +336,7 @@ pub fn State.write_down(edit self, tx: Tx, take event: Event) -> Int {
 
 pub proof fn a_new_line_is_safe() {
   claim safety.faults_block(State {}) and safety.gusts_close(State {})
-  claim safety.faults_are_on_line(State {})
+  claim safety.faults_are_on_line(State {}) and history.day_matches_record(State {})
   claim history.wind_matches_record(State {}) and history.permits_match_record(State {})
 }
 
@@ -350,6 +355,7 @@ pub State is saved_state.Stored {
       wind: _,
       faults: _,
       day_start: _,
+      day_start_entry: _,
       rounds: _,
       record: _,
       entry_count: _,
@@ -437,6 +443,12 @@ pub State is saved_state.Stored {
       tx.keeps_rule("every change is recorded", audit.is_recorded(before, after, entry, now))
     proved require kept_recorded
 
+    kept_day_start = tx.keeps_rule(
+      "the day's start counts as set only by its entry",
+      audit.day_start_has_entry(before, after),
+    )
+    proved require kept_day_start
+
     // These are about rows that a change may not touch, so they're proved but never run.
     if not tx.skips_proof {
       proved require if safety.faults_block(before) { safety.faults_block(after) }
@@ -450,7 +462,9 @@ pub State is saved_state.Stored {
       proof history.permits_still_match(before, after, entry)
       proved require if history.permits_match_record(before) { history.permits_match_record(after) }
 
-      proved require if entry?.event is some(:signed(_) | :opened(_)) {
+      proved require if history.day_matches_record(before) { history.day_matches_record(after) }
+      proved require if history.day_matches_record(before)
+          and entry?.event is some(:signed(_) | :opened(_)) {
         history.record_sets_day(before)
       }
 

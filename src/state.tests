@@ -9,8 +9,8 @@ import ./model/days { Day }
 import ./model/rounds { Mark, Permit }
 import ./model/wind { Policy, Reading }
 
-// Leaves the edit out of the record. That's the last rule to be tested, so breaking it means that
-// the others were kept.
+// Leaves the edit out of the record. That rule comes after those that are tested here, so breaking
+// it means that they were kept.
 fn broken_by(before: State, user: Str, make_edit: fn(edit State)) -> Text {
   rule = broken_rule(before, user, none, make_edit)
   if rule == "every change is recorded" { "" } else { rule }
@@ -114,10 +114,11 @@ test "a round's day starts at the time that was set" {
     == "a round's day starts at the time that was set"
 }
 
-type Flaw = unchecked | gust | settling | unsigned | yesterday
+type Flaw = unchecked | gust | settling | unsigned | yesterday | day_not_set
 
 fn spoil(edit state: State, flaw: Flaw) {
   match flaw {
+    :day_not_set => state.day_start_entry = none
     :unchecked => edit_round(edit state, round => round.checks = Map())
     :gust => state.wind.add(Reading { at: now, speed_mps: 16 })
     :settling => state.wind.set_policy(Policy { limit_mps: 15, calm_minutes: 2 })
@@ -141,7 +142,7 @@ test "only a qualified supervisor signs, and only for a station that's ready" {
   expect broken_by_signing(state, "kim") == ""
   for other in ["lea", "oli", "administrator"] { expect broken_by_signing(state, other) == rule }
 
-  spoil(edit state, each(Flaw.unchecked, Flaw.gust, Flaw.settling))
+  spoil(edit state, each(Flaw.unchecked, Flaw.gust, Flaw.settling, Flaw.day_not_set))
   expect broken_by_signing(state, "kim") == rule
 }
 

@@ -18,5 +18,5 @@ pub data Round {
 }
 
 // What can keep a station from opening.
-pub type Obstacle = fault | checks_unfinished | wind_not_calm | signatures_missing
+pub type Obstacle = day_not_set | fault | checks_unfinished | wind_not_calm | signatures_missing
 pub Obstacle is Json

@@ -28,22 +28,28 @@ pub fn add_routes(edit router: http.Router<Text>) {
   })
 }
 
-data DayStart is Json { starts_at_utc: TimeOfDay }
+data DayView { starts_at_utc: TimeOfDay? }
+DayView is Json { writes_null = true }
 
-fn show_day_start(_: SignedIn<Text>) -> DayStart {
-  DayStart { starts_at_utc: database.state().day_start }
+fn show_day_start(_: SignedIn<Text>) -> DayView {
+  state = database.state()
+  DayView { starts_at_utc: if state.is_day_set() { state.day_start } else { none } }
 }
+
+data DayStart is Json { starts_at_utc: TimeOfDay }
 
 // Rounds that are under way keep their days, so this can't lengthen a permission.
 fn set_day_start(caller: Staff<Text>, request: Request, new: DayStart) -> Response {
   database.write(request, caller, (state, tx) => {
     access.check_administrator(tx)
     state.day_start = new.starts_at_utc
+    state.day_start_entry = state.entry_count + 1
     confirm(edit state, tx, :day_start_set(DayStartSet { starts_at_utc: new.starts_at_utc }))
   })
 }
 
 table refusal(obstacle: Obstacle) -> error.Error {
+  :day_not_set        => error.conflict("the administrator hasn't said when the day starts", code: "day_not_set")
   :fault              => error.conflict("a section that the station depends on has a fault", code: "fault")
   :checks_unfinished  => error.conflict("the checklist isn't finished", code: "checks_unfinished")
   :wind_not_calm      => error.conflict("the readings don't show enough calm", code: "wind_not_calm")
@@ -57,11 +63,13 @@ fn complete_check(caller: SignedIn<Text>, request: Request, station: Name, item:
       fail error.not_found("that isn't on the station's checklist")
     }
 
+    now = state.time_at(tx.now)
+    var round = state.current_round(station, now)
+    if round.permit is none and not state.is_day_set() { fail refusal(:day_not_set) }
+
     // A check that's made before a repair says nothing about the line after it.
     if state.is_blocked(station) { fail refusal(:fault) }
 
-    now = state.time_at(tx.now)
-    var round = state.current_round(station, now)
     if round.checks.has(item) {
       fail error.conflict("that check has been done", code: "already_checked")
     }
