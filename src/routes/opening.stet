@@ -120,6 +120,11 @@ fn open_station(edit state: State, tx: Tx, station: Name, now: Moment) -> Status
     result.open and status.is_accurate(result, state, station, now)
   }
 
+  // It's refused just if the station's status shows an obstacle.
+  claim if status_of(old state, station, now) returns shown {
+    succeeds == shown.obstacles.is_empty()
+  }
+
   var round = state.current_round(station, now)
   if round.permit is none {
     if state.obstacles(station, now).first() is some(obstacle) { fail refusal(obstacle) }
