@@ -1,29 +1,13 @@
 # Notes
 
 ## Open questions
-SPEC.md is silent on these. Each says what the service does for now.
-
-- **Should shutting one station down close those that depend on it?** It doesn't, and a station may
-  open while one that it depends on is closed. Only faults travel along dependencies, so two
-  stations may depend on each other.
-- **Is the wind measured in one place?** There's one series of readings and one limit for the whole
-  line. A gust closes every station, but a silent anemometer isn't noticed while another reports.
-- **Who clears a fault?** One supervisor who is currently qualified, even the one who reported it.
-- **Should the administrator see other people's tokens?** They do, as they issue or replace one. So
-  they can sign as two supervisors, and the record shows only that the tokens were issued. To rule
-  that out, people would need a way to get a token that the administrator never sees.
-- **Should withdrawing a qualification void a signature?** It only suspends it, so it counts again
-  if the signer is qualified again that day.
-- **Should revoking a stolen token undo more than its signatures?** It doesn't. The stations that
-  it opened stay open, and its checks, readings and cleared faults stand.
-- **Should a refused reading restart the count?** It doesn't, so a gust that's malformed, or a
-  sensor's error code such as 9999, goes unnoticed if good readings come within ten minutes.
-- **Is ten minutes too long a gap for a short calm period?** It's the same for every period. With
-  a period of two minutes, a station can open though its latest reading is nine minutes old.
-- **Should a station's record show all that bears on it?** `?station=` has its checks, signatures,
-  openings and shutdowns, and the faults, gusts and setup changes that stopped it. It leaves out a
-  fault that came before that day's first check, the clearing of a fault, and a changed token that
-  voided a signature. Those are only in the whole record.
+- **Is it enough to measure a step of the clock from the record's latest entry?** That's the only
+  time that the service keeps, so rules 8 and 9 have two exceptions when the clock is set back.
+  - Even a small step can undo a gap that has only just begun, if nothing has been recorded in it.
+    README.md lists what a wrong clock can bring back.
+  - For writes, the store also holds time still from its last clearing of old idempotency keys. So
+    for up to a minute after a step, a write's time can be up to a minute ahead of a status's. If a
+    gap begins or a day or qualification ends in between, `open` refuses what the status allows.
 
 ## Rules that must always hold
 1. No station is open while there's a fault on a section that it depends on, directly or through
@@ -41,12 +25,16 @@ SPEC.md is silent on these. Each says what the service does for now.
 10. No station opens until the administrator has said when the day starts.
 
 ## Other rules
-- A gap is more than ten minutes between two readings, or since the latest one.
+- A gap is more than ten minutes between two readings, or since the latest one, whatever the calm
+  period.
 - A gap shuts down every open station from the moment that it begins. A station that's closed keeps
   its checks and signatures, and checks done during the gap count.
 - A gap makes no entry. The reading that ends it lists under `stopped` each station that it closed,
   unless that station's day is over, or a check, shutdown, fault or new layout has touched it since.
   A fault, layout or lower limit during the gap doesn't list it, since it had nothing left to lose.
+- The line has one series of readings and one limit, so a silent anemometer isn't noticed while
+  another reports.
+- A refused reading changes nothing, even if it's a malformed gust or a sensor's error code.
 - A reading is timed when it arrives. It's 0 to 1,000 m/s, rounded up to two decimals, and one
   exactly at the limit is calm. The time since the latest reading doesn't count toward the calm.
 - A gust shuts down every open station. A station that's still closed keeps its checks.
@@ -55,12 +43,20 @@ SPEC.md is silent on these. Each says what the service does for now.
   minutes.
 - A fault voids the checks of the stations that it blocks, and they take no new ones until it's
   cleared. Clearing it reopens nothing.
+- Only faults travel along dependencies. A station may be open while one that it depends on is
+  closed, and two stations may depend on each other.
+- One qualified supervisor clears a fault, even the one who reported it.
 - Supervisors can sign only when all else is ready.
 - A supervisor may do all that an operator does, and may sign for checks that they did themselves.
   The administrator can't check, log, report, sign, open or shut down.
-- A signature doesn't count while its signer isn't qualified, and is void once their token is
-  replaced or revoked. Neither closes a station that's already open.
-- Revoking a token also ends the qualification. A person's name and role never change.
+- The administrator sees the tokens that they issue, and is trusted not to use them.
+- Withdrawing a qualification only suspends a signature, which counts again if its signer is
+  qualified again that day. Replacing or revoking their token voids it. Neither closes a station.
+- Revoking a token also ends the qualification, and undoes only its signatures. Its openings,
+  checks, readings and cleared faults stand.
+- A person's name and role never change.
+- `?station=` has the entries that name the station. The whole record has the rest, such as a fault
+  that stopped nothing there, the clearing of a fault, and a changed token.
 - Shutting down a station that's closed voids its checks and signatures so far.
 - A new layout shuts down each station whose checklist it changes, or whose sections it changes,
   directly or through others. It can't remove a section that has an open fault.
@@ -74,8 +70,7 @@ SPEC.md is silent on these. Each says what the service does for now.
 - The machine's clock is trusted. While it's up to a minute behind the record's latest entry, reads
   and writes act as if time stood still at that entry, even after a restart. That's no gap, and
   closes nothing. Setting it further back, to before the latest reading, is a gap.
-  Setting it back into an earlier day revives that day's permits only if no reading has been logged
-  since.
+- A reading that arrives just in time is no gap, though a status can show one while it's being saved.
 - Data that's restored from a backup, or whose journal is cut short, lacks the latest faults and
   shutdowns, and may show as open a station that they closed.
 - No quota limits a caller's writes or idempotency keys, since it could refuse a gust.

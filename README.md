@@ -3,7 +3,8 @@
 An HTTP service that gives cable car stations permission to carry passengers, and keeps the record.
 A station opens when no section that it depends on has a fault, its checklist is done, the wind has
 been calm for long enough, and two qualified supervisors have signed. It stays open until a fault, a
-gust, a shutdown or the end of the day. NOTES.md has the finer rules and the open questions.
+gust, a gap in the wind readings, a shutdown or the end of the day. Nothing opens until the
+administrator has said when the day starts. NOTES.md has the finer rules and the open question.
 
 ## Running it
 
@@ -20,6 +21,7 @@ behind TLS if it's reached from another machine. This takes a station through it
     OLI=$(hire oli operator) SUE=$(hire sue supervisor) SAM=$(hire sam supervisor)
     call $ADMIN_TOKEN PUT /people/sue/qualification '{"until":"2040-01-01T00:00:00Z"}'
     call $ADMIN_TOKEN PUT /people/sam/qualification '{"until":"2040-01-01T00:00:00Z"}'
+    call $ADMIN_TOKEN PUT /day '{"starts_at_utc":"03:00"}'
     call $ADMIN_TOKEN PUT /wind/policy '{"limit_mps":15,"calm_minutes":1}'
     call $ADMIN_TOKEN PUT /layout '{"sections":["lower","upper"],"stations":{
       "valley":{"sections":["lower"],"stations":[],"checklist":["brakes","doors"]},
@@ -36,6 +38,20 @@ behind TLS if it's reached from another machine. This takes a station through it
     call $OLI POST /sections/lower/faults '{"description":"a broken strand"}'
     call $OLI GET /stations/peak          # "open":false, since the peak depends on the valley
     call $OLI GET '/record?station=peak'
+
+## What it trusts
+**The administrator** sees the tokens that they issue, and is trusted not to use them. With those
+they could sign as two supervisors, and the record wouldn't show it.
+
+**The machine's clock.** While it's up to a minute behind the record's latest entry, time stands
+still. Any further back, to before the latest reading, is a gap, which closes every open station.
+Nothing is saved at the moment that something runs out, so a wrong clock can bring back:
+- A permit that a gap ended, with its checks and signatures, if the time is again within the ten
+  minutes after the latest reading. The clock may be set back to there, or reach it again after a
+  long step back. The next reading ends that permit for good, so log one after changing the clock.
+- An earlier day's checks and signatures, and its permits as above, if no reading has been logged
+  since that day ended.
+- A qualification that had run out.
 
 ## Routes
 Every route but `GET /healthz` needs a bearer token. The *crew* is the operators and supervisors.
@@ -57,7 +73,7 @@ Every route but `GET /healthz` needs a bearer token. The *crew* is the operators
 | `POST /stations/:station/shutdown` | crew | `reason` |
 | `GET /stations`, `/stations/:station` | everyone | `open`, its `permit` or `obstacles`, its checks and its signatures |
 | `GET /wind` | everyone | `condition`: `no_policy`, `gust`, `stale`, `settling` or `calm` |
-| `GET /layout`, `/day` | everyone | What was last set |
+| `GET /layout`, `/day` | everyone | What was last set. `starts_at_utc` is null until then |
 | `GET /people`, `/faults` | everyone | The people, and the open faults, in pages |
 | `GET /record` | everyone | Newest first, in pages. `?station=peak` or `?kind=wind_logged` narrows it |
 
@@ -66,12 +82,13 @@ Every route but `GET /healthz` needs a bearer token. The *crew* is the operators
   `already_done`. `open` answers 200, and is decided afresh each time.
 - A request that's refused changes nothing. Send a gust, a fault or a shutdown until it gets 201.
 - A refusal looks like `{"error":"wind_not_calm","message":"…"}`. A station that isn't ready gets 409
-  with `fault`, `checks_unfinished`, `wind_not_calm` or `signatures_missing`.
+  with `day_not_set`, `fault`, `checks_unfinished`, `wind_not_calm` or `signatures_missing`.
 - A page has up to `?limit=` rows (50, or at most 200). Pass its `next` as `?from=` for the rest.
 
 ## What's proved
 All of this takes it as given that sign-in, the store and the machine's clock work. A gust, a fault
-or a shutdown here means one that was saved. That the service accepts them is only tested.
+or a shutdown here means one that was saved. That the service accepts them is only tested. The time
+is the clock's, held still as described above.
 
 **Opening.** For every route:
 - A station that depends on a faulty section, directly or through any number of others, has no
@@ -80,6 +97,7 @@ or a shutdown here means one that was saved. That the service accepts them is on
   whose whole checklist was done that day, while the wind is calm.
 - A permit needs the same checklist and calm, and that day's signatures of two different people who
   are both qualified at that moment.
+- Neither is given unless the record has an entry that sets the start of the day.
 - Calm means that the readings *in the record* span the whole period that was last recorded, with
   none over its limit, no gap of over ten minutes, and the latest at most ten minutes old.
 - Each check, signature, permit and fault bears the name of its caller and the time of the change.
@@ -89,6 +107,8 @@ or a shutdown here means one that was saved. That the service accepts them is on
 **Closing.** For every route:
 - A shutdown leaves the station no permit, signatures or checks. So does anything else that takes
   its permit away, such as a gust, and so does a new layout that changes its checklist or sections.
+- The reading that ends a gap leaves no station a permit. A station that starts again after a gap
+  closed it keeps none of its earlier checks or signatures.
 - Changing a person's token takes their signature off every station.
 
 **Who may act.** For every route:
@@ -104,14 +124,16 @@ or a shutdown here means one that was saved. That the service accepts them is on
   and the stations that were stopped. A shutdown's reason and a repair's note are only in their
   entries.
 - Nothing changes that the entry doesn't say, with two exceptions. A changed token voids signatures
-  without naming their stations, and what's left from another day may be dropped.
+  without naming their stations, and what another day or a gap has left behind may be dropped.
 
 **What the crew sees.** Of the status that `GET /stations`, `GET /stations/:station` and `open` make:
-- It says `open`, and shows the permit, exactly when the station has a permit for the day under way.
+- It says `open`, and shows the permit, exactly when the station has a permit for the day under way
+  and no gap has ended it. It never says `open` without a reading from the last ten minutes.
 - It never says so unless the record has that station's opening, less than 24 hours old and not yet
   run out, with no shutdown of it, gust or fault behind it recorded since.
 - Once the caller is let in, `open` doesn't refuse a station that has no fault behind it, and has
-  its checks, its two signatures and a wind that the service counts as calm.
+  its checks, its two signatures and a wind that the service counts as calm, if the day's start is
+  set. It refuses just if a status of the same data at the same time shows an obstacle.
 
 Most of the rules for every route are also checked as each change is saved. Those about faults,
 gusts, new layouts and the record as a whole are only proved, for data that this service has saved
@@ -121,12 +143,18 @@ from empty. Nothing tests data that was edited in some other way.
 - That a route records what its request sent, and sends its status or entry as the right JSON.
 - That a gust, a fault or a shutdown is accepted, even on a full disk or after a day of keyed
   readings, and that a speed with many decimals falls on the right side of the limit.
+- That a status and a write agree on the time after the clock is set back, even across a restart.
+  NOTES.md has an exception.
+- That a gap leaves a closed station alone, that checks done during it count, and that the reading
+  which ends it lists every station that it should.
+- That the start of the day is found in an earlier release's data, and that checks are refused until
+  it's set.
 - That raising the limit excuses no earlier gust, and that a station isn't closed without cause.
 - The rest of a status, such as `obstacles` and `checks_left`, and the other replies, including
   finding entries by station or kind.
 - That calm readings do come to count as calm, and that other fair requests are accepted. Generated
   days are compared with a plain model, refusal by refusal and status by status, as the layout, the
-  wind policy, the start of the day, tokens and qualifications change.
+  wind policy, the start of the day, tokens, qualifications and the clock change.
 - That a layout which names an unknown station or section is refused.
 - Sign-in, that a new token differs from the old, and that no later reply shows a token or its hash.
 - Races, crashes, a full disk, and the largest layout.
