@@ -27,6 +27,8 @@ fn main() {
   var server = start()
   admin = client_with(admin_token)
   _ = admin.request("/layout", put_layout)
+  day = `{"starts_at_utc":"00:00"}`
+  _ = admin.request("/day", web.Request { method: "PUT", body: :bytes("application/json", day) })
   oli = hire("oli", "operator")
   for name in stations {
     _ = oli.post("/stations/{name}/checks/{station.checklist[0]}", :empty)
