@@ -251,6 +251,7 @@ fn upsets(place: Place) -> List<List<Step>> {
     [:set_clock_back(:small)],
     [:set_clock_back(:small), :restart, :reading(:even)],
     [:set_clock_back(:small), :set_clock_back(:small)],
+    [:set_clock_back(:small), :restart, :reading(:even), :set_clock_back(:small), :reading(:even)],
     [:set_clock_back(:large), :reading(:even)],
     [:qualify(:sue, :brief), :pause(:short), :shut_down(:middle), :set_clock_back(:small)],
   ]

@@ -279,3 +279,33 @@ test "nothing is checked, signed or opened until the administrator says when the
     crew.open_up("peak")
   })
 }
+
+test "a status and an opening agree after two small steps back, with a restart between" {
+  with_server(() => {
+    crew = set_up_line()
+    crew.prepare(["lake"])
+    move_clock(-50s)
+    kill()
+    start([])
+    expect log_wind(crew.oli, 3).status() == 201
+    move_clock(-50s)
+    expect crew.oli.get("/stations/lake").json_at("obstacles") == `["wind_not_calm"]`
+    expect opens(crew.oli, "lake").status() == 409
+  })
+}
+
+test "a status and an opening agree if the clock steps back just after old keys are cleared" {
+  with_server(() => {
+    crew = set_up_line()
+    _ = log_wind(crew.oli.with_header("idempotency-key", "yesterday"), 3)
+    move_clock(24h - 12m)
+    crew.prepare(["lake"])
+
+    // The key expires just as the readings go stale.
+    move_clock(10m)
+    wait(20s)
+    move_clock(-40s)
+    expect crew.oli.get("/stations/lake").json_at("obstacles") == `[]`
+    expect opens(crew.oli, "lake").status() == 200
+  })
+}
