@@ -2,12 +2,9 @@
 
 ## Open questions
 - **Is it enough to measure a step of the clock from the record's latest entry?** That's the only
-  time that the service keeps, so rules 8 and 9 have two exceptions when the clock is set back.
-  - Even a small step can undo a gap that has only just begun, if nothing has been recorded in it.
-    README.md lists what a wrong clock can bring back.
-  - For writes, the store also holds time still from its last clearing of old idempotency keys. So
-    for up to a minute after a step, a write's time can be up to a minute ahead of a status's. If a
-    gap begins or a day or qualification ends in between, `open` refuses what the status allows.
+  time that the service keeps. So despite rule 9, even a small step back can undo a gap that has
+  only just begun, if nothing has been recorded in it. README.md lists what a wrong clock can bring
+  back.
 
 ## Rules that must always hold
 1. No station is open while there's a fault on a section that it depends on, directly or through

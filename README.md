@@ -144,7 +144,6 @@ from empty. Nothing tests data that was edited in some other way.
 - That a gust, a fault or a shutdown is accepted, even on a full disk or after a day of keyed
   readings, and that a speed with many decimals falls on the right side of the limit.
 - That a status and a write agree on the time after the clock is set back, even across a restart.
-  NOTES.md has an exception.
 - That a gap leaves a closed station alone, that checks done during it count, and that the reading
   which ends it lists every station that it should.
 - That the start of the day is found in an earlier release's data, and that checks are refused until

@@ -37,7 +37,7 @@ pub fn check_crew(state: State, tx: Tx) {
 }
 
 pub fn check_qualified(state: State, tx: Tx) {
-  if not state.is_qualified(tx.user_id, state.time_at(tx.now)) {
+  if not state.is_qualified(tx.user_id, state.time_of(tx)) {
     fail error.forbidden(
       "only a supervisor who is currently qualified may do this",
       code: "not_qualified",

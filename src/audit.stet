@@ -16,11 +16,11 @@ pub fn new_entry(before: State, after: State) -> Entry? {
 }
 
 // A change adds one entry at most, under the next number, so the record is in the order of events.
-pub fn record_only_grows(before: State, after: State, entry: Entry?, tx: Tx) -> Bool {
+pub fn record_only_grows(before: State, after: State, entry: Entry?, tx: Tx, now: Moment) -> Bool {
   is_numbered = if entry is some(added) {
     after.entry_count - 1 == before.entry_count
       and added.by == tx.user_id
-      and added.at == before.time_at(tx.now)
+      and added.at == now
       and after.latest_entry_at == added.at
   } else {
     after.entry_count == before.entry_count and after.latest_entry_at == before.latest_entry_at

@@ -41,16 +41,16 @@ pub fn has_same_setup(before: State, after: State) -> Bool {
     and after.day_start == before.day_start
 }
 
-pub fn only_signers_clear_faults(before: State, after: State, tx: Tx) -> Bool {
-  may_sign(before, tx.user_id, before.time_at(tx.now))
+pub fn only_signers_clear_faults(before: State, after: State, tx: Tx, now: Moment) -> Bool {
+  may_sign(before, tx.user_id, now)
     or after.faults.all_changes(before.faults, (_, old_fault, _) => old_fault is none)
 }
 
 // A fault bears the name of whoever reports it and the time, and stays so until it's cleared.
-pub fn faults_are_genuine(before: State, after: State, tx: Tx) -> Bool {
+pub fn faults_are_genuine(before: State, after: State, tx: Tx, now: Moment) -> Bool {
   after.faults.all_changes(before.faults, (_, old_fault, new_fault) => {
     fault = new_fault else return true
-    old_fault is none and fault.by == tx.user_id and fault.at == before.time_at(tx.now)
+    old_fault is none and fault.by == tx.user_id and fault.at == now
   })
 }
 
@@ -85,8 +85,7 @@ pub fn done_before(wind: Wind, old_round: Round?, round: Round, now: Moment) -> 
 
 // Each check and signature was already in that day's round, or the caller is giving it now. So none
 // is forged, backdated, carried over to another day, or brought back once it has lapsed.
-pub fn marks_are_genuine(before: State, after: State, tx: Tx) -> Bool {
-  now = before.time_at(tx.now)
+pub fn marks_are_genuine(before: State, after: State, tx: Tx, now: Moment) -> Bool {
   after.rounds.all_changes(before.rounds, (_, old_round, new_round) => {
     round = new_round else return true
     was = done_before(before.wind, old_round, round, now)
@@ -116,8 +115,7 @@ pub fn signatures_are_earned(before: State, after: State, now: Moment) -> Bool {
 }
 
 // A permit was already there, for the same day, or the caller is given it now, on two signatures.
-pub fn permits_are_earned(before: State, after: State, tx: Tx) -> Bool {
-  now = before.time_at(tx.now)
+pub fn permits_are_earned(before: State, after: State, tx: Tx, now: Moment) -> Bool {
   after.rounds.all_changes(before.rounds, (station, old_round, new_round) => {
     round = new_round else return true
     permit = round.permit else return true

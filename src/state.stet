@@ -1,6 +1,7 @@
 // The stored data, and the rules that every change to it has to follow.
 import error
 import time { TimeOfDay }
+import server/http { Request, Response }
 import server/saved_state { Tx }
 import server/store
 import ./access
@@ -34,6 +35,8 @@ pub type State {
   pub record: store.Table<Int, Entry, store.OnDisk, EntryIndexes> = store.Table(),
   pub readonly entry_count: Int = 0,
   pub readonly latest_entry_at: Moment? = none,
+  // How far `tx.now` is ahead of the clock in the change under way. It's here for the rules to see.
+  tx_lead: Duration = 0s,
 }
 
 pub State is store.Tables
@@ -57,8 +60,7 @@ EntryIndexes is store.Indexes<Int, Entry> {
   }
 }
 
-// The time that reads and writes both go by. `tx.now` alone won't do, since it stands still through
-// a small step back of the clock only until a restart, and a read has none.
+// The time that reads and writes both go by.
 pub fn State.time_at(self, clock_time: Moment) -> Moment {
   whole_ms = clock_time.round_down(1ms)
 
@@ -72,6 +74,24 @@ pub fn state_and_time() -> (Frozen<State>, Moment) {
   state = database.state()
   now = state.time_at(Clock.now())
   (state, now)
+}
+
+// For a write.
+pub fn State.time_of(self, tx: Tx) -> Moment { @time_at(tx.now - @tx_lead) }
+
+// Makes a route's change. `tx.now` stands still by the store's own reckoning, which a restart
+// forgets and a read can't see, so this notes what the clock really shows.
+pub inline fn write(
+  request: Request,
+  by: any saved_state.Author,
+  change: saved_state.Edit<State, Response>,
+) -> Response {
+  database.write(request, by, (state, tx) => {
+    // The store leads by a minute at most. Anything else means that the clock has moved since.
+    lead = tx.now - Clock.now()
+    state.tx_lead = if 0s < lead <= 1m { lead } else { 0s }
+    change(edit state, edit tx)
+  })
 }
 
 pub fn State.is_day_set(self) -> Bool { @day_start_entry is not none }
@@ -327,7 +347,7 @@ pub fn State.void_signatures_of(edit self, signer: Str) {
 
 // Adds an entry to the record, and returns its number.
 pub fn State.write_down(edit self, tx: Tx, take event: Event) -> Int {
-  at = @time_at(tx.now)
+  at = @time_of(tx)
   @latest_entry_at = at
   @entry_count += 1
   @record.insert(@entry_count, Entry { at, by: tx.user_id, event })
@@ -360,9 +380,10 @@ pub State is saved_state.Stored {
       record: _,
       entry_count: _,
       latest_entry_at: _,
+      tx_lead,
     } = after
 
-    now = before.time_at(tx.now)
+    now = before.time_at(tx.now - tx_lead)
 
     kept_setup = tx.keeps_rule(
       "only the administrator changes the setup",
@@ -372,19 +393,19 @@ pub State is saved_state.Stored {
 
     kept_faults = tx.keeps_rule(
       "only a qualified supervisor clears a fault",
-      safety.only_signers_clear_faults(before, after, tx),
+      safety.only_signers_clear_faults(before, after, tx, now),
     )
     proved require kept_faults
 
     kept_reports = tx.keeps_rule(
       "a fault says who reported it, and when",
-      safety.faults_are_genuine(before, after, tx),
+      safety.faults_are_genuine(before, after, tx, now),
     )
     proved require kept_reports
 
     kept_marks = tx.keeps_rule(
       "people check and sign in their own names, for today",
-      safety.marks_are_genuine(before, after, tx),
+      safety.marks_are_genuine(before, after, tx, now),
     )
     proved require kept_marks
 
@@ -402,7 +423,7 @@ pub State is saved_state.Stored {
 
     kept_permits = tx.keeps_rule(
       "a station opens only when it's ready",
-      safety.permits_are_earned(before, after, tx),
+      safety.permits_are_earned(before, after, tx, now),
     )
     proved require kept_permits
 
@@ -425,7 +446,7 @@ pub State is saved_state.Stored {
     entry = audit.new_entry(before, after)
     kept_record = tx.keeps_rule(
       "the record is only added to, in the caller's name",
-      audit.record_only_grows(before, after, entry, tx),
+      audit.record_only_grows(before, after, entry, tx, now),
     )
     proved require kept_record
 

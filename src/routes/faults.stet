@@ -6,7 +6,7 @@ import server/verbs { Verbs }
 import /src/access
 import /src/model/events { FaultCleared, FaultReported, Remark }
 import /src/model/names { Name }
-import /src/state { database, Fault }
+import /src/state { database, Fault, write }
 import ./paging { PageSize }
 import ./record { confirm }
 
@@ -44,7 +44,7 @@ fn report_fault(
   section: Name,
   report: Report,
 ) -> Response {
-  database.write(request, caller, (state, tx) => {
+  write(request, caller, (state, tx) => {
     access.check_crew(state, tx)
     if not state.layout.sections.has(section) { fail error.not_found("there's no such section") }
 
@@ -52,7 +52,7 @@ fn report_fault(
 
     // A fault is known by the number of the entry that reports it.
     fault = state.entry_count + 1
-    now = state.time_at(tx.now)
+    now = state.time_of(tx)
     description = report.description
     state.faults.insert((section, fault), Fault { at: now, by: tx.user_id, description })
     stopped = state.stop_blocked_stations(now)
@@ -69,7 +69,7 @@ fn clear_fault(
   fault: Int,
   repair: Repair,
 ) -> Response {
-  database.write(request, caller, (state, tx) => {
+  write(request, caller, (state, tx) => {
     access.check_qualified(state, tx)
     if not state.faults.has((section, fault)) { fail error.not_found("there's no such open fault") }
     state.faults.remove((section, fault))

@@ -8,7 +8,7 @@ import /src/model/events { LayoutSet }
 import /src/model/layout { Layout }
 import /src/model/names { Name }
 import /src/safety
-import /src/state { database, is_current, State }
+import /src/state { database, is_current, State, write }
 
 pub fn add_routes(edit router: http.Router<Text>) {
   router.read("GET /layout", show_layout)
@@ -31,7 +31,7 @@ fn set_layout(caller: Staff<Text>, request: Request, layout: Layout) -> Response
     "a station depends on something that isn't in the layout",
     code: "unknown_dependency",
   )
-  database.write(request, caller, (state, tx) => {
+  write(request, caller, (state, tx) => {
     access.check_administrator(tx)
     if state.layout.sections.any(
       section => state.has_fault(section) and not layout.sections.has(section)
@@ -39,7 +39,7 @@ fn set_layout(caller: Staff<Text>, request: Request, layout: Layout) -> Response
       fail error.conflict("a section with an open fault can't be removed", code: "open_fault")
     }
 
-    stopped = replace_layout(edit state, layout, state.time_at(tx.now))
+    stopped = replace_layout(edit state, layout, state.time_of(tx))
     confirm(edit state, tx, :layout_set(LayoutSet { layout, stopped }))
   })
 }

@@ -13,7 +13,7 @@ import /src/model/events { CheckDone, DayStartSet, Opened, Remark, ShutDown, Sig
 import /src/model/names { Name }
 import /src/model/rounds { Mark, Obstacle, Permit }
 import /src/safety
-import /src/state { database, State }
+import /src/state { database, State, write }
 
 pub fn add_routes(edit router: http.Router<Text>) {
   router.read("GET /day", show_day_start)
@@ -40,7 +40,7 @@ data DayStart is Json { starts_at_utc: TimeOfDay }
 
 // Rounds that are under way keep their days, so this can't lengthen a permission.
 fn set_day_start(caller: Staff<Text>, request: Request, new: DayStart) -> Response {
-  database.write(request, caller, (state, tx) => {
+  write(request, caller, (state, tx) => {
     access.check_administrator(tx)
     state.day_start = new.starts_at_utc
     state.day_start_entry = state.entry_count + 1
@@ -57,13 +57,13 @@ table refusal(obstacle: Obstacle) -> error.Error {
 }
 
 fn complete_check(caller: SignedIn<Text>, request: Request, station: Name, item: Name) -> Response {
-  database.write(request, caller, (state, tx) => {
+  write(request, caller, (state, tx) => {
     access.check_crew(state, tx)
     if not error.found(state.layout.stations.get(station)).checklist.has(item) {
       fail error.not_found("that isn't on the station's checklist")
     }
 
-    now = state.time_at(tx.now)
+    now = state.time_of(tx)
     var round = state.current_round(station, now)
     if round.permit is none and not state.is_day_set() { fail refusal(:day_not_set) }
 
@@ -82,9 +82,9 @@ fn complete_check(caller: SignedIn<Text>, request: Request, station: Name, item:
 
 // A signature says that the station is ready, so it can't be given in advance.
 fn sign(caller: SignedIn<Text>, request: Request, station: Name) -> Response {
-  database.write(request, caller, (state, tx) => {
+  write(request, caller, (state, tx) => {
     access.check_qualified(state, tx)
-    now = state.time_at(tx.now)
+    now = state.time_of(tx)
     var round = state.current_round(station, now)
     if round.permit is not none {
       fail error.conflict("the station is open", code: "already_open")
@@ -107,9 +107,9 @@ fn sign(caller: SignedIn<Text>, request: Request, station: Name) -> Response {
 // This ignores idempotency keys, since a stored reply could say "open" after a gust had closed the
 // station. It's safe to repeat anyway: a station that's open stays as it is.
 fn open(caller: SignedIn<Text>, request: Request, station: Name) -> Response {
-  database.write(request, rules.caller(caller).ignore_idempotency_key(), (state, tx) => {
+  write(request, rules.caller(caller).ignore_idempotency_key(), (state, tx) => {
     access.check_crew(state, tx)
-    http.json_of(200, open_station(edit state, tx, station, state.time_at(tx.now)))
+    http.json_of(200, open_station(edit state, tx, station, state.time_of(tx)))
   })
 }
 
@@ -151,7 +151,7 @@ fn shut_down(
   station: Name,
   shutdown: Shutdown,
 ) -> Response {
-  database.write(request, caller, (state, tx) => {
+  write(request, caller, (state, tx) => {
     access.check_crew(state, tx)
     if not state.layout.stations.has(station) { fail error.not_found("there's no such station") }
     tx.allow_when_full()

@@ -12,7 +12,7 @@ import /src/access
 import /src/model/names { Name }
 import /src/model/person { Person, Role }
 import /src/model/events { AboutPerson, PersonAdded, Qualified }
-import /src/state { database, state_and_time }
+import /src/state { state_and_time, write }
 
 pub fn add_routes(edit router: http.Router<Text>) {
   router.read("GET /people", list_people)
@@ -58,7 +58,7 @@ fn list_people(_: SignedIn<Text>, request: Request, wanted: Wanted) -> People {
 data NewPerson is Json { name: Name, role: Role }
 
 fn add_person(caller: Staff<Text>, request: Request, new: NewPerson) -> Response {
-  database.write(request, caller, (state, tx) => {
+  write(request, caller, (state, tx) => {
     access.check_administrator(tx)
     if new.name == access.administrator_name or state.people.has(new.name) {
       fail error.conflict("that name is taken", code: "name_taken")
@@ -72,7 +72,7 @@ fn add_person(caller: Staff<Text>, request: Request, new: NewPerson) -> Response
 }
 
 fn replace_token(caller: Staff<Text>, request: Request, name: Name) -> Response {
-  database.write(request, caller, (state, tx) => {
+  write(request, caller, (state, tx) => {
     access.check_administrator(tx)
     person = error.found(state.people.get(name))
     token = auth.new_token()
@@ -85,7 +85,7 @@ fn replace_token(caller: Staff<Text>, request: Request, name: Name) -> Response 
 
 // This is for someone who has left, so it ends their qualification too.
 fn revoke_token(caller: Staff<Text>, request: Request, name: Name) -> Response {
-  database.write(request, caller, (state, tx) => {
+  write(request, caller, (state, tx) => {
     access.check_administrator(tx)
     person = error.found(state.people.get(name))
     state.people.put(name, Person { ..person, token_hash: none, qualified_until: none })
@@ -97,7 +97,7 @@ fn revoke_token(caller: Staff<Text>, request: Request, name: Name) -> Response {
 data Qualification is Json { until: Moment }
 
 fn qualify(caller: Staff<Text>, request: Request, name: Name, given: Qualification) -> Response {
-  database.write(request, caller, (state, tx) => {
+  write(request, caller, (state, tx) => {
     access.check_administrator(tx)
     person = error.found(state.people.get(name))
     if person.role is not :supervisor {
@@ -110,7 +110,7 @@ fn qualify(caller: Staff<Text>, request: Request, name: Name, given: Qualificati
 }
 
 fn disqualify(caller: Staff<Text>, request: Request, name: Name) -> Response {
-  database.write(request, caller, (state, tx) => {
+  write(request, caller, (state, tx) => {
     access.check_administrator(tx)
     person = error.found(state.people.get(name))
     state.people.put(name, Person { ..person, qualified_until: none })

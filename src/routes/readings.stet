@@ -6,7 +6,7 @@ import ./record { confirm }
 import /src/access
 import /src/model/events { PolicySet, WindLogged }
 import /src/model/wind { Condition, Hundredths, Minutes, Policy, Reading, Speed, max_gap }
-import /src/state { database, state_and_time }
+import /src/state { state_and_time, write }
 
 pub fn add_routes(edit router: http.Router<Text>) {
   router.read("GET /wind", show_wind)
@@ -45,9 +45,9 @@ fn show_wind(_: SignedIn<Text>) -> WindView {
 data NewPolicy is Json { limit_mps: Speed, calm_minutes: Minutes }
 
 fn set_policy(caller: Staff<Text>, request: Request, new: NewPolicy) -> Response {
-  database.write(request, caller, (state, tx) => {
+  write(request, caller, (state, tx) => {
     access.check_administrator(tx)
-    now = state.time_at(tx.now)
+    now = state.time_of(tx)
     policy = Policy { limit_mps: new.limit_mps, calm_minutes: new.calm_minutes }
     state.wind.set_policy(policy)
     stopped = state.stop_if_gusting(now)  // A lower limit can make the latest reading a gust.
@@ -78,9 +78,9 @@ data NewReading is Json { speed_mps: Measured }
 
 fn log_reading(caller: SignedIn<Text>, request: Request, new: NewReading) -> Response {
   speed_mps = new.speed_mps.rounded
-  database.write(request, caller, (state, tx) => {
+  write(request, caller, (state, tx) => {
     access.check_crew(state, tx)
-    now = state.time_at(tx.now)
+    now = state.time_of(tx)
     state.forget_past_rounds(now)
     closed_by_gap = state.forget_rounds_closed_by_gap(now)
     state.wind.add(Reading { at: now, speed_mps })

@@ -19,7 +19,7 @@ fn view_of(number: Int, entry: Entry) -> EntryView? {
 // Records the event, and returns its entry as the reply. An entry stays true, so it's safe to send
 // again to a client that repeats an idempotency key.
 pub fn confirm(edit state: State, tx: Tx, event: Event) -> Response {
-  at = state.time_at(tx.now)
+  at = state.time_of(tx)
   number = state.write_down(tx, event)
   http.json_of(201, EntryView { number, at, by: tx.user_id, event })
 }
