@@ -1,43 +1,49 @@
 # Notes
 
 ## Open questions
-- **Is it enough to measure a step of the clock from the record's latest entry?** That's the only
-  time that the service keeps. So despite rule 9, even a small step back can undo a gap that has
-  only just begun, if nothing has been recorded in it. README.md lists what a wrong clock can bring
-  back.
+None.
 
 ## Rules that must always hold
+A station *relies on* each anemometer that watches a section it depends on, directly or through
+other stations. One that depends on no section relies on all of them. A line with no anemometers has
+a single series of readings, on which every station relies. Wherever these notes speak of calm, a
+gust or a gap at a station, they mean the anemometers that it relies on.
+
 1. No station is open while there's a fault on a section that it depends on, directly or through
    other stations.
 2. No station opens until its whole checklist has been done, that day and since its last shutdown.
-3. No station opens until the readings show calm for the whole required period. A gust over the
-   limit or a gap in the readings restarts the count.
+3. No station opens until every anemometer that it relies on has shown calm, by its own readings and
+   limit, for the whole required period. A gust or a gap restarts that anemometer's count.
 4. No station opens without the signatures of two different people who are both qualified at that
    moment, and nobody signs in another's name.
 5. A signature or a permission never outlasts a fault, a gust, a shutdown or the day it was given.
 6. Only the administrator decides who is qualified, what depends on what, and what counts as calm.
 7. Everything that's done is in the record, with who did it, and the record is never rewritten.
 8. A station's status agrees with what `open` would do at that moment.
-9. No station is open during a gap in the readings, and a permit that a gap ended never comes back.
+9. No station is open during a gust or a gap at an anemometer that it relies on, and a permit that
+   either ended never comes back.
 10. No station opens until the administrator has said when the day starts.
+11. An anemometer never closes a station that doesn't rely on it, or voids its checks or signatures.
 
 ## Other rules
-- A gap is more than ten minutes between two readings, or since the latest one, whatever the calm
-  period.
-- A gap shuts down every open station from the moment that it begins. A station that's closed keeps
-  its checks and signatures, and checks done during the gap count.
-- A gap makes no entry. The reading that ends it lists under `stopped` each station that it closed,
-  unless that station's day is over, or a check, shutdown, fault or new layout has touched it since.
-  A fault, layout or lower limit during the gap doesn't list it, since it had nothing left to lose.
-- The line has one series of readings and one limit, so a silent anemometer isn't noticed while
-  another reports.
+- A gap is more than ten minutes between two of an anemometer's readings, or since its latest one,
+  whatever the calm period.
+- A gap shuts down every open station that relies on the anemometer, from the moment that it begins.
+  A station that's closed keeps its checks and signatures, and checks done during the gap count.
+- A gap makes no entry. The next reading from any anemometer lists under `stopped`, once, each
+  station that it closed, unless that station's day is over, or a check, shutdown, fault or new
+  layout has touched it since. A layout that only changes a limit doesn't count as touching it. A
+  fault, layout or lower limit during the gap doesn't list it, since it had nothing left to lose.
 - A refused reading changes nothing, even if it's a malformed gust or a sensor's error code.
 - A reading is timed when it arrives. It's 0 to 1,000 m/s, rounded up to two decimals, and one
   exactly at the limit is calm. The time since the latest reading doesn't count toward the calm.
-- A gust shuts down every open station. A station that's still closed keeps its checks.
-- Lowering the limit restarts the count, and is a gust if the latest reading is over the new limit.
-  Raising it excuses no earlier gust. It has up to two decimals, and the calm period is 1 to 1,440
-  minutes.
+- A gust shuts down every open station that relies on the anemometer. One that's still closed keeps
+  its checks. An entry's `gust` is about that reading alone.
+- An anemometer's limit is the lower of its own and the policy's. With no policy it has none, and is
+  `no_policy`. A limit has up to two decimals. The calm period is the policy's, 1 to 1,440 minutes.
+- A layout or a policy that lowers an anemometer's limit restarts that one's count. It's a gust if
+  its latest reading is over the new limit, and the entry lists the stations hit. Raising a limit
+  excuses no earlier gust.
 - A fault voids the checks of the stations that it blocks, and they take no new ones until it's
   cleared. Clearing it reopens nothing.
 - Only faults travel along dependencies. A station may be open while one that it depends on is
@@ -56,7 +62,11 @@
   that stopped nothing there, the clearing of a fault, and a changed token.
 - Shutting down a station that's closed voids its checks and signatures so far.
 - A new layout shuts down each station whose checklist it changes, or whose sections it changes,
-  directly or through others. It can't remove a section that has an open fault.
+  directly or through others, and each that gains or loses an anemometer. It can't remove a section
+  that has an open fault.
+- An anemometer that stays in the layout keeps its readings, even if it watches other sections. One
+  that's new, or is put back, starts with none. So does the single series when the last anemometer
+  is removed.
 - A day starts at a time in UTC that the administrator sets. It doesn't follow summer time, so
   choose an hour when nothing runs.
 - Until it's set, `GET /day` gives null, and `day_not_set` is each closed station's first obstacle.
@@ -67,6 +77,8 @@
 - The machine's clock is trusted. While it's up to a minute behind the record's latest entry, reads
   and writes act as if time stood still at that entry, even after a restart. That's no gap, and
   closes nothing. Setting it further back, to before the latest reading, is a gap.
+- A step of the clock is measured from the record's latest entry. So despite rule 9, even a small
+  step back can undo a gap that has only just begun, if nothing has been recorded in it.
 - A reading that arrives just in time is no gap, though a status can show one while it's being saved.
 - Data that's restored from a backup, or whose journal is cut short, lacks the latest faults and
   shutdowns, and may show as open a station that they closed.
@@ -74,4 +86,4 @@
 - Faults, gusts and shutdowns are saved from a reserve when the disk is full. If one still can't be
   saved, its sender gets an error and the station may still show as open.
 - A name is 1 to 40 lower-case letters, digits or hyphens, and a remark is up to 4,000 bytes. A line
-  has up to 100 stations and 200 sections, and a checklist has 1 to 100 items.
+  has up to 100 stations, 200 sections and 50 anemometers, and a checklist has 1 to 100 items.
