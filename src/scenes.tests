@@ -167,3 +167,24 @@ pub fn Crew.open_up(self, station: Str) {
   @check_and_sign(station)
   expect opens(@oli, station).status() == 200
 }
+
+pub const base = `"base":{"sections":["lower"]}`
+pub const summit = `"summit":{"sections":["upper"],"limit_mps":12}`
+
+// The valley is on the lower section. The peak is on the upper one, and depends on the valley.
+pub fn line_with(anemometers: [Str]) -> Text {
+  `
+    {
+      "sections": ["lower", "upper"],
+      "stations": {
+        "valley": { "sections": ["lower"], "stations": [], "checklist": ["brakes"] },
+        "peak": { "sections": ["upper"], "stations": ["valley"], "checklist": ["brakes"] }
+      },
+      "anemometers": {ANEMOMETERS}
+    }
+    `.replace("ANEMOMETERS", anemometers.join(","))
+}
+
+pub fn set_anemometers(anemometers: [Str]) -> Reply {
+  admin().put("/layout", line_with(anemometers))
+}

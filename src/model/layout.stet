@@ -1,6 +1,7 @@
-// The stations and sections of the line, and what depends on what.
+// The stations, sections and anemometers of the line, and what depends on what.
 import json { Json }
 import ./names { Name }
+import ./wind { Speed }
 
 pub type StationNames = Set<Name> where it.size <= 100, "may have at most 100 stations"
 pub type SectionNames = Set<Name> where it.size <= 200, "may have at most 200 sections"
@@ -11,17 +12,29 @@ pub data Station { sections: SectionNames, stations: StationNames, checklist: Ch
 
 pub type Stations = Map<Name, Station> where it.size <= 100, "may have at most 100 stations"
 
-pub data Layout { sections: SectionNames, stations: Stations }
+pub type Watched = Set<Name> where 1 <= it.size <= 200, "must have 1 to 200 sections"
+
+pub data Anemometer { sections: Watched, limit_mps: Speed? = none }
+
+pub type Anemometers = Map<Name, Anemometer> where it.size <= 50, "may have at most 50 anemometers"
+
+pub data Layout { sections: SectionNames, stations: Stations, anemometers: Anemometers = Map() }
 pub Layout is Json
 
 pub fn Layout.empty() -> Layout { Layout { sections: Set(), stations: Map() } }
 
-// Whether everything that a station depends on is in the layout. A misspelled dependency would
-// otherwise never block anything.
+// Whether everything that a station depends on, or an anemometer watches, is in the layout. A
+// misspelled dependency would otherwise never block anything.
 pub fn Layout.is_complete(self) -> Bool {
   @stations.all((_, station) => {
     @sections.has_all(station.sections) and station.stations.all(other => @stations.has(other))
-  })
+  }) and @anemometers.all((_, anemometer) => @sections.has_all(anemometer.sections))
+}
+
+// Whether the wind is measured on every section. With no anemometers, one series covers them all.
+pub fn Layout.is_watched(self) -> Bool {
+  @anemometers.is_empty()
+    or @sections.all(section => @anemometers.any((_, it) => it.sections.has(section)))
 }
 
 spec fn Layout.links(self, from: Name, to: Name) -> Bool {

@@ -28,9 +28,10 @@ fn show_layout(_: SignedIn<Text>, request: Request) -> Layout {
 fn set_layout(caller: Staff<Text>, request: Request, layout: Layout) -> Response {
   error.check(
     layout.is_complete(),
-    "a station depends on something that isn't in the layout",
+    "a station or an anemometer depends on something that isn't in the layout",
     code: "unknown_dependency",
   )
+  error.check(layout.is_watched(), "a section has no anemometer", code: "unwatched_section")
   write(request, caller, (state, tx) => {
     access.check_administrator(tx)
     if state.layout.sections.any(

@@ -1,5 +1,5 @@
 import server/scenarios { kill, start }
-import /src/scenes { admin, hire, line, with_server }
+import /src/scenes { admin, base, hire, line, set_anemometers, summit, with_server }
 
 with scenarios
 
@@ -27,5 +27,51 @@ test "a layout that could hide a dependency or skip the checks is refused" {
     expect line.contains(right)
     expect admin().put("/layout", line.replace(right, wrong)).status() == 400
     expect admin().get("/layout").json_at("stations") == `{}`
+  })
+}
+
+test "the layout shows its anemometers" {
+  with_server(() => {
+    expect set_anemometers([base, summit]).status() == 201
+    kill()
+    start([])
+    shown = admin().get("/layout")
+    expect shown.json_at("anemometers.base") == `{"sections":["lower"]}`
+    expect shown.json_at("anemometers.summit") == `{"sections":["upper"],"limit_mps":12.00}`
+    expect admin().put("/layout", shown.body).status() == 201
+  })
+}
+
+test "anemometers have to watch every section, and no others" {
+  with_server(() => {
+    (other, code) = each(("lower", "unwatched_section"), ("uper", "unknown_dependency"))
+    reply = set_anemometers([base, summit.replace("upper", other)])
+    expect reply.status() == 400 and reply.text_at("error") == code
+    expect admin().get("/layout").json_at("stations") == `{}`
+  })
+}
+
+test "an anemometer needs a proper name, a section and a possible limit" {
+  with_server(() => {
+    for mast in [
+      `"Mast":{"sections":["upper"]}`,
+      `"base":{"sections":["upper"]}`,
+      `"mast":{}`,
+      `"mast":{"sections":[]}`,
+      `"mast":{"sections":["upper"],"limit_mps":-1}`,
+      `"mast":{"sections":["upper"],"limit_mps":1000.01}`,
+      `"mast":{"sections":["upper"],"limit_mps":12.001}`,
+      `"mast":{"sections":["upper"],"limit":12}`,
+    ] {
+      expect set_anemometers([base, summit, mast]).status() == 400
+    }
+  })
+}
+
+test "a line has up to 50 anemometers" {
+  with_server(() => {
+    (count, status) = each((50, 201), (51, 400))
+    masts = List.filled_by(count - 1, i => summit.replace("summit", "mast-{i}"))
+    expect set_anemometers([base, masts.join(",")]).status() == status
   })
 }
