@@ -156,3 +156,13 @@ pub fn Layout.sections_behind(self, name: Name) -> Set<Name> {
 
   found
 }
+
+// Returns the anemometers that watch any of these sections.
+pub fn Layout.anemometers_on(self, sections: Set<Name>) -> Set<Name> {
+  var found = Set<Name>()
+  for name, anemometer in @anemometers {
+    if anemometer.sections.has_any(sections) { found.add(name) }
+  }
+
+  found
+}

@@ -12,10 +12,19 @@ pub type Minutes = Int where 1 <= it <= 1440
 pub data Policy { limit_mps: Speed, calm_minutes: Minutes }
 pub data Reading { at: Moment, speed_mps: Speed }
 
-pub type Condition = no_policy | gust | stale | settling | calm
+pub type Condition = no_policy | gust | stale | settling | calm  // from worst to best
 pub Condition is Json
 
-// All that has to be known of the readings so far. The readings themselves are in the record.
+pub fn worst(conditions: [Condition]) -> Condition {
+  var found = Condition.calm
+  for condition in conditions {
+    if Int(condition) < Int(found) { found = condition }
+  }
+
+  found
+}
+
+// All that has to be known of one series of readings. The readings themselves are in the record.
 pub type Wind {
   pub readonly policy: Policy? = none,
   pub readonly latest: Reading? = none,
@@ -29,6 +38,8 @@ pub fn Wind.new() -> Wind {
 
   Wind {}
 }
+
+pub fn Wind.without_readings(self) -> Wind { Wind { policy: @policy } }
 
 // Whether the latest reading is over the limit, however long ago it was taken.
 pub fn Wind.is_gusting(self) -> Bool {
