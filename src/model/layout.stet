@@ -19,7 +19,7 @@ pub data Anemometer { sections: Watched, limit_mps: Speed? = none }
 pub type Anemometers = Map<Name, Anemometer> where it.size <= 50, "may have at most 50 anemometers"
 
 pub data Layout { sections: SectionNames, stations: Stations, anemometers: Anemometers = Map() }
-pub Layout is Json
+pub Layout is Json { omits_defaults = true }
 
 pub fn Layout.empty() -> Layout { Layout { sections: Set(), stations: Map() } }
 

@@ -75,3 +75,12 @@ test "a line has up to 50 anemometers" {
     expect set_anemometers([base, masts.join(",")]).status() == status
   })
 }
+
+test "a layout with no anemometers is shown and recorded without them" {
+  with_server(() => {
+    bare =
+      `{"sections":[],"stations":{"depot":{"sections":[],"stations":[],"checklist":["brakes"]}}}`
+    expect admin().put("/layout", bare).json_at("event.layout") == bare
+    expect admin().get("/layout").body == bare
+  })
+}
