@@ -5,7 +5,8 @@ import ./model/events { Entry, Event }
 import ./model/names { Name }
 import ./model/person { Person }
 import ./model/rounds { Mark, Permit, Round }
-import ./model/wind { Policy, Reading, Wind }
+import ./model/wind { Reading }
+import ./model/winds { Winds }
 import ./safety { done_before, is_ended_by_gap, is_today }
 import ./state { Fault, State }
 
@@ -61,13 +62,15 @@ pub fn is_true(before: State, after: State, entry: Entry) -> Bool {
     :disqualified(about) => before.people.get(about.person) is some(was)
       and after.people.get(about.person) == Person { ..was, qualified_until: none }
     :layout_set(change) => after.layout.value == change.layout
+      and after.winds() == before.winds().with_layout(change.layout)
     :day_start_set(change) =>
       after.day_start == change.starts_at_utc and after.day_start_entry == after.entry_count
-    :wind_policy_set(change) => after.wind == with_policy(before.wind, change.policy)
-    :wind_logged(logged) => after.wind
-        == with_reading(before.wind, Reading { at, speed_mps: logged.speed_mps })
-      and logged.gust
-        == (before.wind.policy is some(policy) and logged.speed_mps > policy.limit_mps)
+    :wind_policy_set(change) =>
+      after.winds() == before.winds().with_policy(change.policy, before.layout)
+    :wind_logged(logged) => before.winds().at(logged.anemometer) is some(wind)
+      and logged.gust == (wind.policy is some(policy) and logged.speed_mps > policy.limit_mps)
+      and after.winds() == before.winds()
+        .with_reading(logged.anemometer, Reading { at, speed_mps: logged.speed_mps })
     :fault_reported(report) => report.fault == after.entry_count
       and before.layout.sections.has(report.section)
       and after.faults.get((report.section, report.fault))
@@ -85,16 +88,6 @@ pub fn is_true(before: State, after: State, entry: Entry) -> Bool {
   }
 }
 
-pub fn with_reading(take wind: Wind, reading: Reading) -> Wind {
-  wind.add(reading)
-  wind
-}
-
-pub fn with_policy(take wind: Wind, policy: Policy) -> Wind {
-  wind.set_policy(policy)
-  wind
-}
-
 // The stations that an entry lists as stopped.
 pub fn stopped_by(event: Event) -> [Name] {
   match event {
@@ -110,7 +103,7 @@ pub fn stopped_by(event: Event) -> [Name] {
 // reading may list it.
 fn was_stopped(before: State, after: State, station: Name, entry: Entry) -> Bool {
   was = before.rounds.get(station) else return false
-  if is_ended_by_gap(before.wind, was, entry.at) {
+  if is_ended_by_gap(before.winds(), station, was, entry.at) {
     return entry.event is :wind_logged(_)
       and entry.at < was.day.start + 24h
       and not after.rounds.has(station)
@@ -126,18 +119,19 @@ pub fn is_recorded(before: State, after: State, entry: Entry?, now: Moment) -> B
   Entry { event, .. } = entry else return is_unchanged(before, after)
   after.people.all_changes(before.people, (name, _, _) => is_about_person(event, name))
     and (event is :layout_set(_) or after.layout == before.layout)
-    and (event is :wind_logged(_) | :wind_policy_set(_) or after.wind == before.wind)
+    and (event is :wind_logged(_) | :wind_policy_set(_) | :layout_set(_)
+      or after.winds() == before.winds())
     and (event is :day_start_set(_) or after.day_start == before.day_start)
     and after.faults.all_changes(before.faults, (key, _, _) => is_about_fault(event, key))
     and after.rounds.all_changes(before.rounds, (station, old_round, new_round) => {
-      shows_gains(event, before.wind, station, old_round, new_round, now)
-        and shows_losses(event, before.wind, station, old_round, new_round, now)
+      shows_gains(event, before.winds(), station, old_round, new_round, now)
+        and shows_losses(event, before.winds(), station, old_round, new_round, now)
     })
 }
 
 fn is_unchanged(before: State, after: State) -> Bool {
   safety.has_same_setup(before, after)
-    and after.wind == before.wind
+    and after.winds() == before.winds()
     and after.faults.all_changes(before.faults, (_, _, _) => false)
     and after.rounds.all_changes(before.rounds, (_, _, _) => false)
 }
@@ -162,14 +156,14 @@ fn is_about_fault(event: Event, key: (Text, Int)) -> Bool {
 // Each check, signature and permit that's new is the one in the entry.
 fn shows_gains(
   event: Event,
-  wind: Wind,
+  winds: Winds,
   station: Name,
   old_round: Round?,
   new_round: Round?,
   now: Moment,
 ) -> Bool {
   round = new_round else return true
-  was = done_before(wind, old_round, round, now)
+  was = done_before(winds, station, old_round, round, now)
   round.checks.all((item, mark) => {
     was.checks.get(item) == mark
       or (event is :check_done(check) and check.station == station and check.item == item)
@@ -185,7 +179,7 @@ fn shows_gains(
 // What a gap closed no longer counts, but a reading that drops it has to list it.
 fn shows_losses(
   event: Event,
-  wind: Wind,
+  winds: Winds,
   station: Name,
   old_round: Round?,
   new_round: Round?,
@@ -193,7 +187,7 @@ fn shows_losses(
 ) -> Bool {
   was = old_round else return true
   if not is_today(was, now) or stopped_by(event).has(station) { return true }
-  if is_ended_by_gap(wind, was, now) { return event is not :wind_logged(_) }
+  if is_ended_by_gap(winds, station, was, now) { return event is not :wind_logged(_) }
   if event is :shut_down(shutdown) and shutdown.station == station { return true }
   new_round is some(round)
     and round.day == was.day

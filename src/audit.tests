@@ -208,8 +208,9 @@ test "no change slips in under the entry for another" {
   // After the first of these, the second has nothing left to change.
   if (shown, hidden) is (:revoke_token, :disqualify) | (:shut_down, :open) { return }
 
-  is_same_row =
-    (shown.is_about_kim() and hidden.is_about_kim()) or (shown, hidden) is (:open, :shut_down)
+  // A layout's entry also says what becomes of the wind's limits.
+  is_same_row = (shown.is_about_kim() and hidden.is_about_kim())
+    or (shown, hidden) is (:open, :shut_down) | (:add_section, :set_policy)
   expect broken_rule(at_first(), shown.by, shown.event(), state => {
     shown.do(edit state)
     hidden.do(edit state)

@@ -62,12 +62,15 @@ pub spec fn record_shows_calm(state: State, now: Moment) -> Bool {
 
 // The wind has taken in this entry, and nothing else.
 spec fn wind_follows(before: State, after: State, entry: Entry?) -> Bool {
-  added = entry else return after.wind == before.wind
+  added = entry else return after.winds() == before.winds()
   match added.event {
-    :wind_logged(logged) => after.wind
-      == audit.with_reading(before.wind, Reading { at: added.at, speed_mps: logged.speed_mps })
-    :wind_policy_set(change) => after.wind == audit.with_policy(before.wind, change.policy)
-    else => after.wind == before.wind
+    :wind_logged(logged) => before.winds().at(logged.anemometer) is not none
+      and after.winds() == before.winds()
+        .with_reading(logged.anemometer, Reading { at: added.at, speed_mps: logged.speed_mps })
+    :wind_policy_set(change) =>
+      after.winds() == before.winds().with_policy(change.policy, before.layout)
+    :layout_set(change) => after.winds() == before.winds().with_layout(change.layout)
+    else => after.winds() == before.winds()
   }
 }
 

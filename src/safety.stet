@@ -7,6 +7,7 @@ import ./model/layout { Layout }
 import ./model/names { Name }
 import ./model/rounds { Round }
 import ./model/wind { Wind }
+import ./model/winds { Winds }
 import ./state { State }
 
 fn may_sign(state: State, name: Str, now: Moment) -> Bool {
@@ -21,24 +22,39 @@ pub fn is_today(round: Round, now: Moment) -> Bool {
 }
 
 // Whether no reading was taken in the ten minutes up to now.
-pub fn is_gap(wind: Wind, now: Moment) -> Bool {
+pub fn is_silent(wind: Wind, now: Moment) -> Bool {
   not (wind.latest is some(latest) and latest.at <= now and now - latest.at <= 10m)
 }
 
-pub fn is_ended_by_gap(wind: Wind, round: Round, now: Moment) -> Bool {
-  round.closed_by_gap or (round.permit is not none and is_gap(wind, now))
+// Whether any source that the station relies on is silent.
+pub fn is_gap(winds: Winds, station: Name, now: Moment) -> Bool {
+  if winds.anemometers.is_empty() { return is_silent(winds.line, now) }
+  winds.anemometers.any((name, wind) => is_silent(wind, now) and winds.relies_on(station, name))
+}
+
+pub fn is_ended_by_gap(winds: Winds, station: Name, round: Round, now: Moment) -> Bool {
+  round.closed_by_gap or (round.permit is not none and is_gap(winds, station, now))
 }
 
 // Whether what's in this stored round still counts.
-pub fn stands(wind: Wind, round: Round, now: Moment) -> Bool {
-  is_today(round, now) and not is_ended_by_gap(wind, round, now)
+pub fn stands(winds: Winds, station: Name, round: Round, now: Moment) -> Bool {
+  is_today(round, now) and not is_ended_by_gap(winds, station, round, now)
 }
 
 pub fn has_same_setup(before: State, after: State) -> Bool {
   after.people.all_changes(before.people, (_, _, _) => false)
     and after.layout == before.layout
-    and after.wind.policy == before.wind.policy
+    and has_same_limits(before.winds(), after.winds())
     and after.day_start == before.day_start
+}
+
+fn has_same_limits(was: Winds, winds: Winds) -> Bool {
+  winds.line.policy == was.line.policy
+    and winds.watchers == was.watchers
+    and was.anemometers.all((name, _) => winds.anemometers.has(name))
+    and winds.anemometers.all((name, wind) => {
+      was.anemometers.get(name) is some(earlier) and earlier.policy == wind.policy
+    })
 }
 
 pub fn only_signers_clear_faults(before: State, after: State, tx: Tx, now: Moment) -> Bool {
@@ -57,10 +73,10 @@ pub fn faults_are_genuine(before: State, after: State, tx: Tx, now: Moment) -> B
 // A round keeps its day, and a new one is for the day that's under way. A day that began at any
 // other time than the administrator's would run on into the next morning.
 pub fn days_start_on_time(before: State, after: State, now: Moment) -> Bool {
-  after.rounds.all_changes(before.rounds, (_, old_round, new_round) => {
+  after.rounds.all_changes(before.rounds, (station, old_round, new_round) => {
     round = new_round else return true
     start = round.day.start
-    (old_round is some(was) and continues(before.wind, was, round, now))
+    (old_round is some(was) and continues(before.winds(), station, was, round, now))
       or (round.closed_by_gap and old_round?.day == round.day)
       or (is_today(round, now)
         and start - start.round_down(24h) == Duration.from_ms(before.day_start.ms_since_midnight()))
@@ -68,15 +84,21 @@ pub fn days_start_on_time(before: State, after: State, now: Moment) -> Bool {
 }
 
 // Whether these are the same round. One that a gap has ended stays ended, or is replaced.
-fn continues(wind: Wind, was: Round, round: Round, now: Moment) -> Bool {
+fn continues(winds: Winds, station: Name, was: Round, round: Round, now: Moment) -> Bool {
   was.day == round.day
-    and (not is_ended_by_gap(wind, was, now)
+    and (not is_ended_by_gap(winds, station, was, now)
       or (round.permit == was.permit and round.closed_by_gap == was.closed_by_gap))
 }
 
 // What had been done in this round, before the change.
-pub fn done_before(wind: Wind, old_round: Round?, round: Round, now: Moment) -> Round {
-  if old_round is some(was) and continues(wind, was, round, now) {
+pub fn done_before(
+  winds: Winds,
+  station: Name,
+  old_round: Round?,
+  round: Round,
+  now: Moment,
+) -> Round {
+  if old_round is some(was) and continues(winds, station, was, round, now) {
     was
   } else {
     Round { day: round.day, closed_by_gap: false }
@@ -86,9 +108,9 @@ pub fn done_before(wind: Wind, old_round: Round?, round: Round, now: Moment) -> 
 // Each check and signature was already in that day's round, or the caller is giving it now. So none
 // is forged, backdated, carried over to another day, or brought back once it has lapsed.
 pub fn marks_are_genuine(before: State, after: State, tx: Tx, now: Moment) -> Bool {
-  after.rounds.all_changes(before.rounds, (_, old_round, new_round) => {
+  after.rounds.all_changes(before.rounds, (station, old_round, new_round) => {
     round = new_round else return true
-    was = done_before(before.wind, old_round, round, now)
+    was = done_before(before.winds(), station, old_round, round, now)
     round.checks.all((item, mark) => {
       was.checks.get(item) == mark or is_given_now(round, mark.by, mark.at, tx, now)
     })
@@ -106,7 +128,7 @@ fn is_given_now(round: Round, by: Str, at: Moment, tx: Tx, now: Moment) -> Bool 
 pub fn signatures_are_earned(before: State, after: State, now: Moment) -> Bool {
   after.rounds.all_changes(before.rounds, (station, old_round, new_round) => {
     round = new_round else return true
-    was = done_before(before.wind, old_round, round, now)
+    was = done_before(before.winds(), station, old_round, round, now)
     round.signatures.all((signer, at) => {
       was.signatures.get(signer) == at
         or (may_sign(before, signer, now) and is_ready(before, station, was, now))
@@ -119,7 +141,7 @@ pub fn permits_are_earned(before: State, after: State, tx: Tx, now: Moment) -> B
   after.rounds.all_changes(before.rounds, (station, old_round, new_round) => {
     round = new_round else return true
     permit = round.permit else return true
-    was = done_before(before.wind, old_round, round, now)
+    was = done_before(before.winds(), station, old_round, round, now)
     was.permit == permit
       or (is_given_now(round, permit.by, permit.at, tx, now)
         and is_ready(before, station, was, now)
@@ -131,10 +153,10 @@ pub fn permits_are_earned(before: State, after: State, tx: Tx, now: Moment) -> B
 fn is_ready(state: State, name: Name, round: Round, now: Moment) -> Bool {
   station = state.layout.stations.get(name) else return false
   state.day_start_entry is not none
-    and stands(state.wind, round, now)
+    and stands(state.winds(), name, round, now)
     and round.permit is none
     and station.checklist.all(item => round.checks.has(item))
-    and state.wind.condition(now) is :calm
+    and state.winds().condition(name, now) is :calm
 }
 
 fn is_signed_by(state: State, round: Round, signers: (Text, Text), now: Moment) -> Bool {
@@ -157,17 +179,25 @@ pub spec fn may_open(state: State, station: Name, now: Moment) -> Bool {
 // A station that closes starts again from nothing, whatever closed it. So by `gusts_close`, a gust
 // voids an open station's checks.
 pub fn closing_ends_round(before: State, after: State, now: Moment) -> Bool {
-  after.rounds.all_changes(before.rounds, (_, old_round, new_round) => {
+  after.rounds.all_changes(before.rounds, (station, old_round, new_round) => {
     round = new_round else return true
-    done_before(before.wind, old_round, round, now).permit is none or round.permit is not none
+    done_before(before.winds(), station, old_round, round, now).permit is none
+      or round.permit is not none
   })
 }
 
-// The reading that ends a gap leaves no permit, so that none can count again.
+// A reading from anywhere leaves no permit that a gap has ended, so that none can count again.
 pub fn gaps_end_permits(before: State, after: State, now: Moment) -> Bool {
-  not is_gap(before.wind, now)
-    or after.wind.latest == before.wind.latest
-    or after.rounds.all().values().all(round => round.permit is none)
+  not has_new_reading(before.winds(), after.winds()) or after.rounds.all().keys().all(station => {
+    not is_gap(before.winds(), station, now) or after.rounds.get(station)?.permit is none
+  })
+}
+
+fn has_new_reading(was: Winds, winds: Winds) -> Bool {
+  (winds.line.latest is not none and winds.line.latest != was.line.latest)
+    or winds.anemometers.any((name, wind) => {
+      wind.latest is not none and wind.latest != was.anemometers.get(name)?.latest
+    })
 }
 
 // Once a person's token is replaced or revoked, no station has their signature.

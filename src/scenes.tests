@@ -188,3 +188,23 @@ pub fn line_with(anemometers: [Str]) -> Text {
 pub fn set_anemometers(anemometers: [Str]) -> Reply {
   admin().put("/layout", line_with(anemometers))
 }
+
+pub fn log_at(client: TestClient, anemometer: Str, speed: Str = "4") -> Reply {
+  client.post("/wind/readings", "\{\"anemometer\":\"{anemometer}\",\"speed_mps\":{speed}\}")
+}
+
+// The calm has to last five minutes, and has, by readings from base and summit at 09:00 and 09:05.
+pub fn set_up_watched_line() -> Crew {
+  expect start_days_at("03:00").status() == 201
+  expect set_anemometers([base, summit]).status() == 201
+  expect admin().put("/wind/policy", `{"limit_mps":15,"calm_minutes":5}`).status() == 201
+  crew = hire_crew()
+  for pause in [0m, 5m] {
+    move_clock(pause)
+    expect log_at(crew.oli, "base").status() == 201 and log_at(crew.oli, "summit").status() == 201
+  }
+
+  crew
+}
+
+pub fn stopped_by(reply: Reply) -> Text { reply.json_at("event.stopped") }

@@ -15,6 +15,7 @@ import ./model/names { Name }
 import ./model/person { Person }
 import ./model/rounds { Obstacle, Round }
 import ./model/wind { Wind }
+import ./model/winds { Watchers, Winds }
 import ./safety
 
 pub data Fault { at: Moment, by: Text, description: Remark }
@@ -23,7 +24,10 @@ pub type State {
   // By name. Nobody is ever removed, so a name always means the same person.
   pub people: store.Table<Text, Person, store.InMemory, PersonIndexes> = store.Table(),
   pub layout: Frozen<Layout> = Frozen.of(Layout.empty()),
+  // These three are the parts of `winds()`. They're saved apart, so a reading writes just one.
   pub wind: Wind = Wind.new(),
+  anemometers: Frozen<Map<Name, Wind>> = Frozen.of(Map()),
+  watchers: Frozen<Watchers> = Frozen.of(Map()),
   // The faults that are still open, by section and number.
   pub faults: store.Table<(Text, Int), Fault> = store.Table(),
   pub day_start: TimeOfDay = TimeOfDay { hour: 0, minute: 0, second: 0, ms: 0 },  // in UTC
@@ -94,6 +98,19 @@ pub inline fn write(
   })
 }
 
+pub fn State.winds(self) -> Winds {
+  Winds { line: @wind, anemometers: @anemometers, watchers: @watchers }
+}
+
+pub fn State.set_winds(edit self, winds: Winds) {
+  @wind = winds.line
+  @anemometers = winds.anemometers
+  @watchers = winds.watchers
+}
+
+// A layout may drop the reading that `time_at` goes by, so this keeps the change's time as it is.
+pub fn State.hold_time(edit self, now: Moment) { @latest_entry_at = now }
+
 pub fn State.is_day_set(self) -> Bool { @day_start_entry is not none }
 
 pub fn State.is_qualified(self, name: Str, now: Moment) -> Bool {
@@ -108,19 +125,19 @@ pub fn State.is_blocked(self, station: Name) -> Bool {
   @layout.sections_behind(station).any(section => @has_fault(section))
 }
 
-// A gap shuts down each open station. Nothing is saved as it begins, so the permit may still be in
-// the row.
-fn State.is_closed_by_gap(self, round: Round, now: Moment) -> Bool {
-  round.closed_by_gap or (round.permit is not none and not @wind.is_fresh(now))
+// A gap shuts down each open station that relies on those readings. Nothing is saved as it begins,
+// so the permit may still be in the row.
+fn State.is_closed_by_gap(self, station: Name, round: Round, now: Moment) -> Bool {
+  round.closed_by_gap or (round.permit is not none and @winds().has_gap(station, now))
 }
 
-fn State.still_counts(self, round: Round, now: Moment) -> Bool {
-  round.day.includes(now) and not @is_closed_by_gap(round, now)
+fn State.still_counts(self, station: Name, round: Round, now: Moment) -> Bool {
+  round.day.includes(now) and not @is_closed_by_gap(station, round, now)
 }
 
 // Returns the station's round, which is a new one if nothing that has been done still counts.
 pub fn State.current_round(self, station: Name, now: Moment) -> Round {
-  if @rounds.get(station) is some(round) and @still_counts(round, now) { return round }
+  if @rounds.get(station) is some(round) and @still_counts(station, round, now) { return round }
   Round { day: days.day_of(now, @day_start) }
 }
 
@@ -137,21 +154,21 @@ pub fn State.obstacles(self, station: Name, now: Moment) -> List<Obstacle> {
   if not @is_day_set() { found.push(:day_not_set) }
   if @is_blocked(station) { found.push(:fault) }
   if not checklist.all(item => round.checks.has(item)) { found.push(:checks_unfinished) }
-  if @wind.condition(now) is not :calm { found.push(:wind_not_calm) }
+  if @winds().condition(station, now) is not :calm { found.push(:wind_not_calm) }
   if @qualified_signers(round, now).size < 2 { found.push(:signatures_missing) }
   found
 }
 
 // Voids all that has been done to open the station. Returns whether any of it still counted.
 pub fn State.end_round(edit self, station: Name, now: Moment) -> Bool {
-  was_current = @rounds.get(station) is some(round) and @still_counts(round, now)
+  was_current = @rounds.get(station) is some(round) and @still_counts(station, round, now)
   @rounds.remove(station)
   was_current
 }
 
 // Whether ending this round would void anything.
-pub spec fn is_current(wind: Wind, old_round: Round?, now: Moment) -> Bool {
-  old_round is some(was) and safety.stands(wind, was, now)
+pub spec fn is_current(winds: Winds, station: Name, old_round: Round?, now: Moment) -> Bool {
+  old_round is some(was) and safety.stands(winds, station, was, now)
 }
 
 // Ends the round of each station that a fault blocks, and returns those that this stops.
@@ -166,7 +183,7 @@ pub fn State.stop_blocked_stations(edit self, now: Moment) -> List<Name> {
 
   claim every name: Name {
     result.has(name)
-      == (is_current(@wind, old @rounds.row(name), now) and @rounds.row(name) is none)
+      == (is_current(@winds(), name, old @rounds.row(name), now) and @rounds.row(name) is none)
   }
 
   var stopped = List<Name>()
@@ -195,9 +212,16 @@ spec fn has_lapsed(was: Round, round: Round) -> Bool {
     and round.closed_by_gap == was.closed_by_gap
 }
 
-spec fn is_after_gust(wind: Wind, old_round: Round?, new_round: Round?, now: Moment) -> Bool {
+spec fn is_after_gust(
+  winds: Winds,
+  station: Name,
+  old_round: Round?,
+  new_round: Round?,
+  now: Moment,
+) -> Bool {
+  if not winds.has_gust(station) { return identical(new_round, old_round) }
   was = old_round else return new_round is none
-  if was.permit is not none and safety.is_gap(wind, now) {
+  if was.permit is not none and safety.is_gap(winds, station, now) {
     return identical(new_round, some(Round { day: was.day, closed_by_gap: true }))
   }
 
@@ -206,47 +230,45 @@ spec fn is_after_gust(wind: Wind, old_round: Round?, new_round: Round?, now: Mom
   new_round is some(round) and has_lapsed(was, round)
 }
 
-spec fn is_hit_by_gust(wind: Wind, old_round: Round?, now: Moment) -> Bool {
+spec fn is_hit_by_gust(winds: Winds, station: Name, old_round: Round?, now: Moment) -> Bool {
   old_round is some(was)
-    and safety.stands(wind, was, now)
+    and winds.has_gust(station)
+    and safety.stands(winds, station, was, now)
     and (was.permit is not none or not was.signatures.is_empty())
 }
 
-// If the latest reading is a gust, every open station shuts down, and the others' signatures lapse.
-// Returns the stations that this stops.
+// Where a latest reading is a gust, each open station that relies on it shuts down, and each closed
+// one's signatures lapse. Returns the stations that this stops.
 pub fn State.stop_if_gusting(edit self, now: Moment) -> List<Name> {
   claim every name: Name {
-    if @wind.is_gusting() {
-      is_after_gust(@wind, old @rounds.row(name), @rounds.row(name), now)
-    } else {
-      identical(@rounds.row(name), old @rounds.row(name))
-    }
+    is_after_gust(@winds(), name, old @rounds.row(name), @rounds.row(name), now)
   }
 
   claim every name: Name {
-    result.has(name) == (@wind.is_gusting() and is_hit_by_gust(@wind, old @rounds.row(name), now))
+    result.has(name) == is_hit_by_gust(@winds(), name, old @rounds.row(name), now)
   }
 
   var stopped = List<Name>()
-  if not @wind.is_gusting() { return stopped }
   spec earlier = @rounds
   stations = @rounds.all().keys()
   for done, station in stations {
     invariant every name: Name {
       stopped.has(name)
-        == (not stations[done..].has(name) and is_hit_by_gust(@wind, earlier.row(name), now))
+        == (not stations[done..].has(name)
+          and is_hit_by_gust(@winds(), name, earlier.row(name), now))
     }
 
     invariant every name: Name {
       if stations[done..].has(name) {
         identical(@rounds.row(name), earlier.row(name))
       } else {
-        is_after_gust(@wind, earlier.row(name), @rounds.row(name), now)
+        is_after_gust(@winds(), name, earlier.row(name), @rounds.row(name), now)
       }
     }
 
+    if not @winds().has_gust(station) { continue }
     round = @rounds.get(station) else panic("its key was just listed")
-    if round.permit is not none and not @wind.is_fresh(now) {
+    if round.permit is not none and @winds().has_gap(station, now) {
       // The limit was lowered during a gap, which had closed the station first.
       @rounds.put(station, Round { day: round.day, closed_by_gap: true })
     } else if round.permit is not none {
@@ -257,21 +279,21 @@ pub fn State.stop_if_gusting(edit self, now: Moment) -> List<Name> {
       continue
     }
 
-    if @still_counts(round, now) { stopped.push(station) }
+    if @still_counts(station, round, now) { stopped.push(station) }
   }
 
   stopped
 }
 
-spec fn is_hit_by_gap(wind: Wind, old_round: Round?, now: Moment) -> Bool {
-  old_round is some(was) and safety.is_ended_by_gap(wind, was, now)
+spec fn is_hit_by_gap(winds: Winds, station: Name, old_round: Round?, now: Moment) -> Bool {
+  old_round is some(was) and safety.is_ended_by_gap(winds, station, was, now)
 }
 
 // Removes the rounds that a gap has ended, and returns their stations. This has to come before a
 // reading is added, or their permits would count again.
 pub fn State.forget_rounds_closed_by_gap(edit self, now: Moment) -> List<Name> {
   claim every name: Name {
-    result.has(name) == is_hit_by_gap(@wind, old @rounds.row(name), now)
+    result.has(name) == is_hit_by_gap(@winds(), name, old @rounds.row(name), now)
       and if result.has(name) {
         @rounds.row(name) is none
       } else {
@@ -280,7 +302,7 @@ pub fn State.forget_rounds_closed_by_gap(edit self, now: Moment) -> List<Name> {
   }
 
   closed = @rounds.all().keys().filter(station => {
-    @rounds.read(station, round => @is_closed_by_gap(round, now)) == true
+    @rounds.read(station, round => @is_closed_by_gap(station, round, now)) == true
   })
 
   for station in closed { @rounds.remove(station) }
@@ -373,6 +395,8 @@ pub State is saved_state.Stored {
       people: _,
       layout: _,
       wind: _,
+      anemometers: _,
+      watchers: _,
       faults: _,
       day_start: _,
       day_start_entry: _,

@@ -41,10 +41,10 @@ pub data Opened { station: Name, signers: (Text, Text), until: Moment }
 pub data ShutDown { station: Name, reason: Remark }
 
 // `stopped` is the stations that this closed, or whose checks or signatures it voided. A reading
-// also lists those that were closed by the gap that it ends.
+// also lists those that were closed by a gap, at any anemometer, and haven't been listed yet.
 pub data LayoutSet { layout: Layout, stopped: List<Name> }
 pub data PolicySet { policy: Policy, stopped: List<Name> }
-pub data WindLogged { speed_mps: Speed, gust: Bool, stopped: List<Name> }
+pub data WindLogged { anemometer: Name? = none, speed_mps: Speed, gust: Bool, stopped: List<Name> }
 pub data FaultReported { section: Name, fault: Int, description: Remark, stopped: List<Name> }
 
 // The same word as "kind" in the event's JSON.

@@ -7,6 +7,7 @@ import /src/access
 import /src/model/events { LayoutSet }
 import /src/model/layout { Layout }
 import /src/model/names { Name }
+import /src/model/winds { Winds }
 import /src/safety
 import /src/state { database, is_current, State, write }
 
@@ -40,16 +41,30 @@ fn set_layout(caller: Staff<Text>, request: Request, layout: Layout) -> Response
       fail error.conflict("a section with an open fault can't be removed", code: "open_fault")
     }
 
-    stopped = replace_layout(edit state, layout, state.time_of(tx))
+    now = state.time_of(tx)
+    winds = state.winds().with_layout(layout)
+    changed = stop_changed_stations(edit state, layout, winds, now)
+    state.hold_time(now)
+    state.layout = Frozen.of(layout)
+    state.set_winds(winds)
+
+    // A lower limit can make an anemometer's latest reading a gust.
+    stopped = (changed + state.stop_if_gusting(now)).sorted()
     confirm(edit state, tx, :layout_set(LayoutSet { layout, stopped }))
   })
 }
 
-// A station starts its round again if it no longer has the checklist and the sections that it was
-// checked for. Returns the stations that this stops.
-fn replace_layout(edit state: State, layout: Layout, now: Moment) -> List<Name> {
+// A station starts its round again if it no longer has the checklist, the sections and the
+// anemometers that it was checked for. Returns the stations that this stops.
+fn stop_changed_stations(
+  edit state: State,
+  layout: Layout,
+  winds: Winds,
+  now: Moment,
+) -> List<Name> {
   claim every name: Name {
-    if safety.is_laid_out_alike(old state.layout, layout, name) {
+    if safety.is_laid_out_alike(state.layout, layout, name)
+        and winds.has_same_sources(state.winds(), name) {
       identical(state.rounds.row(name), old state.rounds.row(name))
     } else {
       state.rounds.row(name) is none
@@ -58,30 +73,29 @@ fn replace_layout(edit state: State, layout: Layout, now: Moment) -> List<Name> 
 
   claim every name: Name {
     result.has(name)
-      == (is_current(state.wind, old state.rounds.row(name), now)
+      == (is_current(state.winds(), name, old state.rounds.row(name), now)
         and state.rounds.row(name) is none)
   }
-
-  claim identical(state.layout.value, layout)
 
   var stopped = List<Name>()
   spec earlier = state.rounds
   stations = state.rounds.all().keys()
   for done, name in stations {
     invariant every other: Name {
-      if stations[done..].has(other) or safety.is_laid_out_alike(state.layout, layout, other) {
+      if stations[done..].has(other)
+          or (safety.is_laid_out_alike(state.layout, layout, other)
+            and winds.has_same_sources(state.winds(), other)) {
         identical(state.rounds.row(other), earlier.row(other))
       } else {
         state.rounds.row(other) is none
       }
     }
 
-    if not is_same_station(state.layout, layout, name) and state.end_round(name, now) {
-      stopped.push(name)
-    }
+    is_same =
+      winds.has_same_sources(state.winds(), name) and is_same_station(state.layout, layout, name)
+    if not is_same and state.end_round(name, now) { stopped.push(name) }
   }
 
-  state.layout = Frozen.of(layout)
   stopped
 }
 

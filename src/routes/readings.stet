@@ -1,11 +1,14 @@
 // The routes for wind readings, and for what counts as calm.
+import error
 import json { Json }
 import server/http { Request, Response, SignedIn, Staff }
 import server/verbs { Verbs }
 import ./record { confirm }
 import /src/access
 import /src/model/events { PolicySet, WindLogged }
+import /src/model/names { Name }
 import /src/model/wind { Condition, Hundredths, Minutes, Policy, Reading, Speed, max_gap }
+import /src/model/winds { Winds }
 import /src/state { state_and_time, write }
 
 pub fn add_routes(edit router: http.Router<Text>) {
@@ -49,7 +52,7 @@ fn set_policy(caller: Staff<Text>, request: Request, new: NewPolicy) -> Response
     access.check_administrator(tx)
     now = state.time_of(tx)
     policy = Policy { limit_mps: new.limit_mps, calm_minutes: new.calm_minutes }
-    state.wind.set_policy(policy)
+    state.set_winds(state.winds().with_policy(policy, state.layout))
     stopped = state.stop_if_gusting(now)  // A lower limit can make the latest reading a gust.
     confirm(edit state, tx, :wind_policy_set(PolicySet { policy, stopped }))
   })
@@ -74,19 +77,35 @@ Measured is FromText {
 }
 
 // A reading has no time of its own, so that nobody can fill in a gap afterward.
-data NewReading is Json { speed_mps: Measured }
+data NewReading is Json { anemometer: Text?, speed_mps: Measured }
+
+// Returns the anemometer that a reading names, or none if it's for the line's single series.
+fn source_named(winds: Winds, given: Text?) -> Name? {
+  if given is some(text) {
+    if Name.of(text) is some(name) and winds.anemometers.has(name) { return name }
+    fail error.not_found("there's no such anemometer")
+  }
+
+  error.check(
+    winds.anemometers.is_empty(),
+    "a reading has to name its anemometer",
+    code: "anemometer_missing",
+  )
+  none
+}
 
 fn log_reading(caller: SignedIn<Text>, request: Request, new: NewReading) -> Response {
   speed_mps = new.speed_mps.rounded
   write(request, caller, (state, tx) => {
     access.check_crew(state, tx)
+    anemometer = source_named(state.winds(), new.anemometer)
     now = state.time_of(tx)
     state.forget_past_rounds(now)
     closed_by_gap = state.forget_rounds_closed_by_gap(now)
-    state.wind.add(Reading { at: now, speed_mps })
-    if state.wind.is_gusting() { tx.allow_when_full() }
+    state.set_winds(state.winds().with_reading(anemometer, Reading { at: now, speed_mps }))
+    gust = state.winds().at(anemometer) is some(measured) and measured.is_gusting()
+    if gust { tx.allow_when_full() }
     stopped = (closed_by_gap + state.stop_if_gusting(now)).sorted()
-    logged = WindLogged { speed_mps, gust: state.wind.is_gusting(), stopped }
-    confirm(edit state, tx, :wind_logged(logged))
+    confirm(edit state, tx, :wind_logged(WindLogged { anemometer, speed_mps, gust, stopped }))
   })
 }

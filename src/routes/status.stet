@@ -41,7 +41,7 @@ pub spec fn is_accurate(status: Status, state: State, name: Name, now: Moment) -
     and if state.rounds.row(name) is some(round)
         and round.permit is some(permit)
         and round.day.start <= now < round.day.start + 24h
-        and not safety.is_ended_by_gap(state.wind, round, now) {
+        and not safety.is_ended_by_gap(state.winds(), name, round, now) {
           status.open
             and status.permit == PermitView {
               at: permit.at,
@@ -67,7 +67,7 @@ pub fn status_of(state: State, name: Name, now: Moment) -> Status {
   }
 
   // Nor is it ever told "open" in wind that nobody is measuring.
-  claim if succeeds and result.open { not safety.is_gap(state.wind, now) }
+  claim if succeeds and result.open { not safety.is_gap(state.winds(), name, now) }
 
   station = error.found(state.layout.stations.get(name))
   round = state.current_round(name, now)
@@ -84,7 +84,7 @@ pub fn status_of(state: State, name: Name, now: Moment) -> Status {
     faulty_sections: state.layout.sections_behind(name)
       .keys()
       .filter(section => state.has_fault(section)),
-    wind: state.wind.condition(now),
+    wind: state.winds().condition(name, now),
     checks_done: round.checks,
     checks_left: station.checklist.keys().filter(item => not round.checks.has(item)),
     signatures: round.signatures.map((by, at) => Signature {

@@ -1,0 +1,140 @@
+// What each anemometer does to the stations. The valley relies on base, and the peak on base and
+// summit. Each scene is set up by 09:05.
+import server/scenarios { kill, move_clock, start }
+import ./scenes {
+  Crew, admin, base, do_checks, is_open, line_with, log_at, log_wind, opens, set_anemometers,
+  set_up_watched_line, signs, stopped_by, summit, with_server,
+}
+
+with scenarios
+
+fn with_both_open(scene: fn(Crew)) {
+  with_server(() => {
+    crew = set_up_watched_line()
+    for station in ["valley", "peak"] { crew.open_up(station) }
+    scene(crew)
+  })
+}
+
+fn wind_at(station: Str) -> Text { admin().get("/stations/{station}").text_at("wind") }
+
+fn has_lost_everything(station: Str) -> Bool {
+  status = admin().get("/stations/{station}")
+  status.json_at("open") == "false"
+    and status.json_at("checks_done") == `{}`
+    and status.json_at("signatures") == `[]`
+}
+
+test "a gust stops just the stations that rely on its anemometer, by that one's limit" {
+  with_both_open(crew => {
+    expect log_at(crew.oli, "summit", "12").json_at("event.gust") == "false"
+    gust = log_at(crew.oli, "summit", "12.01")
+    expect gust.text_at("event.anemometer") == "summit" and gust.json_at("event.gust") == "true"
+    expect stopped_by(gust) == `["peak"]`
+    calm = log_at(crew.oli, "base", "13")
+    expect calm.json_at("event.gust") == "false" and stopped_by(calm) == `[]`
+    expect is_open("valley") and wind_at("valley") == "calm"
+    expect has_lost_everything("peak") and wind_at("peak") == "gust"
+
+    move_clock(1m)
+    expect log_at(crew.oli, "summit").status() == 201
+    do_checks(crew.oli, "peak")
+    early = signs(crew.sue, "peak")
+    expect early.status() == 409 and early.text_at("error") == "wind_not_calm"
+
+    move_clock(5m)
+    expect log_at(crew.oli, "summit").status() == 201
+    crew.open_up("peak")
+    expect stopped_by(log_at(crew.oli, "base", "15.01")) == `["peak","valley"]`
+  })
+}
+
+test "a silent anemometer closes its stations, which the next reading from anywhere lists" {
+  with_both_open(crew => {
+    move_clock(5m)
+    expect stopped_by(log_at(crew.oli, "base")) == `[]`
+    move_clock(6m)
+    if each(false, true) {
+      kill()
+      start([])
+    }
+
+    expect is_open("valley") and has_lost_everything("peak") and wind_at("peak") == "stale"
+
+    expect stopped_by(log_at(crew.oli, "base")) == `["peak"]`
+    expect admin().get("/record?station=peak").text_at("entries.0.event.anemometer") == "base"
+    expect stopped_by(log_at(crew.oli, "summit")) == `[]`
+    expect has_lost_everything("peak") and wind_at("peak") == "settling" and is_open("valley")
+  })
+}
+
+test "a gust voids the signatures of just the closed stations that rely on its anemometer" {
+  with_server(() => {
+    crew = set_up_watched_line()
+    for station in ["valley", "peak"] { crew.check_and_sign(station) }
+    expect stopped_by(log_at(crew.oli, "summit", "13")) == `["peak"]`
+    peak = crew.oli.get("/stations/peak")
+    expect peak.text_at("checks_done.brakes.by") == "oli"
+    expect peak.json_at("obstacles") == `["wind_not_calm","signatures_missing"]`
+    expect opens(crew.oli, "valley").status() == 200
+  })
+}
+
+test "a reading or a layout that doesn't fit the anemometers changes nothing" {
+  with_both_open(crew => {
+    record = admin().get("/record").body
+    for (reply, status, code) in [
+      (log_wind(crew.oli, 30), 400, "anemometer_missing"),
+      (log_at(crew.oli, "mast", "30"), 404, "not_found"),
+      (log_at(crew.oli, "Summit", "30"), 404, "not_found"),
+      (log_at(crew.oli, "", "30"), 404, "not_found"),
+      (set_anemometers([base]), 400, "unwatched_section"),
+      (set_anemometers([base, summit.replace("upper", "uper")]), 400, "unknown_dependency"),
+    ] {
+      expect reply.status() == status and reply.text_at("error") == code
+    }
+
+    for (client, status) in [(scenarios.anonymous(), 401), (admin(), 403)] {
+      expect log_wind(client, 30).status() == status and log_at(client, "mast").status() == status
+    }
+
+    expect is_open("valley") and is_open("peak") and admin().get("/record").body == record
+  })
+}
+
+test "a policy or a layout restarts the count of just the anemometers whose limit it lowers" {
+  with_both_open(_ => {
+    expect stopped_by(admin().put("/wind/policy", `{"limit_mps":13,"calm_minutes":5}`)) == `[]`
+    expect is_open("valley") and wind_at("valley") == "settling"
+
+    expect stopped_by(set_anemometers([base, summit.replace("12", "3")])) == `["peak"]`
+    expect is_open("valley") and has_lost_everything("peak") and wind_at("peak") == "gust"
+
+    expect stopped_by(set_anemometers([base, summit.replace("12", "20")])) == `[]`
+    expect is_open("valley") and has_lost_everything("peak") and wind_at("peak") == "settling"
+  })
+}
+
+const mast = `"mast":{"sections":["upper"]}`
+
+test "an anemometer that's new or put back has no readings, and shuts its stations down" {
+  with_both_open(_ => {
+    expect stopped_by(set_anemometers([base, summit, mast])) == `["peak"]`
+    expect is_open("valley") and has_lost_everything("peak") and wind_at("peak") == "stale"
+
+    for upper in [mast, summit] {
+      expect stopped_by(set_anemometers([base, upper])) == `[]`
+      expect is_open("valley") and wind_at("valley") == "calm" and wind_at("peak") == "stale"
+    }
+  })
+}
+
+test "a station that depends on no section relies on every anemometer" {
+  with_both_open(crew => {
+    depot = `"depot": { "sections": [], "stations": [], "checklist": ["brakes"] }, "peak":`
+    longer = line_with([base, summit]).replace(`"peak":`, depot)
+    expect stopped_by(admin().put("/layout", longer)) == `[]`
+    crew.open_up("depot")
+    expect stopped_by(log_at(crew.oli, "summit", "13")) == `["depot","peak"]` and is_open("valley")
+  })
+}
