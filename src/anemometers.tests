@@ -18,6 +18,16 @@ fn with_both_open(scene: fn(Crew)) {
 
 fn wind_at(station: Str) -> Text { admin().get("/stations/{station}").text_at("wind") }
 
+fn anemometers_of(station: Str) -> Text {
+  admin().get("/stations/{station}").json_at("anemometers")
+}
+
+// An anemometer's condition and limit, as `GET /wind` shows them.
+fn shown(anemometer: Str) -> Text {
+  (wind, path) = (admin().get("/wind"), "anemometers.{anemometer}")
+  wind.text_at("{path}.condition") + " under " + wind.json_at("{path}.limit_mps")
+}
+
 fn has_lost_everything(station: Str) -> Bool {
   status = admin().get("/stations/{station}")
   status.json_at("open") == "false"
@@ -34,6 +44,7 @@ test "a gust stops just the stations that rely on its anemometer, by that one's 
     calm = log_at(crew.oli, "base", "13")
     expect calm.json_at("event.gust") == "false" and stopped_by(calm) == `[]`
     expect is_open("valley") and wind_at("valley") == "calm"
+    expect anemometers_of("valley") == `{"base":"calm"}`
     expect has_lost_everything("peak") and wind_at("peak") == "gust"
 
     move_clock(1m)
@@ -60,6 +71,9 @@ test "a silent anemometer closes its stations, which the next reading from anywh
     }
 
     expect is_open("valley") and has_lost_everything("peak") and wind_at("peak") == "stale"
+    expect anemometers_of("peak") == `{"base":"calm","summit":"stale"}`
+    wind = crew.oli.get("/wind")
+    expect wind.text_at("condition") == "stale" and wind.json_at("latest") == "null"
 
     expect stopped_by(log_at(crew.oli, "base")) == `["peak"]`
     expect admin().get("/record?station=peak").text_at("entries.0.event.anemometer") == "base"
@@ -106,12 +120,15 @@ test "a policy or a layout restarts the count of just the anemometers whose limi
   with_both_open(_ => {
     expect stopped_by(admin().put("/wind/policy", `{"limit_mps":13,"calm_minutes":5}`)) == `[]`
     expect is_open("valley") and wind_at("valley") == "settling"
+    expect shown("base") == "settling under 13.00" and shown("summit") == "calm under 12.00"
 
     expect stopped_by(set_anemometers([base, summit.replace("12", "3")])) == `["peak"]`
     expect is_open("valley") and has_lost_everything("peak") and wind_at("peak") == "gust"
+    expect shown("summit") == "gust under 3.00"
 
     expect stopped_by(set_anemometers([base, summit.replace("12", "20")])) == `[]`
     expect is_open("valley") and has_lost_everything("peak") and wind_at("peak") == "settling"
+    expect shown("summit") == "settling under 13.00"
   })
 }
 
@@ -121,11 +138,15 @@ test "an anemometer that's new or put back has no readings, and shuts its statio
   with_both_open(_ => {
     expect stopped_by(set_anemometers([base, summit, mast])) == `["peak"]`
     expect is_open("valley") and has_lost_everything("peak") and wind_at("peak") == "stale"
+    expect anemometers_of("peak") == `{"base":"calm","summit":"calm","mast":"stale"}`
 
     for upper in [mast, summit] {
       expect stopped_by(set_anemometers([base, upper])) == `[]`
       expect is_open("valley") and wind_at("valley") == "calm" and wind_at("peak") == "stale"
     }
+
+    expect shown("summit") == "stale under 12.00"
+    expect admin().get("/wind").json_at("anemometers.summit.latest") == "null"
   })
 }
 
@@ -134,7 +155,34 @@ test "a station that depends on no section relies on every anemometer" {
     depot = `"depot": { "sections": [], "stations": [], "checklist": ["brakes"] }, "peak":`
     longer = line_with([base, summit]).replace(`"peak":`, depot)
     expect stopped_by(admin().put("/layout", longer)) == `[]`
+    expect anemometers_of("depot") == `{"base":"calm","summit":"calm"}`
     crew.open_up("depot")
     expect stopped_by(log_at(crew.oli, "summit", "13")) == `["depot","peak"]` and is_open("valley")
+  })
+}
+
+test "each anemometer shows its own readings, and the line has none" {
+  with_server(() => {
+    oli = set_up_watched_line().oli
+    wind = oli.get("/wind")
+    expect wind.text_at("condition") == "calm" and wind.json_at("policy.limit_mps") == "15.00"
+    expect wind.json_at("calm_since") == "null" and wind.json_at("latest") == "null"
+
+    at = log_at(oli, "summit", "13").json_at("at")
+    gusty = oli.get("/wind")
+    expect gusty.text_at("condition") == "gust"
+    expect gusty.json_at("anemometers.summit.latest") == "\{\"at\":{at},\"speed_mps\":13.00\}"
+    expect gusty.json_at("anemometers.summit.calm_since") == "null"
+    expect gusty.text_at("anemometers.base.calm_since").starts_with("2027-03-01T09:00")
+    expect gusty.json_at("anemometers.base.latest.speed_mps") == "4.00"
+  })
+}
+
+test "with no policy, an anemometer's own limit isn't in force" {
+  with_server(() => {
+    expect set_anemometers([base, summit]).status() == 201
+    expect log_at(scenes.hire("oli", "operator"), "summit", "30").json_at("event.gust") == "false"
+    expect shown("summit") == "no_policy under null" and wind_at("peak") == "no_policy"
+    expect admin().get("/wind").text_at("condition") == "no_policy"
   })
 }

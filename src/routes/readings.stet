@@ -7,7 +7,9 @@ import ./record { confirm }
 import /src/access
 import /src/model/events { PolicySet, WindLogged }
 import /src/model/names { Name }
-import /src/model/wind { Condition, Hundredths, Minutes, Policy, Reading, Speed, max_gap }
+import /src/model/wind {
+  Condition, Hundredths, Minutes, Policy, Reading, Speed, Wind, max_gap, worst,
+}
 import /src/model/winds { Winds }
 import /src/state { state_and_time, write }
 
@@ -22,26 +24,46 @@ pub fn add_routes(edit router: http.Router<Text>) {
   )
 }
 
+data SeriesView { condition: Condition, calm_since: Moment?, latest: Reading?, limit_mps: Speed? }
+SeriesView is Json { writes_null = true }
+
+fn view_of(series: Wind, now: Moment) -> SeriesView {
+  condition = series.condition(now)
+  SeriesView {
+    condition,
+    calm_since: if condition is :settling | :calm { series.calm_since } else { none },
+    latest: series.latest,
+    limit_mps: series.policy?.limit_mps,
+  }
+}
+
 data WindView {
   condition: Condition,
   calm_since: Moment?,
   latest: Reading?,
   policy: Policy?,
   max_gap_seconds: Int,
+  anemometers: Map<Name, SeriesView>,
 }
 
 WindView is Json { writes_null = true }
 
 fn show_wind(_: SignedIn<Text>) -> WindView {
   (state, now) = state_and_time()
-  current = state.wind
-  condition = current.condition(now)
+  anemometers =
+    Map.of_pairs(state.winds().anemometers.map((name, series) => (copy name, view_of(series, now))))
+  line = view_of(state.wind, now)  // With anemometers, this has no readings.
   WindView {
-    condition,
-    calm_since: if condition is :settling | :calm { current.calm_since } else { none },
-    latest: current.latest,
-    policy: current.policy,
+    condition: if anemometers.is_empty() {
+      line.condition
+    } else {
+      worst(anemometers.map((_, view) => view.condition))
+    },
+    calm_since: line.calm_since,
+    latest: line.latest,
+    policy: state.wind.policy,
     max_gap_seconds: max_gap.seconds(),
+    anemometers,
   }
 }
 

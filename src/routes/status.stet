@@ -27,6 +27,7 @@ pub data Status {
   obstacles: List<Obstacle>,
   faulty_sections: List<Name>,
   wind: Condition,
+  anemometers: Map<Name, Condition>,
   checks_done: Map<Text, Mark>,
   checks_left: List<Name>,
   signatures: List<Signature>,
@@ -85,6 +86,7 @@ pub fn status_of(state: State, name: Name, now: Moment) -> Status {
       .keys()
       .filter(section => state.has_fault(section)),
     wind: state.winds().condition(name, now),
+    anemometers: state.winds().conditions(name, now),
     checks_done: round.checks,
     checks_left: station.checklist.keys().filter(item => not round.checks.has(item)),
     signatures: round.signatures.map((by, at) => Signature {
