@@ -4,11 +4,12 @@ import json
 import time
 import server/scenarios { Reply, TestClient, kill, move_clock, start }
 import ./diary {
-  DayStart, Diary, Item, Pause, Period, Place, Plan, Section, Signer, Speed, Step, Term,
+  DayStart, Diary, Item, Mast, Pause, Period, Place, Plan, Rig, Section, Signer, Speed, Step, Term,
+  own_limit, watches,
 }
 import ./scenes {
-  admin, clear, hire_signer, line, log_wind, opens, qualify_until, report, set_up_line, shuts_down,
-  signs, with_server, with_token,
+  admin, clear, hire_signer, line, log_at, log_wind, opens, qualify_until, report, set_up_line,
+  shuts_down, signs, with_server, with_token,
 }
 
 with scenarios
@@ -18,11 +19,25 @@ fn time_of(minute: Int) -> Text {
   time.format(first_midnight + 1m * minute)
 }
 
-table layout_of(plan: Plan) -> Text {
+table stations_of(plan: Plan) -> Text {
   :usual          => copy line
   :middle_on_spur => line.replace(`"sections": []`, `"sections": ["spur"]`)
   :peak_on_valley => line.replace(`["middle"]`, `["valley"]`)
   :doors_at_lake  => line.replace(`[], "checklist": ["brakes"]`, `[], "checklist": ["brakes", "doors"]`)
+  :lake_adrift    => line.replace(`"sections": ["spur"]`, `"sections": []`)
+}
+
+data SentMast is json.Json { sections: List<Text>, limit_mps: Int? }
+
+fn layout_of(plan: Plan, rig: Rig) -> Text {
+  if rig is :bare { return stations_of(plan) }
+  masts = Map.of(Mast.all, mast => {
+    sections = Section.all.filter(it => watches(rig, mast, it)).map<Text>(it => it.name)
+    (copy mast.name, SentMast { sections, limit_mps: own_limit(rig, mast) })
+  })
+
+  sent = json.encode(masts.filter((_, mast) => not mast.sections.is_empty()))
+  stations_of(plan).replace(`"stations": {`, "\"anemometers\": {sent}, \"stations\": \{")
 }
 
 // The fitter clears the faults, so that this doesn't depend on who may sign.
@@ -33,18 +48,21 @@ type Clients {
   reports: List<Reply> = [],
 }
 
-// Returns the reply, if the step is one request. `minute` is the diary's.
-fn Clients.send(edit self, step: Step, minute: Int) -> Reply? {
+// Returns the reply, if the step is one request.
+fn Clients.send(edit self, step: Step, diary: Diary) -> Reply? {
   match step {
     :check(place, item) => @oli.post("/stations/{place.name}/checks/{item.name}", "")
     :sign(place, signer) => signs(@signers[Int(signer)], place.name)
     :open(place) => opens(@oli, place.name)
     :shut_down(place) => shuts_down(@oli, place.name)
-    :reading(speed) => log_wind(@oli, speed.mps)
-    :qualify(signer, term) => qualify_until(signer.name, time_of(minute + term.minutes))
+    :reading(_) => panic("`compare` spells this out")
+    :reading_at(none, speed) => log_wind(@oli, speed.mps)
+    :reading_at(some(mast), speed) => log_at(@oli, mast.name, "{speed.mps}")
+    :qualify(signer, term) => qualify_until(signer.name, time_of(diary.minute + term.minutes))
     :disqualify(signer) => admin().delete("/people/{signer.name}/qualification")
     :revoke_token(signer) => admin().delete("/people/{signer.name}/token")
-    :set_layout(plan) => admin().put("/layout", layout_of(plan))
+    :set_layout(plan) => admin().put("/layout", layout_of(plan, diary.rig()))
+    :set_rig(rig) => admin().put("/layout", layout_of(diary.plan(), rig))
     :set_policy(limit, period) => admin().put(
       "/wind/policy",
       json.object().put("limit_mps", limit.mps).put("calm_minutes", period.minutes).finish(),
@@ -94,6 +112,7 @@ data Shown {
   obstacles: List<Text>,
   faulty_sections: List<Text>,
   wind: Text,
+  anemometers: Map<Text, Text>,
   checks_done: Map<Text, ShownMark>,
   checks_left: List<Text>,
   signatures: List<ShownSignature>,
@@ -104,9 +123,18 @@ data Listed is json.Json { stations: List<Shown> }
 data ShownPerson { name: Text, qualified: Bool }
 data People is json.Json { people: List<ShownPerson> }
 
+data ShownMast { condition: Text, limit_mps: F64 }
+data ShownWind is json.Json { condition: Text, anemometers: Map<Text, ShownMast> }
+
+data ShownEvent { stopped: List<Text>? }
+data ShownEntry is json.Json { event: ShownEvent? }
+
 fn compare_status(shown: Shown, diary: Diary, place: Place) {
   done = diary.progress(place)
-  expect shown.station == place.name and shown.wind == diary.wind()
+  sources = diary.sources_of(place)
+  expect shown.station == place.name and shown.wind == diary.worst_wind(sources)
+  expect shown.anemometers
+    == Map.of(sources.filter_map(it => it), mast => (copy mast.name, diary.wind(mast)))
   expect shown.obstacles == diary.obstacles(place, done)
   expect Set.of(shown.faulty_sections)
     == Set.of(diary.faulty_sections(place).map<Text>(it => it.name))
@@ -128,7 +156,12 @@ fn compare_status(shown: Shown, diary: Diary, place: Place) {
 
 // The other replies that depend on the time.
 fn compare_wind_and_people(client: TestClient, diary: Diary) {
-  expect client.get("/wind").text_at("condition") == diary.wind()
+  wind = json.decode<ShownWind>(client.get("/wind").body)
+  expect wind.condition == diary.worst_wind(diary.sources())
+  expect wind.anemometers == Map.of(diary.sources().filter_map(it => it), mast => {
+    (copy mast.name, ShownMast { condition: diary.wind(mast), limit_mps: F64(diary.limit(mast)) })
+  })
+
   people = json.decode<People>(client.get("/people").body).people
   for signer in Signer.all {
     expect people.has(ShownPerson { name: signer.name, qualified: diary.is_qualified(signer) })
@@ -136,10 +169,35 @@ fn compare_wind_and_people(client: TestClient, diary: Diary) {
 }
 
 table status_of(error_code: Str) -> Int {
-  "bad_key"       => 401
-  "not_qualified" => 403
-  "not_found"     => 404
-  else            => 409
+  "anemometer_missing" => 400
+  "bad_key"            => 401
+  "not_qualified"      => 403
+  "not_found"          => 404
+  else                 => 409
+}
+
+fn compare_step(edit clients: Clients, edit diary: Diary, step: Step) {
+  (refusal, sent) = (diary.refusal(step), clients.send(step, diary))
+  if refusal is none { diary.note(step) }
+  if sent is some(reply) {
+    if refusal is some(code) {
+      expect reply.text_at("error") == code and reply.status() == status_of(code)
+    } else {
+      expect reply.status() == if step is :open(_) { 200 } else { 201 }
+      if json.decode<ShownEntry>(reply.body).event?.stopped is some(stopped) {
+        for place in Place.all {
+          expect stopped.has(place.name) == diary.has_just_stopped(place)
+        }
+      }
+    }
+  }
+
+  // The valley comes first, and takes no steps.
+  listed = json.decode<Listed>(clients.oli.get("/stations").body).stations
+  for index, place in Place.all { compare_status(listed[index + 1], diary, place) }
+  if step is :pause(_) | :set_clock_back(_) | :restart | :set_rig(_) {
+    compare_wind_and_people(clients.oli, diary)
+  }
 }
 
 fn compare(steps: [Step]) {
@@ -149,22 +207,12 @@ fn compare(steps: [Step]) {
     var clients = Clients { oli: crew.oli, fitter: hire_signer("fitter"), signers }
     var diary = Diary {}
     for step in steps {
-      refusal = diary.refusal(step)
-      if clients.send(step, diary.minute) is some(reply) {
-        if refusal is some(code) {
-          expect reply.text_at("error") == code and reply.status() == status_of(code)
-        } else {
-          expect reply.status() == if step is :open(_) { 200 } else { 201 }
+      if step is :reading(speed) {
+        for source in diary.sources() {
+          compare_step(edit clients, edit diary, :reading_at(source, speed))
         }
-      }
-
-      if refusal is none { diary.note(step) }
-
-      // The valley comes first, and takes no steps.
-      listed = json.decode<Listed>(crew.oli.get("/stations").body).stations
-      for index, place in Place.all { compare_status(listed[index + 1], diary, place) }
-      if step is :pause(_) | :set_clock_back(_) | :restart {
-        compare_wind_and_people(crew.oli, diary)
+      } else {
+        compare_step(edit clients, edit diary, step)
       }
     }
   })
@@ -196,12 +244,13 @@ fn steps_of(move: Move) -> List<Step> {
   }
 }
 
-test "the server agrees with a plain diary" (early: EarlyMoves, moves: Moves) {
+test "the server agrees with a plain diary" (first_rig: Rig?, early: EarlyMoves, moves: Moves) {
   set_time_limit(5m)
 
   // Whatever has happened, each run ends by trying to open every station.
   compare(
-    early.flat_map(steps_of)
+    steps_of(:one(:set_rig(first_rig else :bare)))
+      + early.flat_map(steps_of)
       + set_day
       + moves.flat_map(steps_of)
       + Place.all.map(place => Step.open(place))
@@ -262,4 +311,33 @@ test "each upset does what the diary says, to a station that's ready or open" {
   place = each(Place.peak, Place.lake)
   first = set_day + steps_of(each(Move.get_ready(place), Move.open_up(place)))
   compare(first + each(upsets(place)) + [Step.open(place)] + steps_of(:open_up(place)))
+}
+
+// Base goes on reporting, and summit's gap has just begun.
+const summit_silent: List<Step> = [:pause(:long), :reading_at(:base, :even), :pause(:short)]
+
+fn anemometer_upsets(place: Place) -> List<List<Step>> {
+  [
+    [:reading_at(:base, :even), :reading_at(:base, :even)],
+    [:reading_at(:base, :high), :reading_at(:summit, :even)],
+    [:reading_at(:summit, :high), :check(place, :brakes), :reading_at(:base, :even)],
+    [:reading_at(none, :high), :reading_at(:shore, :high)],
+    [:set_rig(:split), :restart],
+    [:set_rig(:strict), :set_rig(:split)],
+    [:set_rig(:strict), :set_clock_back(:large), :set_rig(:split)],
+    [:reading(:low), :set_rig(:strict), :set_policy(:low, :usual), :set_policy(:high, :usual)],
+    [:set_rig(:doubled), :reading_at(:shore, :high), :set_rig(:split), :set_rig(:doubled)],
+    [:set_rig(:shifted)],
+    [:set_rig(:bare), :reading(:even), :set_rig(:split), :set_rig(:bare)],
+    [:set_layout(:lake_adrift), :check(place, :brakes), :set_rig(:doubled)],
+  ]
+}
+
+test "so does each upset to the anemometers, even while one of them is silent" {
+  set_time_limit(5m)
+  place = each(Place.peak, Place.lake)
+  var steps =
+    set_day + [Step.set_rig(:split)] + steps_of(each(Move.get_ready(place), Move.open_up(place)))
+  if each(false, true) { steps += summit_silent }
+  compare(steps + each(anemometer_upsets(place)) + [Step.open(place)] + steps_of(:open_up(place)))
 }

@@ -11,6 +11,34 @@ pub type Plan =
   | middle_on_spur  // The middle station also depends on the spur.
   | peak_on_valley  // The peak depends on the valley directly, and not on the middle station.
   | doors_at_lake   // The lake's checklist also has the doors.
+  | lake_adrift     // The lake depends on no section.
+
+// Where a `Mast?` is none, it means the single series of a line with no anemometers.
+pub type Mast = base | summit | shore
+
+// Which anemometers the layout has.
+pub type Rig =
+  | bare
+  | split    // Summit watches the upper section, and base the others.
+  | strict   // The same, but summit has a low limit of its own, and base an even one.
+  | doubled  // Shore watches the spur too.
+  | shifted  // Summit watches the spur in place of base.
+
+pub table watches(rig: Rig, mast: Mast, section: Section) -> Bool {
+  :bare    | _       | _               => false
+  :shifted | :base   | :spur           => false
+  :shifted | :summit | :spur           => true
+  :doubled | :shore  | :spur           => true
+  _        | :base   | :lower or :spur => true
+  _        | :summit | :upper          => true
+  _        | _       | _               => false
+}
+
+pub table own_limit(rig: Rig, mast: Mast) -> Int? {
+  :strict | :summit => 14
+  :strict | :base   => 15
+  _       | _       => none
+}
 
 // Both the readings and the limits come from these.
 pub table Speed | mps: Int {
@@ -53,7 +81,8 @@ pub type Step =
   | sign(Place, Signer)
   | open(Place)
   | shut_down(Place)
-  | reading(Speed)
+  | reading(Speed)  // This stands for a `reading_at` from each of the line's sources.
+  | reading_at(Mast?, Speed)
   | fault(Section)
   | clear_faults
   | qualify(Signer, Term)
@@ -61,6 +90,7 @@ pub type Step =
   | replace_token(Signer)
   | revoke_token(Signer)
   | set_layout(Plan)
+  | set_rig(Rig)
   | set_policy(Speed, Period)
   | set_day_start(DayStart)
   | pause(Pause)
@@ -70,6 +100,7 @@ pub type Step =
 table rests_on(plan: Plan, place: Place, section: Section) -> Bool {
   _               | :middle or :peak | :lower => true
   _               | :peak            | :upper => true
+  :lake_adrift    | :lake            | _      => false
   _               | :lake            | :spur  => true
   :middle_on_spur | :middle or :peak | :spur  => true
   _               | _                | _      => false
@@ -125,12 +156,37 @@ fn Diary.before(self, line: Int) -> Diary {
   Diary { lines: copy @lines[..line], minute: @lines[line].0 }
 }
 
-fn Diary.plan(self) -> Plan {
+// The diary as it was just after.
+fn Diary.after(self, line: Int) -> Diary {
+  Diary { lines: copy @lines[..line + 1], minute: @lines[line].0 }
+}
+
+pub fn Diary.plan(self) -> Plan {
   for (_, step) in reverse @lines {
     if step is :set_layout(plan) { return plan }
   }
 
   :usual
+}
+
+pub fn Diary.rig(self) -> Rig {
+  for (_, step) in reverse @lines {
+    if step is :set_rig(rig) { return rig }
+  }
+
+  :bare
+}
+
+pub fn Diary.sources(self) -> List<Mast?> { sources_on(@rig(), Section.all) }
+
+pub fn Diary.sources_of(self, place: Place) -> List<Mast?> {
+  sections = sections_of(@plan(), place)
+  if sections.is_empty() { @sources() } else { sources_on(@rig(), sections) }
+}
+
+fn sources_on(rig: Rig, sections: [Section]) -> List<Mast?> {
+  if rig is :bare { return [none] }
+  Mast.all.filter(mast => sections.any(section => watches(rig, mast, section))).map(it => some(it))
 }
 
 fn Diary.policy(self) -> (Speed, Period) {
@@ -141,7 +197,14 @@ fn Diary.policy(self) -> (Speed, Period) {
   (:even, :usual)
 }
 
-fn Diary.limit(self) -> Int { @policy().0.mps }
+pub fn Diary.limit(self, source: Mast?) -> Int {
+  general = @policy().0.mps
+  if source is some(mast) and own_limit(@rig(), mast) is some(own) {
+    min(own, general)
+  } else {
+    general
+  }
+}
 
 fn Diary.is_day_set(self) -> Bool { @lines.any(((_, step)) => step is :set_day_start(_)) }
 
@@ -187,37 +250,55 @@ pub fn Diary.faulty_sections(self, place: Place) -> List<Section> {
   sections_of(@plan(), place).filter(section => @is_faulty(section))
 }
 
-fn Diary.latest_reading(self) -> (Int, Speed)? {
+fn Diary.latest_reading(self, source: Mast?) -> (Int, Speed)? {
   for (minute, step) in reverse @lines {
-    if step is :reading(speed) { return (minute, speed) }
+    if step is :reading_at(from, speed) and from == source { return (minute, speed) }
+    if removes(step, source) { break }
   }
 
   none
 }
 
+fn removes(step: Step, source: Mast?) -> Bool {
+  step is :set_rig(rig) and not sources_on(rig, Section.all).has(source)
+}
+
 // Requests take a moment, so ten of the diary's minutes are just over ten of the server's.
 fn is_gap(from: Int, to: Int) -> Bool { to < from or to - from >= 10 }
 
-fn Diary.has_gap(self) -> Bool {
-  (latest, _) = @latest_reading() else return true
-  is_gap(latest, @minute)
+fn Diary.has_gap(self, place: Place) -> Bool {
+  @sources_of(place).any(source => {
+    (latest, _) = @latest_reading(source) else return true
+    is_gap(latest, @minute)
+  })
 }
 
-pub fn Diary.wind(self) -> Str {
-  (latest, speed) = @latest_reading() else return "stale"
-  if speed.mps > @limit() { return "gust" }
+pub fn Diary.wind(self, source: Mast?) -> Text {
+  (latest, speed) = @latest_reading(source) else return "stale"
+  if speed.mps > @limit(source) { return "gust" }
   if is_gap(latest, @minute) { return "stale" }
 
   var later = latest
   for line, (minute, step) in reverse @lines {
-    if step is :set_policy(limit, _) and limit.mps < @before(line).limit() { break }
-    :reading(earlier) = step else continue
-    if earlier.mps > @before(line).limit() or is_gap(minute, later) { break }
+    limit = @before(line).limit(source)
+    if removes(step, source) or @after(line).limit(source) < limit { break }
+    :reading_at(from, earlier) = step else continue
+    if from != source { continue }
+    if earlier.mps > limit or is_gap(minute, later) { break }
     if latest - minute >= @policy().1.minutes { return "calm" }
     later = minute
   }
 
   "settling"
+}
+
+pub fn Diary.worst_wind(self, sources: [Mast?]) -> Text {
+  found = sources.map(source => @wind(source))
+  for word in ["gust", "stale", "settling"] {
+    if found.has(word) { return word }
+  }
+
+  "calm"
 }
 
 // What has been done to open a station, and still stands. `ends` is the minute at which it runs
@@ -227,26 +308,55 @@ pub data Progress {
   checks: List<Item> = [],
   signers: List<Signer> = [],
   opened_on: List<Signer>? = none,
+  is_beyond_return: Bool = false,  // A gap closed it, and then a lower limit made a gust.
 }
 
-fn Progress.after_gust(self) -> Progress {
-  if @opened_on is none { Progress { ends: @ends, checks: @checks } } else { Progress {} }
+// What's left of it if the wind at the place is a gust.
+fn Diary.after_wind(self, place: Place, done: Progress) -> Progress {
+  is_gust = @sources_of(place).any(source => {
+    @latest_reading(source) is some((_, speed)) and speed.mps > @limit(source)
+  })
+
+  if not is_gust { return done }
+  if @is_closed_by_gap(place, done) { return Progress { ends: done.ends, is_beyond_return: true } }
+  if done.opened_on is none {
+    Progress { ends: done.ends, checks: done.checks }
+  } else {
+    Progress {}
+  }
+}
+
+fn Diary.is_closed_by_gap(self, place: Place, done: Progress) -> Bool {
+  done.is_beyond_return or (done.opened_on is not none and @has_gap(place))
 }
 
 // What's left of it at the diary's minute.
-fn Diary.standing(self, done: Progress) -> Progress {
-  if done.opened_on is not none and @has_gap() { return Progress {} }
+fn Diary.standing(self, place: Place, done: Progress) -> Progress {
+  if @is_closed_by_gap(place, done) { return Progress {} }
   if done.ends - 1440 <= @minute < done.ends { done } else { Progress {} }
 }
 
+pub fn Diary.progress(self, place: Place) -> Progress { @standing(place, @last_known(place)) }
+
+// Whether the entry for the latest line lists the place as stopped.
+pub fn Diary.has_just_stopped(self, place: Place) -> Bool {
+  last = @lines.size - 1
+  then = @before(last)
+  was = then.last_known(place)
+  @progress(place) != then.progress(place)
+    or (@lines[last].1 is :reading_at(_, _)
+      and then.is_closed_by_gap(place, was)
+      and @minute < was.ends)
+}
+
 // What time alone has ended comes back with the clock, until a reading or a new check follows.
-pub fn Diary.progress(self, place: Place) -> Progress {
+fn Diary.last_known(self, place: Place) -> Progress {
   var done = Progress {}
   for line, (minute, step) in @lines {
     then = @before(line)
     match step {
       :check(at, item) if at == place => {
-        done = then.standing(done)
+        done = then.standing(place, done)
         if done.checks.is_empty() { done.ends = then.next_morning() }
         done.checks.push(item)
       }
@@ -255,27 +365,27 @@ pub fn Diary.progress(self, place: Place) -> Progress {
         done.opened_on = done.signers.filter(signer => then.is_qualified(signer))
       :shut_down(at) if at == place => done = Progress {}
       :fault(section) if rests_on(then.plan(), place, section) => done = Progress {}
-      :reading(speed) => {
-        if minute >= done.ends or (done.opened_on is not none and then.has_gap()) {
-          done = Progress {}
-        }
-
-        if speed.mps > then.limit() { done = done.after_gust() }
-      }
-      :set_policy(limit, _) => if then.latest_reading() is some((_, speed))
-          and speed.mps > limit.mps {
-        done = done.after_gust()
+      :reading_at(_, _) => {
+        if minute >= done.ends or then.is_closed_by_gap(place, done) { done = Progress {} }
       }
       :replace_token(who) | :revoke_token(who) => done.signers.retain(signer => signer != who)
-      :set_layout(plan) => if sections_of(plan, place) != sections_of(then.plan(), place)
-          or checklist_of(plan, place) != checklist_of(then.plan(), place) {
+      :set_layout(_) | :set_rig(_) => if @after(line).setting_of(place) != then.setting_of(place) {
         done = Progress {}
       }
       else => {}
     }
+
+    if done != Progress {} and step is :reading_at(_, _) | :set_policy(_, _) | :set_rig(_) {
+      done = @after(line).after_wind(place, done)
+    }
   }
 
-  @standing(done)
+  done
+}
+
+// What a layout can't change without shutting the place down.
+fn Diary.setting_of(self, place: Place) -> (List<Section>, List<Item>, List<Mast?>) {
+  (sections_of(@plan(), place), checklist_of(@plan(), place), @sources_of(place))
 }
 
 pub fn Diary.checks_left(self, place: Place, done: Progress) -> List<Item> {
@@ -288,7 +398,7 @@ pub fn Diary.obstacles(self, place: Place, done: Progress) -> List<Text> {
   if not @is_day_set() { found.push("day_not_set") }
   if not @faulty_sections(place).is_empty() { found.push("fault") }
   if not @checks_left(place, done).is_empty() { found.push("checks_unfinished") }
-  if @wind() != "calm" { found.push("wind_not_calm") }
+  if @worst_wind(@sources_of(place)) != "calm" { found.push("wind_not_calm") }
   if done.signers.count(signer => @is_qualified(signer)) < 2 { found.push("signatures_missing") }
   found
 }
@@ -312,6 +422,11 @@ pub fn Diary.refusal(self, step: Step) -> Text? {
       }
 
       if done.signers.has(signer) { "already_signed" } else { none }
+    }
+    :reading_at(source, _) if not @sources().has(source) => if source is none {
+      "anemometer_missing"
+    } else {
+      "not_found"
     }
     :open(place) => @obstacles(place, @progress(place)).first()
     else => none
