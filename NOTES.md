@@ -34,6 +34,8 @@ gust or a gap at a station, they mean the anemometers that it relies on.
   station that it closed, unless that station's day is over, or a check, shutdown, fault or new
   layout has touched it since. A layout that only changes a limit doesn't count as touching it. A
   fault, layout or lower limit during the gap doesn't list it, since it had nothing left to lose.
+- Once any anemometer has reported during another's gap, no step of the clock brings back the silent
+  one's count of calm.
 - A refused reading changes nothing, even if it's a malformed gust or a sensor's error code.
 - A reading is timed when it arrives. It's 0 to 1,000 m/s, rounded up to two decimals, and one
   exactly at the limit is calm. The time since the latest reading doesn't count toward the calm.

@@ -186,3 +186,17 @@ test "with no policy, an anemometer's own limit isn't in force" {
     expect admin().get("/wind").text_at("condition") == "no_policy"
   })
 }
+
+test "a silent anemometer isn't calm again when a clock that was set back reaches its last reading" {
+  with_both_open(crew => {
+    move_clock(-30m)
+    for _ in 0..7 {
+      expect log_at(crew.oli, "base").status() == 201
+      move_clock(5m)
+    }
+
+    expect anemometers_of("peak") == `{"base":"calm","summit":"settling"}`
+    do_checks(crew.oli, "peak")
+    expect signs(crew.sue, "peak").text_at("error") == "wind_not_calm"
+  })
+}

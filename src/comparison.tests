@@ -322,6 +322,7 @@ fn anemometer_upsets(place: Place) -> List<List<Step>> {
     [:reading_at(:base, :high), :reading_at(:summit, :even)],
     [:reading_at(:summit, :high), :check(place, :brakes), :reading_at(:base, :even)],
     [:reading_at(none, :high), :reading_at(:shore, :high)],
+    [:reading_at(:base, :even), :set_clock_back(:large), :reading_at(:summit, :even)],
     [:set_rig(:split), :restart],
     [:set_rig(:strict), :set_rig(:split)],
     [:set_rig(:strict), :set_clock_back(:large), :set_rig(:split)],

@@ -266,11 +266,13 @@ fn removes(step: Step, source: Mast?) -> Bool {
 // Requests take a moment, so ten of the diary's minutes are just over ten of the server's.
 fn is_gap(from: Int, to: Int) -> Bool { to < from or to - from >= 10 }
 
+fn Diary.is_silent(self, source: Mast?) -> Bool {
+  (latest, _) = @latest_reading(source) else return true
+  is_gap(latest, @minute)
+}
+
 fn Diary.has_gap(self, place: Place) -> Bool {
-  @sources_of(place).any(source => {
-    (latest, _) = @latest_reading(source) else return true
-    is_gap(latest, @minute)
-  })
+  @sources_of(place).any(source => @is_silent(source))
 }
 
 pub fn Diary.wind(self, source: Mast?) -> Text {
@@ -283,7 +285,11 @@ pub fn Diary.wind(self, source: Mast?) -> Text {
     limit = @before(line).limit(source)
     if removes(step, source) or @after(line).limit(source) < limit { break }
     :reading_at(from, earlier) = step else continue
-    if from != source { continue }
+    if from != source {
+      if @before(line).is_silent(source) { break }
+      continue
+    }
+
     if earlier.mps > limit or is_gap(minute, later) { break }
     if latest - minute >= @policy().1.minutes { return "calm" }
     later = minute

@@ -91,6 +91,11 @@ pub fn Wind.add(edit self, reading: Reading) {
   @latest = reading
 }
 
+// Ends the count if there's a gap now, so that no step of the clock can bring it back.
+pub fn Wind.note_silence(edit self, now: Moment) {
+  if not @is_fresh(now) { @calm_since = none }
+}
+
 // A lower limit restarts the count, since the readings so far were judged by the higher one.
 pub fn Wind.set_policy(edit self, policy: Policy) {
   claim every history: History {

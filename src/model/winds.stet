@@ -67,9 +67,12 @@ pub fn Winds.with_reading(self, source: Name?, reading: Reading) -> Winds {
   require @at(source) is not none
 
   var winds = copy self
-  if source is some(name) {
+  if source is some(sender) {
     var anemometers = copy @anemometers.value
-    anemometers[name].add(reading)
+    for name, edit wind in anemometers {
+      if name == sender { wind.add(reading) } else { wind.note_silence(reading.at) }
+    }
+
     winds.anemometers = Frozen.of(anemometers)
   } else {
     winds.line.add(reading)
