@@ -1,8 +1,8 @@
 // These tests make the record and the rest of the data disagree, in each way that a route might.
 import time { TimeOfDay }
 import ./changes {
-  broken_rule, broken_strand, edit_round, fair_permit, now, open_with_reading_at, ready_round,
-  ready_to_open, supervisor, today, tx_of,
+  add_reading, open_with_summit_at, broken_rule, broken_strand, edit_round, fair_permit, now,
+  open_with_reading_at, ready_round, ready_to_open, supervisor, today, tx_of,
 }
 import ./model/events {
   AboutPerson, CheckDone, DayStartSet, FaultCleared, FaultReported, LayoutSet, Opened, PersonAdded,
@@ -151,6 +151,16 @@ test "a reading is counted as it's recorded, and at that time" {
     Event.wind_logged(recorded),
     state => state.wind.add(reading),
   ) == untrue
+}
+
+test "a reading counts for the anemometer in its entry, and is judged by that one's limit" {
+  (anemometer, gust) =
+    (each(Name.of("summit"), Name.of("base"), Name.of("mast"), none), each(true, false))
+  logged = WindLogged { anemometer, speed_mps: 13, gust, stopped: ["lake"] }
+  expect broken_rule(open_with_summit_at(now), "oli", Event.wind_logged(logged), state => {
+    add_reading(edit state, "summit", now, 13)
+    state.rounds.remove("lake")
+  }) == if anemometer == "summit" and gust { "" } else { untrue }
 }
 
 test "a shutdown leaves no checks or signatures, even at a station that was closed" {

@@ -3,11 +3,11 @@ import server/saved_state { Tx }
 import ./access
 import ./model/days { Day }
 import ./model/events { Event }
-import ./model/layout { Layout, Station }
+import ./model/layout { Anemometer, Layout, Station }
 import ./model/names { Name }
 import ./model/person { Person }
 import ./model/rounds { Mark, Permit, Round }
-import ./model/wind { Policy, Reading }
+import ./model/wind { Policy, Reading, Speed }
 import ./state { Fault, State, empty_state }
 
 pub const now = Moment.from_seconds(1_800_000_000)
@@ -73,6 +73,23 @@ pub fn open_with_reading_at(at: Moment) -> State {
   var state = ready_to_open()
   edit_round(edit state, round => round.permit = fair_permit)
   state.wind.add(Reading { at, speed_mps: 3 })
+  state
+}
+
+pub fn add_reading(edit state: State, anemometer: Name, at: Moment, speed_mps: Speed = 4) {
+  state.set_winds(state.winds().with_reading(anemometer, Reading { at, speed_mps }))
+}
+
+// The lake is open, and relies on base and summit. Summit's limit is 12, and its latest reading is
+// from this time.
+pub fn open_with_summit_at(at: Moment) -> State {
+  var state = open_with_reading_at(now), line = copy state.layout.value
+  line.anemometers["base"] = Anemometer { sections: Set<Name>.of(["lower"]) }
+  line.anemometers["summit"] = Anemometer { sections: Set<Name>.of(["lower"]), limit_mps: 12 }
+  state.layout = Frozen.of(line)
+  state.set_winds(state.winds().with_layout(line))
+  add_reading(edit state, "summit", at)
+  add_reading(edit state, "base", now - 1m)
   state
 }
 

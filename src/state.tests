@@ -2,8 +2,8 @@
 // would notice if a rule were weakened or removed.
 // audit.tests does the same for the rules about the record, and tries a fair change of each kind.
 import ./changes {
-  broken_rule, broken_strand, edit_round, fair_permit, now, open_with_reading_at, ready_round,
-  ready_to_open, staffed, supervisor, today,
+  add_reading, open_with_summit_at, broken_rule, broken_strand, edit_round, fair_permit, now,
+  open_with_reading_at, ready_round, ready_to_open, staffed, supervisor, today,
 }
 import ./model/days { Day }
 import ./model/rounds { Mark, Permit }
@@ -192,6 +192,38 @@ test "no permit outlasts a gap" {
   before = open_with_reading_at(latest)
   expect broken_by(before, "oli", state => state.wind.add(Reading { at: now, speed_mps: 3 }))
     == if is_gap { "no permit outlasts a gap" } else { "" }
+}
+
+test "no permit outlasts one anemometer's gap, whichever reports next" {
+  (latest, is_gap) = each((now - 10m, false), (now - 10m - 1ms, true))
+  sender: Name = each("base", "summit")
+  expect broken_by(
+    open_with_summit_at(latest),
+    "oli",
+    state => add_reading(edit state, sender, now),
+  ) == if is_gap { "no permit outlasts a gap" } else { "" }
+}
+
+test "a station opens only when all of its anemometers are calm" {
+  var state = open_with_summit_at(now - 1m)
+  edit_round(edit state, round => round.permit = none)
+  add_reading(edit state, "base", now)
+  expect broken_by_opening(state, "sue", "sam") == "a station opens only when it's ready"
+  add_reading(edit state, "summit", now)
+  expect broken_by_opening(state, "sue", "sam") == ""
+}
+
+type Tampering = higher_limit | removal | less_reliance
+
+test "only the administrator changes the anemometers, their limits or who relies on them" {
+  tampering = each(Tampering.all)
+  expect broken_by(open_with_summit_at(now), "sue", state => match tampering {
+    :higher_limit => state.anemometers.edit_value(all => {
+      all["summit"].set_policy(Policy { limit_mps: 15, calm_minutes: 1 })
+    })
+    :removal => state.anemometers.edit_value(all => _ = all.swap_remove("summit"))
+    :less_reliance => state.watchers.edit_value(all => all["lake"] = Set<Name>.of(["base"]))
+  }) == "only the administrator changes the setup"
 }
 
 test "a station that a gap closed starts again from nothing" {
