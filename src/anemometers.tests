@@ -1,6 +1,7 @@
 // What each anemometer does to the stations. The valley relies on base, and the peak on base and
 // summit. Each scene is set up by 09:05.
-import server/scenarios { kill, move_clock, start }
+import tasks
+import server/scenarios { kill, main_host, move_clock, start }
 import ./scenes {
   Crew, admin, base, do_checks, is_open, line_with, log_at, log_wind, opens, set_anemometers,
   set_up_watched_line, signs, stopped_by, summit, with_server,
@@ -198,5 +199,35 @@ test "a silent anemometer isn't calm again when a clock that was set back reache
     expect anemometers_of("peak") == `{"base":"calm","summit":"settling"}`
     do_checks(crew.oli, "peak")
     expect signs(crew.sue, "peak").text_at("error") == "wind_not_calm"
+  })
+}
+
+test "a summit gust that comes just as both stations open leaves only the valley open" {
+  with_server(() => {
+    crew = set_up_watched_line()
+    for station in ["valley", "peak"] { crew.check_and_sign(station) }
+    statuses = simulate(only: [], () => tasks.map_index(4, i => match i {
+      0 => opens(crew.sue, "peak").status()
+      1 => log_at(crew.oli, "summit", "13").status()
+      2 => log_at(crew.oli, "base").status()
+      else => opens(crew.sam, "valley").status()
+    }))
+
+    expect statuses is [200 | 409, 201, 201, 200]
+    expect is_open("valley") and not is_open("peak") and wind_at("peak") == "gust"
+  })
+}
+
+test "a gust by an anemometer's own limit is saved even when the disk is full" {
+  with_both_open(crew => {
+    main_host().edit_disk(disk => disk.free_bytes = 0)
+    expect log_at(crew.oli, "base", "13").status() == 507
+    reply = if each(true, false) {
+      log_at(crew.oli, "summit", "13")
+    } else {
+      set_anemometers([base, summit.replace("12", "3")])
+    }
+
+    expect stopped_by(reply) == `["peak"]` and not is_open("peak")
   })
 }
