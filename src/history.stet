@@ -6,6 +6,7 @@ import ./model/layout { Layout }
 import ./model/names { Name }
 import ./model/rounds { Round }
 import ./model/wind { History, Policy, Reading, shows_calm }
+import ./model/winds { Winds }
 import ./safety
 import ./state { State }
 
@@ -26,14 +27,19 @@ spec fn adds(before: State, after: State, entry: Entry?) -> Bool {
 
 // ## The wind
 
-// The readings in the first `count` entries.
-spec fn readings_in(state: State, count: Int) -> [Reading] {
+// The source's readings in the first `count` entries, since the last layout that didn't have it.
+spec fn readings_in(state: State, source: Name?, count: Int) -> [Reading] {
   if count <= 0 { return [] }
-  earlier = readings_in(state, count - 1)
-  if entry_at(state, count) is some(entry) and entry.event is :wind_logged(logged) {
-    earlier + [Reading { at: entry.at, speed_mps: logged.speed_mps }]
-  } else {
-    earlier
+  with_entry(readings_in(state, source, count - 1), source, entry_at(state, count))
+}
+
+spec fn with_entry(earlier: [Reading], source: Name?, entry: Entry?) -> [Reading] {
+  added = entry else return earlier
+  match added.event {
+    :wind_logged(logged) if logged.anemometer == source =>
+      earlier + [Reading { at: added.at, speed_mps: logged.speed_mps }]
+    :layout_set(change) if not change.layout.has_source(source) => []
+    else => earlier
   }
 }
 
@@ -44,20 +50,31 @@ spec fn policy_in(state: State, count: Int) -> Policy? {
   policy_in(state, count - 1)
 }
 
-spec fn history_of(state: State) -> History {
-  History { readings: readings_in(state, state.entry_count) }
+spec fn history_of(state: State, source: Name?) -> History {
+  History { readings: readings_in(state, source, state.entry_count) }
 }
 
 pub spec fn wind_matches_record(state: State) -> Bool {
   state.entry_count >= 0
-    and state.wind.sums_up(history_of(state).readings)
     and state.wind.policy == policy_in(state, state.entry_count)
+    and every source: Name? {
+      state.winds().series(source).sums_up(history_of(state, source).readings)
+    }
 }
 
-// Whether the recorded readings show calm, by the policy that was last recorded.
-pub spec fn record_shows_calm(state: State, now: Moment) -> Bool {
-  policy_in(state, state.entry_count) is some(policy)
-    and shows_calm(history_of(state).readings, policy, now)
+// Whether each source that the station relies on shows calm by its own recorded readings, under its
+// own limit and the policy that was last recorded.
+pub spec fn record_shows_calm(state: State, station: Name, now: Moment) -> Bool {
+  every source: Name? {
+    if state.layout.relies_on(station, source) {
+      policy_in(state, state.entry_count) is some(policy)
+        and shows_calm(
+          history_of(state, source).readings,
+          state.layout.policy_at(source, policy),
+          now,
+        )
+    }
+  }
 }
 
 // The wind has taken in this entry, and nothing else.
@@ -67,10 +84,52 @@ spec fn wind_follows(before: State, after: State, entry: Entry?) -> Bool {
     :wind_logged(logged) => before.winds().at(logged.anemometer) is not none
       and after.winds() == before.winds()
         .with_reading(logged.anemometer, Reading { at: added.at, speed_mps: logged.speed_mps })
-    :wind_policy_set(change) =>
-      after.winds() == before.winds().with_policy(change.policy, before.layout)
-    :layout_set(change) => after.winds() == before.winds().with_layout(change.layout)
+    :wind_policy_set(change) => before.winds().with_policy(change.policy, before.layout) returns _
+      and after.winds() == before.winds().with_policy(change.policy, before.layout)
+    :layout_set(change) => before.winds().with_layout(change.layout) returns _
+      and after.winds() == before.winds().with_layout(change.layout)
     else => after.winds() == before.winds()
+  }
+}
+
+proof fn same_readings(before: State, after: State, entry: Entry?, count: Int) {
+  require adds(before, after, entry) and count <= before.entry_count
+  claim policy_in(after, count) == policy_in(before, count)
+  claim every source: Name? {
+    readings_in(after, source, count) == readings_in(before, source, count)
+  }
+
+  if count > 0 { same_readings(before, after, entry, count - 1) }
+}
+
+proof fn same_series(one: Winds, other: Winds, source: Name?) {
+  require one == other
+  claim one.series(source) == other.series(source)
+}
+
+proof fn series_follows(
+  before: State,
+  after: State,
+  entry: Entry?,
+  source: Name?,
+  history: History,
+) {
+  require wind_follows(before, after, entry)
+    and before.winds().series(source).sums_up(history.readings)
+  claim after.winds().series(source).sums_up(with_entry(history.readings, source, entry))
+
+  was = before.winds()
+  added = entry else return same_series(after.winds(), was, source)
+  match added.event {
+    :wind_logged(logged) => same_series(
+      after.winds(),
+      was.with_reading(logged.anemometer, Reading { at: added.at, speed_mps: logged.speed_mps }),
+      source,
+    )
+    :wind_policy_set(change) =>
+      same_series(after.winds(), was.with_policy(change.policy, before.layout), source)
+    :layout_set(change) => same_series(after.winds(), was.with_layout(change.layout), source)
+    else => same_series(after.winds(), was, source)
   }
 }
 
@@ -79,12 +138,23 @@ pub proof fn wind_still_matches(before: State, after: State, entry: Entry?) {
       and adds(before, after, entry)
       and wind_follows(before, after, entry) {
     wind_matches_record(after)
+  } by {
+    same_readings(before, after, entry, before.entry_count)
+    prove every source: Name? {
+      after.winds().series(source).sums_up(history_of(after, source).readings)
+    } by {
+      series_follows(before, after, entry, source, history_of(before, source))
+    }
   }
 }
 
 pub proof fn calm_is_on_record(state: State, now: Moment) {
-  claim if wind_matches_record(state) and state.wind.condition(now) is :calm {
-    record_shows_calm(state, now)
+  claim every station: Name {
+    if wind_matches_record(state)
+        and safety.winds_suit_layout(state)
+        and state.winds().condition(station, now) is :calm {
+      record_shows_calm(state, station, now)
+    }
   }
 }
 
@@ -114,7 +184,7 @@ spec fn opening_in(state: State, station: Name, count: Int) -> Entry? {
 spec fn closes(event: Event, layout: Layout, station: Name) -> Bool {
   audit.stopped_by(event).has(station) or match event {
     :shut_down(shutdown) => shutdown.station == station
-    :wind_logged(logged) => logged.gust
+    :wind_logged(logged) => logged.gust and layout.relies_on(station, logged.anemometer)
     :fault_reported(report) => layout.depends_on(station, report.section)
     else => false
   }
@@ -158,10 +228,20 @@ spec fn permit_follows(before: State, after: State, entry: Entry?, station: Name
     and was.permit == round.permit
     and was.day == round.day
     and safety.is_laid_out_alike(before.layout, after.layout, station)
+    and safety.relies_alike(before.layout, after.layout, station)
     and if entry is some(added) {
       not closes(added.event, after.layout, station)
         and not (added.event is :opened(opened) and opened.station == station)
     }
+}
+
+proof fn same_opening(before: State, after: State, entry: Entry?, station: Name, count: Int) {
+  require adds(before, after, entry) and count <= before.entry_count
+  require safety.is_laid_out_alike(before.layout, after.layout, station)
+  require safety.relies_alike(before.layout, after.layout, station)
+  claim identical(opening_in(after, station, count), opening_in(before, station, count))
+
+  if count > 0 { same_opening(before, after, entry, station, count - 1) }
 }
 
 pub proof fn permits_still_match(before: State, after: State, entry: Entry?) {
@@ -169,5 +249,18 @@ pub proof fn permits_still_match(before: State, after: State, entry: Entry?) {
       and adds(before, after, entry)
       and (every station: Name { permit_follows(before, after, entry, station) }) {
     permits_match_record(after)
+  } by {
+    prove every station: Name {
+      if after.rounds.row(station) is some(round)
+          and round.permit is not none
+          and not gave_permit(entry, station, round) {
+        identical(
+          opening_in(after, station, before.entry_count),
+          opening_in(before, station, before.entry_count),
+        )
+      }
+    } by {
+      same_opening(before, after, entry, station, before.entry_count)
+    }
   }
 }

@@ -28,6 +28,8 @@ pub fn is_silent(wind: Wind, now: Moment) -> Bool {
 
 // Whether any source that the station relies on is silent.
 pub fn is_gap(winds: Winds, station: Name, now: Moment) -> Bool {
+  claim result == winds.has_gap(station, now)
+
   if winds.anemometers.is_empty() { return is_silent(winds.line, now) }
   winds.anemometers.any((name, wind) => is_silent(wind, now) and winds.relies_on(station, name))
 }
@@ -249,16 +251,74 @@ pub spec fn is_clear_of_faults(state: State, station: Name) -> Bool {
   }
 }
 
-// While the latest reading is over the limit, no station has a permit or a signature.
-pub spec fn gusts_close(state: State) -> Bool {
-  if state.wind.policy is some(policy)
-      and state.wind.latest is some(latest)
-      and latest.speed_mps > policy.limit_mps {
-    every station: Name {
-      if state.rounds.row(station) is some(round) {
-        round.permit is none and round.signatures.is_empty()
-      }
+// The rules that run ask `Winds` what a station relies on, and what the limits are. This holds it
+// to the layout.
+pub spec fn winds_suit_layout(state: State) -> Bool { state.winds().suit(state.layout) }
+
+// Whether no source that the station relies on has a latest reading that's over its limit.
+pub spec fn is_sheltered(winds: Winds, layout: Layout, station: Name) -> Bool {
+  opaque
+  every source: Name? {
+    if layout.relies_on(station, source)
+        and winds.line.policy is some(policy)
+        and winds.at(source)?.latest is some(latest) {
+      latest.speed_mps <= layout.policy_at(source, policy).limit_mps
     }
+  }
+}
+
+// Whether each source that the station relies on has a reading from the last ten minutes.
+pub spec fn is_measured(winds: Winds, layout: Layout, station: Name, now: Moment) -> Bool {
+  opaque
+  every source: Name? {
+    if layout.relies_on(station, source) {
+      winds.at(source) is some(wind) and not is_silent(wind, now)
+    }
+  }
+}
+
+// While a latest reading is over its limit, no station that relies on it has a permit or a
+// signature.
+pub spec fn gusts_close(state: State) -> Bool {
+  every station: Name {
+    if state.rounds.row(station) is some(round)
+        and not is_sheltered(state.winds(), state.layout, station) {
+      round.permit is none and round.signatures.is_empty()
+    }
+  }
+}
+
+// A reading, a policy or a layout that leaves a station's setting alone takes nothing from it,
+// unless there's a gust or a gap at one of its own sources. Even then, it takes no checks from a
+// station that's closed.
+pub spec fn wind_spares_others(before: State, after: State, now: Moment) -> Bool {
+  every station: Name {
+    if before.rounds.row(station) is some(was)
+        and is_today(was, now)
+        and not was.closed_by_gap
+        and is_laid_out_alike(before.layout, after.layout, station)
+        and relies_alike(before.layout, after.layout, station) {
+      (if was.permit is none {
+        after.rounds.row(station) is some(round) and identical(round.checks, was.checks)
+      })
+        and if (was.permit is none or is_measured(before.winds(), before.layout, station, now))
+            and is_sheltered(after.winds(), after.layout, station) {
+              identical(after.rounds.row(station), before.rounds.row(station))
+            }
+    }
+  }
+}
+
+// A station that gains or loses an anemometer starts again.
+pub spec fn rounds_suit_anemometers(before: State, after: State) -> Bool {
+  every station: Name {
+    if after.rounds.row(station) is not none { relies_alike(before.layout, after.layout, station) }
+  }
+}
+
+pub spec fn relies_alike(was: Layout, layout: Layout, station: Name) -> Bool {
+  every source: Name? {
+    layout.relies_on(station, source) == was.relies_on(station, source)
   }
 }
 
@@ -268,4 +328,62 @@ pub spec fn is_laid_out_alike(was: Layout, layout: Layout, station: Name) -> Boo
     and every section: Name {
       layout.depends_on(station, section) == was.depends_on(station, section)
     }
+}
+
+// ## Why `Winds` can answer for the layout
+
+proof fn answers_for_station(winds: Winds, layout: Layout, station: Name, now: Moment) {
+  require winds.suit(layout)
+  claim is_sheltered(winds, layout, station) == not winds.has_gust(station)
+  claim is_measured(winds, layout, station, now) == not winds.has_gap(station, now)
+
+  prove layout.relies_on(station, none) == winds.anemometers.is_empty()
+  prove every name, _ in winds.anemometers.value {
+    layout.relies_on(station, name) == winds.relies_on(station, name)
+  }
+}
+
+pub proof fn winds_answer_for_layout(winds: Winds, layout: Layout, now: Moment) {
+  claim if winds.suit(layout) {
+    every station: Name {
+      is_sheltered(winds, layout, station) == not winds.has_gust(station)
+        and is_measured(winds, layout, station, now) == not winds.has_gap(station, now)
+    }
+  } by {
+    prove every station: Name {
+      is_sheltered(winds, layout, station) == not winds.has_gust(station)
+        and is_measured(winds, layout, station, now) == not winds.has_gap(station, now)
+    } by {
+      answers_for_station(winds, layout, station, now)
+    }
+  }
+}
+
+proof fn same_sources_at(earlier: Winds, was: Layout, winds: Winds, layout: Layout, station: Name) {
+  require earlier.suit(was) and winds.suit(layout)
+  claim winds.has_same_sources(earlier, station) == relies_alike(was, layout, station)
+
+  prove layout.relies_on(station, none) == winds.anemometers.is_empty()
+  prove was.relies_on(station, none) == earlier.anemometers.is_empty()
+  prove every name, _ in winds.anemometers.value {
+    layout.relies_on(station, name) == winds.relies_on(station, name)
+  }
+
+  prove every name, _ in earlier.anemometers.value {
+    was.relies_on(station, name) == earlier.relies_on(station, name)
+  }
+}
+
+pub proof fn sources_answer_for_layouts(earlier: Winds, was: Layout, winds: Winds, layout: Layout) {
+  claim if earlier.suit(was) and winds.suit(layout) {
+    every station: Name {
+      winds.has_same_sources(earlier, station) == relies_alike(was, layout, station)
+    }
+  } by {
+    prove every station: Name {
+      winds.has_same_sources(earlier, station) == relies_alike(was, layout, station)
+    } by {
+      same_sources_at(earlier, was, winds, layout, station)
+    }
+  }
 }

@@ -9,8 +9,8 @@ import ./audit
 import ./history
 import ./model/clock { steady_time }
 import ./model/days
-import ./model/events { Entry, Event, Remark }
-import ./model/layout { Layout }
+import ./model/events { Entry, Event, Opened, Remark, Signed }
+import ./model/layout { Layout, watching_every_section_is_enough }
 import ./model/names { Name }
 import ./model/person { Person }
 import ./model/rounds { Obstacle, Round }
@@ -212,7 +212,7 @@ spec fn has_lapsed(was: Round, round: Round) -> Bool {
     and round.closed_by_gap == was.closed_by_gap
 }
 
-spec fn is_after_gust(
+pub spec fn is_after_gust(
   winds: Winds,
   station: Name,
   old_round: Round?,
@@ -230,7 +230,7 @@ spec fn is_after_gust(
   new_round is some(round) and has_lapsed(was, round)
 }
 
-spec fn is_hit_by_gust(winds: Winds, station: Name, old_round: Round?, now: Moment) -> Bool {
+pub spec fn is_hit_by_gust(winds: Winds, station: Name, old_round: Round?, now: Moment) -> Bool {
   old_round is some(was)
     and winds.has_gust(station)
     and safety.stands(winds, station, was, now)
@@ -342,6 +342,7 @@ spec fn is_without(signer: Str, old_round: Round?, new_round: Round?) -> Bool {
     and round.permit == was.permit
     and round.closed_by_gap == was.closed_by_gap
     and not round.signatures.has(signer)
+    and round.signatures.size <= was.signatures.size
     and every other: Text {
       other == signer or round.signatures.get(other) == was.signatures.get(other)
     }
@@ -379,7 +380,10 @@ pub fn State.write_down(edit self, tx: Tx, take event: Event) -> Int {
 pub proof fn a_new_line_is_safe() {
   claim safety.faults_block(State {}) and safety.gusts_close(State {})
   claim safety.faults_are_on_line(State {}) and history.day_matches_record(State {})
+  claim safety.winds_suit_layout(State {}) and State {}.layout.measures_every_station()
   claim history.wind_matches_record(State {}) and history.permits_match_record(State {})
+
+  watching_every_section_is_enough(State {}.layout)
 }
 
 pub State is saved_state.Stored {
@@ -497,15 +501,31 @@ pub State is saved_state.Stored {
     // These are about rows that a change may not touch, so they're proved but never run.
     if not tx.skips_proof {
       proved require if safety.faults_block(before) { safety.faults_block(after) }
-      proved require if safety.gusts_close(before) { safety.gusts_close(after) }
       proved require if safety.faults_are_on_line(before) { safety.faults_are_on_line(after) }
       proved require safety.rounds_suit_layout(before, after)
+
+      proof safety.winds_answer_for_layout(before.winds(), before.layout, now)
+      proof safety.winds_answer_for_layout(after.winds(), after.layout, now)
+      spec suited = safety.winds_suit_layout(before)
+      proved require if suited { safety.winds_suit_layout(after) }
+      proved require if before.layout.measures_every_station() {
+        after.layout.measures_every_station()
+      }
+
+      proved require if suited { safety.rounds_suit_anemometers(before, after) }
+      proved require if suited and safety.gusts_close(before) { safety.gusts_close(after) }
+      proved require if suited
+          and entry?.event is some(:wind_logged(_) | :wind_policy_set(_) | :layout_set(_)) {
+        safety.wind_spares_others(before, after, now)
+      }
 
       proof history.wind_still_matches(before, after, entry)
       proved require if history.wind_matches_record(before) { history.wind_matches_record(after) }
 
       proof history.permits_still_match(before, after, entry)
-      proved require if history.permits_match_record(before) { history.permits_match_record(after) }
+      proved require if suited and history.permits_match_record(before) {
+        history.permits_match_record(after)
+      }
 
       proved require if history.day_matches_record(before) { history.day_matches_record(after) }
       proved require if history.day_matches_record(before)
@@ -514,9 +534,10 @@ pub State is saved_state.Stored {
       }
 
       proof history.calm_is_on_record(before, now)
-      proved require if history.wind_matches_record(before)
-          and entry?.event is some(:signed(_) | :opened(_)) {
-        history.record_shows_calm(before, now)
+      proved require if suited
+          and history.wind_matches_record(before)
+          and entry?.event is some(:signed(Signed { station }) | :opened(Opened { station, .. })) {
+        history.record_shows_calm(before, station, now)
       }
     }
   }

@@ -1,7 +1,7 @@
 // The stations, sections and anemometers of the line, and what depends on what.
 import json { Json }
 import ./names { Name }
-import ./wind { Speed }
+import ./wind { Policy, Speed }
 
 pub type StationNames = Set<Name> where it.size <= 100, "may have at most 100 stations"
 pub type SectionNames = Set<Name> where it.size <= 200, "may have at most 200 sections"
@@ -94,6 +94,29 @@ proof fn stays_inside(layout: Layout, start: Name, group: Set<Name>, count: Int)
   if count > 0 { stays_inside(layout, start, group, count - 1) }
 }
 
+proof fn leads_nowhere(layout: Layout, start: Name, count: Int) {
+  require not layout.stations.has(start)
+  claim every name: Name {
+    if layout.leads_in(start, name, count) { name == start }
+  }
+
+  if count > 0 { leads_nowhere(layout, start, count - 1) }
+}
+
+pub proof fn strangers_depend_on_nothing(layout: Layout) {
+  claim every name: Name, section: Name {
+    if layout.depends_on(name, section) { layout.stations.has(name) }
+  }
+
+  prove every start: Name, name: Name, steps: Steps {
+    if not layout.stations.has(start) and layout.leads_in(start, name, steps.count) {
+      name == start
+    }
+  } by {
+    leads_nowhere(layout, start, steps.count)
+  }
+}
+
 // Returns `start`, and each station that it depends on, directly or through others. Stations may
 // depend on each other in a circle.
 fn Layout.stations_behind(self, start: Name) -> Set<Name> {
@@ -159,10 +182,74 @@ pub fn Layout.sections_behind(self, name: Name) -> Set<Name> {
 
 // Returns the anemometers that watch any of these sections.
 pub fn Layout.anemometers_on(self, sections: Set<Name>) -> Set<Name> {
+  claim every name: Name {
+    result.has(name) == any section in sections { @watches(name, section) }
+  }
+
   var found = Set<Name>()
   for name, anemometer in @anemometers {
     if anemometer.sections.has_any(sections) { found.add(name) }
   }
 
   found
+}
+
+spec fn Layout.watches(self, name: Name, section: Name) -> Bool {
+  @anemometers.get(name) is some(anemometer) and anemometer.sections.has(section)
+}
+
+// A source of readings is an anemometer, or none for the single series of a line that has none.
+pub spec fn Layout.has_source(self, source: Name?) -> Bool {
+  if source is some(name) { @anemometers.has(name) } else { @anemometers.is_empty() }
+}
+
+// What "relies on" means in the claims.
+pub spec fn Layout.relies_on(self, station: Name, source: Name?) -> Bool {
+  opaque
+  @has_source(source)
+    and if source is some(name) {
+      (any section: Name { @depends_on(station, section) and @watches(name, section) })
+        or every section: Name { not @depends_on(station, section) }
+    }
+}
+
+// The policy that's in force at a source, if this one is set for the line.
+pub spec fn Layout.policy_at(self, source: Name?, policy: Policy) -> Policy {
+  name = source else return policy
+  own = @anemometers.get(name)?.limit_mps else return policy
+  if policy.limit_mps <= own { policy } else { Policy { ..policy, limit_mps: own } }
+}
+
+// Without this, "every source that it relies on is calm" could be true of no source at all.
+pub spec fn Layout.measures_every_station(self) -> Bool {
+  opaque
+  every station: Name {
+    any source: Name? { @relies_on(station, source) }
+  }
+}
+
+pub proof fn watching_every_section_is_enough(layout: Layout) {
+  require layout.is_complete() and layout.is_watched()
+  claim layout.measures_every_station()
+
+  prove every station: Name {
+    any source: Name? { layout.relies_on(station, source) }
+  } by {
+    has_a_source(layout, station)
+  }
+}
+
+proof fn has_a_source(layout: Layout, station: Name) {
+  require layout.is_complete() and layout.is_watched()
+  claim any source: Name? { layout.relies_on(station, source) }
+
+  if layout.anemometers.is_empty() {
+    prove layout.relies_on(station, none)
+  } else {
+    prove every section: Name {
+      if layout.depends_on(station, section) { layout.sections.has(section) }
+    }
+
+    prove any name, _ in layout.anemometers { layout.relies_on(station, name) }
+  }
 }

@@ -16,6 +16,9 @@ pub type Condition = no_policy | gust | stale | settling | calm  // from worst t
 pub Condition is Json
 
 pub fn worst(conditions: [Condition]) -> Condition {
+  claim result is :calm or conditions.has(result)
+  claim every condition in conditions { Int(result) <= Int(condition) }
+
   var found = Condition.calm
   for condition in conditions {
     if Int(condition) < Int(found) { found = condition }
@@ -93,6 +96,12 @@ pub fn Wind.add(edit self, reading: Reading) {
 
 // Ends the count if there's a gap now, so that no step of the clock can bring it back.
 pub fn Wind.note_silence(edit self, now: Moment) {
+  claim every history: History {
+    if (old self).sums_up(history.readings) { @sums_up(history.readings) }
+  }
+
+  claim @policy == old @policy and @latest == old @latest
+
   if not @is_fresh(now) { @calm_since = none }
 }
 
@@ -109,7 +118,7 @@ pub fn Wind.set_policy(edit self, policy: Policy) {
 }
 
 // ## What the claims mean
-// `history` is every reading ever taken, in the order that they were logged.
+// `history` is every reading of one series, in the order that they were logged.
 
 // Unlike a List in code, this can be of any length, as the record can.
 pub spec data History { readings: List<Reading> }

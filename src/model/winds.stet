@@ -1,7 +1,7 @@
 // The wind at each of the line's anemometers, and what that comes to at a station.
-import ./layout { Layout }
+import ./layout { Layout, strangers_depend_on_nothing }
 import ./names { Name }
-import ./wind { Condition, Policy, Reading, Wind, worst }
+import ./wind { Condition, History, Policy, Reading, Wind, worst }
 
 // By station, the anemometers that watch its sections. One that depends on no section is left out.
 pub type Watchers = Map<Name, Set<Name>>
@@ -36,6 +36,14 @@ pub fn Winds.has_gust(self, station: Name) -> Bool {
 
 // Returns the condition of each anemometer that the station relies on.
 pub fn Winds.conditions(self, station: Name, now: Moment) -> Map<Name, Condition> {
+  claim every name: Name {
+    if @anemometers.get(name) is some(wind) and @relies_on(station, name) {
+      result.get(name) == wind.condition(now)
+    } else {
+      not result.has(name)
+    }
+  }
+
   var found = Map<Name, Condition>()
   for name, wind in @anemometers.value {
     if @relies_on(station, name) { found[name] = wind.condition(now) }
@@ -45,6 +53,22 @@ pub fn Winds.conditions(self, station: Name, now: Moment) -> Map<Name, Condition
 }
 
 pub fn Winds.condition(self, station: Name, now: Moment) -> Condition {
+  claim if result is :gust { @has_gust(station) }
+
+  // It's the worst condition of the sources that the station relies on.
+  claim if @anemometers.is_empty() { result == @line.condition(now) }
+  claim every name: Name {
+    if @anemometers.get(name) is some(wind) and @relies_on(station, name) {
+      Int(result) <= Int(wind.condition(now))
+    }
+  }
+
+  claim @anemometers.is_empty() or result is :calm or any name: Name {
+    @anemometers.get(name) is some(wind)
+      and @relies_on(station, name)
+      and result == wind.condition(now)
+  }
+
   if @anemometers.is_empty() { return @line.condition(now) }
   worst(@conditions(station, now).values())
 }
@@ -65,15 +89,32 @@ fn Winds.is_kept_by(self, other: Winds, station: Name) -> Bool {
 
 pub fn Winds.with_reading(self, source: Name?, reading: Reading) -> Winds {
   require @at(source) is not none
+  claim every layout: Layout {
+    if @suit(layout) { result.suit(layout) }
+  }
+
+  claim result.line.policy == @line.policy
+  claim result.at(source) is some(wind)
+    and wind.latest == reading
+    and wind.policy == @at(source)?.policy
+  claim every station: Name {
+    if result.has_gap(station, reading.at) { @has_gap(station, reading.at) }
+  }
+
+  // The reading joins its own source's series, and no other.
+  claim every other: Name?, history: History {
+    if @series(other).sums_up(history.readings) {
+      if other == source {
+        result.series(other).sums_up(history.readings + [reading])
+      } else {
+        result.series(other).sums_up(history.readings)
+      }
+    }
+  }
 
   var winds = copy self
   if source is some(sender) {
-    var anemometers = copy @anemometers.value
-    for name, edit wind in anemometers {
-      if name == sender { wind.add(reading) } else { wind.note_silence(reading.at) }
-    }
-
-    winds.anemometers = Frozen.of(anemometers)
+    winds.anemometers = Frozen.of(all_after_reading(@anemometers, sender, reading))
   } else {
     winds.line.add(reading)
   }
@@ -81,7 +122,38 @@ pub fn Winds.with_reading(self, source: Name?, reading: Reading) -> Winds {
   winds
 }
 
+fn all_after_reading(
+  anemometers: Map<Name, Wind>,
+  sender: Name,
+  reading: Reading,
+) -> Map<Name, Wind> {
+  claim result.size == anemometers.size
+  claim every name: Name {
+    if anemometers.get(name) is some(was) {
+      result.get(name) == after_reading(was, name == sender, reading)
+    } else {
+      not result.has(name)
+    }
+  }
+
+  var all = copy anemometers
+  for name, edit wind in all { wind = after_reading(wind, name == sender, reading) }
+  all
+}
+
+fn after_reading(take wind: Wind, is_own: Bool, reading: Reading) -> Wind {
+  if is_own { wind.add(reading) } else { wind.note_silence(reading.at) }
+  wind
+}
+
 pub fn Winds.with_policy(self, policy: Policy, layout: Layout) -> Winds {
+  claim if @suit(layout) { result.suit(layout) }
+  claim result.line.policy == policy and result.line.latest == @line.latest
+  claim every station: Name, now: Moment { result.has_gap(station, now) == @has_gap(station, now) }
+  claim every source: Name?, history: History {
+    if @series(source).sums_up(history.readings) { result.series(source).sums_up(history.readings) }
+  }
+
   var winds = copy self
   winds.line.set_policy(policy)
   winds.anemometers = Frozen.of(winds.under_limits(@anemometers.keys(), layout))
@@ -90,6 +162,27 @@ pub fn Winds.with_policy(self, policy: Policy, layout: Layout) -> Winds {
 
 // A source that's no longer in the layout loses its readings, so it has none if it's put back.
 pub fn Winds.with_layout(self, layout: Layout) -> Winds {
+  claim every earlier: Layout {
+    if @suit(earlier) { result.suit(layout) }
+  }
+
+  claim result.line.policy == @line.policy
+  claim every station: Name, now: Moment {
+    if result.has_same_sources(self, station) {
+      result.has_gap(station, now) == @has_gap(station, now)
+    }
+  }
+
+  claim every source: Name?, history: History {
+    if layout.has_source(source) and @series(source).sums_up(history.readings) {
+      result.series(source).sums_up(history.readings)
+    }
+  }
+
+  claim every source: Name? {
+    layout.has_source(source) or result.series(source).sums_up([])
+  }
+
   if layout.anemometers.is_empty() {
     return Winds { line: @line, anemometers: Frozen.of(Map()), watchers: Frozen.of(Map()) }
   }
@@ -102,6 +195,14 @@ pub fn Winds.with_layout(self, layout: Layout) -> Winds {
 }
 
 fn Winds.under_limits(self, names: [Name], layout: Layout) -> Map<Name, Wind> {
+  claim every name: Name {
+    if names.has(name) {
+      result.get(name) == @under_limit(name, layout)
+    } else {
+      not result.has(name)
+    }
+  }
+
   Map.of(names, name => (copy name, @under_limit(name, layout)))
 }
 
@@ -117,12 +218,61 @@ fn Winds.under_limit(self, name: Name, layout: Layout) -> Wind {
   wind
 }
 
+spec fn lists_rightly(names: Set<Name>?, layout: Layout, station: Name) -> Bool {
+  every name: Name {
+    if layout.anemometers.has(name) {
+      layout.relies_on(station, name) == (if names is some(listed) { listed.has(name) })
+    }
+  }
+}
+
+// Returns none if the station depends on no section.
+fn watchers_of(layout: Layout, station: Name) -> Set<Name>? {
+  claim lists_rightly(result, layout, station)
+
+  sections = layout.sections_behind(station)
+  if sections.is_empty() { none } else { layout.anemometers_on(sections) }
+}
+
 fn watchers_in(layout: Layout) -> Watchers {
+  claim every station: Name { lists_rightly(result.get(station), layout, station) }
+
+  proof strangers_depend_on_nothing(layout)
   var found = Map<Name, Set<Name>>()
-  for station in layout.stations.keys() {
-    sections = layout.sections_behind(station)
-    if not sections.is_empty() { found[station] = layout.anemometers_on(sections) }
+  stations = layout.stations.keys()
+  for done, station in stations {
+    invariant every other: Name {
+      if stations[done..].has(other) {
+        not found.has(other)
+      } else {
+        lists_rightly(found.get(other), layout, other)
+      }
+    }
+
+    if watchers_of(layout, station) is some(names) { found[station] = names }
   }
 
   found
+}
+
+// Whether these are just the layout's anemometers, each with the limit and the stations that the
+// layout gives it.
+pub spec fn Winds.suit(self, layout: Layout) -> Bool {
+  opaque
+  @anemometers.is_empty() == layout.anemometers.is_empty()
+    and (every name: Name { @anemometers.has(name) == layout.anemometers.has(name) })
+    and (every name: Name {
+      if @anemometers.get(name) is some(wind) {
+        wind.policy == @line.policy.map(policy => layout.policy_at(name, policy))
+      }
+    })
+    and every station: Name, name: Name {
+      if @anemometers.has(name) { @relies_on(station, name) == layout.relies_on(station, name) }
+    }
+}
+
+// A source that the line doesn't have has no readings.
+pub spec fn Winds.series(self, source: Name?) -> Wind {
+  name = source else return @line
+  @anemometers.get(name) else Wind.new()
 }

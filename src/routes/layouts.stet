@@ -5,11 +5,11 @@ import server/verbs { Verbs }
 import ./record { confirm }
 import /src/access
 import /src/model/events { LayoutSet }
-import /src/model/layout { Layout }
+import /src/model/layout { Layout, watching_every_section_is_enough }
 import /src/model/names { Name }
 import /src/model/winds { Winds }
 import /src/safety
-import /src/state { database, is_current, State, write }
+import /src/state { database, is_after_gust, is_current, is_hit_by_gust, State, write }
 
 pub fn add_routes(edit router: http.Router<Text>) {
   router.read("GET /layout", show_layout)
@@ -33,6 +33,7 @@ fn set_layout(caller: Staff<Text>, request: Request, layout: Layout) -> Response
     code: "unknown_dependency",
   )
   error.check(layout.is_watched(), "a section has no anemometer", code: "unwatched_section")
+  proof watching_every_section_is_enough(layout)
   write(request, caller, (state, tx) => {
     access.check_administrator(tx)
     if state.layout.sections.any(
@@ -41,17 +42,47 @@ fn set_layout(caller: Staff<Text>, request: Request, layout: Layout) -> Response
       fail error.conflict("a section with an open fault can't be removed", code: "open_fault")
     }
 
-    now = state.time_of(tx)
-    winds = state.winds().with_layout(layout)
-    changed = stop_changed_stations(edit state, layout, winds, now)
-    state.hold_time(now)
-    state.layout = Frozen.of(layout)
-    state.set_winds(winds)
-
-    // A lower limit can make an anemometer's latest reading a gust.
-    stopped = (changed + state.stop_if_gusting(now)).sorted()
+    stopped = replace_layout(edit state, layout, state.time_of(tx))
     confirm(edit state, tx, :layout_set(LayoutSet { layout, stopped }))
   })
+}
+
+// Returns the stations that this stops.
+fn replace_layout(edit state: State, layout: Layout, now: Moment) -> List<Name> {
+  claim identical(state.layout.value, layout) and state.latest_entry_at == now
+  claim identical(state.winds(), (old state).winds().with_layout(layout))
+  claim every name: Name {
+    if is_unaffected(old state, layout, state.winds(), name) {
+      is_after_gust(state.winds(), name, old state.rounds.row(name), state.rounds.row(name), now)
+        and result.has(name) == is_hit_by_gust(state.winds(), name, old state.rounds.row(name), now)
+    } else {
+      state.rounds.row(name) is none
+        and result.has(name)
+          == is_current((old state).winds(), name, old state.rounds.row(name), now)
+    }
+  }
+
+  claim if safety.winds_suit_layout(old state) {
+    safety.rounds_suit_anemometers(old state, state)
+      and safety.wind_spares_others(old state, state, now)
+  }
+
+  winds = state.winds().with_layout(layout)
+  proof safety.sources_answer_for_layouts(state.winds(), state.layout, winds, layout)
+  proof safety.winds_answer_for_layout(state.winds(), state.layout, now)
+  proof safety.winds_answer_for_layout(winds, layout, now)
+  changed = stop_changed_stations(edit state, layout, winds, now)
+  state.hold_time(now)
+  state.layout = Frozen.of(layout)
+  state.set_winds(winds)
+
+  // A lower limit can make an anemometer's latest reading a gust.
+  (changed + state.stop_if_gusting(now)).sorted()
+}
+
+spec fn is_unaffected(state: State, layout: Layout, winds: Winds, station: Name) -> Bool {
+  safety.is_laid_out_alike(state.layout, layout, station)
+    and winds.has_same_sources(state.winds(), station)
 }
 
 // A station starts its round again if it no longer has the checklist, the sections and the
@@ -63,8 +94,7 @@ fn stop_changed_stations(
   now: Moment,
 ) -> List<Name> {
   claim every name: Name {
-    if safety.is_laid_out_alike(state.layout, layout, name)
-        and winds.has_same_sources(state.winds(), name) {
+    if is_unaffected(state, layout, winds, name) {
       identical(state.rounds.row(name), old state.rounds.row(name))
     } else {
       state.rounds.row(name) is none
@@ -82,9 +112,7 @@ fn stop_changed_stations(
   stations = state.rounds.all().keys()
   for done, name in stations {
     invariant every other: Name {
-      if stations[done..].has(other)
-          or (safety.is_laid_out_alike(state.layout, layout, other)
-            and winds.has_same_sources(state.winds(), other)) {
+      if stations[done..].has(other) or is_unaffected(state, layout, winds, other) {
         identical(state.rounds.row(other), earlier.row(other))
       } else {
         state.rounds.row(other) is none

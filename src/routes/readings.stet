@@ -11,7 +11,8 @@ import /src/model/wind {
   Condition, Hundredths, Minutes, Policy, Reading, Speed, Wind, max_gap, worst,
 }
 import /src/model/winds { Winds }
-import /src/state { state_and_time, write }
+import /src/safety
+import /src/state { is_after_gust, is_hit_by_gust, State, state_and_time, write }
 
 pub fn add_routes(edit router: http.Router<Text>) {
   router.read("GET /wind", show_wind)
@@ -121,13 +122,33 @@ fn log_reading(caller: SignedIn<Text>, request: Request, new: NewReading) -> Res
   write(request, caller, (state, tx) => {
     access.check_crew(state, tx)
     anemometer = source_named(state.winds(), new.anemometer)
-    now = state.time_of(tx)
-    state.forget_past_rounds(now)
-    closed_by_gap = state.forget_rounds_closed_by_gap(now)
-    state.set_winds(state.winds().with_reading(anemometer, Reading { at: now, speed_mps }))
+    stopped = add_reading(edit state, anemometer, Reading { at: state.time_of(tx), speed_mps })
     gust = state.winds().at(anemometer) is some(measured) and measured.is_gusting()
     if gust { tx.allow_when_full() }
-    stopped = (closed_by_gap + state.stop_if_gusting(now)).sorted()
     confirm(edit state, tx, :wind_logged(WindLogged { anemometer, speed_mps, gust, stopped }))
   })
+}
+
+// Returns the stations that the reading stops, and those that a gap had closed.
+fn add_reading(edit state: State, source: Name?, reading: Reading) -> List<Name> {
+  require state.winds().at(source) is not none
+  claim identical(state.winds(), (old state).winds().with_reading(source, reading))
+  claim every name: Name {
+    if old state.rounds.row(name) is some(was) and reading.at < was.day.end() {
+      if safety.is_ended_by_gap((old state).winds(), name, was, reading.at) {
+        result.has(name) and state.rounds.row(name) is none
+      } else {
+        result.has(name) == is_hit_by_gust(state.winds(), name, was, reading.at)
+          and is_after_gust(state.winds(), name, was, state.rounds.row(name), reading.at)
+          and not safety.is_ended_by_gap(state.winds(), name, was, reading.at)
+      }
+    } else {
+      not result.has(name) and state.rounds.row(name) is none
+    }
+  }
+
+  state.forget_past_rounds(reading.at)
+  closed_by_gap = state.forget_rounds_closed_by_gap(reading.at)
+  state.set_winds(state.winds().with_reading(source, reading))
+  (closed_by_gap + state.stop_if_gusting(reading.at)).sorted()
 }

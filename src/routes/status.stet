@@ -60,16 +60,22 @@ pub fn status_of(state: State, name: Name, now: Moment) -> Status {
   claim if succeeds { is_accurate(result, state, name, now) }
 
   // The crew is never told "open" behind a fault, in a gust, or once the opening has been undone or
-  // has run out. `State.rules` keeps each of the three conditions true.
+  // has run out. `State.rules` keeps each of these conditions true.
   claim if succeeds and result.open {
     (if safety.faults_block(state) { safety.is_clear_of_faults(state, name) })
-      and (if safety.gusts_close(state) { result.wind is not :gust })
+      and (if safety.gusts_close(state) and safety.winds_suit_layout(state) {
+        result.wind is not :gust
+      })
       and (if history.permits_match_record(state) { history.record_shows_open(state, name, now) })
   }
 
   // Nor is it ever told "open" in wind that nobody is measuring.
   claim if succeeds and result.open { not safety.is_gap(state.winds(), name, now) }
+  claim if succeeds and result.open and safety.winds_suit_layout(state) {
+    safety.is_measured(state.winds(), state.layout, name, now)
+  }
 
+  proof safety.winds_answer_for_layout(state.winds(), state.layout, now)
   station = error.found(state.layout.stations.get(name))
   round = state.current_round(name, now)
   Status {
