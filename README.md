@@ -4,7 +4,8 @@ An HTTP service that gives cable car stations permission to carry passengers, an
 A station opens when no section that it depends on has a fault, its checklist is done, the wind has
 been calm for long enough, and two qualified supervisors have signed. It stays open until a fault, a
 gust, a gap in the wind readings, a shutdown or the end of the day. Nothing opens until the
-administrator has said when the day starts. NOTES.md has the finer rules and the open question.
+administrator has said when the day starts. Each station goes by the wind at the anemometers that it
+relies on. NOTES.md has the finer rules.
 
 ## Running it
 
@@ -39,6 +40,23 @@ behind TLS if it's reached from another machine. This takes a station through it
     call $OLI GET /stations/peak          # "open":false, since the peak depends on the valley
     call $OLI GET '/record?station=peak'
 
+## Anemometers
+That line has a single series of readings. To judge each station by the wind on its own sections,
+add anemometers to the layout, and name one in each reading:
+
+    "anemometers":{"base":{"sections":["lower"]},"summit":{"sections":["upper"],"limit_mps":12}}
+
+    call $OLI POST /wind/readings '{"anemometer":"summit","speed_mps":4}'
+
+- A station *relies on* each anemometer that watches a section it depends on, directly or through
+  other stations. One that depends on no section relies on all of them.
+- Each has its own gusts, gaps and count of calm. Its limit is the lower of its own and the policy's.
+- A layout gets 400 `unknown_dependency` if one watches an unknown section, or else 400
+  `unwatched_section` if some section has none.
+- A reading gets 400 `anemometer_missing` if it names none, and 404 if its name isn't in the layout.
+- A station that gains or loses one is shut down. So adding the first ones closes the whole line,
+  and every sender has to name its anemometer from then on.
+
 ## What it trusts
 **The administrator** sees the tokens that they issue, and is trusted not to use them. With those
 they could sign as two supervisors, and the record wouldn't show it.
@@ -48,7 +66,8 @@ still. Any further back, to before the latest reading, is a gap, which closes ev
 Nothing is saved at the moment that something runs out, so a wrong clock can bring back:
 - A permit that a gap ended, with its checks and signatures, if the time is again within the ten
   minutes after the latest reading. The clock may be set back to there, or reach it again after a
-  long step back. The next reading ends that permit for good, so log one after changing the clock.
+  long step back. The next reading in the gap, from any anemometer, ends that permit for good, so
+  log one after changing the clock.
 - An earlier day's checks and signatures, and its permits as above, if no reading has been logged
   since that day ended.
 - A qualification that had run out.
@@ -64,15 +83,15 @@ Every route but `GET /healthz` needs a bearer token. The *crew* is the operators
 | `PUT /layout` | administrator | The whole layout, as above |
 | `PUT /wind/policy` | administrator | `limit_mps`, `calm_minutes` |
 | `PUT /day` | administrator | `starts_at_utc`, such as `"03:00"` |
-| `POST /wind/readings` | crew | `speed_mps` |
+| `POST /wind/readings` | crew | `speed_mps`, and `anemometer` if the line has any |
 | `POST /sections/:section/faults` | crew | `description`. Shows the `fault` number |
 | `POST /sections/:section/faults/:fault/clear` | qualified supervisor | `note` |
 | `POST /stations/:station/checks/:item` | crew | |
 | `POST /stations/:station/signatures` | qualified supervisor | |
 | `POST /stations/:station/open` | crew | Shows the station's status |
 | `POST /stations/:station/shutdown` | crew | `reason` |
-| `GET /stations`, `/stations/:station` | everyone | `open`, its `permit` or `obstacles`, its checks and its signatures |
-| `GET /wind` | everyone | `condition`: `no_policy`, `gust`, `stale`, `settling` or `calm` |
+| `GET /stations`, `/stations/:station` | everyone | `open`, its `permit` or `obstacles`, its checks and its signatures. `anemometers` has the condition of each that it relies on, and `wind` the worst |
+| `GET /wind` | everyone | `condition`, from worst to best: `no_policy`, `gust`, `stale`, `settling` or `calm`. `anemometers` has each one's `condition`, `calm_since`, `latest` and `limit_mps`. If there are any, the line has the worst condition, and its own `calm_since` and `latest` are null |
 | `GET /layout`, `/day` | everyone | What was last set. `starts_at_utc` is null until then |
 | `GET /people`, `/faults` | everyone | The people, and the open faults, in pages |
 | `GET /record` | everyone | Newest first, in pages. `?station=peak` or `?kind=wind_logged` narrows it |
@@ -88,27 +107,34 @@ Every route but `GET /healthz` needs a bearer token. The *crew* is the operators
 ## What's proved
 All of this takes it as given that sign-in, the store and the machine's clock work. A gust, a fault
 or a shutdown here means one that was saved. That the service accepts them is only tested. The time
-is the clock's, held still as described above.
+is the clock's, held still as described above. The single series of a line with no anemometers
+counts here as one, on which every station relies.
 
 **Opening.** For every route:
 - A station that depends on a faulty section, directly or through any number of others, has no
-  permit, signatures or checks. While the latest reading is a gust, none has a permit or signatures.
+  permit, signatures or checks. While an anemometer's latest reading is a gust, no station that
+  relies on it has a permit or signatures.
 - A signature is taken only from a supervisor who's qualified at that moment, for a closed station
   whose whole checklist was done that day, while the wind is calm.
 - A permit needs the same checklist and calm, and that day's signatures of two different people who
   are both qualified at that moment.
 - Neither is given unless the record has an entry that sets the start of the day.
-- Calm means that the readings *in the record* span the whole period that was last recorded, with
-  none over its limit, no gap of over ten minutes, and the latest at most ten minutes old.
+- Calm means that for every anemometer that the station relies on, its own readings *in the record*
+  span the whole period that was last recorded, with none over its limit, no gap of over ten
+  minutes, and the latest at most ten minutes old. Readings from before it was last out of the
+  layout don't count. Every station relies on at least one.
 - Each check, signature, permit and fault bears the name of its caller and the time of the change.
   None is backdated, and no check, signature or permit comes back unless it's given again, or is
   carried into another day. A station's day starts at the time that was set when it began afresh.
 
 **Closing.** For every route:
 - A shutdown leaves the station no permit, signatures or checks. So does anything else that takes
-  its permit away, such as a gust, and so does a new layout that changes its checklist or sections.
-- The reading that ends a gap leaves no station a permit. A station that starts again after a gap
-  closed it keeps none of its earlier checks or signatures.
+  its permit away, such as a gust, and so does a new layout that changes its checklist, its sections
+  or the anemometers that it relies on.
+- A reading from any anemometer leaves no permit to a station that relies on one with a gap. A
+  station that starts again after a gap closed it keeps none of its earlier checks or signatures.
+- A reading, a policy or any other layout takes nothing that counts from a station, unless there's a
+  gust at an anemometer that it relies on. None of them takes a closed station's checks.
 - Changing a person's token takes their signature off every station.
 
 **Who may act.** For every route:
@@ -120,40 +146,45 @@ is the clock's, held still as described above.
 **The record.** For every route:
 - Each change to the above adds one entry, under the next number, in the caller's name. No entry is
   edited or removed.
-- What an entry says is what was saved, such as an opening's station and signers, a reading's speed,
-  and the stations that were stopped. A shutdown's reason and a repair's note are only in their
-  entries.
+- What an entry says is what was saved, such as an opening's station and signers, a reading's
+  anemometer and speed, and the stations that were stopped. A shutdown's reason and a repair's note
+  are only in their entries.
 - Nothing changes that the entry doesn't say, with two exceptions. A changed token voids signatures
   without naming their stations, and what another day or a gap has left behind may be dropped.
 
 **What the crew sees.** Of the status that `GET /stations`, `GET /stations/:station` and `open` make:
 - It says `open`, and shows the permit, exactly when the station has a permit for the day under way
-  and no gap has ended it. It never says `open` without a reading from the last ten minutes.
+  and no gap at an anemometer that it relies on has ended it. It never says `open` unless each of
+  those has a reading from the last ten minutes.
 - It never says so unless the record has that station's opening, less than 24 hours old and not yet
-  run out, with no shutdown of it, gust or fault behind it recorded since.
+  run out, with no shutdown of it, gust at one of its anemometers or fault behind it recorded since.
 - Once the caller is let in, `open` doesn't refuse a station that has no fault behind it, and has
   its checks, its two signatures and a wind that the service counts as calm, if the day's start is
   set. It refuses just if a status of the same data at the same time shows an obstacle.
 
 Most of the rules for every route are also checked as each change is saved. Those about faults,
-gusts, new layouts and the record as a whole are only proved, for data that this service has saved
-from empty. Nothing tests data that was edited in some other way.
+gusts, new layouts, who relies on which anemometer and the record as a whole are only proved, for
+data that this service has saved from empty. Nothing tests data that was edited in some other way.
 
 ## What's only tested
 - That a route records what its request sent, and sends its status or entry as the right JSON.
 - That a gust, a fault or a shutdown is accepted, even on a full disk or after a day of keyed
   readings, and that a speed with many decimals falls on the right side of the limit.
 - That a status and a write agree on the time after the clock is set back, even across a restart.
-- That a gap leaves a closed station alone, that checks done during it count, and that the reading
-  which ends it lists every station that it should.
+- That a gap leaves a closed station alone, that checks done during it count, and that the next
+  reading lists every station that it should.
+- That a silent anemometer's count stays ended after a step of the clock, once another has reported.
+- That an earlier release's data keeps its single series.
 - That the start of the day is found in an earlier release's data, and that checks are refused until
   it's set.
-- That raising the limit excuses no earlier gust, and that a station isn't closed without cause.
-- The rest of a status, such as `obstacles` and `checks_left`, and the other replies, including
-  finding entries by station or kind.
+- That lowering a limit restarts just that anemometer's count, that raising one excuses no earlier
+  gust, and that a station isn't otherwise closed without cause.
+- The rest of a status, such as `obstacles`, `anemometers` and `checks_left`, and the other replies,
+  including finding entries by station or kind.
 - That calm readings do come to count as calm, and that other fair requests are accepted. Generated
   days are compared with a plain model, refusal by refusal and status by status, as the layout, the
-  wind policy, the start of the day, tokens, qualifications and the clock change.
-- That a layout which names an unknown station or section is refused.
+  anemometers, the wind policy, the start of the day, tokens, qualifications and the clock change.
+- That a layout which names an unknown station or section is refused, and which error a layout or a
+  reading gets.
 - Sign-in, that a new token differs from the old, and that no later reply shows a token or its hash.
 - Races, crashes, a full disk, and the largest layout.
