@@ -92,16 +92,6 @@ spec fn wind_follows(before: State, after: State, entry: Entry?) -> Bool {
   }
 }
 
-proof fn same_readings(before: State, after: State, entry: Entry?, count: Int) {
-  require adds(before, after, entry) and count <= before.entry_count
-  claim policy_in(after, count) == policy_in(before, count)
-  claim every source: Name? {
-    readings_in(after, source, count) == readings_in(before, source, count)
-  }
-
-  if count > 0 { same_readings(before, after, entry, count - 1) }
-}
-
 proof fn same_series(one: Winds, other: Winds, source: Name?) {
   require one == other
   claim one.series(source) == other.series(source)
@@ -139,7 +129,6 @@ pub proof fn wind_still_matches(before: State, after: State, entry: Entry?) {
       and wind_follows(before, after, entry) {
     wind_matches_record(after)
   } by {
-    same_readings(before, after, entry, before.entry_count)
     prove every source: Name? {
       after.winds().series(source).sums_up(history_of(after, source).readings)
     } by {

@@ -338,9 +338,6 @@ proof fn answers_for_station(winds: Winds, layout: Layout, station: Name, now: M
   claim is_measured(winds, layout, station, now) == not winds.has_gap(station, now)
 
   prove layout.relies_on(station, none) == winds.anemometers.is_empty()
-  prove every name, _ in winds.anemometers.value {
-    layout.relies_on(station, name) == winds.relies_on(station, name)
-  }
 }
 
 pub proof fn winds_answer_for_layout(winds: Winds, layout: Layout, now: Moment) {
