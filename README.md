@@ -50,7 +50,8 @@ add anemometers to the layout, and name one in each reading:
 
 - A station *relies on* each anemometer that watches a section it depends on, directly or through
   other stations. One that depends on no section relies on all of them.
-- Each has its own gusts, gaps and count of calm. Its limit is the lower of its own and the policy's.
+- Each has its own gusts, gaps and count of calm. Its limit is the lower of its own and the
+  policy's.
 - A layout gets 400 `unknown_dependency` if one watches an unknown section, or else 400
   `unwatched_section` if some section has none.
 - A reading gets 400 `anemometer_missing` if it names none, and 404 if its name isn't in the layout.
@@ -184,7 +185,7 @@ data that this service has saved from empty. Nothing tests data that was edited 
 - That calm readings do come to count as calm, and that other fair requests are accepted. Generated
   days are compared with a plain model, refusal by refusal and status by status, as the layout, the
   anemometers, the wind policy, the start of the day, tokens, qualifications and the clock change.
-- That a layout which names an unknown station or section is refused, and which error a layout or a
-  reading gets.
+- That a layout which names an unknown station or section is refused, and which error a layout or
+  a reading gets.
 - Sign-in, that a new token differs from the old, and that no later reply shows a token or its hash.
 - Races, crashes, a full disk, and the largest layout.
