@@ -1,7 +1,9 @@
 # Notes
 
 ## Open questions
-None.
+- Should a permit's minutes run on past the end of the station's day? The ticket for `minutes` says
+  that a permit runs that long, but rule 5 says that none outlasts its day. Rule 5 is kept. So if
+  days start at 03:00, a station that opens at 23:00 for 480 minutes has `until` 03:00, not 07:00.
 
 ## Rules that must always hold
 A station *relies on* each anemometer that watches a section it depends on, directly or through
@@ -24,14 +26,21 @@ gust or a gap at a station, they mean the anemometers that it relies on.
    either ended never comes back.
 10. No station opens until the administrator has said when the day starts.
 11. An anemometer never closes a station that doesn't rely on it, or voids its checks or signatures.
+12. No station is open at or after its permit's `until`. Once a reading has been logged at or after
+    it, no step of the clock brings that permit back.
+13. A station whose permit has run out doesn't open again without its whole checklist and two
+    signatures, all given afresh.
 
 ## Other rules
+- A permit's `until` is the end of its `minutes` or of the station's day, whichever comes first.
+- Running out makes no entry. No entry from `until` on lists the station under `stopped` for that
+  permit, even if a gap had closed it first.
 - A gap is more than ten minutes between two of an anemometer's readings, or since its latest one,
   whatever the calm period.
 - A gap shuts down every open station that relies on the anemometer, from the moment that it begins.
   A station that's closed keeps its checks and signatures, and checks done during the gap count.
 - A gap makes no entry. The next reading from any anemometer lists under `stopped`, once, each
-  station that it closed, unless that station's day is over, or a check, shutdown, fault or new
+  station that it closed, unless its permit's `until` has come, or a check, shutdown, fault or new
   layout has touched it since. A layout that only changes a limit doesn't count as touching it. A
   fault, layout or lower limit during the gap doesn't list it, since it had nothing left to lose.
 - Once any anemometer has reported during another's gap, no step of the clock brings back the silent
