@@ -7,7 +7,7 @@ import ./model/person { Person }
 import ./model/rounds { Mark, Permit, Round }
 import ./model/wind { Reading }
 import ./model/winds { Winds }
-import ./safety { done_before, is_ended_by_gap, is_today }
+import ./safety { done_before, end_of, has_run_out, is_ended_by_gap, is_today }
 import ./state { Fault, State }
 
 // Returns the entry that the change adds, if it adds one.
@@ -83,7 +83,7 @@ pub fn is_true(before: State, after: State, entry: Entry) -> Bool {
       after.rounds.get(signed.station) is some(round) and round.signatures.get(by) == at
     :opened(opened) => after.rounds.get(opened.station) is some(round)
       and round.permit == Permit { at, by, signers: opened.signers }
-      and opened.until == round.day.start + 24h
+      and opened.until == end_of(round)
     :shut_down(shutdown) => not after.rounds.has(shutdown.station)
   }
 }
@@ -100,13 +100,12 @@ pub fn stopped_by(event: Event) -> [Name] {
 }
 
 // Whether the station lost today's round, or all of its signatures. If a gap closed it, only a
-// reading may list it.
+// reading may list it. Once its time is up, nothing may.
 fn was_stopped(before: State, after: State, station: Name, entry: Entry) -> Bool {
   was = before.rounds.get(station) else return false
+  if end_of(was) <= entry.at { return false }
   if is_ended_by_gap(before.winds(), station, was, entry.at) {
-    return entry.event is :wind_logged(_)
-      and entry.at < was.day.start + 24h
-      and not after.rounds.has(station)
+    return entry.event is :wind_logged(_) and not after.rounds.has(station)
   }
 
   if not is_today(was, entry.at) { return false }
@@ -175,7 +174,7 @@ fn shows_gains(
       or round.permit == was.permit)
 }
 
-// A station loses nothing that counts today, unless the entry stops it or changes a signer's token.
+// A station loses nothing that still counts, unless the entry stops it or changes a signer's token.
 // What a gap closed no longer counts, but a reading that drops it has to list it.
 fn shows_losses(
   event: Event,
@@ -186,7 +185,10 @@ fn shows_losses(
   now: Moment,
 ) -> Bool {
   was = old_round else return true
-  if not is_today(was, now) or stopped_by(event).has(station) { return true }
+  if not is_today(was, now) or has_run_out(was, now) or stopped_by(event).has(station) {
+    return true
+  }
+
   if is_ended_by_gap(winds, station, was, now) { return event is not :wind_logged(_) }
   if event is :shut_down(shutdown) and shutdown.station == station { return true }
   new_round is some(round)

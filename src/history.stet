@@ -189,7 +189,7 @@ spec fn gave_permit(entry: Entry?, station: Name, round: Round) -> Bool {
     and permit.by == given.by
     and permit.signers == opened.signers
     and round.day.start <= given.at
-    and opened.until == round.day.start + 24h
+    and opened.until == safety.end_of(round)
 }
 
 pub spec fn permits_match_record(state: State) -> Bool {
@@ -216,6 +216,7 @@ spec fn permit_follows(before: State, after: State, entry: Entry?, station: Name
   before.rounds.row(station) is some(was)
     and was.permit == round.permit
     and was.day == round.day
+    and was.minutes_end == round.minutes_end
     and safety.is_laid_out_alike(before.layout, after.layout, station)
     and safety.relies_alike(before.layout, after.layout, station)
     and if entry is some(added) {

@@ -21,6 +21,16 @@ pub fn is_today(round: Round, now: Moment) -> Bool {
   round.day.start <= now < round.day.start + 24h
 }
 
+// A round ends with its day, or with the minutes that it was opened for if they're up sooner.
+pub fn end_of(round: Round) -> Moment {
+  day_end = round.day.start + 24h
+  min(round.minutes_end else day_end, day_end)
+}
+
+pub fn has_run_out(round: Round, now: Moment) -> Bool {
+  round.minutes_end is some(end) and end <= now
+}
+
 // Whether no reading was taken in the ten minutes up to now.
 pub fn is_silent(wind: Wind, now: Moment) -> Bool {
   not (wind.latest is some(latest) and latest.at <= now and now - latest.at <= 10m)
@@ -40,7 +50,9 @@ pub fn is_ended_by_gap(winds: Winds, station: Name, round: Round, now: Moment) -
 
 // Whether what's in this stored round still counts.
 pub fn stands(winds: Winds, station: Name, round: Round, now: Moment) -> Bool {
-  is_today(round, now) and not is_ended_by_gap(winds, station, round, now)
+  is_today(round, now)
+    and not has_run_out(round, now)
+    and not is_ended_by_gap(winds, station, round, now)
 }
 
 pub fn has_same_setup(before: State, after: State) -> Bool {
@@ -85,11 +97,14 @@ pub fn days_start_on_time(before: State, after: State, now: Moment) -> Bool {
   })
 }
 
-// Whether these are the same round. One that a gap has ended stays ended, or is replaced.
+// Whether these are the same round. One that has run out, or that a gap has ended, stays ended or
+// is replaced.
 fn continues(winds: Winds, station: Name, was: Round, round: Round, now: Moment) -> Bool {
   was.day == round.day
-    and (not is_ended_by_gap(winds, station, was, now)
-      or (round.permit == was.permit and round.closed_by_gap == was.closed_by_gap))
+    and (not (has_run_out(was, now) or is_ended_by_gap(winds, station, was, now))
+      or (round.permit == was.permit
+        and round.closed_by_gap == was.closed_by_gap
+        and round.minutes_end == was.minutes_end))
 }
 
 // What had been done in this round, before the change.
@@ -103,7 +118,7 @@ pub fn done_before(
   if old_round is some(was) and continues(winds, station, was, round, now) {
     was
   } else {
-    Round { day: round.day, closed_by_gap: false }
+    Round { day: round.day, closed_by_gap: false, minutes_end: none }
   }
 }
 

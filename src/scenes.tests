@@ -121,6 +121,10 @@ pub fn opens(client: TestClient, station: Str) -> Reply {
   client.post("/stations/{station}/open", "")
 }
 
+pub fn opens_for(client: TestClient, station: Str, minutes: Int) -> Reply {
+  client.post("/stations/{station}/open", json.object().put("minutes", minutes).finish())
+}
+
 pub fn shuts_down(client: TestClient, station: Str) -> Reply {
   client.post("/stations/{station}/shutdown", `{"reason":"a door jammed"}`)
 }

@@ -33,7 +33,7 @@ pub type State {
   pub day_start: TimeOfDay = TimeOfDay { hour: 0, minute: 0, second: 0, ms: 0 },  // in UTC
   // The number of the entry that set `day_start`. Until there is one, no round can begin.
   pub day_start_entry: Int? = none,
-  // By station. A row's day may be over, or a gap may have ended it, so use `current_round`.
+  // By station. A row's time may be up, or a gap may have ended it, so use `current_round`.
   pub rounds: store.Table<Name, Round> = store.Table(),
   // By number, from 1. It grows with every wind reading, so it's kept on disk.
   pub record: store.Table<Int, Entry, store.OnDisk, EntryIndexes> = store.Table(),
@@ -132,7 +132,7 @@ fn State.is_closed_by_gap(self, station: Name, round: Round, now: Moment) -> Boo
 }
 
 fn State.still_counts(self, station: Name, round: Round, now: Moment) -> Bool {
-  round.day.includes(now) and not @is_closed_by_gap(station, round, now)
+  round.day.includes(now) and now < round.end() and not @is_closed_by_gap(station, round, now)
 }
 
 // Returns the station's round, which is a new one if nothing that has been done still counts.
@@ -210,6 +210,7 @@ spec fn has_lapsed(was: Round, round: Round) -> Bool {
     and round.signatures.is_empty()
     and round.permit is none
     and round.closed_by_gap == was.closed_by_gap
+    and round.minutes_end == was.minutes_end
 }
 
 pub spec fn is_after_gust(
@@ -222,7 +223,8 @@ pub spec fn is_after_gust(
   if not winds.has_gust(station) { return identical(new_round, old_round) }
   was = old_round else return new_round is none
   if was.permit is not none and safety.is_gap(winds, station, now) {
-    return identical(new_round, some(Round { day: was.day, closed_by_gap: true }))
+    marker = Round { day: was.day, closed_by_gap: true, minutes_end: was.minutes_end }
+    return identical(new_round, some(marker))
   }
 
   if was.permit is not none { return new_round is none }
@@ -270,7 +272,8 @@ pub fn State.stop_if_gusting(edit self, now: Moment) -> List<Name> {
     round = @rounds.get(station) else panic("its key was just listed")
     if round.permit is not none and @winds().has_gap(station, now) {
       // The limit was lowered during a gap, which had closed the station first.
-      @rounds.put(station, Round { day: round.day, closed_by_gap: true })
+      marker = Round { day: round.day, closed_by_gap: true, minutes_end: round.minutes_end }
+      @rounds.put(station, marker)
     } else if round.permit is not none {
       @rounds.remove(station)
     } else if not round.signatures.is_empty() {
@@ -309,10 +312,10 @@ pub fn State.forget_rounds_closed_by_gap(edit self, now: Moment) -> List<Name> {
   closed
 }
 
-// Removes the rounds whose days are over, so that setting the clock back can't revive them.
+// Removes the rounds whose time is up, so that setting the clock back can't revive them.
 pub fn State.forget_past_rounds(edit self, now: Moment) {
   claim every name: Name {
-    if old @rounds.row(name) is some(was) and now < was.day.end() {
+    if old @rounds.row(name) is some(was) and now < was.end() {
       identical(@rounds.row(name), old @rounds.row(name))
     } else {
       @rounds.row(name) is none
@@ -323,14 +326,14 @@ pub fn State.forget_past_rounds(edit self, now: Moment) {
   stations = @rounds.all().keys()
   for done, station in stations {
     invariant every name: Name {
-      if stations[done..].has(name) or (earlier.row(name) is some(was) and now < was.day.end()) {
+      if stations[done..].has(name) or (earlier.row(name) is some(was) and now < was.end()) {
         identical(@rounds.row(name), earlier.row(name))
       } else {
         @rounds.row(name) is none
       }
     }
 
-    if @rounds.read(station, round => round.day.end() <= now) == true { @rounds.remove(station) }
+    if @rounds.read(station, round => round.end() <= now) == true { @rounds.remove(station) }
   }
 }
 
@@ -341,6 +344,7 @@ spec fn is_without(signer: Str, old_round: Round?, new_round: Round?) -> Bool {
     and identical(round.checks, was.checks)
     and round.permit == was.permit
     and round.closed_by_gap == was.closed_by_gap
+    and round.minutes_end == was.minutes_end
     and not round.signatures.has(signer)
     and round.signatures.size <= was.signatures.size
     and every other: Text {

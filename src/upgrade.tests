@@ -14,8 +14,8 @@ import ./model/person { Person }
 import ./model/rounds { Mark, Permit, Round }
 import ./model/wind { Policy, Reading, Wind }
 import ./scenes {
-  admin, admin_token, base, is_open, line_with, log_at, log_wind, opens, set_anemometers, signs,
-  stopped_by, summit, with_token,
+  Crew, admin, admin_token, base, hire_signer, is_open, line_with, log_at, log_wind, opens,
+  opens_for, set_anemometers, signs, stopped_by, summit, with_token,
 }
 
 with scenarios
@@ -136,6 +136,17 @@ test "older data has a single series, which starts afresh once anemometers have 
     expect set_anemometers([]).status() == 201
     wind = sue.get("/wind")
     expect wind.text_at("condition") == "stale" and wind.json_at("latest") == "null"
+  })
+}
+
+test "a permit in older data runs to the end of its day, beside a new one that has minutes" {
+  with_older_data("set", () => {
+    sue = with_token("sue", sues_token)
+    expect sue.get("/stations/peak").text_at("permit.until") == "2027-03-02T00:00:00.000Z"
+    Crew { oli: sue, sue, sam: hire_signer("sam") }.check_and_sign("valley")
+    expect opens_for(sue, "valley", 2).status() == 200
+    move_clock(2m)
+    expect not is_open("valley") and is_open("peak")
   })
 }
 

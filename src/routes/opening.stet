@@ -104,16 +104,33 @@ fn sign(caller: SignedIn<Text>, request: Request, station: Name) -> Response {
   })
 }
 
+type PermitMinutes = Int where 1 <= it <= 1440
+
+data Opening is Json { minutes: PermitMinutes? }
+
 // This ignores idempotency keys, since a stored reply could say "open" after a gust had closed the
 // station. It's safe to repeat anyway: a station that's open stays as it is.
-fn open(caller: SignedIn<Text>, request: Request, station: Name) -> Response {
+fn open(
+  caller: SignedIn<Text>,
+  request: Request,
+  station: Name,
+  body: http.Body,
+  opening: http.Later<Opening>,
+) -> Response {
+  minutes = if body.bytes.is_empty() { none } else { opening.read().minutes }
   write(request, rules.caller(caller).ignore_idempotency_key(), (state, tx) => {
     access.check_crew(state, tx)
-    http.json_of(200, open_station(edit state, tx, station, state.time_of(tx)))
+    http.json_of(200, open_station(edit state, tx, station, minutes, state.time_of(tx)))
   })
 }
 
-fn open_station(edit state: State, tx: Tx, station: Name, now: Moment) -> Status {
+fn open_station(
+  edit state: State,
+  tx: Tx,
+  station: Name,
+  minutes: PermitMinutes?,
+  now: Moment,
+) -> Status {
   // The rules would be kept if no station ever opened, so this says that one that's ready does.
   claim if safety.may_open(old state, station, now) { succeeds }
   claim if succeeds {
@@ -130,10 +147,11 @@ fn open_station(edit state: State, tx: Tx, station: Name, now: Moment) -> Status
     if state.obstacles(station, now).first() is some(obstacle) { fail refusal(obstacle) }
     [first, second, ..] = state.qualified_signers(round, now) else panic("there's no obstacle")
     round.permit = Permit { at: now, by: tx.user_id, signers: (first, second) }
+    round.minutes_end = minutes.map(count => now + 1m * count)
     _ = state.write_down(tx, :opened(Opened {
       station,
       signers: (first, second),
-      until: round.day.end(),
+      until: round.end(),
     }))
 
     state.rounds.put(station, round)

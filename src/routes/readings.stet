@@ -134,7 +134,7 @@ fn add_reading(edit state: State, source: Name?, reading: Reading) -> List<Name>
   require state.winds().at(source) is not none
   claim identical(state.winds(), (old state).winds().with_reading(source, reading))
   claim every name: Name {
-    if old state.rounds.row(name) is some(was) and reading.at < was.day.end() {
+    if old state.rounds.row(name) is some(was) and reading.at < was.end() {
       if safety.is_ended_by_gap((old state).winds(), name, was, reading.at) {
         result.has(name) and state.rounds.row(name) is none
       } else {

@@ -36,19 +36,19 @@ pub data Status {
 pub Status is Json { writes_null = true }
 
 // Whether the status says `open`, and shows a permit, just when the station has one for today
-// that no gap has ended.
+// that hasn't run out, and that no gap has ended.
 pub spec fn is_accurate(status: Status, state: State, name: Name, now: Moment) -> Bool {
   status.station == name
     and if state.rounds.row(name) is some(round)
         and round.permit is some(permit)
-        and round.day.start <= now < round.day.start + 24h
+        and round.day.start <= now < safety.end_of(round)
         and not safety.is_ended_by_gap(state.winds(), name, round, now) {
           status.open
             and status.permit == PermitView {
               at: permit.at,
               by: permit.by,
               signers: permit.signers,
-              until: round.day.start + 24h,
+              until: safety.end_of(round),
             }
         } else {
           not status.open and status.permit is none
@@ -85,7 +85,7 @@ pub fn status_of(state: State, name: Name, now: Moment) -> Status {
       at: permit.at,
       by: permit.by,
       signers: permit.signers,
-      until: round.day.end(),
+      until: round.end(),
     }),
     obstacles: if round.permit is none { state.obstacles(name, now) } else { [] },
     faulty_sections: state.layout.sections_behind(name)

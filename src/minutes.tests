@@ -1,0 +1,191 @@
+// Permits that run for a set number of minutes. Each scene starts at 09:05, with the valley and the
+// peak checked and signed.
+import time
+import server/scenarios { Reply, checkpoint, kill, move_clock, start }
+import ./scenes {
+  Crew, admin, base, do_checks, is_open, log_at, opens, opens_for, report, set_anemometers,
+  set_up_watched_line, set_wind_limit, signs, stopped_by, with_server,
+}
+
+with scenarios
+
+const tomorrow = "2027-03-02T03:00:00.000Z"
+
+fn with_both_ready(scene: fn(Crew)) {
+  with_server(() => {
+    crew = set_up_watched_line()
+    for station in ["valley", "peak"] { crew.check_and_sign(station) }
+    scene(crew)
+  })
+}
+
+// Requests take a moment, so this leaves out the seconds.
+fn runs_until(status: Reply, minute: Str) -> Bool {
+  status.status() == 200 and status.text_at("permit.until").starts_with("2027-03-01T{minute}:")
+}
+
+fn time_in(reply: Reply, path: Str) -> Moment {
+  time.parse(reply.text_at(path)) else panic("that's a time")
+}
+
+fn set_clock(to: Moment) { move_clock(to - Moment.from_ms(checkpoint().at)) }
+
+fn Crew.log_both(self) {
+  for anemometer in ["base", "summit"] { expect stopped_by(log_at(@oli, anemometer)) == `[]` }
+}
+
+// Both anemometers report every five minutes, and stop nothing.
+fn Crew.let_pass(self, minutes: Int) {
+  for _ in 0..minutes / 5 {
+    move_clock(5m)
+    @log_both()
+  }
+
+  move_clock(1m * (minutes % 5))
+}
+
+test "a permit runs out after its minutes, with no entry, and closes no other station" {
+  with_both_ready(crew => {
+    opened = opens_for(crew.oli, "peak", 30)
+    until = time_in(opened, "permit.until")
+    expect runs_until(opened, "09:35") and until == time_in(opened, "permit.at") + 30m
+    expect opens(crew.oli, "valley").text_at("permit.until") == tomorrow
+    crew.let_pass(29)
+    expect is_open("peak") and is_open("valley")
+
+    set_clock(until)
+    if each(false, true) {
+      kill()
+      start([])
+    }
+
+    peak = crew.oli.get("/stations/peak")
+    expect peak.json_at("open") == "false" and peak.json_at("permit") == "null"
+    expect peak.json_at("checks_done") == `{}` and peak.json_at("signatures") == `[]`
+    expect peak.json_at("obstacles") == `["checks_unfinished","signatures_missing"]`
+    expect peak.text_at("wind") == "calm" and is_open("valley")
+
+    crew.log_both()
+    record = admin().get("/record?station=peak")
+    expect record.text_at("entries.0.event.kind") == "opened"
+    expect time_in(record, "entries.0.event.until") == until
+  })
+}
+
+test "once a permit has run out, everything has to be done again" {
+  with_both_ready(crew => {
+    expect runs_until(opens_for(crew.oli, "peak", 2), "09:07")
+    crew.let_pass(3)
+    expect opens(crew.oli, "peak").text_at("error") == "checks_unfinished"
+    do_checks(crew.oli, "peak")
+    refused = opens(crew.oli, "peak")
+    expect refused.status() == 409 and refused.text_at("error") == "signatures_missing"
+    expect signs(crew.sue, "peak").status() == 201 and signs(crew.sam, "peak").status() == 201
+    opened = crew.oli.post("/stations/peak/open", each(`{}`, `{"minutes":null}`, ""))
+    expect opened.text_at("permit.until") == tomorrow
+  })
+}
+
+test "opening a station that's open leaves its permit as it is, whatever the minutes" {
+  with_both_ready(crew => {
+    (peak, valley) = (opens_for(crew.oli, "peak", 30), opens(crew.oli, "valley"))
+    crew.let_pass(5)
+    record = admin().get("/record").body
+    for (station, first) in [("peak", peak), ("valley", valley)] {
+      for body in [`{"minutes":120}`, `{"minutes":5}`, ""] {
+        again = crew.oli.post("/stations/{station}/open", body)
+        expect again.status() == 200 and again.json_at("permit") == first.json_at("permit")
+      }
+
+      expect opens_for(crew.oli, station, 0).status() == 400
+    }
+
+    expect admin().get("/record").body == record
+  })
+}
+
+test "any other body is refused, and changes nothing" {
+  with_both_ready(crew => {
+    before = crew.oli.get("/stations/peak").body
+    for minutes in ["0", "-1", "1441", "1.5", `"30"`] {
+      expect crew.oli.post("/stations/peak/open", "\{\"minutes\":{minutes}\}").status() == 400
+    }
+
+    for body in [`{"minute":30}`, "null", "[]", "30", " ", "minutes=30"] {
+      expect crew.oli.post("/stations/peak/open", body).status() == 400
+    }
+
+    expect crew.oli.get("/stations/peak").body == before
+    expect runs_until(opens_for(crew.oli, "peak", 1), "09:06")
+  })
+}
+
+test "a gust closes a station sooner, and its minutes have no effect on the next opening" {
+  with_both_ready(crew => {
+    expect runs_until(opens_for(crew.oli, "peak", 60), "10:05")
+    move_clock(2m)
+    expect stopped_by(log_at(crew.oli, "summit", "13")) == `["peak"]`
+    move_clock(3m)
+    crew.log_both()
+    crew.let_pass(5)
+    crew.check_and_sign("peak")
+    expect runs_until(opens_for(crew.oli, "peak", 480), "17:15")
+    crew.let_pass(55)
+    expect is_open("peak")
+  })
+}
+
+test "a reading doesn't list a permit that has run out, even if a gap had closed it first" {
+  with_both_ready(crew => {
+    expect runs_until(opens_for(crew.oli, "peak", 12), "09:17")
+    expect runs_until(opens_for(crew.oli, "valley", 60), "10:05")
+    move_clock(11m)
+    expect not is_open("peak") and not is_open("valley")
+    if each(false, true) {
+      for limit in [3, 15] { expect stopped_by(set_wind_limit(limit)) == `[]` }
+    }
+
+    move_clock(4m)
+    expect stopped_by(log_at(crew.oli, "base")) == `["valley"]`
+  })
+}
+
+type Stop = fault | gust | lower_limit | new_layout
+
+test "nor does any other entry" {
+  with_both_ready(crew => {
+    expect runs_until(opens_for(crew.oli, "peak", 2), "09:07")
+    expect runs_until(opens_for(crew.oli, "valley", 60), "10:05")
+    crew.let_pass(3)
+    reply = match each(Stop.all) {
+      :fault => report(crew.oli, "lower")
+      :gust => log_at(crew.oli, "base", "16")
+      :lower_limit => set_wind_limit(3)
+      :new_layout => set_anemometers([])
+    }
+
+    expect stopped_by(reply) == `["valley"]`
+  })
+}
+
+test "no step of the clock brings back a permit that ran out before a reading" {
+  with_both_ready(crew => {
+    // The valley doesn't rely on summit, so going back past this reading is no gap there.
+    set_clock(time_in(opens_for(crew.oli, "valley", 5), "permit.until"))
+    expect stopped_by(log_at(crew.oli, "summit")) == `[]`
+    move_clock(-each(30s, 3m))
+    expect crew.oli.get("/stations/valley").json_at("obstacles")
+      == `["checks_unfinished","signatures_missing"]`
+  })
+}
+
+test "no number of minutes takes a permit past the end of its day" {
+  with_both_ready(crew => {
+    expect opens_for(crew.oli, "peak", 1440).text_at("permit.until") == tomorrow
+    expect admin().get("/record").text_at("entries.0.event.until") == tomorrow
+    crew.let_pass(17 * 60 + 54)
+    expect is_open("peak")
+    crew.let_pass(1)
+    expect not is_open("peak")
+  })
+}
