@@ -305,11 +305,12 @@ pub spec fn gusts_close(state: State) -> Bool {
 
 // A reading, a policy or a layout that leaves a station's setting alone takes nothing from it,
 // unless there's a gust or a gap at one of its own sources. Even then, it takes no checks from a
-// station that's closed.
+// station that's closed. A round that has run out has nothing left to take.
 pub spec fn wind_spares_others(before: State, after: State, now: Moment) -> Bool {
   every station: Name {
     if before.rounds.row(station) is some(was)
         and is_today(was, now)
+        and not has_run_out(was, now)
         and not was.closed_by_gap
         and is_laid_out_alike(before.layout, after.layout, station)
         and relies_alike(before.layout, after.layout, station) {
