@@ -4,19 +4,19 @@ import json
 import time
 import server/scenarios { Reply, TestClient, kill, move_clock, start }
 import ./diary {
-  DayStart, Diary, Item, Mast, Pause, Period, Place, Plan, Rig, Section, Signer, Speed, Step, Term,
-  own_limit, watches,
+  DayStart, Diary, Item, Mast, Pause, Period, Place, Plan, Rig, Run, Section, Signer, Speed, Step,
+  Term, own_limit, watches,
 }
 import ./scenes {
-  admin, clear, hire_signer, line, log_at, log_wind, opens, qualify_until, report, set_up_line,
-  shuts_down, signs, with_server, with_token,
+  admin, clear, hire_signer, line, log_at, log_wind, opens, opens_for, qualify_until, report,
+  set_up_line, shuts_down, signs, with_server, with_token,
 }
 
 with scenarios
 
-fn time_of(minute: Int) -> Text {
+fn time_of(minute: Int) -> Moment {
   first_midnight = time.parse("2027-03-01T00:00:00Z") else panic("that's a time")
-  time.format(first_midnight + 1m * minute)
+  first_midnight + 1m * minute
 }
 
 table stations_of(plan: Plan) -> Text {
@@ -53,12 +53,14 @@ fn Clients.send(edit self, step: Step, diary: Diary) -> Reply? {
   match step {
     :check(place, item) => @oli.post("/stations/{place.name}/checks/{item.name}", "")
     :sign(place, signer) => signs(@signers[Int(signer)], place.name)
-    :open(place) => opens(@oli, place.name)
+    :open(place, none) => opens(@oli, place.name)
+    :open(place, some(run)) => opens_for(@oli, place.name, run.minutes)
     :shut_down(place) => shuts_down(@oli, place.name)
     :reading(_) => panic("`compare` spells this out")
     :reading_at(none, speed) => log_wind(@oli, speed.mps)
     :reading_at(some(mast), speed) => log_at(@oli, mast.name, "{speed.mps}")
-    :qualify(signer, term) => qualify_until(signer.name, time_of(diary.minute + term.minutes))
+    :qualify(signer, term) =>
+      qualify_until(signer.name, time.format(time_of(diary.minute + term.minutes)))
     :disqualify(signer) => admin().delete("/people/{signer.name}/qualification")
     :revoke_token(signer) => admin().delete("/people/{signer.name}/token")
     :set_layout(plan) => admin().put("/layout", layout_of(plan, diary.rig()))
@@ -103,7 +105,7 @@ fn Clients.send(edit self, step: Step, diary: Diary) -> Reply? {
 
 data ShownMark { by: Text }
 data ShownSignature { by: Text, qualified: Bool }
-data ShownPermit { by: Text, signers: (Text, Text), until: Text }
+data ShownPermit { at: Moment, by: Text, signers: (Text, Text), until: Moment }
 
 data Shown {
   station: Text,
@@ -147,7 +149,14 @@ fn compare_status(shown: Shown, diary: Diary, place: Place) {
 
   expect shown.open == (done.opened_on is not none) and shown.open == (shown.permit is not none)
   if shown.permit is some(permit) and done.opened_on is some(signers) {
-    expect permit.by == "oli" and permit.until == time_of(done.ends)
+    // The diary has whole minutes, but a permit's own run from the very moment that it's given.
+    seconds = if done.ends == done.starts + 1440 {
+      0s
+    } else {
+      permit.at - permit.at.round_down(1m)
+    }
+
+    expect permit.by == "oli" and permit.until == time_of(done.ends) + seconds
 
     // If three have signed, nothing says which two the permit names.
     expect signers.count(it => it.name == permit.signers.0 or it.name == permit.signers.1) == 2
@@ -183,7 +192,7 @@ fn compare_step(edit clients: Clients, edit diary: Diary, step: Step) {
     if refusal is some(code) {
       expect reply.text_at("error") == code and reply.status() == status_of(code)
     } else {
-      expect reply.status() == if step is :open(_) { 200 } else { 201 }
+      expect reply.status() == if step is :open(_, _) { 200 } else { 201 }
       if json.decode<ShownEntry>(reply.body).event?.stopped is some(stopped) {
         for place in Place.all {
           expect stopped.has(place.name) == diary.has_just_stopped(place)
@@ -219,7 +228,7 @@ fn compare(steps: [Step]) {
 }
 
 // Single steps seldom get as far as opening, so a move may be the whole morning's routine.
-type Move = one(Step) | two(Step, Step) | get_ready(Place) | open_up(Place)
+type Move = one(Step) | two(Step, Step) | get_ready(Place) | open_up(Place) | open_for(Place, Run)
 type Moves = List<Move> where it.size <= 14
 
 // These come before the administrator gets round to setting the start of the day.
@@ -240,7 +249,8 @@ fn steps_of(move: Move) -> List<Step> {
       :sign(place, :sue),
       :sign(place, :sam),
     ]
-    :open_up(place) => steps_of(:get_ready(place)) + [Step.open(place)]
+    :open_up(place) => steps_of(:get_ready(place)) + [Step.open(place, none)]
+    :open_for(place, run) => steps_of(:get_ready(place)) + [Step.open(place, run)]
   }
 }
 
@@ -253,7 +263,7 @@ test "the server agrees with a plain diary" (first_rig: Rig?, early: EarlyMoves,
       + early.flat_map(steps_of)
       + set_day
       + moves.flat_map(steps_of)
-      + Place.all.map(place => Step.open(place))
+      + Place.all.map(place => Step.open(place, none))
   )
 }
 
@@ -310,7 +320,7 @@ test "each upset does what the diary says, to a station that's ready or open" {
   set_time_limit(5m)
   place = each(Place.peak, Place.lake)
   first = set_day + steps_of(each(Move.get_ready(place), Move.open_up(place)))
-  compare(first + each(upsets(place)) + [Step.open(place)] + steps_of(:open_up(place)))
+  compare(first + each(upsets(place)) + [Step.open(place, none)] + steps_of(:open_up(place)))
 }
 
 // Base goes on reporting, and summit's gap has just begun.
@@ -340,5 +350,40 @@ test "so does each upset to the anemometers, even while one of them is silent" {
   var steps =
     set_day + [Step.set_rig(:split)] + steps_of(each(Move.get_ready(place), Move.open_up(place)))
   if each(false, true) { steps += summit_silent }
-  compare(steps + each(anemometer_upsets(place)) + [Step.open(place)] + steps_of(:open_up(place)))
+  compare(
+    steps + each(anemometer_upsets(place)) + [Step.open(place, none)] + steps_of(:open_up(place))
+  )
+}
+
+fn timed_openings(place: Place) -> List<List<Step>> {
+  [
+    [:open(place, :brief)],
+    [:open(place, :brief), :pause(:short)],
+    [:open(place, :medium), :pause(:long), :pause(:short)],
+    [:open(place, :medium), :pause(:long), :pause(:short), :pause(:short)],
+  ]
+}
+
+fn timed_upsets(place: Place) -> List<List<Step>> {
+  [
+    [:open(place, :longest), :open(place, :brief), :open(place, none)],
+    [:reading(:even), :set_clock_back(:large)],
+    [:reading_at(:base, :even), :set_clock_back(:small), :restart],
+    [:reading(:high)],
+    [:set_clock_back(:small), :reading(:even)],
+    [:check(place, :brakes), :set_clock_back(:large), :sign(place, :sue)],
+    [:replace_token(:sue), :set_day_start(:soon), :set_clock_back(:small)],
+    [:set_policy(:low, :usual), :set_policy(:even, :usual), :reading(:even)],
+    [:set_policy(:low, :usual), :set_policy(:even, :usual), :pause(:short), :reading(:even)],
+    [:fault(:lower), :fault(:spur), :clear_faults],
+    [:set_rig(:shifted), :set_layout(:middle_on_spur)],
+  ]
+}
+
+test "and each upset to a permit with minutes, before and after they're up, and in a gap" {
+  set_time_limit(5m)
+  place = each(Place.peak, Place.lake)
+  first =
+    set_day + [Step.set_rig(:split)] + steps_of(:get_ready(place)) + each(timed_openings(place))
+  compare(first + each(timed_upsets(place)) + [Step.open(place, none)] + steps_of(:open_up(place)))
 }

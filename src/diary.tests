@@ -76,10 +76,18 @@ pub table Term | minutes: Int {
   years        | 1_000_000
 }
 
+// How long a station is opened for. Pauses can end just on the first two, and the second runs out
+// during a gap if the readings stop.
+pub table Run | minutes: Int {
+  brief       | 3
+  medium      | 14
+  longest     | 1440
+}
+
 pub type Step =
   | check(Place, Item)
   | sign(Place, Signer)
-  | open(Place)
+  | open(Place, Run?)
   | shut_down(Place)
   | reading(Speed)  // This stands for a `reading_at` from each of the line's sources.
   | reading_at(Mast?, Speed)
@@ -140,7 +148,7 @@ fn Diary.last_recorded(self) -> Int {
   for line, (minute, step) in reverse @lines {
     is_recorded = match step {
       :pause(_) | :set_clock_back(_) | :restart => false
-      :open(place) => @before(line).progress(place).opened_on is none
+      :open(place, _) => @before(line).progress(place).opened_on is none
       :clear_faults => Section.all.any(section => @before(line).is_faulty(section))
       else => true
     }
@@ -307,9 +315,10 @@ pub fn Diary.worst_wind(self, sources: [Mast?]) -> Text {
   "calm"
 }
 
-// What has been done to open a station, and still stands. `ends` is the minute at which it runs
-// out, and `opened_on` is those whose signatures counted when it opened.
+// What has been done to open a station, and still stands. It counts from the minute `starts` to
+// just before `ends`, and `opened_on` is those whose signatures counted when it opened.
 pub data Progress {
+  starts: Int = 0,
   ends: Int = 0,
   checks: List<Item> = [],
   signers: List<Signer> = [],
@@ -325,11 +334,7 @@ fn Diary.after_wind(self, place: Place, done: Progress) -> Progress {
 
   if not is_gust { return done }
   if @is_closed_by_gap(place, done) { return Progress { ends: done.ends, is_beyond_return: true } }
-  if done.opened_on is none {
-    Progress { ends: done.ends, checks: done.checks }
-  } else {
-    Progress {}
-  }
+  if done.opened_on is none { Progress { ..done, signers: [] } } else { Progress {} }
 }
 
 fn Diary.is_closed_by_gap(self, place: Place, done: Progress) -> Bool {
@@ -339,7 +344,7 @@ fn Diary.is_closed_by_gap(self, place: Place, done: Progress) -> Bool {
 // What's left of it at the diary's minute.
 fn Diary.standing(self, place: Place, done: Progress) -> Progress {
   if @is_closed_by_gap(place, done) { return Progress {} }
-  if done.ends - 1440 <= @minute < done.ends { done } else { Progress {} }
+  if done.starts <= @minute < done.ends { done } else { Progress {} }
 }
 
 pub fn Diary.progress(self, place: Place) -> Progress { @standing(place, @last_known(place)) }
@@ -363,12 +368,18 @@ fn Diary.last_known(self, place: Place) -> Progress {
     match step {
       :check(at, item) if at == place => {
         done = then.standing(place, done)
-        if done.checks.is_empty() { done.ends = then.next_morning() }
+        if done.checks.is_empty() {
+          done.ends = then.next_morning()
+          done.starts = done.ends - 1440
+        }
+
         done.checks.push(item)
       }
       :sign(at, signer) if at == place => done.signers.push(signer)
-      :open(at) if at == place and done.opened_on is none =>
+      :open(at, run) if at == place and done.opened_on is none => {
         done.opened_on = done.signers.filter(signer => then.is_qualified(signer))
+        if run is some(asked) { done.ends = min(done.ends, minute + asked.minutes) }
+      }
       :shut_down(at) if at == place => done = Progress {}
       :fault(section) if rests_on(then.plan(), place, section) => done = Progress {}
       :reading_at(_, _) => {
@@ -434,7 +445,7 @@ pub fn Diary.refusal(self, step: Step) -> Text? {
     } else {
       "not_found"
     }
-    :open(place) => @obstacles(place, @progress(place)).first()
+    :open(place, _) => @obstacles(place, @progress(place)).first()
     else => none
   }
 }
