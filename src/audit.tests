@@ -2,7 +2,7 @@
 import time { TimeOfDay }
 import ./changes {
   add_reading, open_with_summit_at, broken_rule, broken_strand, edit_round, fair_permit, now,
-  open_with_reading_at, ready_round, ready_to_open, supervisor, today, tx_of,
+  open_until, open_with_reading_at, ready_round, ready_to_open, supervisor, today, tx_of,
 }
 import ./model/events {
   AboutPerson, CheckDone, DayStartSet, FaultCleared, FaultReported, LayoutSet, Opened, PersonAdded,
@@ -262,6 +262,31 @@ test "a station that a gap closed is listed by the reading, and by nothing else"
       state.rounds.remove("lake")
     },
   ) == if is_listed { untrue } else { "" }
+}
+
+test "an opening's entry says when its minutes are up, or its day if that's sooner" {
+  (end, fair) = each((now + 30m, now + 30m), (now + 24h, today.end()))
+  until = each(now + 30m, today.end(), now + 24h)
+  expect broken_rule(at_first(), "oli", Event.opened(Opened { ..opening, until }), state => {
+    Deed.open.do(edit state)
+    edit_round(edit state, round => round.minutes_end = end)
+  }) == if until == fair { "" } else { untrue }
+}
+
+test "a station is listed just until its permit runs out, even if a gap had closed it" {
+  (end, is_listed) = (each(now, now + 1ms), each(true, false))
+  var before = open_until(end)
+  if each(false, true) { before.wind.add(Reading { at: now - 11m, speed_mps: 3 }) }
+  rule = broken_by_gust(
+    before,
+    if is_listed { ["lake"] } else { [] },
+    state => state.rounds.remove("lake"),
+  )
+  expect rule == match (end == now, is_listed) {
+    (true, true) => untrue
+    (false, false) => "every change is recorded"
+    else => ""
+  }
 }
 
 type Loss = check | signature | round | false_gap

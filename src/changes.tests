@@ -76,6 +76,13 @@ pub fn open_with_reading_at(at: Moment) -> State {
   state
 }
 
+// The lake is open, and its minutes are up at this time.
+pub fn open_until(end: Moment) -> State {
+  var state = open_with_reading_at(now)
+  edit_round(edit state, round => round.minutes_end = end)
+  state
+}
+
 pub fn add_reading(edit state: State, anemometer: Name, at: Moment, speed_mps: Speed = 4) {
   state.set_winds(state.winds().with_reading(anemometer, Reading { at, speed_mps }))
 }

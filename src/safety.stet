@@ -166,6 +166,18 @@ pub fn permits_are_earned(before: State, after: State, tx: Tx, now: Moment) -> B
   })
 }
 
+// A round gets its minutes only as it opens, and keeps them, even once a gap has closed it. So no
+// permit is lengthened or cut short, and none inherits the minutes of the one before.
+pub fn minutes_are_fixed(before: State, after: State, now: Moment) -> Bool {
+  after.rounds.all_changes(before.rounds, (station, old_round, new_round) => {
+    round = new_round else return true
+    if round.closed_by_gap { return round.minutes_end == old_round?.minutes_end }
+    was = done_before(before.winds(), station, old_round, round, now)
+    round.minutes_end == was.minutes_end
+      or (was.permit is none and round.permit is not none and not has_run_out(round, now))
+  })
+}
+
 // This leaves faults to `faults_block`, by which a station that's blocked has no round at all.
 fn is_ready(state: State, name: Name, round: Round, now: Moment) -> Bool {
   station = state.layout.stations.get(name) else return false
@@ -321,6 +333,28 @@ pub spec fn wind_spares_others(before: State, after: State, now: Moment) -> Bool
             and is_sheltered(after.winds(), after.layout, station) {
               identical(after.rounds.row(station), before.rounds.row(station))
             }
+    }
+  }
+}
+
+// No round whose time is up is still stored, so no step of the clock can bring one back.
+pub spec fn has_no_past_rounds(state: State, now: Moment) -> Bool {
+  every station: Name {
+    if state.rounds.row(station) is some(round) { now < end_of(round) }
+  }
+}
+
+// Once a round's time is up, the one that takes its place has no permit, no signatures and no check
+// from before.
+pub spec fn past_rounds_start_afresh(before: State, after: State, now: Moment) -> Bool {
+  every station: Name {
+    if before.rounds.row(station) is some(was)
+        and end_of(was) <= now
+        and after.rounds.row(station) is some(round)
+        and now < end_of(round) {
+      round.permit is none
+        and round.signatures.is_empty()
+        and every _, mark in round.checks { mark.at == now }
     }
   }
 }

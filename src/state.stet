@@ -143,6 +143,9 @@ pub fn State.current_round(self, station: Name, now: Moment) -> Round {
 
 // Returns those whose signatures on this round count now.
 pub fn State.qualified_signers(self, round: Round, now: Moment) -> List<Text> {
+  claim every name in result { round.signatures.has(name) and @is_qualified(name, now) }
+  claim if result.size >= 2 { result[0] != result[1] }
+
   round.signatures.keys().filter(name => @is_qualified(name, now))
 }
 
@@ -459,6 +462,12 @@ pub State is saved_state.Stored {
     )
     proved require kept_permits
 
+    kept_minutes = tx.keeps_rule(
+      "a permit's minutes are fixed as it's given",
+      safety.minutes_are_fixed(before, after, now),
+    )
+    proved require kept_minutes
+
     kept_closing = tx.keeps_rule(
       "a station that closes starts again",
       safety.closing_ends_round(before, after, now),
@@ -507,6 +516,10 @@ pub State is saved_state.Stored {
       proved require if safety.faults_block(before) { safety.faults_block(after) }
       proved require if safety.faults_are_on_line(before) { safety.faults_are_on_line(after) }
       proved require safety.rounds_suit_layout(before, after)
+      proved require safety.past_rounds_start_afresh(before, after, now)
+      proved require if entry?.event is some(:wind_logged(_)) {
+        safety.has_no_past_rounds(after, now)
+      }
 
       proof safety.winds_answer_for_layout(before.winds(), before.layout, now)
       proof safety.winds_answer_for_layout(after.winds(), after.layout, now)

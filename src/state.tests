@@ -3,7 +3,7 @@
 // audit.tests does the same for the rules about the record, and tries a fair change of each kind.
 import ./changes {
   add_reading, open_with_summit_at, broken_rule, broken_strand, edit_round, fair_permit, now,
-  open_with_reading_at, ready_round, ready_to_open, staffed, supervisor, today,
+  open_until, open_with_reading_at, ready_round, ready_to_open, staffed, supervisor, today,
 }
 import ./model/days { Day }
 import ./model/rounds { Mark, Permit }
@@ -235,6 +235,51 @@ test "a station that a gap closed starts again from nothing" {
   left = each(Round { ..ready_round, checks }, Round { ..ready_round, signatures: Map() })
   expect broken_by(before, "kim", state => state.rounds.put("lake", left))
     == "people check and sign in their own names, for today"
+}
+
+test "a round gets its minutes only as it opens, and they aren't up already" {
+  (permit, end, is_fair) = each<(Permit?, Moment, Bool)>(
+    (fair_permit, now + 1m, true),
+    (fair_permit, now, false),
+    (none, now + 1m, false),
+  )
+  expect broken_by(ready_to_open(), "oli", state => state.rounds.put("lake", Round {
+    ..ready_round,
+    permit,
+    minutes_end: end,
+  })) == if is_fair { "" } else { "a permit's minutes are fixed as it's given" }
+}
+
+test "a permit's minutes are never changed, or lost in a gap" {
+  rule = "a permit's minutes are fixed as it's given"
+  var before = open_until(now + 5m)
+  end = each(some(now + 4m), some(now + 6m), none)
+  expect broken_by(before, "oli", state => edit_round(edit state, round => round.minutes_end = end))
+    == rule
+
+  before.wind.add(Reading { at: now - 11m, speed_mps: 3 })
+  marker = Round { day: today, closed_by_gap: true, minutes_end: now + 5m }
+  expect broken_by(before, "oli", state => state.rounds.put("lake", marker)) == ""
+  expect broken_by(before, "oli", state => state.rounds.put("lake", Round {
+    ..marker,
+    minutes_end: end,
+  })) == rule
+}
+
+test "a station whose permit has run out starts again from nothing" {
+  before = open_until(now)
+  checks = Map<Text, Mark>.of_pairs([("brakes", Mark { at: now, by: "kim" })])
+  fresh = Round { day: today, checks }
+  expect broken_by(before, "kim", state => state.rounds.put("lake", fresh)) == ""
+
+  marks = "people check and sign in their own names, for today"
+  (left, rule) = each(
+    (Round { ..ready_round, checks }, marks),
+    (Round { ..ready_round, signatures: Map() }, marks),
+    (Round { ..fresh, permit: fair_permit }, "a station opens only when it's ready"),
+    (Round { ..fresh, minutes_end: now }, "a permit's minutes are fixed as it's given"),
+  )
+  expect broken_by(before, "kim", state => state.rounds.put("lake", left)) == rule
 }
 
 test "a changed token voids its signatures" {

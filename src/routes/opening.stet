@@ -142,6 +142,19 @@ fn open_station(
     succeeds == shown.obstacles.is_empty()
   }
 
+  // A new permit runs for just the minutes that were asked for, or to the end of its day if that's
+  // sooner. One that's already running is left as it is.
+  claim if succeeds and result.permit is some(permit) {
+    was = (old state).current_round(station, now)
+    if was.permit is not none {
+      identical(state.rounds.row(station), old state.rounds.row(station))
+    } else if minutes is some(count) {
+      permit.at == now and permit.until == min(now + 1m * count, was.day.end())
+    } else {
+      permit.at == now and permit.until == was.day.end()
+    }
+  }
+
   var round = state.current_round(station, now)
   if round.permit is none {
     if state.obstacles(station, now).first() is some(obstacle) { fail refusal(obstacle) }

@@ -18,7 +18,7 @@ pub fn add_routes(edit router: http.Router<Text>) {
 
 data Signature { at: Moment, by: Text, qualified: Bool }
 
-data PermitView { at: Moment, by: Text, signers: (Text, Text), until: Moment }
+pub data PermitView { at: Moment, by: Text, signers: (Text, Text), until: Moment }
 
 pub data Status {
   station: Text,
@@ -68,6 +68,9 @@ pub fn status_of(state: State, name: Name, now: Moment) -> Status {
       })
       and (if history.permits_match_record(state) { history.record_shows_open(state, name, now) })
   }
+
+  // Nor at or after the `until` that it's shown.
+  claim if succeeds and result.open { result.permit is some(shown) and now < shown.until }
 
   // Nor is it ever told "open" in wind that nobody is measuring.
   claim if succeeds and result.open { not safety.is_gap(state.winds(), name, now) }
