@@ -1,5 +1,6 @@
 // Permits that run for a set number of minutes. Each scene starts at 09:05, with the valley and the
 // peak checked and signed.
+import tasks
 import time
 import server/scenarios { Reply, checkpoint, kill, move_clock, start }
 import ./scenes {
@@ -101,6 +102,19 @@ test "opening a station that's open leaves its permit as it is, whatever the min
     }
 
     expect admin().get("/record").body == record
+  })
+}
+
+test "those who open a station at once, for different minutes, are all shown the one permit" {
+  with_both_ready(crew => {
+    replies =
+      simulate(only: [], () => tasks.map_index(3, i => opens_for(crew.oli, "peak", 10 * (i + 1))))
+    peak = crew.oli.get("/stations/peak")
+    expect replies.all(reply => reply.json_at("permit") == peak.json_at("permit"))
+    expect [10m, 20m, 30m].has(time_in(peak, "permit.until") - time_in(peak, "permit.at"))
+    record = admin().get("/record?kind=opened")
+    expect record.int_at("entries.size") == 1
+    expect record.text_at("entries.0.event.until") == peak.text_at("permit.until")
   })
 }
 

@@ -7,7 +7,7 @@ import server/saved_state_disk
 import server/scenarios { kill, move_clock, run_command, start }
 import ./main
 import ./model/days { day_of }
-import ./model/events { DayStartSet, Entry, WindLogged }
+import ./model/events { DayStartSet, Entry, Opened, WindLogged }
 import ./model/layout { Layout }
 import ./model/names { Name }
 import ./model/person { Person }
@@ -60,8 +60,9 @@ fn save_first_release_data(history: Str) -> u8 {
         })
       }
 
+      day = day_of(at, state.day_start)
       state.rounds.put("peak", Round {
-        day: day_of(at, state.day_start),
+        day,
         checks: Map.of_pairs([("brakes", Mark { at, by: "sue" })]),
         signatures: Map.of_pairs([("sue", at), ("sam", at)]),
         permit: Permit { at, by: "sue", signers: ("sue", "sam") },
@@ -72,6 +73,10 @@ fn save_first_release_data(history: Str) -> u8 {
         state.record.put(3, Entry { at, by: "administrator", event: :day_start_set(change) })
         state.entry_count = 3
       }
+
+      opened = Opened { station: "peak", signers: ("sue", "sam"), until: day.end() }
+      state.entry_count += 1
+      state.record.put(state.entry_count, Entry { at, by: "sue", event: :opened(opened) })
     })
 
     first_database.close()
@@ -143,6 +148,8 @@ test "a permit in older data runs to the end of its day, beside a new one that h
   with_older_data("set", () => {
     sue = with_token("sue", sues_token)
     expect sue.get("/stations/peak").text_at("permit.until") == "2027-03-02T00:00:00.000Z"
+    expect sue.get("/record?station=peak").json_at("entries.0.event")
+      == `{"kind":"opened","station":"peak","signers":["sue","sam"],"until":"2027-03-02T00:00:00.000Z"}`
     Crew { oli: sue, sue, sam: hire_signer("sam") }.check_and_sign("valley")
     expect opens_for(sue, "valley", 2).status() == 200
     move_clock(2m)
