@@ -88,8 +88,9 @@ gust or a gap at a station, they mean the anemometers that it relies on.
 - The machine's clock is trusted. While it's up to a minute behind the record's latest entry, reads
   and writes act as if time stood still at that entry, even after a restart. That's no gap, and
   closes nothing. Setting it further back, to before the latest reading, is a gap.
-- A step of the clock is measured from the record's latest entry. So despite rule 9, even a small
-  step back can undo a gap that has only just begun, if nothing has been recorded in it.
+- A step of the clock is measured from the record's latest entry. So despite rules 9 and 13, even a
+  small step back can undo a gap that has only just begun, or bring back a permit that has only just
+  run out, if nothing has been recorded since.
 - A reading that arrives just in time is no gap, though a status can show one while it's being saved.
 - Data that's restored from a backup, or whose journal is cut short, lacks the latest faults and
   shutdowns, and may show as open a station that they closed.

@@ -3,9 +3,9 @@
 An HTTP service that gives cable car stations permission to carry passengers, and keeps the record.
 A station opens when no section that it depends on has a fault, its checklist is done, the wind has
 been calm for long enough, and two qualified supervisors have signed. It stays open until a fault, a
-gust, a gap in the wind readings, a shutdown or the end of the day. Nothing opens until the
-administrator has said when the day starts. Each station goes by the wind at the anemometers that it
-relies on. NOTES.md has the finer rules.
+gust, a gap in the wind readings, a shutdown, the end of the minutes that it was opened for or the
+end of the day. Nothing opens until the administrator has said when the day starts. Each station
+goes by the wind at the anemometers that it relies on. NOTES.md has the finer rules.
 
 ## Running it
 
@@ -40,9 +40,20 @@ behind TLS if it's reached from another machine. This takes a station through it
     call $OLI GET /stations/peak          # "open":false, since the peak depends on the valley
     call $OLI GET '/record?station=peak'
 
+## Opening for a set time
+The crew can say how long a station will run, from 1 to 1,440 minutes:
+
+    call $OLI POST /stations/peak/open '{"minutes":480}'
+
+- The permit's `until` says when it ends. That's never later than the end of the station's day.
+- With no body, `{}` or a null `minutes`, it runs to the end of the day. Any other body gets 400.
+- From `until` on, the station is closed, and needs all of its checks and signatures again. That
+  makes no entry.
+- Opening a station that's already open leaves its permit as it is.
+
 ## Anemometers
-That line has a single series of readings. To judge each station by the wind on its own sections,
-add anemometers to the layout, and name one in each reading:
+The line above has a single series of readings. To judge each station by the wind on its own
+sections, add anemometers to the layout, and name one in each reading:
 
     "anemometers":{"base":{"sections":["lower"]},"summit":{"sections":["upper"],"limit_mps":12}}
 
@@ -69,6 +80,8 @@ Nothing is saved at the moment that something runs out, so a wrong clock can bri
   minutes after the latest reading. The clock may be set back to there, or reach it again after a
   long step back. The next reading in the gap, from any anemometer, ends that permit for good, so
   log one after changing the clock.
+- A permit whose minutes were up, with its checks and signatures, if no reading has been logged
+  since its `until`.
 - An earlier day's checks and signatures, and its permits as above, if no reading has been logged
   since that day ended.
 - A qualification that had run out.
@@ -89,7 +102,7 @@ Every route but `GET /healthz` needs a bearer token. The *crew* is the operators
 | `POST /sections/:section/faults/:fault/clear` | qualified supervisor | `note` |
 | `POST /stations/:station/checks/:item` | crew | |
 | `POST /stations/:station/signatures` | qualified supervisor | |
-| `POST /stations/:station/open` | crew | Shows the station's status |
+| `POST /stations/:station/open` | crew | `minutes`, or no body. Shows the station's status |
 | `POST /stations/:station/shutdown` | crew | `reason` |
 | `GET /stations`, `/stations/:station` | everyone | `open`, its `permit` or `obstacles`, its checks and its signatures. `anemometers` has the condition of each that it relies on, and `wind` the worst |
 | `GET /wind` | everyone | `condition`, from worst to best: `no_policy`, `gust`, `stale`, `settling` or `calm`. `anemometers` has each one's `condition`, `calm_since`, `latest` and `limit_mps`. If there are any, the line has the worst condition, and its own `calm_since` and `latest` are null |
@@ -127,6 +140,7 @@ counts here as one, on which every station relies.
 - Each check, signature, permit and fault bears the name of its caller and the time of the change.
   None is backdated, and no check, signature or permit comes back unless it's given again, or is
   carried into another day. A station's day starts at the time that was set when it began afresh.
+- A permit's minutes are set only as it's given. They never change, or pass to the next opening.
 
 **Closing.** For every route:
 - A shutdown leaves the station no permit, signatures or checks. So does anything else that takes
@@ -134,8 +148,10 @@ counts here as one, on which every station relies.
   or the anemometers that it relies on.
 - A reading from any anemometer leaves no permit to a station that relies on one with a gap. A
   station that starts again after a gap closed it keeps none of its earlier checks or signatures.
+- A station that starts again after its permit's `until` has no signatures, and no earlier checks. A
+  reading at or after `until` removes the permit, so no step of the clock brings it back.
 - A reading, a policy or any other layout takes nothing that counts from a station, unless there's a
-  gust at an anemometer that it relies on. None of them takes a closed station's checks.
+  gust at an anemometer that it relies on. None of them takes a closed station's checks that count.
 - Changing a person's token takes their signature off every station.
 
 **Who may act.** For every route:
@@ -147,25 +163,32 @@ counts here as one, on which every station relies.
 **The record.** For every route:
 - Each change to the above adds one entry, under the next number, in the caller's name. No entry is
   edited or removed.
-- What an entry says is what was saved, such as an opening's station and signers, a reading's
-  anemometer and speed, and the stations that were stopped. A shutdown's reason and a repair's note
-  are only in their entries.
+- What an entry says is what was saved, such as an opening's station, signers and `until`, a
+  reading's anemometer and speed, and the stations that were stopped. None is listed as stopped for
+  a permit whose `until` has come. A shutdown's reason and a repair's note are only in their
+  entries.
 - Nothing changes that the entry doesn't say, with two exceptions. A changed token voids signatures
-  without naming their stations, and what another day or a gap has left behind may be dropped.
+  without naming their stations, and what another day, a gap or a permit that ran out has left
+  behind may be dropped.
 
 **What the crew sees.** Of the status that `GET /stations`, `GET /stations/:station` and `open` make:
 - It says `open`, and shows the permit, exactly when the station has a permit for the day under way
-  and no gap at an anemometer that it relies on has ended it. It never says `open` unless each of
-  those has a reading from the last ten minutes.
+  that hasn't run out, and no gap at an anemometer that it relies on has ended it. It never says
+  `open` at or after the permit's `until`, or unless each of those anemometers has a reading from
+  the last ten minutes.
 - It never says so unless the record has that station's opening, less than 24 hours old and not yet
   run out, with no shutdown of it, gust at one of its anemometers or fault behind it recorded since.
 - Once the caller is let in, `open` doesn't refuse a station that has no fault behind it, and has
   its checks, its two signatures and a wind that the service counts as calm, if the day's start is
   set. It refuses just if a status of the same data at the same time shows an obstacle.
+- A new permit runs from that moment for just the minutes that `open` was given, or to the end of
+  its day if that's sooner or there were none. One that's already running is left as it is. Reading
+  the minutes from the request is only tested.
 
 Most of the rules for every route are also checked as each change is saved. Those about faults,
-gusts, new layouts, who relies on which anemometer and the record as a whole are only proved, for
-data that this service has saved from empty. Nothing tests data that was edited in some other way.
+gusts, new layouts, who relies on which anemometer, what a reading removes after `until` and the
+record as a whole are only proved, for data that this service has saved from empty. Nothing tests
+data that was edited in some other way.
 
 ## What's only tested
 - That a route records what its request sent, and sends its status or entry as the right JSON.
@@ -175,7 +198,8 @@ data that this service has saved from empty. Nothing tests data that was edited 
 - That a gap leaves a closed station alone, that checks done during it count, and that the next
   reading lists every station that it should.
 - That a silent anemometer's count stays ended after a step of the clock, once another has reported.
-- That an earlier release's data keeps its single series.
+- That an earlier release's data keeps its single series, and its permits their `until`.
+- That `open` refuses any other body than those above.
 - That the start of the day is found in an earlier release's data, and that checks are refused until
   it's set.
 - That lowering a limit restarts just that anemometer's count, that raising one excuses no earlier
@@ -184,7 +208,8 @@ data that this service has saved from empty. Nothing tests data that was edited 
   including finding entries by station or kind.
 - That calm readings do come to count as calm, and that other fair requests are accepted. Generated
   days are compared with a plain model, refusal by refusal and status by status, as the layout, the
-  anemometers, the wind policy, the start of the day, tokens, qualifications and the clock change.
+  anemometers, the wind policy, the start of the day, tokens, qualifications and the clock change,
+  and as permits run out.
 - That a layout which names an unknown station or section is refused, and which error a layout or
   a reading gets.
 - Sign-in, that a new token differs from the old, and that no later reply shows a token or its hash.
