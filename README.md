@@ -74,7 +74,10 @@ sections, add anemometers to the layout, and name one in each reading:
 they could sign as two supervisors, and the record wouldn't show it.
 
 **The machine's clock.** While it's up to a minute behind the record's latest entry, time stands
-still. Any further back, to before the latest reading, is a gap, which closes every open station.
+still. Any further back, to before an anemometer's latest reading, is a gap, which closes each open
+station that relies on it. Checks and signatures given while the clock is ahead count on the day
+that it showed, even once it's put right, so shut those stations down after correcting it.
+
 Nothing is saved at the moment that something runs out, so a wrong clock can bring back:
 - A permit that a gap ended, with its checks and signatures, if the time is again within the ten
   minutes after the latest reading. The clock may be set back to there, or reach it again after a
@@ -119,10 +122,16 @@ Every route but `GET /healthz` needs a bearer token. The *crew* is the operators
 - A page has up to `?limit=` rows (50, or at most 200). Pass its `next` as `?from=` for the rest.
 
 ## What's proved
-All of this takes it as given that sign-in, the store and the machine's clock work. A gust, a fault
-or a shutdown here means one that was saved. That the service accepts them is only tested. The time
-is the clock's, held still as described above. The single series of a line with no anemometers
-counts here as one, on which every station relies.
+These limits apply to all of the rules below:
+- They assume that sign-in, the store and the machine's clock work.
+- They're proved for data that this release has saved from empty. An earlier release's data is only
+  tested, and data that was edited in some other way is neither proved nor tested.
+- A gust, a fault or a shutdown means one that was saved. That the service accepts them is only
+  tested.
+- They go by the time that a change is given. That this is the clock's time, held still as described
+  above, is only tested.
+
+On a line with no anemometers, read the single series as one on which every station relies.
 
 **Opening.** For every route:
 - A station that depends on a faulty section, directly or through any number of others, has no
@@ -138,21 +147,23 @@ counts here as one, on which every station relies.
   minutes, and the latest at most ten minutes old. Readings from before it was last out of the
   layout don't count. Every station relies on at least one.
 - Each check, signature, permit and fault bears the name of its caller and the time of the change.
-  None is backdated, and no check, signature or permit comes back unless it's given again, or is
-  carried into another day. A station's day starts at the time that was set when it began afresh.
+- A check, signature or permit is never carried into another day. Once it's removed, it has to be
+  given again.
+- A station's day starts at the time that was set when the station last started afresh.
 - A permit's minutes are set only as it's given. They never change, or pass to the next opening.
 
 **Closing.** For every route:
 - A shutdown leaves the station no permit, signatures or checks. So does anything else that takes
   its permit away, such as a gust, and so does a new layout that changes its checklist, its sections
   or the anemometers that it relies on.
-- A reading from any anemometer leaves no permit to a station that relies on one with a gap. A
-  station that starts again after a gap closed it keeps none of its earlier checks or signatures.
+- After a gap, the next reading from any anemometer removes the permit of each station that relies
+  on the silent one. A station that a gap closed starts again with no checks or signatures.
 - A station that starts again after its permit's `until` has no signatures, and no earlier checks. A
   reading at or after `until` removes the permit, so no step of the clock brings it back.
-- A reading, a policy or any other layout takes nothing that counts from a station, unless there's a
-  gust at an anemometer that it relies on. None of them takes a closed station's checks that count.
-- Changing a person's token takes their signature off every station.
+- Apart from those cases, a reading, a policy or a layout takes a station's permit or signatures
+  only if there's a gust at an anemometer that it relies on. Even then, a closed station keeps its
+  checks.
+- Changing a person's token takes their signature off every station. One that's open stays open.
 
 **Who may act.** For every route:
 - Only the administrator changes people, the layout, the wind policy or the start of the day. Nobody
@@ -165,8 +176,7 @@ counts here as one, on which every station relies.
   edited or removed.
 - What an entry says is what was saved, such as an opening's station, signers and `until`, a
   reading's anemometer and speed, and the stations that were stopped. None is listed as stopped for
-  a permit whose `until` has come. A shutdown's reason and a repair's note are only in their
-  entries.
+  a permit whose `until` has come.
 - Nothing changes that the entry doesn't say, with two exceptions. A changed token voids signatures
   without naming their stations, and what another day, a gap or a permit that ran out has left
   behind may be dropped.
@@ -178,20 +188,21 @@ counts here as one, on which every station relies.
   the last ten minutes.
 - It never says so unless the record has that station's opening, less than 24 hours old and not yet
   run out, with no shutdown of it, gust at one of its anemometers or fault behind it recorded since.
-- Once the caller is let in, `open` doesn't refuse a station that has no fault behind it, and has
-  its checks, its two signatures and a wind that the service counts as calm, if the day's start is
-  set. It refuses just if a status of the same data at the same time shows an obstacle.
+- `open` finds a station not ready exactly when its status at that moment shows an obstacle. Once
+  the day's start is set, a station is ready if it has no fault behind it, all of its checks, two
+  qualified signatures and a wind that the service counts as calm. A request can still fail for its
+  caller, its body or a full disk.
 - A new permit runs from that moment for just the minutes that `open` was given, or to the end of
   its day if that's sooner or there were none. One that's already running is left as it is. Reading
   the minutes from the request is only tested.
 
-Most of the rules for every route are also checked as each change is saved. Those about faults,
-gusts, new layouts, who relies on which anemometer, what a reading removes after `until` and the
-record as a whole are only proved, for data that this service has saved from empty. Nothing tests
-data that was edited in some other way.
+Most of the rules for every route are also checked as each change is saved. These rest on their
+proofs alone: what a fault, a gust or a new layout closes, who relies on which anemometer, what a
+reading removes after `until`, and the rules about the record as a whole.
 
 ## What's only tested
-- That a route records what its request sent, and sends its status or entry as the right JSON.
+- That a route records what its request sent, such as a shutdown's reason or a repair's note, and
+  sends its status or entry as the right JSON.
 - That a gust, a fault or a shutdown is accepted, even on a full disk or after a day of keyed
   readings, and that a speed with many decimals falls on the right side of the limit.
 - That a status and a write agree on the time after the clock is set back, even across a restart.
@@ -210,7 +221,7 @@ data that was edited in some other way.
   days are compared with a plain model, refusal by refusal and status by status, as the layout, the
   anemometers, the wind policy, the start of the day, tokens, qualifications and the clock change,
   and as permits run out.
-- That a layout which names an unknown station or section is refused, and which error a layout or
-  a reading gets.
+- That a layout is refused if it names an unknown station or section, or leaves a section unwatched,
+  and which error a layout or a reading gets.
 - Sign-in, that a new token differs from the old, and that no later reply shows a token or its hash.
 - Races, crashes, a full disk, and the largest layout.
