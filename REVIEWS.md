@@ -1,5 +1,63 @@
 # Reviews
 
+## 2027-01-07, at dc4899b
+A second look at the same code, where the review below didn't go. **It found one small bug,** which
+closes a station without cause. Nothing was found that opens one against the rules in NOTES.md.
+
+### Bug: a reading that arrives in time is a gap if it waits behind another write
+- **Input.** On a line with no anemometers, peak is open, and the latest reading is from 09:05:00.
+  Each of the server's writes to its files is held up for five seconds, by
+  `strace -f -p PID -e inject=pwrite64:delay_enter=5000000`. Valley is checked at 09:14:57, and
+  `{"speed_mps":4}` is sent at 09:14:58.
+- **The right answer** is an entry at 09:14:58 with `"stopped":[]`, and peak still open. NOTES.md
+  says that a reading "is timed when it arrives", and that one that "arrives just in time is no gap".
+- **The program** timed it at 09:15:02 or 09:15:07, with `"stopped":["peak"]`, in three runs of
+  three. Peak lost its permit, checks and signatures, and the count of calm began again. It stays
+  open without the check, or if only `fdatasync` is slow.
+- **On a healthy disk** the margin is tiny. With 100 stations open, a reading was sent 50 ms before
+  its ten minutes were up, while their unchanged layout was being put again. It was timed 27 to 83
+  ms late, and in one run of three it closed all 100.
+- It takes a reading that comes within that wait of the ten minutes, so the owner may prefer to
+  change the two sentences.
+
+### What else was tried
+All of it was against the built server, under a clock that could be set. None of it showed a bug.
+- 1.76 million keyed readings from 50 anemometers, over five days of its clock, in 256 MB. All were
+  accepted, within 120 ms. After a kill it started in 0.1 s, and found old entries at once.
+- A record with 60 of the largest layouts, pages of the longest remarks, and a gust, a fault and a
+  shutdown while 100 callers polled the largest line.
+- Senders that hang up or pipeline, and chunked, cut-off or compressed bodies. Repeated JSON names,
+  exponents, years past 9999, people called `anonymous` or `root`, and a new ADMIN_TOKEN.
+- Data from all three earlier saved forms, directly and through each in turn, with a station open,
+  signed, in a gap, in a gust or behind a fault. Entries and idempotency keys were kept.
+- A second server on the same data, also through a link, the folder replaced or deleted while in
+  use, and files that were missing, cut short or damaged. It refused to start or to save, except
+  that bytes changed inside one of the record's files go unnoticed at the start.
+
+### For the owner to decide
+These could hurt someone, but are as NOTES.md or README.md says, or aren't settled there. Each was
+seen on the ticket's line. The numbers go on from the eight below, which are still open.
+
+9. **Correcting the start of the day doesn't reach a station that has begun its checks.** Days start
+   at 12:00 by mistake, and peak is checked at 13:05. The start is put right to 03:00, and peak is
+   signed twice. At 09:05 the next morning it opens on those marks, though `GET /day` says 03:00.
+10. **A refused gust leaves no trace in the record.** 30 m/s for `Summit`, with no anemometer, or
+    with an extra `at`, gets a 4xx. So does a sensor's 9999. If calm readings go on, peak stays open.
+11. **A reused idempotency key gets 201 for a stop that didn't happen.** Peak is shut down under the
+    key `stop-peak`, and reopened. The same request then gets the old 201, and peak stays open.
+    README.md says to send a stop "until it gets 201". A gust under that key gets 409.
+12. **Minutes in the query are ignored.** `POST /stations/peak/open?minutes=30` gets 200, and a
+    permit until 03:00 tomorrow. A misspelled name in the body would have got 400.
+13. **Restoring a backup brings back a revoked token.** Sue's token is revoked after the copy is
+    made. On the copy it works, and she's qualified. NOTES.md warns only of faults and shutdowns.
+14. **Any of the crew can report for any anemometer.** Summit's sender stops for an hour, and a
+    supervisor's token sends 4 m/s in its name. Peak stays open.
+15. **An anemometer takes its calm with it to another section.** Base and summit swap sections, and
+    valley is checked, signed and opened at once, on summit's readings from upper.
+16. **A closed station's checks outlast a storm.** Peak is checked at 09:00, and then the wind is
+    45 m/s. Six hours later, after five minutes of calm, it lacks only its signatures.
+17. **Shutting down valley leaves peak open,** though peak depends on it, even for "drive failed".
+
 ## 2027-01-07, at a23557f
 **No bug was found.** Two sentences of README.md about the clock were wrong or incomplete (2 and 3
 below), and the next commit corrects them.
