@@ -5,20 +5,12 @@ import time
 import server/scenarios { Reply, checkpoint, kill, move_clock, start }
 import ./scenes {
   Crew, admin, base, do_checks, is_open, log_at, opens, opens_for, report, set_anemometers,
-  set_up_watched_line, set_wind_limit, signs, stopped_by, with_server,
+  set_wind_limit, signs, stopped_by, with_both_ready,
 }
 
 with scenarios
 
 const tomorrow = "2027-03-02T03:00:00.000Z"
-
-fn with_both_ready(scene: fn(Crew)) {
-  with_server(() => {
-    crew = set_up_watched_line()
-    for station in ["valley", "peak"] { crew.check_and_sign(station) }
-    scene(crew)
-  })
-}
 
 // Requests take a moment, so this leaves out the seconds.
 fn runs_until(status: Reply, minute: Str) -> Bool {

@@ -211,4 +211,13 @@ pub fn set_up_watched_line() -> Crew {
   crew
 }
 
+// Starts the scene on that line at 09:05, with the valley and the peak checked and signed.
+pub fn with_both_ready(scene: fn(Crew)) {
+  with_server(() => {
+    crew = set_up_watched_line()
+    for station in ["valley", "peak"] { crew.check_and_sign(station) }
+    scene(crew)
+  })
+}
+
 pub fn stopped_by(reply: Reply) -> Text { reply.json_at("event.stopped") }
