@@ -103,8 +103,8 @@ Every route but `GET /healthz` needs a bearer token. The *crew* is the operators
 | `POST /wind/readings` | crew | `speed_mps`, and `anemometer` if the line has any |
 | `POST /sections/:section/faults` | crew | `description`. Shows the `fault` number |
 | `POST /sections/:section/faults/:fault/clear` | qualified supervisor | `note` |
-| `POST /stations/:station/checks/:item` | crew | |
-| `POST /stations/:station/signatures` | qualified supervisor | |
+| `POST /stations/:station/checks/:item` | crew | No body, or `{}` |
+| `POST /stations/:station/signatures` | qualified supervisor | No body, or `{}` |
 | `POST /stations/:station/open` | crew | `minutes`, or no body. Shows the station's status |
 | `POST /stations/:station/shutdown` | crew | `reason` |
 | `GET /stations`, `/stations/:station` | everyone | `open`, its `permit` or `obstacles`, its checks and its signatures. `anemometers` has the condition of each that it relies on, and `wind` the worst |
@@ -116,6 +116,8 @@ Every route but `GET /healthz` needs a bearer token. The *crew* is the operators
 - A write answers 201 with its entry in the record, and can be retried under an `idempotency-key`
   header for a day. A token or a very large layout isn't sent again, so that retry gets 409
   `already_done`. `open` answers 200, and is decided afresh each time.
+- A check or a signature with any other body gets 400. So does a check, a signature, an opening or
+  the clearing of a fault with any query parameter. If a check fails, don't send it.
 - A request that's refused changes nothing. Send a gust, a fault or a shutdown until it gets 201.
 - A refusal looks like `{"error":"wind_not_calm","message":"…"}`. A station that isn't ready gets 409
   with `day_not_set`, `fault`, `checks_unfinished`, `wind_not_calm` or `signatures_missing`.
@@ -210,7 +212,8 @@ reading removes after `until`, and the rules about the record as a whole.
   reading lists every station that it should.
 - That a silent anemometer's count stays ended after a step of the clock, once another has reported.
 - That an earlier release's data keeps its single series, and its permits their `until`.
-- That `open` refuses any other body than those above.
+- That a check, a signature, an opening and the clearing of a fault refuse any query parameter, and
+  any other body than those above.
 - That the start of the day is found in an earlier release's data, and that checks are refused until
   it's set.
 - That lowering a limit restarts just that anemometer's count, that raising one excuses no earlier

@@ -24,6 +24,17 @@ test "a check that failed isn't done, and a refusal to sign isn't a signature" {
   })
 }
 
+test "a check or a signature refuses the same odd bodies as an opening" {
+  with_both_ready(crew => {
+    route = each("checks/brakes", "signatures", "open")
+    for body in ["null", "[]", "false", " ", "passed=false", `{"passed":null}`, `{}{}`] {
+      for body_type in [BodyType.json, BodyType.form, BodyType.text] {
+        expect crew.sue.post("/stations/peak/{route}", body, body_type).status() == 400
+      }
+    }
+  })
+}
+
 test "minutes in the query open nothing" {
   with_both_ready(crew => {
     (peak, newest) = (crew.oli.get("/stations/peak").body, newest_entry())

@@ -7,6 +7,7 @@ import /src/access
 import /src/model/events { FaultCleared, FaultReported, Remark }
 import /src/model/names { Name }
 import /src/state { database, Fault, write }
+import ./inputs { check_no_query }
 import ./paging { PageSize }
 import ./record { confirm }
 
@@ -69,6 +70,7 @@ fn clear_fault(
   fault: Int,
   repair: Repair,
 ) -> Response {
+  check_no_query(request)
   write(request, caller, (state, tx) => {
     access.check_qualified(state, tx)
     if not state.faults.has((section, fault)) { fail error.not_found("there's no such open fault") }

@@ -6,6 +6,7 @@ import server/http { Request, Response, SignedIn, Staff }
 import server/rules
 import server/saved_state { Tx }
 import server/verbs { Verbs }
+import ./inputs { NoFields, check_no_fields, check_no_query }
 import ./record { confirm }
 import ./status { Status, status_of }
 import /src/access
@@ -56,7 +57,16 @@ table refusal(obstacle: Obstacle) -> error.Error {
   :signatures_missing => error.conflict("two qualified people must sign", code: "signatures_missing")
 }
 
-fn complete_check(caller: SignedIn<Text>, request: Request, station: Name, item: Name) -> Response {
+fn complete_check(
+  caller: SignedIn<Text>,
+  request: Request,
+  station: Name,
+  item: Name,
+  body: http.Body,
+  fields: http.Later<NoFields>,
+) -> Response {
+  check_no_query(request)
+  check_no_fields(body, fields)
   write(request, caller, (state, tx) => {
     access.check_crew(state, tx)
     if not error.found(state.layout.stations.get(station)).checklist.has(item) {
@@ -81,7 +91,15 @@ fn complete_check(caller: SignedIn<Text>, request: Request, station: Name, item:
 }
 
 // A signature says that the station is ready, so it can't be given in advance.
-fn sign(caller: SignedIn<Text>, request: Request, station: Name) -> Response {
+fn sign(
+  caller: SignedIn<Text>,
+  request: Request,
+  station: Name,
+  body: http.Body,
+  fields: http.Later<NoFields>,
+) -> Response {
+  check_no_query(request)
+  check_no_fields(body, fields)
   write(request, caller, (state, tx) => {
     access.check_qualified(state, tx)
     now = state.time_of(tx)
@@ -117,6 +135,7 @@ fn open(
   body: http.Body,
   opening: http.Later<Opening>,
 ) -> Response {
+  check_no_query(request)
   minutes = if body.bytes.is_empty() { none } else { opening.read().minutes }
   write(request, rules.caller(caller).ignore_idempotency_key(), (state, tx) => {
     access.check_crew(state, tx)
