@@ -2,11 +2,9 @@
 // so none is taken from a request that may have meant something else.
 import json
 import server/scenarios { BodyType }
-import ./scenes { Crew, admin, do_checks, is_open, report, shuts_down, stopped_by, with_both_ready }
+import ./scenes { Crew, admin, do_checks, is_open, newest_entry, report, shuts_down, stopped_by, with_both_ready }
 
 with scenarios
-
-fn newest_entry() -> Int { admin().get("/record").int_at("entries.0.number") }
 
 test "a check that failed isn't done, and a refusal to sign isn't a signature" {
   with_both_ready(crew => {

@@ -220,4 +220,6 @@ pub fn with_both_ready(scene: fn(Crew)) {
   })
 }
 
+pub fn newest_entry() -> Int { admin().get("/record").int_at("entries.0.number") }
+
 pub fn stopped_by(reply: Reply) -> Text { reply.json_at("event.stopped") }
