@@ -30,6 +30,7 @@ gust or a gap at a station, they mean the anemometers that it relies on.
     it, no step of the clock brings that permit back.
 13. A station whose permit has run out doesn't open again without its whole checklist and two
     signatures, all given afresh.
+14. A shutdown or a fault that gets 201 leaves each station that it's about closed.
 
 ## Other rules
 - A permit's `until` is the end of its `minutes` or of the station's day, whichever comes first.

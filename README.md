@@ -116,6 +116,10 @@ Every route but `GET /healthz` needs a bearer token. The *crew* is the operators
 - A write answers 201 with its entry in the record, and can be retried under an `idempotency-key`
   header for a day. A token or a very large layout isn't sent again, so that retry gets 409
   `already_done`. `open` answers 200, and is decided afresh each time.
+- A shutdown or a fault is carried out each time it's sent, with a new entry, whatever its key. So a
+  fault that's sent again is a second fault, which has to be cleared too.
+- Each new reading needs a new key, or none. One that repeats an earlier reading and its key gets
+  that one's entry, and doesn't count, even if it's a gust.
 - A check or a signature with any other body gets 400. So does a check, a signature, an opening or
   the clearing of a fault with any query parameter. If a check fails, don't send it.
 - A request that's refused changes nothing. Send a gust, a fault or a shutdown until it gets 201.
@@ -207,6 +211,7 @@ reading removes after `until`, and the rules about the record as a whole.
   sends its status or entry as the right JSON.
 - That a gust, a fault or a shutdown is accepted, even on a full disk or after a day of keyed
   readings, and that a speed with many decimals falls on the right side of the limit.
+- That a shutdown or a fault is carried out whatever its idempotency key.
 - That a status and a write agree on the time after the clock is set back, even across a restart.
 - That a gap leaves a closed station alone, that checks done during it count, and that the next
   reading lists every station that it should.

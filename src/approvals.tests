@@ -2,7 +2,9 @@
 // so none is taken from a request that may have meant something else.
 import json
 import server/scenarios { BodyType }
-import ./scenes { Crew, admin, do_checks, is_open, newest_entry, report, shuts_down, stopped_by, with_both_ready }
+import ./scenes {
+  Crew, admin, do_checks, is_open, newest_entry, report, shuts_down, stopped_by, with_both_ready,
+}
 
 with scenarios
 

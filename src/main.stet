@@ -29,8 +29,8 @@ fn add_routes(edit router: http.Router<Text>) {
   router.health("/healthz", () => true)
 }
 
-// A cap on a caller's keys would refuse their next gust, fault or shutdown. It would save little
-// room, since the keys are on disk for a day, and each one's entry is in the record for good.
+// A cap on a caller's keys would refuse their next gust. It would save little room, since the keys
+// are on disk for a day, and each one's entry is in the record for good.
 const store_options = saved_state.Options { max_idempotency_keys_per_caller: system.no_limit }
 
 pub fn main() {

@@ -2,6 +2,7 @@
 import error
 import json { Json }
 import server/http { Request, Response, SignedIn }
+import server/rules
 import server/verbs { Verbs }
 import /src/access
 import /src/model/events { FaultCleared, FaultReported, Remark }
@@ -39,13 +40,14 @@ fn list_faults(_: SignedIn<Text>, request: Request, wanted: Wanted) -> Faults {
 
 data Report is Json { description: Remark }
 
+// This ignores idempotency keys, since a retry can't be told from a new fault.
 fn report_fault(
   caller: SignedIn<Text>,
   request: Request,
   section: Name,
   report: Report,
 ) -> Response {
-  write(request, caller, (state, tx) => {
+  write(request, rules.caller(caller).ignore_idempotency_key(), (state, tx) => {
     access.check_crew(state, tx)
     if not state.layout.sections.has(section) { fail error.not_found("there's no such section") }
 

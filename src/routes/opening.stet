@@ -194,14 +194,15 @@ fn open_station(
 
 data Shutdown is Json { reason: Remark }
 
-// On a closed station, this voids the checks and signatures so far.
+// On a closed station, this voids the checks and signatures so far. It ignores idempotency keys,
+// since the station may have reopened since the key was last used.
 fn shut_down(
   caller: SignedIn<Text>,
   request: Request,
   station: Name,
   shutdown: Shutdown,
 ) -> Response {
-  write(request, caller, (state, tx) => {
+  write(request, rules.caller(caller).ignore_idempotency_key(), (state, tx) => {
     access.check_crew(state, tx)
     if not state.layout.stations.has(station) { fail error.not_found("there's no such station") }
     tx.allow_when_full()

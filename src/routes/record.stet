@@ -16,8 +16,8 @@ fn view_of(number: Int, entry: Entry) -> EntryView? {
   EntryView { number, at: entry.at, by: entry.by, event: entry.event }
 }
 
-// Records the event, and returns its entry as the reply. An entry stays true, so it's safe to send
-// again to a client that repeats an idempotency key.
+// Records the event, and returns its entry as the reply. A client that repeats an idempotency key
+// is sent it again, and nothing is done, unless the route ignores keys.
 pub fn confirm(edit state: State, tx: Tx, event: Event) -> Response {
   at = state.time_of(tx)
   number = state.write_down(tx, event)
