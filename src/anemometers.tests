@@ -4,7 +4,7 @@ import tasks
 import server/scenarios { kill, main_host, move_clock, start }
 import ./scenes {
   Crew, admin, base, do_checks, is_open, line_with, log_at, log_wind, opens, set_anemometers,
-  set_up_watched_line, signs, stopped_by, summit, with_server,
+  set_up_watched_line, signs, stopped_by, summit, with_both_ready, with_server,
 }
 
 with scenarios
@@ -148,6 +148,76 @@ test "an anemometer that's new or put back has no readings, and shuts its statio
 
     expect shown("summit") == "stale under 12.00"
     expect admin().get("/wind").json_at("anemometers.summit.latest") == "null"
+  })
+}
+
+const base_on_both = `"base":{"sections":["lower","upper"]}`
+
+fn Crew.log_after(self, pause: Duration, anemometers: [Str]) {
+  move_clock(pause)
+  for anemometer in anemometers { expect stopped_by(log_at(@oli, anemometer)) == `[]` }
+}
+
+fn Crew.is_held_by_wind(self, station: Str) -> Bool {
+  reply = signs(@sue, station)
+  reply.status() == 409 and reply.text_at("error") == "wind_not_calm"
+}
+
+test "anemometers that swap sections keep their latest readings, but not their calm" {
+  with_both_open(crew => {
+    move_clock(1m)
+    expect stopped_by(log_at(crew.oli, "base", "30")) == `["peak","valley"]`
+    swapped = set_anemometers([base.replace("lower", "upper"), summit.replace("upper", "lower")])
+    expect stopped_by(swapped) == `[]`
+    expect shown("base") == "gust under 15.00" and shown("summit") == "settling under 12.00"
+    wind = admin().get("/wind")
+    expect wind.json_at("anemometers.summit.calm_since") == "null"
+    expect wind.text_at("anemometers.summit.latest.at").starts_with("2027-03-01T09:05")
+
+    do_checks(crew.oli, "valley")
+    for pause in [4m, 5m] {
+      expect crew.is_held_by_wind("valley")
+      crew.log_after(pause, ["base", "summit"])
+    }
+
+    crew.open_up("valley")
+  })
+}
+
+test "an anemometer that takes over a section in a gust has to show calm there" {
+  with_both_open(crew => {
+    move_clock(1m)
+    expect stopped_by(log_at(crew.oli, "summit", "30")) == `["peak"]`
+    expect stopped_by(set_anemometers([base_on_both])) == `[]`
+    expect is_open("valley") and wind_at("valley") == "settling"
+
+    do_checks(crew.oli, "peak")
+    for pause in [4m, 5m] {
+      expect crew.is_held_by_wind("peak")
+      crew.log_after(pause, ["base"])
+    }
+
+    crew.open_up("peak")
+  })
+}
+
+test "gaining a section restarts a count and voids nothing, and losing one restarts nothing" {
+  with_both_ready(crew => {
+    move_clock(1m)
+    expect stopped_by(set_anemometers([base_on_both, summit])) == `[]`
+    expect anemometers_of("peak") == `{"base":"settling","summit":"calm"}`
+    for station in ["valley", "peak"] {
+      expect admin().get("/stations/{station}").json_at("obstacles") == `["wind_not_calm"]`
+    }
+
+    for pause in [4m, 5m] { crew.log_after(pause, ["base", "summit"]) }
+    wind = admin().get("/wind").body
+    for lower in [base_on_both, base] {
+      expect stopped_by(set_anemometers([lower, summit])) == `[]`
+      expect admin().get("/wind").body == wind
+    }
+
+    for station in ["valley", "peak"] { expect opens(crew.oli, station).status() == 200 }
   })
 }
 
