@@ -339,6 +339,9 @@ fn anemometer_upsets(place: Place) -> List<List<Step>> {
     [:reading(:low), :set_rig(:strict), :set_policy(:low, :usual), :set_policy(:high, :usual)],
     [:set_rig(:doubled), :reading_at(:shore, :high), :set_rig(:split), :set_rig(:doubled)],
     [:set_rig(:shifted)],
+    [:set_rig(:shifted), :restart, :set_rig(:split)],
+    [:set_rig(:shifted), :reading(:even), :pause(:short), :reading(:even), :set_rig(:split)],
+    [:reading_at(:summit, :high), :set_rig(:shifted), :reading_at(:summit, :even)],
     [:set_rig(:bare), :reading(:even), :set_rig(:split), :set_rig(:bare)],
     [:set_layout(:lake_adrift), :check(place, :brakes), :set_rig(:doubled)],
   ]

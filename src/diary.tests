@@ -271,6 +271,11 @@ fn removes(step: Step, source: Mast?) -> Bool {
   step is :set_rig(rig) and not sources_on(rig, Section.all).has(source)
 }
 
+fn gains_section(source: Mast?, was: Rig, rig: Rig) -> Bool {
+  source is some(mast)
+    and Section.all.any(section => watches(rig, mast, section) and not watches(was, mast, section))
+}
+
 // Requests take a moment, so ten of the diary's minutes are just over ten of the server's.
 fn is_gap(from: Int, to: Int) -> Bool { to < from or to - from >= 10 }
 
@@ -292,6 +297,7 @@ pub fn Diary.wind(self, source: Mast?) -> Text {
   for line, (minute, step) in reverse @lines {
     limit = @before(line).limit(source)
     if removes(step, source) or @after(line).limit(source) < limit { break }
+    if step is :set_rig(rig) and gains_section(source, @before(line).rig(), rig) { break }
     :reading_at(from, earlier) = step else continue
     if from != source {
       if @before(line).is_silent(source) { break }

@@ -28,19 +28,29 @@ spec fn adds(before: State, after: State, entry: Entry?) -> Bool {
 // ## The wind
 
 // The source's readings in the first `count` entries, since the last layout that didn't have it.
-spec fn readings_in(state: State, source: Name?, count: Int) -> [Reading] {
-  if count <= 0 { return [] }
-  with_entry(readings_in(state, source, count - 1), source, entry_at(state, count))
+spec fn history_in(state: State, source: Name?, count: Int) -> History {
+  if count <= 0 { return History.empty() }
+  earlier = history_in(state, source, count - 1)
+  with_entry(earlier, layout_in(state, count - 1), source, entry_at(state, count))
 }
 
-spec fn with_entry(earlier: [Reading], source: Name?, entry: Entry?) -> [Reading] {
+// `layout` is the one that was in force before the entry.
+spec fn with_entry(earlier: History, layout: Layout, source: Name?, entry: Entry?) -> History {
   added = entry else return earlier
   match added.event {
     :wind_logged(logged) if logged.anemometer == source =>
-      earlier + [Reading { at: added.at, speed_mps: logged.speed_mps }]
-    :layout_set(change) if not change.layout.has_source(source) => []
+      earlier.with_reading(Reading { at: added.at, speed_mps: logged.speed_mps })
+    :layout_set(change) if not change.layout.has_source(source) => History.empty()
+    :layout_set(change) if change.layout.gives_section(source, layout) => earlier.with_new_section()
     else => earlier
   }
+}
+
+// The latest layout in the first `count` entries.
+spec fn layout_in(state: State, count: Int) -> Layout {
+  if count <= 0 { return Layout.empty() }
+  if entry_at(state, count)?.event is some(:layout_set(change)) { return change.layout }
+  layout_in(state, count - 1)
 }
 
 // The latest wind policy in the first `count` entries.
@@ -51,25 +61,26 @@ spec fn policy_in(state: State, count: Int) -> Policy? {
 }
 
 spec fn history_of(state: State, source: Name?) -> History {
-  History { readings: readings_in(state, source, state.entry_count) }
+  history_in(state, source, state.entry_count)
 }
 
 pub spec fn wind_matches_record(state: State) -> Bool {
   state.entry_count >= 0
+    and identical(state.layout.value, layout_in(state, state.entry_count))
     and state.wind.policy == policy_in(state, state.entry_count)
     and every source: Name? {
-      state.winds().series(source).sums_up(history_of(state, source).readings)
+      state.winds().series(source).sums_up(history_of(state, source))
     }
 }
 
-// Whether each source that the station relies on shows calm by its own recorded readings, under its
-// own limit and the policy that was last recorded.
+// Whether each source that the station relies on shows calm by its own recorded readings, since it
+// was last given a section, under its own limit and the policy that was last recorded.
 pub spec fn record_shows_calm(state: State, station: Name, now: Moment) -> Bool {
   every source: Name? {
     if state.layout.relies_on(station, source) {
       policy_in(state, state.entry_count) is some(policy)
         and shows_calm(
-          history_of(state, source).readings,
+          history_of(state, source),
           state.layout.policy_at(source, policy),
           now,
         )
@@ -92,6 +103,14 @@ spec fn wind_follows(before: State, after: State, entry: Entry?) -> Bool {
   }
 }
 
+spec fn layout_follows(before: State, after: State, entry: Entry?) -> Bool {
+  if entry?.event is some(:layout_set(change)) {
+    identical(after.layout.value, change.layout)
+  } else {
+    identical(after.layout.value, before.layout.value)
+  }
+}
+
 proof fn same_series(one: Winds, other: Winds, source: Name?) {
   require one == other
   claim one.series(source) == other.series(source)
@@ -105,8 +124,8 @@ proof fn series_follows(
   history: History,
 ) {
   require wind_follows(before, after, entry)
-    and before.winds().series(source).sums_up(history.readings)
-  claim after.winds().series(source).sums_up(with_entry(history.readings, source, entry))
+    and before.winds().series(source).sums_up(history)
+  claim after.winds().series(source).sums_up(with_entry(history, before.layout, source, entry))
 
   was = before.winds()
   added = entry else return same_series(after.winds(), was, source)
@@ -126,11 +145,12 @@ proof fn series_follows(
 pub proof fn wind_still_matches(before: State, after: State, entry: Entry?) {
   claim if wind_matches_record(before)
       and adds(before, after, entry)
+      and layout_follows(before, after, entry)
       and wind_follows(before, after, entry) {
     wind_matches_record(after)
   } by {
     prove every source: Name? {
-      after.winds().series(source).sums_up(history_of(after, source).readings)
+      after.winds().series(source).sums_up(history_of(after, source))
     } by {
       series_follows(before, after, entry, source, history_of(before, source))
     }

@@ -203,6 +203,12 @@ pub spec fn Layout.has_source(self, source: Name?) -> Bool {
   if source is some(name) { @anemometers.has(name) } else { @anemometers.is_empty() }
 }
 
+// Whether this layout has the source watch a section that it didn't in the earlier one.
+pub spec fn Layout.gives_section(self, source: Name?, earlier: Layout) -> Bool {
+  source is some(name)
+    and any section: Name { @watches(name, section) and not earlier.watches(name, section) }
+}
+
 // What "relies on" means in the claims.
 pub spec fn Layout.relies_on(self, station: Name, source: Name?) -> Bool {
   opaque

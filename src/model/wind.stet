@@ -37,7 +37,7 @@ pub type Wind {
 pub Wind is store.Row
 
 pub fn Wind.new() -> Wind {
-  claim result.sums_up([])
+  claim result.sums_up(History.empty())
 
   Wind {}
 }
@@ -58,8 +58,8 @@ pub fn Wind.is_fresh(self, now: Moment) -> Bool {
 pub fn Wind.condition(self, now: Moment) -> Condition {
   // It's calm only if the readings that were taken show it.
   claim every history: History {
-    if result is :calm and @sums_up(history.readings) {
-      @policy is some(policy) and shows_calm(history.readings, policy, now)
+    if result is :calm and @sums_up(history) {
+      @policy is some(policy) and shows_calm(history, policy, now)
     }
   }
 
@@ -79,7 +79,7 @@ pub fn Wind.condition(self, now: Moment) -> Condition {
 
 pub fn Wind.add(edit self, reading: Reading) {
   claim every history: History {
-    if (old self).sums_up(history.readings) { @sums_up(history.readings + [reading]) }
+    if (old self).sums_up(history) { @sums_up(history.with_reading(reading)) }
   }
 
   claim @policy == old @policy and @latest == reading
@@ -97,7 +97,7 @@ pub fn Wind.add(edit self, reading: Reading) {
 // Ends the count if there's a gap now, so that no step of the clock can bring it back.
 pub fn Wind.note_silence(edit self, now: Moment) {
   claim every history: History {
-    if (old self).sums_up(history.readings) { @sums_up(history.readings) }
+    if (old self).sums_up(history) { @sums_up(history) }
   }
 
   claim @policy == old @policy and @latest == old @latest
@@ -108,7 +108,7 @@ pub fn Wind.note_silence(edit self, now: Moment) {
 // A lower limit restarts the count, since the readings so far were judged by the higher one.
 pub fn Wind.set_policy(edit self, policy: Policy) {
   claim every history: History {
-    if (old self).sums_up(history.readings) { @sums_up(history.readings) }
+    if (old self).sums_up(history) { @sums_up(history) }
   }
 
   claim @policy == policy and @latest == old @latest
@@ -118,31 +118,49 @@ pub fn Wind.set_policy(edit self, policy: Policy) {
 }
 
 // ## What the claims mean
-// `history` is every reading of one series, in the order that they were logged.
 
-// Unlike a List in code, this can be of any length, as the record can.
-pub spec data History { readings: List<Reading> }
+// Every reading of one series, in the order that they were logged. Unlike a List in code, it can be
+// of any length, as the record can. The first `elsewhere` of them are from before the anemometer was
+// last given a section, so they say nothing of the wind there.
+pub spec data History { readings: List<Reading>, elsewhere: Int }
 
-// No reading from `start` on is over the limit, and none comes over ten minutes after the one
-// before.
-spec fn is_calm_from(history: [Reading], start: Int, limit: Speed) -> Bool {
-  0 <= start < history.size
-    and every i in start..history.size { history[i].speed_mps <= limit }
-    and every i in start + 1..history.size { 0s <= history[i].at - history[i - 1].at <= 10m }
+pub spec fn History.empty() -> History { History { readings: [], elsewhere: 0 } }
+
+pub spec fn History.with_reading(self, reading: Reading) -> History {
+  History { readings: @readings + [reading], elsewhere: @elsewhere }
 }
 
-pub spec fn shows_calm(history: [Reading], policy: Policy, now: Moment) -> Bool {
-  history.last() is some(latest) and 0s <= now - latest.at <= 10m and any start in 0..history.size {
-    is_calm_from(history, start, policy.limit_mps)
-      and latest.at - history[start].at >= 1m * policy.calm_minutes
-  }
+pub spec fn History.with_new_section(self) -> History {
+  History { readings: @readings, elsewhere: @readings.size }
 }
 
-pub spec fn Wind.sums_up(self, history: [Reading]) -> Bool {
-  @latest == history.last()
+// No reading from `start` on was taken elsewhere or is over the limit, and none comes over ten
+// minutes after the one before.
+spec fn is_calm_from(history: History, start: Int, limit: Speed) -> Bool {
+  readings = history.readings
+  0 <= start < readings.size
+    and start >= history.elsewhere
+    and every i in start..readings.size { readings[i].speed_mps <= limit }
+    and every i in start + 1..readings.size { 0s <= readings[i].at - readings[i - 1].at <= 10m }
+}
+
+pub spec fn shows_calm(history: History, policy: Policy, now: Moment) -> Bool {
+  readings = history.readings
+  readings.last() is some(latest)
+    and 0s <= now - latest.at <= 10m
+    and any start in 0..readings.size {
+      is_calm_from(history, start, policy.limit_mps)
+        and latest.at - readings[start].at >= 1m * policy.calm_minutes
+    }
+}
+
+pub spec fn Wind.sums_up(self, history: History) -> Bool {
+  readings = history.readings
+  @latest == readings.last()
+    and history.elsewhere <= readings.size
     and if @calm_since is some(since) {
-      @policy is some(policy) and any start in 0..history.size {
-        is_calm_from(history, start, policy.limit_mps) and history[start].at == since
+      @policy is some(policy) and any start in 0..readings.size {
+        is_calm_from(history, start, policy.limit_mps) and readings[start].at == since
       }
     }
 }

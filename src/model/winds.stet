@@ -103,11 +103,11 @@ pub fn Winds.with_reading(self, source: Name?, reading: Reading) -> Winds {
 
   // The reading joins its own source's series, and no other.
   claim every other: Name?, history: History {
-    if @series(other).sums_up(history.readings) {
+    if @series(other).sums_up(history) {
       if other == source {
-        result.series(other).sums_up(history.readings + [reading])
+        result.series(other).sums_up(history.with_reading(reading))
       } else {
-        result.series(other).sums_up(history.readings)
+        result.series(other).sums_up(history)
       }
     }
   }
@@ -151,7 +151,7 @@ pub fn Winds.with_policy(self, policy: Policy, layout: Layout) -> Winds {
   claim result.line.policy == policy and result.line.latest == @line.latest
   claim every station: Name, now: Moment { result.has_gap(station, now) == @has_gap(station, now) }
   claim every source: Name?, history: History {
-    if @series(source).sums_up(history.readings) { result.series(source).sums_up(history.readings) }
+    if @series(source).sums_up(history) { result.series(source).sums_up(history) }
   }
 
   var winds = copy self
@@ -174,13 +174,13 @@ pub fn Winds.with_layout(self, layout: Layout) -> Winds {
   }
 
   claim every source: Name?, history: History {
-    if layout.has_source(source) and @series(source).sums_up(history.readings) {
-      result.series(source).sums_up(history.readings)
+    if layout.has_source(source) and @series(source).sums_up(history) {
+      result.series(source).sums_up(history)
     }
   }
 
   claim every source: Name? {
-    layout.has_source(source) or result.series(source).sums_up([])
+    layout.has_source(source) or result.series(source).sums_up(History.empty())
   }
 
   if layout.anemometers.is_empty() {
