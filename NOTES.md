@@ -31,6 +31,7 @@ gust or a gap at a station, they mean the anemometers that it relies on.
 13. A station whose permit has run out doesn't open again without its whole checklist and two
     signatures, all given afresh.
 14. A shutdown or a fault that gets 201 leaves each station that it's about closed.
+15. No station opens on calm from before its anemometer watched all the sections that it watches now.
 
 ## Other rules
 - A permit's `until` is the end of its `minutes` or of the station's day, whichever comes first.
@@ -76,9 +77,11 @@ gust or a gap at a station, they mean the anemometers that it relies on.
 - A new layout shuts down each station whose checklist it changes, or whose sections it changes,
   directly or through others, and each that gains or loses an anemometer. It can't remove a section
   that has an open fault.
-- An anemometer that stays in the layout keeps its readings, even if it watches other sections. One
-  that's new, or is put back, starts with none. So does the single series when the last anemometer
-  is removed.
+- An anemometer that's given a section keeps its latest reading, so that makes no gap and ends no
+  gust. Its count begins with its next reading. The restart itself closes nothing, and voids no
+  checks or signatures. The single series isn't restarted by a new section.
+- An anemometer that's new, or is put back, starts with no readings. So does the single series when
+  the last anemometer is removed.
 - A day starts at a time in UTC that the administrator sets. It doesn't follow summer time, so
   choose an hour when nothing runs.
 - Until it's set, `GET /day` gives null, and `day_not_set` is each closed station's first obstacle.

@@ -63,6 +63,8 @@ sections, add anemometers to the layout, and name one in each reading:
   other stations. One that depends on no section relies on all of them.
 - Each has its own gusts, gaps and count of calm. Its limit is the lower of its own and the
   policy's.
+- One that's given a section it didn't watch starts its count of calm again. Only losing sections
+  restarts nothing.
 - A layout gets 400 `unknown_dependency` if one watches an unknown section, or else 400
   `unwatched_section` if some section has none.
 - A reading gets 400 `anemometer_missing` if it names none, and 404 if its name isn't in the layout.
@@ -151,7 +153,8 @@ On a line with no anemometers, read the single series as one on which every stat
 - Calm means that for every anemometer that the station relies on, its own readings *in the record*
   span the whole period that was last recorded, with none over its limit, no gap of over ten
   minutes, and the latest at most ten minutes old. Readings from before it was last out of the
-  layout don't count. Every station relies on at least one.
+  layout, or was last given a section that it didn't watch, don't count. Every station relies on at
+  least one.
 - Each check, signature, permit and fault bears the name of its caller and the time of the change.
 - A check, signature or permit is never carried into another day. Once it's removed, it has to be
   given again.
@@ -221,8 +224,9 @@ reading removes after `until`, and the rules about the record as a whole.
   any other body than those above.
 - That the start of the day is found in an earlier release's data, and that checks are refused until
   it's set.
-- That lowering a limit restarts just that anemometer's count, that raising one excuses no earlier
-  gust, and that a station isn't otherwise closed without cause.
+- That lowering a limit or gaining a section restarts just that anemometer's count, that losing one
+  restarts none, that raising a limit excuses no earlier gust, and that a station isn't otherwise
+  closed without cause.
 - The rest of a status, such as `obstacles`, `anemometers` and `checks_left`, and the other replies,
   including finding entries by station or kind.
 - That calm readings do come to count as calm, and that other fair requests are accepted. Generated

@@ -62,7 +62,7 @@ pub fn is_true(before: State, after: State, entry: Entry) -> Bool {
     :disqualified(about) => before.people.get(about.person) is some(was)
       and after.people.get(about.person) == Person { ..was, qualified_until: none }
     :layout_set(change) => after.layout.value == change.layout
-      and after.winds() == before.winds().with_layout(change.layout)
+      and after.winds() == before.winds().with_layout(change.layout, before.layout)
     :day_start_set(change) =>
       after.day_start == change.starts_at_utc and after.day_start_entry == after.entry_count
     :wind_policy_set(change) =>

@@ -93,8 +93,8 @@ pub fn open_with_summit_at(at: Moment) -> State {
   var state = open_with_reading_at(now), line = copy state.layout.value
   line.anemometers["base"] = Anemometer { sections: Set<Name>.of(["lower"]) }
   line.anemometers["summit"] = Anemometer { sections: Set<Name>.of(["lower"]), limit_mps: 12 }
+  state.set_winds(state.winds().with_layout(line, state.layout))
   state.layout = Frozen.of(line)
-  state.set_winds(state.winds().with_layout(line))
   add_reading(edit state, "summit", at)
   add_reading(edit state, "base", now - 1m)
   state

@@ -79,11 +79,7 @@ pub spec fn record_shows_calm(state: State, station: Name, now: Moment) -> Bool 
   every source: Name? {
     if state.layout.relies_on(station, source) {
       policy_in(state, state.entry_count) is some(policy)
-        and shows_calm(
-          history_of(state, source),
-          state.layout.policy_at(source, policy),
-          now,
-        )
+        and shows_calm(history_of(state, source), state.layout.policy_at(source, policy), now)
     }
   }
 }
@@ -97,8 +93,8 @@ spec fn wind_follows(before: State, after: State, entry: Entry?) -> Bool {
         .with_reading(logged.anemometer, Reading { at: added.at, speed_mps: logged.speed_mps })
     :wind_policy_set(change) => before.winds().with_policy(change.policy, before.layout) returns _
       and after.winds() == before.winds().with_policy(change.policy, before.layout)
-    :layout_set(change) => before.winds().with_layout(change.layout) returns _
-      and after.winds() == before.winds().with_layout(change.layout)
+    :layout_set(change) => before.winds().with_layout(change.layout, before.layout) returns _
+      and after.winds() == before.winds().with_layout(change.layout, before.layout)
     else => after.winds() == before.winds()
   }
 }
@@ -123,8 +119,7 @@ proof fn series_follows(
   source: Name?,
   history: History,
 ) {
-  require wind_follows(before, after, entry)
-    and before.winds().series(source).sums_up(history)
+  require wind_follows(before, after, entry) and before.winds().series(source).sums_up(history)
   claim after.winds().series(source).sums_up(with_entry(history, before.layout, source, entry))
 
   was = before.winds()
@@ -137,7 +132,8 @@ proof fn series_follows(
     )
     :wind_policy_set(change) =>
       same_series(after.winds(), was.with_policy(change.policy, before.layout), source)
-    :layout_set(change) => same_series(after.winds(), was.with_layout(change.layout), source)
+    :layout_set(change) =>
+      same_series(after.winds(), was.with_layout(change.layout, before.layout), source)
     else => same_series(after.winds(), was, source)
   }
 }

@@ -194,6 +194,15 @@ pub fn Layout.anemometers_on(self, sections: Set<Name>) -> Set<Name> {
   found
 }
 
+// Whether the anemometer watches a section that it didn't in the earlier layout.
+pub fn Layout.has_new_section(self, name: Name, earlier: Layout) -> Bool {
+  claim result == @gives_section(name, earlier)
+
+  anemometer = @anemometers.get(name) else return false
+  was = earlier.anemometers.get(name) else return true
+  not was.sections.has_all(anemometer.sections)
+}
+
 spec fn Layout.watches(self, name: Name, section: Name) -> Bool {
   @anemometers.get(name) is some(anemometer) and anemometer.sections.has(section)
 }
@@ -205,8 +214,9 @@ pub spec fn Layout.has_source(self, source: Name?) -> Bool {
 
 // Whether this layout has the source watch a section that it didn't in the earlier one.
 pub spec fn Layout.gives_section(self, source: Name?, earlier: Layout) -> Bool {
-  source is some(name)
-    and any section: Name { @watches(name, section) and not earlier.watches(name, section) }
+  source is some(name) and any section: Name {
+    @watches(name, section) and not earlier.watches(name, section)
+  }
 }
 
 // What "relies on" means in the claims.

@@ -105,6 +105,18 @@ pub fn Wind.note_silence(edit self, now: Moment) {
   if not @is_fresh(now) { @calm_since = none }
 }
 
+// For an anemometer that's given a section, of which its readings so far say nothing. It keeps the
+// latest, so this makes no gap and ends no gust.
+pub fn Wind.restart_count(edit self) {
+  claim every history: History {
+    if (old self).sums_up(history) { @sums_up(history.with_new_section()) }
+  }
+
+  claim @policy == old @policy and @latest == old @latest
+
+  @calm_since = none
+}
+
 // A lower limit restarts the count, since the readings so far were judged by the higher one.
 pub fn Wind.set_policy(edit self, policy: Policy) {
   claim every history: History {
@@ -120,8 +132,8 @@ pub fn Wind.set_policy(edit self, policy: Policy) {
 // ## What the claims mean
 
 // Every reading of one series, in the order that they were logged. Unlike a List in code, it can be
-// of any length, as the record can. The first `elsewhere` of them are from before the anemometer was
-// last given a section, so they say nothing of the wind there.
+// of any length, as the record can. The first `elsewhere` of them are from before the anemometer
+// was last given a section, so they say nothing of the wind there.
 pub spec data History { readings: List<Reading>, elsewhere: Int }
 
 pub spec fn History.empty() -> History { History { readings: [], elsewhere: 0 } }

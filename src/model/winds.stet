@@ -161,11 +161,9 @@ pub fn Winds.with_policy(self, policy: Policy, layout: Layout) -> Winds {
 }
 
 // A source that's no longer in the layout loses its readings, so it has none if it's put back.
-pub fn Winds.with_layout(self, layout: Layout) -> Winds {
-  claim every earlier: Layout {
-    if @suit(earlier) { result.suit(layout) }
-  }
-
+// One that's given a section starts its count again.
+pub fn Winds.with_layout(self, layout: Layout, earlier: Layout) -> Winds {
+  claim if @suit(earlier) { result.suit(layout) }
   claim result.line.policy == @line.policy
   claim every station: Name, now: Moment {
     if result.has_same_sources(self, station) {
@@ -175,7 +173,11 @@ pub fn Winds.with_layout(self, layout: Layout) -> Winds {
 
   claim every source: Name?, history: History {
     if layout.has_source(source) and @series(source).sums_up(history) {
-      result.series(source).sums_up(history)
+      if layout.gives_section(source, earlier) {
+        result.series(source).sums_up(history.with_new_section())
+      } else {
+        result.series(source).sums_up(history)
+      }
     }
   }
 
@@ -189,9 +191,27 @@ pub fn Winds.with_layout(self, layout: Layout) -> Winds {
 
   Winds {
     line: @line.without_readings(),
-    anemometers: Frozen.of(@under_limits(layout.anemometers.keys(), layout)),
+    anemometers: Frozen.of(@anemometers_in(layout, earlier)),
     watchers: Frozen.of(watchers_in(layout)),
   }
+}
+
+fn Winds.anemometers_in(self, layout: Layout, earlier: Layout) -> Map<Name, Wind> {
+  claim every name: Name {
+    if layout.anemometers.has(name) {
+      result.get(name) == @anemometer_in(name, layout, earlier)
+    } else {
+      not result.has(name)
+    }
+  }
+
+  Map.of(layout.anemometers.keys(), name => (copy name, @anemometer_in(name, layout, earlier)))
+}
+
+fn Winds.anemometer_in(self, name: Name, layout: Layout, earlier: Layout) -> Wind {
+  var wind = @under_limit(name, layout)
+  if layout.has_new_section(name, earlier) { wind.restart_count() }
+  wind
 }
 
 fn Winds.under_limits(self, names: [Name], layout: Layout) -> Map<Name, Wind> {

@@ -34,7 +34,7 @@ fn Winds.after(self, name: Name, at: Moment, speed_mps: wind.Speed = 4) -> Winds
 
 fn calm_winds() -> Winds {
   layout = layout_from(mountain)
-  var winds = no_winds().with_layout(layout).with_policy(usual, layout)
+  var winds = no_winds().with_layout(layout, Layout.empty()).with_policy(usual, layout)
   for at in [nine_oclock, five_past] { winds = winds.after("base", at).after("summit", at) }
   winds
 }
@@ -60,10 +60,12 @@ test "a station has the worst condition of its anemometers" {
 
 test "with no policy an anemometer has no limit, and the first policy judges its latest reading" {
   layout = layout_from(mountain)
-  winds = no_winds().with_layout(layout).after("summit", five_past, 13)
+  winds = no_winds().with_layout(layout, Layout.empty()).after("summit", five_past, 13)
   expect winds.both() == [:no_policy, :no_policy] and not winds.has_gust("peak")
   expect winds.with_policy(usual, layout).both() == [:stale, :gust]
 }
+
+fn with_limit(limit: Str) -> Layout { layout_from(mountain.replace("12", limit)) }
 
 test "only a limit that's lower than the one in force restarts the count" {
   (limit, expected) = each(
@@ -73,9 +75,9 @@ test "only a limit that's lower than the one in force restarts the count" {
     ("4", Condition.settling),
     ("3.99", Condition.gust),
   )
-  winds = calm_winds().with_layout(layout_from(mountain.replace("12", limit)))
+  winds = calm_winds().with_layout(with_limit(limit), layout_from(mountain))
   expect winds.both() == [:calm, expected]
 
-  high = calm_winds().with_layout(layout_from(mountain.replace("12", "99")))
-  expect high.with_layout(layout_from(mountain.replace("12", "15"))).both() == [:calm, :calm]
+  high = calm_winds().with_layout(with_limit("99"), layout_from(mountain))
+  expect high.with_layout(with_limit("15"), with_limit("99")).both() == [:calm, :calm]
 }

@@ -50,7 +50,7 @@ fn set_layout(caller: Staff<Text>, request: Request, layout: Layout) -> Response
 // Returns the stations that this stops.
 fn replace_layout(edit state: State, layout: Layout, now: Moment) -> List<Name> {
   claim identical(state.layout.value, layout) and state.latest_entry_at == now
-  claim identical(state.winds(), (old state).winds().with_layout(layout))
+  claim identical(state.winds(), (old state).winds().with_layout(layout, old state.layout))
   claim every name: Name {
     if is_unaffected(old state, layout, state.winds(), name) {
       is_after_gust(state.winds(), name, old state.rounds.row(name), state.rounds.row(name), now)
@@ -67,7 +67,7 @@ fn replace_layout(edit state: State, layout: Layout, now: Moment) -> List<Name> 
       and safety.wind_spares_others(old state, state, now)
   }
 
-  winds = state.winds().with_layout(layout)
+  winds = state.winds().with_layout(layout, state.layout)
   proof safety.sources_answer_for_layouts(state.winds(), state.layout, winds, layout)
   proof safety.winds_answer_for_layout(state.winds(), state.layout, now)
   proof safety.winds_answer_for_layout(winds, layout, now)
