@@ -3,8 +3,8 @@
 import tasks
 import server/scenarios { kill, main_host, move_clock, start }
 import ./scenes {
-  Crew, admin, base, do_checks, is_open, line_with, log_at, log_wind, opens, set_anemometers,
-  set_up_watched_line, signs, stopped_by, summit, with_both_ready, with_server,
+  Crew, admin, base, do_checks, has_lost_everything, is_open, line_with, log_at, log_wind, opens,
+  set_anemometers, set_up_watched_line, signs, stopped_by, summit, with_both_ready, with_server,
 }
 
 with scenarios
@@ -27,13 +27,6 @@ fn anemometers_of(station: Str) -> Text {
 fn shown(anemometer: Str) -> Text {
   (wind, path) = (admin().get("/wind"), "anemometers.{anemometer}")
   wind.text_at("{path}.condition") + " under " + wind.json_at("{path}.limit_mps")
-}
-
-fn has_lost_everything(station: Str) -> Bool {
-  status = admin().get("/stations/{station}")
-  status.json_at("open") == "false"
-    and status.json_at("checks_done") == `{}`
-    and status.json_at("signatures") == `[]`
 }
 
 test "a gust stops just the stations that rely on its anemometer, by that one's limit" {

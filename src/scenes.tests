@@ -133,6 +133,13 @@ pub fn is_open(station: Str) -> Bool {
   admin().get("/stations/{station}").json_at("open") == "true"
 }
 
+pub fn has_lost_everything(station: Str) -> Bool {
+  status = admin().get("/stations/{station}")
+  status.json_at("open") == "false"
+    and status.json_at("checks_done") == `{}`
+    and status.json_at("signatures") == `[]`
+}
+
 // Sets up the line, and opens these stations.
 pub fn set_up_open(stations: [Str]) -> Crew {
   crew = set_up_line()
