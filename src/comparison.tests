@@ -306,6 +306,17 @@ fn upsets(place: Place) -> List<List<Step>> {
     [:set_day_start(:soon), :pause(:long)],
     [:set_day_start(:soon), :shut_down(place), :check(place, :brakes), :pause(:long)],
     [:set_day_start(:three), :pause(:night)],
+    [:set_day_start(:midnight), :set_day_start(:three), :set_day_start(:midnight)],
+    [:pause(:long), :pause(:short), :set_day_start(:midnight), :reading(:even)],
+    [:pause(:long), :pause(:short), :set_day_start(:three), :set_clock_back(:large)],
+    [
+      :set_day_start(:soon),
+      :pause(:long),
+      :check(place, :brakes),
+      :set_clock_back(:large),
+      :set_day_start(:soon),
+      :pause(:long),
+    ],
     [:restart],
     [:set_clock_back(:small)],
     [:set_clock_back(:small), :restart, :reading(:even)],

@@ -339,7 +339,10 @@ fn Diary.after_wind(self, place: Place, done: Progress) -> Progress {
   })
 
   if not is_gust { return done }
-  if @is_closed_by_gap(place, done) { return Progress { ends: done.ends, is_beyond_return: true } }
+  if @is_closed_by_gap(place, done) {
+    return Progress { starts: done.starts, ends: done.ends, is_beyond_return: true }
+  }
+
   if done.opened_on is none { Progress { ..done, signers: [] } } else { Progress {} }
 }
 
@@ -390,6 +393,11 @@ fn Diary.last_known(self, place: Place) -> Progress {
       :fault(section) if rests_on(then.plan(), place, section) => done = Progress {}
       :reading_at(_, _) => {
         if minute >= done.ends or then.is_closed_by_gap(place, done) { done = Progress {} }
+      }
+      :set_day_start(start) => {
+        if done.starts.floor_mod(1440) != start.minute or minute < done.starts {
+          done = Progress {}
+        }
       }
       :replace_token(who) | :revoke_token(who) => done.signers.retain(signer => signer != who)
       :set_layout(_) | :set_rig(_) => if @after(line).setting_of(place) != then.setting_of(place) {

@@ -89,12 +89,15 @@ pub fn faults_are_genuine(before: State, after: State, tx: Tx, now: Moment) -> B
 pub fn days_start_on_time(before: State, after: State, now: Moment) -> Bool {
   after.rounds.all_changes(before.rounds, (station, old_round, new_round) => {
     round = new_round else return true
-    start = round.day.start
     (old_round is some(was) and continues(before.winds(), station, was, round, now))
       or (round.closed_by_gap and old_round?.day == round.day)
-      or (is_today(round, now)
-        and start - start.round_down(24h) == Duration.from_ms(before.day_start.ms_since_midnight()))
+      or (is_today(round, now) and is_morning(before, round.day.start))
   })
+}
+
+// Whether this is the time of day at which days start.
+pub fn is_morning(state: State, at: Moment) -> Bool {
+  at - at.round_down(24h) == Duration.from_ms(state.day_start.ms_since_midnight())
 }
 
 // Whether these are the same round. One that has run out, or that a gap has ended, stays ended or
@@ -341,6 +344,29 @@ pub spec fn wind_spares_others(before: State, after: State, now: Moment) -> Bool
 pub spec fn has_no_past_rounds(state: State, now: Moment) -> Bool {
   every station: Name {
     if state.rounds.row(station) is some(round) { now < end_of(round) }
+  }
+}
+
+// No check, signature or permit that's stored outlasts the next start of a day.
+pub spec fn rounds_end_by_morning(state: State, now: Moment) -> Bool {
+  every station: Name, morning: Moment {
+    if state.rounds.row(station) is some(round) and now < morning and is_morning(state, morning) {
+      end_of(round) <= morning
+    }
+  }
+}
+
+// A station whose day began at another time starts again. One whose day began at the time that's
+// now set is left as it is.
+pub spec fn rounds_suit_day_start(before: State, after: State, now: Moment) -> Bool {
+  every station: Name {
+    if before.rounds.row(station) is some(was) and was.day.start <= now {
+      if is_morning(after, was.day.start) {
+        identical(after.rounds.row(station), before.rounds.row(station))
+      } else {
+        after.rounds.row(station) is none
+      }
+    }
   }
 }
 

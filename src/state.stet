@@ -521,6 +521,11 @@ pub State is saved_state.Stored {
         safety.has_no_past_rounds(after, now)
       }
 
+      proved require if entry?.event is some(:day_start_set(_)) {
+        safety.rounds_end_by_morning(after, now)
+          and safety.rounds_suit_day_start(before, after, now)
+      }
+
       proof safety.winds_answer_for_layout(before.winds(), before.layout, now)
       proof safety.winds_answer_for_layout(after.winds(), after.layout, now)
       spec suited = safety.winds_suit_layout(before)
