@@ -32,6 +32,8 @@ gust or a gap at a station, they mean the anemometers that it relies on.
     signatures, all given afresh.
 14. A shutdown or a fault that gets 201 leaves each station that it's about closed.
 15. No station opens on calm from before its anemometer watched all the sections that it watches now.
+16. Once the day's start is set, no earlier check, signature or permit outlasts the next time that it
+    comes round.
 
 ## Other rules
 - A permit's `until` is the end of its `minutes` or of the station's day, whichever comes first.
@@ -42,9 +44,10 @@ gust or a gap at a station, they mean the anemometers that it relies on.
 - A gap shuts down every open station that relies on the anemometer, from the moment that it begins.
   A station that's closed keeps its checks and signatures, and checks done during the gap count.
 - A gap makes no entry. The next reading from any anemometer lists under `stopped`, once, each
-  station that it closed, unless its permit's `until` has come, or a check, shutdown, fault or new
-  layout has touched it since. A layout that only changes a limit doesn't count as touching it. A
-  fault, layout or lower limit during the gap doesn't list it, since it had nothing left to lose.
+  station that it closed, unless its permit's `until` has come, or a check, shutdown, fault, new
+  layout or new start of the day has touched it since. A layout that only changes a limit doesn't
+  count as touching it. A fault, layout, start or lower limit during the gap doesn't list it, since
+  it had nothing left to lose.
 - Once any anemometer has reported during another's gap, no step of the clock brings back the silent
   one's count of calm.
 - A refused reading changes nothing, even if it's a malformed gust or a sensor's error code.
@@ -88,7 +91,11 @@ gust or a gap at a station, they mean the anemometers that it relies on.
   A check, a signature or an opening there gets 409 `day_not_set`, before any other 409.
 - In data from an earlier release, the start is set only if the record shows that it was. Its being
   unset closes no station, and nor does a gap that had ended before the upgrade.
-- A new start of the day applies to a station from the next time that it starts its checks afresh.
+- Setting the start shuts down each station whose day began at another time of day, even if the
+  start was already that. It also drops what was done for a day that hasn't begun, by a clock that
+  was ahead. The entry lists those that lost a permit, a signature or a check that still counted.
+- An upgrade closes no station and restarts no count, whatever was set before it. Older entries that
+  set the start list no stations.
 - The machine's clock is trusted. While it's up to a minute behind the record's latest entry, reads
   and writes act as if time stood still at that entry, even after a restart. That's no gap, and
   closes nothing. Setting it further back, to before the latest reading, is a gap.

@@ -51,6 +51,11 @@ The crew can say how long a station will run, from 1 to 1,440 minutes:
   makes no entry.
 - Opening a station that's already open leaves its permit as it is.
 
+## Changing the day's start
+Setting the start shuts down each station whose day under way began at another time of day, and the
+entry lists under `stopped` those that lost a permit, a signature or a check. So change it when
+nothing runs.
+
 ## Anemometers
 The line above has a single series of readings. To judge each station by the wind on its own
 sections, add anemometers to the layout, and name one in each reading:
@@ -158,7 +163,8 @@ On a line with no anemometers, read the single series as one on which every stat
 - Each check, signature, permit and fault bears the name of its caller and the time of the change.
 - A check, signature or permit is never carried into another day. Once it's removed, it has to be
   given again.
-- A station's day starts at the time that was set when the station last started afresh.
+- A station's day starts at the time that was last set. Once the start is set, no earlier check,
+  signature or permit outlasts the next time that it comes round.
 - A permit's minutes are set only as it's given. They never change, or pass to the next opening.
 
 **Closing.** For every route:
@@ -172,6 +178,8 @@ On a line with no anemometers, read the single series as one on which every stat
 - Apart from those cases, a reading, a policy or a layout takes a station's permit or signatures
   only if there's a gust at an anemometer that it relies on. Even then, a closed station keeps its
   checks.
+- Setting the day's start leaves nothing to a station whose day began at another time of day, and
+  takes nothing from one whose day began at that time.
 - Changing a person's token takes their signature off every station. One that's open stays open.
 
 **Who may act.** For every route:
@@ -206,8 +214,8 @@ On a line with no anemometers, read the single series as one on which every stat
   the minutes from the request is only tested.
 
 Most of the rules for every route are also checked as each change is saved. These rest on their
-proofs alone: what a fault, a gust or a new layout closes, who relies on which anemometer, what a
-reading removes after `until`, and the rules about the record as a whole.
+proofs alone: what a fault, a gust, a new layout or a new start of the day closes, who relies on
+which anemometer, what a reading removes after `until`, and the rules about the record as a whole.
 
 ## What's only tested
 - That a route records what its request sent, such as a shutdown's reason or a repair's note, and

@@ -93,6 +93,7 @@ pub fn stopped_by(event: Event) -> [Name] {
   match event {
     :layout_set(change) => change.stopped
     :wind_policy_set(change) => change.stopped
+    :day_start_set(change) => change.stopped
     :wind_logged(logged) => logged.stopped
     :fault_reported(report) => report.stopped
     else => []

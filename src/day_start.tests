@@ -51,3 +51,14 @@ test "setting the day's start shuts down the stations whose days began at anothe
     expect opens(crew.oli, "peak").text_at("permit.until") == "2027-03-02T03:00:00.000Z"
   })
 }
+
+test "checks that were made by a clock that was ahead don't outlast setting the day's start" {
+  with_both_ready(crew => {
+    crew.come_back_after(24h)
+    crew.check_and_sign("peak")
+    move_clock(-24h)
+    expect stopped_by(start_days_at("03:00")) == `[]`
+    crew.come_back_after(24h + 10m)
+    expect has_lost_everything("peak")
+  })
+}

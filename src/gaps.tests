@@ -93,15 +93,16 @@ test "a long step back of the clock is a gap, even if it goes back past the star
   })
 }
 
-table Meanwhile | is_listed: Bool {
-  day_ends      | false
-  shutdown      | false
-  fault         | false
-  new_checklist | false
-  same_layout   | true
-  new_token     | true
-  new_day_start | true
-  lower_limit   | true
+table Meanwhile  | is_listed: Bool {
+  day_ends       | false
+  shutdown       | false
+  fault          | false
+  new_checklist  | false
+  new_day_start  | false
+  same_layout    | true
+  new_token      | true
+  same_day_start | true
+  lower_limit    | true
 }
 
 test "only the reading lists a station that a gap closed, and not if it's been touched since" {
@@ -115,6 +116,7 @@ test "only the reading lists a station that a gap closed, and not if it's been t
       :same_layout | :day_ends => admin().put("/layout", short_line)
       :new_token => admin().post("/people/sue/token", "")
       :new_day_start => start_days_at("04:00")
+      :same_day_start => start_days_at("03:00")
       :lower_limit => set_wind_limit(3)
     }
 

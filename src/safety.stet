@@ -96,7 +96,7 @@ pub fn days_start_on_time(before: State, after: State, now: Moment) -> Bool {
 }
 
 // Whether this is the time of day at which days start.
-pub fn is_morning(state: State, at: Moment) -> Bool {
+fn is_morning(state: State, at: Moment) -> Bool {
   at - at.round_down(24h) == Duration.from_ms(state.day_start.ms_since_midnight())
 }
 
@@ -356,18 +356,19 @@ pub spec fn rounds_end_by_morning(state: State, now: Moment) -> Bool {
   }
 }
 
-// A station whose day began at another time starts again. One whose day began at the time that's
-// now set is left as it is.
+// A station whose day began at the time that's now set is left as it is. Any other starts again.
 pub spec fn rounds_suit_day_start(before: State, after: State, now: Moment) -> Bool {
   every station: Name {
-    if before.rounds.row(station) is some(was) and was.day.start <= now {
-      if is_morning(after, was.day.start) {
-        identical(after.rounds.row(station), before.rounds.row(station))
-      } else {
-        after.rounds.row(station) is none
-      }
+    if is_on_time(after, before.rounds.row(station), now) {
+      identical(after.rounds.row(station), before.rounds.row(station))
+    } else {
+      after.rounds.row(station) is none
     }
   }
+}
+
+pub spec fn is_on_time(state: State, round: Round?, now: Moment) -> Bool {
+  round is some(kept) and kept.day.start <= now and is_morning(state, kept.day.start)
 }
 
 // Once a round's time is up, the one that takes its place has no permit, no signatures and no check

@@ -12,6 +12,12 @@ pub fn day_of(now: Moment, starts_at: TimeOfDay) -> Day {
   Day { start: if start_today <= now { start_today } else { start_today - 24h } }
 }
 
+// Whether the day has begun, and did so at this time in UTC.
+pub fn Day.began_at(self, starts_at: TimeOfDay, now: Moment) -> Bool {
+  @start <= now
+    and @start - @start.round_down(24h) == Duration.from_ms(starts_at.ms_since_midnight())
+}
+
 test "a day runs from its start to the same time tomorrow" {
   three = TimeOfDay.of(3, 0, 0) else panic("that's a time")
   start = time.parse("2027-03-01T03:00:00Z") else panic("that's a time")

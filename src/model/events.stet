@@ -34,7 +34,6 @@ pub data PersonAdded { person: Name, role: Role }
 pub data AboutPerson { person: Name }
 pub data Qualified { person: Name, until: Moment }
 pub data FaultCleared { section: Name, fault: Int, note: Remark }
-pub data DayStartSet { starts_at_utc: TimeOfDay }
 pub data CheckDone { station: Name, item: Name }
 pub data Signed { station: Name }
 pub data Opened { station: Name, signers: (Text, Text), until: Moment }
@@ -44,6 +43,7 @@ pub data ShutDown { station: Name, reason: Remark }
 // also lists those that were closed by a gap, at any anemometer, and haven't been listed yet.
 pub data LayoutSet { layout: Layout, stopped: List<Name> }
 pub data PolicySet { policy: Policy, stopped: List<Name> }
+pub data DayStartSet { starts_at_utc: TimeOfDay, stopped: List<Name> = [] }
 pub data WindLogged { anemometer: Name? = none, speed_mps: Speed, gust: Bool, stopped: List<Name> }
 pub data FaultReported { section: Name, fault: Int, description: Remark, stopped: List<Name> }
 
@@ -75,6 +75,7 @@ pub fn Event.stations(self) -> List<Name> {
     :shut_down(shutdown) => [shutdown.station]
     :layout_set(change) => change.stopped
     :wind_policy_set(change) => change.stopped
+    :day_start_set(change) => change.stopped
     :wind_logged(reading) => reading.stopped
     :fault_reported(report) => report.stopped
     :person_added(_)
@@ -82,8 +83,7 @@ pub fn Event.stations(self) -> List<Name> {
       | :token_revoked(_)
       | :qualified(_)
       | :disqualified(_)
-      | :fault_cleared(_)
-      | :day_start_set(_) => []
+      | :fault_cleared(_) => []
   }
 }
 

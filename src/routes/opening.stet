@@ -12,9 +12,9 @@ import ./status { Status, status_of }
 import /src/access
 import /src/model/events { CheckDone, DayStartSet, Opened, Remark, ShutDown, Signed }
 import /src/model/names { Name }
-import /src/model/rounds { Mark, Obstacle, Permit }
+import /src/model/rounds { Mark, Obstacle, Permit, Round }
 import /src/safety
-import /src/state { database, State, write }
+import /src/state { database, is_current, State, write }
 
 pub fn add_routes(edit router: http.Router<Text>) {
   router.read("GET /day", show_day_start)
@@ -39,14 +39,53 @@ fn show_day_start(_: SignedIn<Text>) -> DayView {
 
 data DayStart is Json { starts_at_utc: TimeOfDay }
 
-// Rounds that are under way keep their days, so this can't lengthen a permission.
 fn set_day_start(caller: Staff<Text>, request: Request, new: DayStart) -> Response {
   write(request, caller, (state, tx) => {
     access.check_administrator(tx)
     state.day_start = new.starts_at_utc
     state.day_start_entry = state.entry_count + 1
-    confirm(edit state, tx, :day_start_set(DayStartSet { starts_at_utc: new.starts_at_utc }))
+    stopped = stop_other_days(edit state, state.time_of(tx))
+    confirm(edit state, tx, :day_start_set(DayStartSet {
+      starts_at_utc: new.starts_at_utc,
+      stopped,
+    }))
   })
+}
+
+// Ends each round that could outlast the next start of a day, because its own day began at another
+// time, or by a clock that was ahead. Returns the stations that this stops.
+fn stop_other_days(edit state: State, now: Moment) -> List<Name> {
+  claim every name: Name {
+    if safety.is_on_time(state, old state.rounds.row(name), now) {
+      identical(state.rounds.row(name), old state.rounds.row(name))
+    } else {
+      state.rounds.row(name) is none
+    }
+  }
+
+  claim every name: Name {
+    result.has(name)
+      == (is_current(state.winds(), name, old state.rounds.row(name), now)
+        and state.rounds.row(name) is none)
+  }
+
+  var stopped = List<Name>()
+  spec earlier = state.rounds
+  stations = state.rounds.all().keys()
+  for done, name in stations {
+    invariant every other: Name {
+      if stations[done..].has(other) or safety.is_on_time(state, earlier.row(other), now) {
+        identical(state.rounds.row(other), earlier.row(other))
+      } else {
+        state.rounds.row(other) is none
+      }
+    }
+
+    day = state.rounds.read(name, round => round.day) else panic("its key was just listed")
+    if not day.began_at(state.day_start, now) and state.end_round(name, now) { stopped.push(name) }
+  }
+
+  stopped
 }
 
 table refusal(obstacle: Obstacle) -> error.Error {

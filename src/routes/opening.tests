@@ -137,7 +137,7 @@ test "a station opens on two signatures, once, and until its day ends" {
     expect admin().get("/record?kind=opened").int_at("entries.size") == 1
     expect signs(hire_signer("lea"), "lake").text_at("error") == "already_open"
 
-    _ = admin().put("/day", `{"starts_at_utc":"08:00"}`)
+    expect start_days_at("00:00").status() == 201
     stay_calm(crew.oli, hours: 14)
     expect is_open("lake")
     stay_calm(crew.oli, hours: 1)
