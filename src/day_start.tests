@@ -1,6 +1,7 @@
 // What setting the start of the day does to the stations. Each scene starts at 09:05, with days
 // from 03:00, and the valley and the peak checked and signed.
-import server/scenarios { move_clock }
+import tasks
+import server/scenarios { main_host, move_clock }
 import ./scenes {
   Crew, admin, do_checks, has_lost_everything, is_open, log_at, opens, shuts_down, signs,
   start_days_at, stopped_by, with_both_ready,
@@ -60,5 +61,25 @@ test "checks that were made by a clock that was ahead don't outlast setting the 
     expect stopped_by(start_days_at("03:00")) == `[]`
     crew.come_back_after(24h + 10m)
     expect has_lost_everything("peak")
+  })
+}
+
+test "a station ends up closed if the day's start is changed just as it opens" {
+  with_both_ready(crew => {
+    replies = simulate(only: [], () => tasks.map_index(3, i => {
+      if i == 1 { start_days_at("12:00") } else { opens(crew.oli, "peak") }
+    }))
+
+    expect stopped_by(replies[1]) == `["peak","valley"]` and has_lost_everything("peak")
+    expect admin().get("/record").json_at("entries.0") == replies[1].body
+  })
+}
+
+test "a new start of the day is saved even when the disk is full" {
+  with_both_ready(crew => {
+    expect opens(crew.oli, "peak").status() == 200
+    main_host().edit_disk(disk => disk.free_bytes = 0)
+    expect log_at(crew.oli, "base").status() == 507
+    expect stopped_by(start_days_at("12:00")) == `["peak","valley"]` and not is_open("peak")
   })
 }

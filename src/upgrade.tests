@@ -13,9 +13,10 @@ import ./model/names { Name }
 import ./model/person { Person }
 import ./model/rounds { Mark, Permit, Round }
 import ./model/wind { Policy, Reading, Wind }
+import ./model/winds { Watchers, Winds }
 import ./scenes {
   Crew, admin, admin_token, base, hire_signer, is_open, line_with, log_at, log_wind, opens,
-  opens_for, set_anemometers, signs, stopped_by, summit, with_token,
+  opens_for, set_anemometers, signs, start_days_at, stopped_by, summit, with_token,
 }
 
 with scenarios
@@ -40,14 +41,31 @@ FirstState is saved_state.Stored {
 const first_database = saved_state.Database<FirstState>.new()
 const sues_token = "0123456789abcdef".repeat(4)
 
+fn sue_from(at: Moment) -> Person {
+  token_hash = codec.hex(sha256.sha256(sues_token))
+  Person { role: :supervisor, token_hash, qualified_until: at + 1h }
+}
+
+fn layout_with(anemometers: [Str]) -> Layout {
+  json.try_decode<Layout>(line_with(anemometers)) else panic("that's a layout")
+}
+
+fn opened_round(at: Moment, day_start: TimeOfDay) -> Round {
+  Round {
+    day: day_of(at, day_start),
+    checks: Map.of_pairs([("brakes", Mark { at, by: "sue" })]),
+    signatures: Map.of_pairs([("sue", at), ("sam", at)]),
+    permit: Permit { at, by: "sue", signers: ("sue", "sam") },
+  }
+}
+
 // Saves a line whose peak has just opened. If `history` is "set", its record sets the day's start.
 fn save_first_release_data(history: Str) -> u8 {
   with saved_state.Store = saved_state_disk.open(first_database) {
     first_database.change(rules.no_caller(), (state, tx) => {
       at: Moment = tx.now
-      token_hash = codec.hex(sha256.sha256(sues_token))
-      state.people.put("sue", Person { role: :supervisor, token_hash, qualified_until: at + 1h })
-      state.layout = Frozen.of(json.try_decode<Layout>(line_with([])) else panic("that's a layout"))
+      state.people.put("sue", sue_from(at))
+      state.layout = Frozen.of(layout_with([]))
       state.wind.set_policy(Policy { limit_mps: 15, calm_minutes: 5 })
       for ago in [5m, 0s] {
         state.wind.add(Reading { at: at - ago, speed_mps: 4 })
@@ -60,21 +78,15 @@ fn save_first_release_data(history: Str) -> u8 {
         })
       }
 
-      day = day_of(at, state.day_start)
-      state.rounds.put("peak", Round {
-        day,
-        checks: Map.of_pairs([("brakes", Mark { at, by: "sue" })]),
-        signatures: Map.of_pairs([("sue", at), ("sam", at)]),
-        permit: Permit { at, by: "sue", signers: ("sue", "sam") },
-      })
-
+      round = opened_round(at, state.day_start)
+      state.rounds.put("peak", round)
       if history == "set" {
         change = DayStartSet { starts_at_utc: state.day_start }
         state.record.put(3, Entry { at, by: "administrator", event: :day_start_set(change) })
         state.entry_count = 3
       }
 
-      opened = Opened { station: "peak", signers: ("sue", "sam"), until: day.end() }
+      opened = Opened { station: "peak", signers: ("sue", "sam"), until: round.day.end() }
       state.entry_count += 1
       state.record.put(state.entry_count, Entry { at, by: "sue", event: :opened(opened) })
     })
@@ -85,13 +97,83 @@ fn save_first_release_data(history: Str) -> u8 {
   0
 }
 
-// Starts the server on that data, a minute later.
+// An entry from when setting the day's start stopped no station.
+data OldDayStartSet { starts_at_utc: TimeOfDay }
+type OldEvent = day_start_set(OldDayStartSet)
+data OldEntry { at: Moment, by: Text, event: OldEvent }
+
+// The fields that these tests need of that release's State.
+type LaterState {
+  people: store.Table<Text, Person> = store.Table(),
+  layout: Frozen<Layout> = Frozen.of(Layout.empty()),
+  wind: Wind = Wind.new(),
+  anemometers: Frozen<Map<Name, Wind>> = Frozen.of(Map()),
+  watchers: Frozen<Watchers> = Frozen.of(Map()),
+  day_start: TimeOfDay = TimeOfDay { hour: 0, minute: 0, second: 0, ms: 0 },
+  day_start_entry: Int? = none,
+  rounds: store.Table<Name, Round> = store.Table(),
+  record: store.Table<Int, OldEntry, store.OnDisk> = store.Table(),
+  entry_count: Int = 0,
+}
+
+LaterState is store.Tables
+
+LaterState is saved_state.Stored {
+  fn rules(_before: LaterState, _after: LaterState, edit _tx: Tx) {}
+}
+
+const later_database = saved_state.Database<LaterState>.new()
+
+// Saves a line whose peak opened while days started at 03:00, and whose start was then set to noon.
+fn save_later_release_data() -> u8 {
+  with saved_state.Store = saved_state_disk.open(later_database) {
+    later_database.change(rules.no_caller(), (state, tx) => {
+      at: Moment = tx.now
+      state.people.put("sue", sue_from(at))
+      layout = layout_with([base, summit])
+      var winds = Winds {
+        line: state.wind,
+        anemometers: state.anemometers,
+        watchers: state.watchers,
+      }.with_layout(layout, state.layout)
+        .with_policy(Policy { limit_mps: 15, calm_minutes: 5 }, layout)
+      for ago in [5m, 0s] {
+        for name in layout.anemometers.keys() {
+          winds = winds.with_reading(name, Reading { at: at - ago, speed_mps: 4 })
+        }
+      }
+
+      state.layout = Frozen.of(layout)
+      state.wind = winds.line
+      state.anemometers = winds.anemometers
+      state.watchers = winds.watchers
+      state.rounds.put("peak", opened_round(at, state.day_start.plus(3h)))
+      for since_midnight in [3h, 12h] {
+        state.day_start = TimeOfDay.from_ms_since_midnight(since_midnight.ms())
+        state.entry_count += 1
+        state.day_start_entry = state.entry_count
+        event = OldEvent.day_start_set(OldDayStartSet { starts_at_utc: state.day_start })
+        state.record.put(state.entry_count, OldEntry { at, by: "administrator", event })
+      }
+    })
+
+    later_database.close()
+  }
+
+  0
+}
+
+fn save_older_data(history: Str) -> u8 {
+  if history == "noon" { save_later_release_data() } else { save_first_release_data(history) }
+}
+
+// Starts the server on one of those, a minute later.
 fn with_older_data(history: Str, scene: fn()) {
   scenarios.run(
     main.main,
     autostart: false,
     settings: ["ADMIN_TOKEN={admin_token}"],
-    other_programs: name => save_first_release_data(name) catch _ { 1 },
+    other_programs: name => save_older_data(name) catch _ { 1 },
     scene: () => {
       expect run_command("", program: history).exit_code == 0
       move_clock(1m)
@@ -163,5 +245,21 @@ test "time stands still at older data's latest reading, even for the layout that
     move_clock(-90s)
     reply = set_anemometers([base, summit])
     expect stopped_by(reply) == `["peak"]` and reply.text_at("at") == latest
+  })
+}
+
+test "a station from before an older change of the day's start is open until it's set again" {
+  with_older_data("noon", () => {
+    sue = with_token("sue", sues_token)
+    peak = sue.get("/stations/peak")
+    expect is_open("peak") and peak.text_at("permit.until") == "2027-03-02T03:00:00.000Z"
+    expect peak.json_at("anemometers") == `{"base":"calm","summit":"calm"}`
+    older = sue.get("/record?kind=day_start_set")
+    expect older.int_at("entries.size") == 2
+    for i in 0..2 { expect older.json_at("entries.{i}.event.stopped") == `[]` }
+
+    expect sue.post("/stations/valley/checks/brakes", "").status() == 201
+    expect stopped_by(start_days_at("12:00")) == `["peak"]` and not is_open("peak")
+    expect sue.get("/stations/valley").json_at("checks_left") == `[]`
   })
 }

@@ -53,6 +53,12 @@ fn main() {
     put("/layout", layout_json)
   }
 
+  put("/day", `{"starts_at_utc":"12:00"}`)
+  for name in stations {
+    // This would be refused if the new start had left the station its check.
+    _ = oli.post("/stations/{name}/checks/{station.checklist[0]}", :empty)
+  }
+
   for mast in masts {
     gust = json.object().put("anemometer", mast).put("speed_mps", 30).finish()
     _ = oli.post_json<Entry>("/wind/readings", gust)
