@@ -51,8 +51,11 @@ gust or a gap at a station, they mean the anemometers that it relies on.
 - Once any anemometer has reported during another's gap, no step of the clock brings back the silent
   one's count of calm.
 - A refused reading changes nothing, even if it's a malformed gust or a sensor's error code.
-- A reading is timed when it arrives. It's 0 to 1,000 m/s, rounded up to two decimals, and one
-  exactly at the limit is calm. The time since the latest reading doesn't count toward the calm.
+- A reading is timed when its turn to be saved comes. So one that's sent just in time, and waits
+  behind another write, can be a gap. One that's timed within its ten minutes is no gap, though a
+  status can show one while it's being saved.
+- A reading is 0 to 1,000 m/s, rounded up to two decimals, and one exactly at the limit is calm. The
+  time since the latest reading doesn't count toward the calm.
 - A gust shuts down every open station that relies on the anemometer. One that's still closed keeps
   its checks. An entry's `gust` is about that reading alone.
 - An anemometer's limit is the lower of its own and the policy's. With no policy it has none, and is
@@ -102,7 +105,6 @@ gust or a gap at a station, they mean the anemometers that it relies on.
 - A step of the clock is measured from the record's latest entry. So despite rules 9 and 13, even a
   small step back can undo a gap that has only just begun, or bring back a permit that has only just
   run out, if nothing has been recorded since.
-- A reading that arrives just in time is no gap, though a status can show one while it's being saved.
 - Data that's restored from a backup, or whose journal is cut short, lacks the latest faults and
   shutdowns, and may show as open a station that they closed.
 - No quota limits a caller's writes or idempotency keys, since it could refuse a gust.

@@ -125,6 +125,8 @@ Every route but `GET /healthz` needs a bearer token. The *crew* is the operators
   `already_done`. `open` answers 200, and is decided afresh each time.
 - A shutdown or a fault is carried out each time it's sent, with a new entry, whatever its key. So a
   fault that's sent again is a second fault, which has to be cleared too.
+- Report each anemometer's wind at least every five minutes. Over ten is a gap, and a reading is
+  timed when its turn to be saved comes, which can be a while after it's sent.
 - Each new reading needs a new key, or none. One that repeats an earlier reading and its key gets
   that one's entry, and doesn't count, even if it's a gust.
 - A check or a signature with any other body gets 400. So does a check, a signature, an opening or
