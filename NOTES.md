@@ -1,9 +1,7 @@
 # Notes
 
 ## Open questions
-- Should a permit's minutes run on past the end of the station's day? The ticket for `minutes` says
-  that a permit runs that long, but rule 5 says that none outlasts its day. Rule 5 is kept. So if
-  days start at 03:00, a station that opens at 23:00 for 480 minutes has `until` 03:00, not 07:00.
+None.
 
 ## Rules that must always hold
 A station *relies on* each anemometer that watches a section it depends on, directly or through
@@ -102,11 +100,21 @@ gust or a gap at a station, they mean the anemometers that it relies on.
 - The machine's clock is trusted. While it's up to a minute behind the record's latest entry, reads
   and writes act as if time stood still at that entry, even after a restart. That's no gap, and
   closes nothing. Setting it further back, to before the latest reading, is a gap.
-- A step of the clock is measured from the record's latest entry. So despite rules 9 and 13, even a
-  small step back can undo a gap that has only just begun, or bring back a permit that has only just
-  run out, if nothing has been recorded since.
+- A step of the clock is measured from the record's latest entry, and nothing is saved at the moment
+  that something runs out. So despite the rules above, a wrong clock, even by a small step, can
+  bring back:
+  - A permit that a gap ended, with its checks and signatures, if the time is again within the ten
+    minutes after the latest reading, and no anemometer has reported during the gap.
+  - A permit whose minutes were up, with its checks and signatures, if no reading has been logged
+    since its `until`.
+  - An earlier day's checks and signatures, and its permits as above, if no reading has been logged
+    since that day ended.
+  - A qualification that had run out.
+- Checks and signatures given while the clock is ahead count on the day that it showed, even once
+  it's put right, unless the station is shut down or the day's start is set before that day comes.
 - Data that's restored from a backup, or whose journal is cut short, lacks the latest faults and
-  shutdowns, and may show as open a station that they closed.
+  shutdowns, and may show as open a station that they closed. It also revives the tokens and
+  qualifications that have been revoked since, so revoke them again.
 - No quota limits a caller's writes or idempotency keys, since it could refuse a gust.
 - Faults, gusts and shutdowns are saved from a reserve when the disk is full. If one still can't be
   saved, its sender gets an error and the station may still show as open.
