@@ -29,9 +29,10 @@ gust or a gap at a station, they mean the anemometers that it relies on.
 13. A station whose permit has run out doesn't open again without its whole checklist and two
     signatures, all given afresh.
 14. A shutdown or a fault that gets 201 leaves each station that it's about closed.
-15. No station opens on calm from before its anemometer watched all the sections that it watches now.
-16. Once the day's start is set, no earlier check, signature or permit outlasts the next time that it
-    comes round.
+15. No station opens on calm from before its anemometer watched all the sections that it watches
+    now.
+16. Once the day's start is set, no earlier check, signature or permit outlasts the next time that
+    it comes round.
 
 ## Other rules
 - A permit's `until` is the end of its `minutes` or of the station's day, whichever comes first.
@@ -92,9 +93,8 @@ gust or a gap at a station, they mean the anemometers that it relies on.
   A check, a signature or an opening there gets 409 `day_not_set`, before any other 409.
 - In data from an earlier release, the start is set only if the record shows that it was. Its being
   unset closes no station, and nor does a gap that had ended before the upgrade.
-- Setting the start shuts down each station whose day began at another time of day, even if the
-  start was already that. It also drops what was done for a day that hasn't begun, by a clock that
-  was ahead. The entry lists those that lost a permit, a signature or a check that still counted.
+- Setting the start goes by when each station's own day began, and not by the start before. It also
+  drops what was done for a day that hasn't begun, by a clock that was ahead, and doesn't list that.
 - An upgrade closes no station and restarts no count, whatever was set before it. Older entries that
   set the start list no stations.
 - The machine's clock is trusted. While it's up to a minute behind the record's latest entry, reads

@@ -83,7 +83,8 @@ they could sign as two supervisors, and the record wouldn't show it.
 **The machine's clock.** While it's up to a minute behind the record's latest entry, time stands
 still. Any further back, to before an anemometer's latest reading, is a gap, which closes each open
 station that relies on it. Checks and signatures given while the clock is ahead count on the day
-that it showed, even once it's put right, so shut those stations down after correcting it.
+that it showed, even once it's put right, so shut those stations down after correcting it, or set the
+day's start again.
 
 Nothing is saved at the moment that something runs out, so a wrong clock can bring back:
 - A permit that a gap ended, with its checks and signatures, if the time is again within the ten
@@ -229,7 +230,8 @@ which anemometer, what a reading removes after `until`, and the rules about the 
 - That a gap leaves a closed station alone, that checks done during it count, and that the next
   reading lists every station that it should.
 - That a silent anemometer's count stays ended after a step of the clock, once another has reported.
-- That an earlier release's data keeps its single series, and its permits their `until`.
+- That an earlier release's data keeps its single series and its counts of calm, and its permits
+  their `until` unless the day's start is set again.
 - That a check, a signature, an opening and the clearing of a fault refuse any query parameter, and
   any other body than those above.
 - That the start of the day is found in an earlier release's data, and that checks are refused until
