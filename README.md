@@ -52,9 +52,10 @@ The crew can say how long a station will run, from 1 to 1,440 minutes:
 - Opening a station that's already open leaves its permit as it is.
 
 ## Changing the day's start
-Setting the start shuts down each station whose day under way began at another time of day, and the
-entry lists under `stopped` those that lost a permit, a signature or a check. So change it when
-nothing runs.
+The start is a time in UTC, and doesn't follow summer time, so choose an hour when nothing runs.
+Setting it shuts down each station whose day under way began at another time of day, and the entry
+lists under `stopped` those that lost a permit, a signature or a check. So change it when nothing
+runs.
 
 ## Anemometers
 The line above has a single series of readings. To judge each station by the wind on its own
@@ -81,12 +82,14 @@ sections, add anemometers to the layout, and name one in each reading:
 they could sign as two supervisors, and the record wouldn't show it.
 
 **The machine's clock.** While it's up to a minute behind the record's latest entry, time stands
-still. Any further back, to before an anemometer's latest reading, is a gap, which closes each open
-station that relies on it. Checks and signatures given while the clock is ahead count on the day
-that it showed, even once it's put right, so shut those stations down after correcting it, or set the
-day's start again.
+still at that entry, even after a restart, and nothing closes. Any further back, to before an
+anemometer's latest reading, is a gap, which closes each open station that relies on it. Checks and
+signatures given while the clock is ahead count on the day that it showed, even once it's put right.
+So after correcting it, and before that day comes, shut those stations down or set the day's start
+again.
 
-Nothing is saved at the moment that something runs out, so a wrong clock can bring back:
+Nothing is saved at the moment that something runs out, so a wrong clock, even by a small step, can
+bring back:
 - A permit that a gap ended, with its checks and signatures, if the time is again within the ten
   minutes after the latest reading. The clock may be set back to there, or reach it again after a
   long step back. The next reading in the gap, from any anemometer, ends that permit for good, so
