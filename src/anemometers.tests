@@ -4,18 +4,11 @@ import tasks
 import server/scenarios { kill, main_host, move_clock, start }
 import ./scenes {
   Crew, admin, base, do_checks, has_lost_everything, is_open, line_with, log_at, log_wind, opens,
-  set_anemometers, set_up_watched_line, signs, stopped_by, summit, with_both_ready, with_server,
+  set_anemometers, set_up_watched_line, signs, stopped_by, summit, with_both_open, with_both_ready,
+  with_server,
 }
 
 with scenarios
-
-fn with_both_open(scene: fn(Crew)) {
-  with_server(() => {
-    crew = set_up_watched_line()
-    for station in ["valley", "peak"] { crew.open_up(station) }
-    scene(crew)
-  })
-}
 
 fn wind_at(station: Str) -> Text { admin().get("/stations/{station}").text_at("wind") }
 

@@ -102,6 +102,10 @@ test "each route refuses strangers, and the roles that may not use it" {
   access_test.run(with_server, set_up_crew, [:shared("/*")])
 }
 
+test "the health check needs no token" {
+  with_server(() => expect scenarios.anonymous().get("/healthz").status() == 200)
+}
+
 test "no sequence of requests breaks a rule or panics" (seed: request_search.Seed) {
   set_time_limit(5m)
   request_search.run(with_server, seed, set_up_crew)

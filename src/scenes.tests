@@ -227,6 +227,14 @@ pub fn with_both_ready(scene: fn(Crew)) {
   })
 }
 
+pub fn with_both_open(scene: fn(Crew)) {
+  with_server(() => {
+    crew = set_up_watched_line()
+    for station in ["valley", "peak"] { crew.open_up(station) }
+    scene(crew)
+  })
+}
+
 pub fn newest_entry() -> Int { admin().get("/record").int_at("entries.0.number") }
 
 pub fn stopped_by(reply: Reply) -> Text { reply.json_at("event.stopped") }

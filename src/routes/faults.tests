@@ -1,5 +1,7 @@
 import server/scenarios
-import /src/scenes { admin, clear, hire, hire_signer, line, report, with_server }
+import /src/scenes {
+  admin, clear, hire, hire_signer, is_open, line, report, stopped_by, with_both_open, with_server,
+}
 
 with scenarios
 
@@ -27,5 +29,22 @@ test "a fault needs a known section, which then can't be dropped from the layout
     expect report(oli, "lowr").status() == 404
     expect report(oli, "spur").status() == 201
     expect admin().put("/layout", line.replace("spur", "branch")).text_at("error") == "open_fault"
+  })
+}
+
+test "a station is blocked until each of its faults is cleared, under that fault's own section" {
+  with_both_open(crew => {
+    (first, second) = (report(crew.oli, "upper"), report(crew.oli, "upper"))
+    expect stopped_by(first) == `["peak"]` and stopped_by(second) == `[]`
+
+    elsewhere = "/sections/lower/faults/{first.int_at("event.fault")}/clear"
+    expect crew.sue.post(elsewhere, `{"note":"spliced"}`).status() == 404
+    expect clear(crew.sue, first).status() == 201
+    check = crew.oli.post("/stations/peak/checks/brakes", "")
+    expect check.status() == 409 and check.text_at("error") == "fault"
+
+    expect clear(crew.sue, second).status() == 201 and is_open("valley")
+    expect crew.oli.get("/stations/peak").json_at("obstacles")
+      == `["checks_unfinished","signatures_missing"]`
   })
 }

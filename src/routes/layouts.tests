@@ -1,5 +1,9 @@
+import json
 import server/scenarios { kill, start }
-import /src/scenes { admin, base, hire, line, set_anemometers, summit, with_server }
+import /src/scenes {
+  admin, base, hire, is_open, line, line_with, log_at, set_anemometers, stopped_by, summit,
+  with_both_open, with_server,
+}
 
 with scenarios
 
@@ -82,5 +86,31 @@ test "a layout with no anemometers is shown and recorded without them" {
       `{"sections":[],"stations":{"depot":{"sections":[],"stations":[],"checklist":["brakes"]}}}`
     expect admin().put("/layout", bare).json_at("event.layout") == bare
     expect admin().get("/layout").body == bare
+  })
+}
+
+test "a station that comes to depend on another is shut down, and shares its anemometers" {
+  with_both_open(crew => {
+    circle = line_with([base, summit]).replace(`"stations": []`, `"stations": ["peak"]`)
+    expect stopped_by(admin().put("/layout", circle)) == `["valley"]` and is_open("peak")
+    expect crew.oli.get("/stations/valley").json_at("anemometers")
+      == `{"base":"calm","summit":"calm"}`
+    crew.open_up("valley")
+    expect stopped_by(log_at(crew.oli, "summit", "13")) == `["peak","valley"]`
+  })
+}
+
+test "a station that leaves the layout is shut down, and comes back with nothing" {
+  with_both_open(crew => {
+    var layout = json.decode<Layout>(line_with([base, summit]))
+    expect layout.stations.swap_remove("peak") is not none
+    removal = admin().put("/layout", json.encode(layout))
+    expect stopped_by(removal) == `["peak"]` and crew.oli.get("/stations/peak").status() == 404
+    expect crew.oli.get("/record?station=peak").json_at("entries.0") == removal.body
+
+    expect stopped_by(set_anemometers([base, summit])) == `[]`
+    expect not is_open("peak") and is_open("valley")
+    expect crew.oli.get("/stations/peak").json_at("obstacles")
+      == `["checks_unfinished","signatures_missing"]`
   })
 }

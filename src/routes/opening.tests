@@ -1,8 +1,9 @@
+import json
 import server/scenarios { kill, move_clock, start, wait }
 import /src/scenes {
   Crew, admin, clear, do_checks, hire, hire_signer, is_open, line, log_calm, log_wind, opens,
   qualify_until, report, set_up_line, start_days_at, set_up_open, set_up_short_line, set_wind_limit,
-  shuts_down, signs, stay_calm, with_server,
+  shuts_down, signs, stay_calm, with_both_ready, with_server,
 }
 
 with scenarios
@@ -307,5 +308,24 @@ test "a status and an opening agree if the clock steps back just after old keys 
     move_clock(-40s)
     expect crew.oli.get("/stations/lake").json_at("obstacles") == `[]`
     expect opens(crew.oli, "lake").status() == 200
+  })
+}
+
+test "a shutdown needs a reason of up to 4,000 bytes, which the record keeps whole" {
+  with_both_ready(crew => {
+    expect opens(crew.oli, "peak").status() == 200
+    longest = "é".repeat(2000)
+    for (reason, status) in [
+      (" ", 400),
+      ("x".repeat(4001), 400),
+      ("é".repeat(2001), 400),
+      (copy longest, 201),
+    ] {
+      body = json.object().put("reason", reason).finish()
+      expect crew.oli.post("/stations/peak/shutdown", body).status() == status
+      expect is_open("peak") == (status == 400)
+    }
+
+    expect admin().get("/record").text_at("entries.0.event.reason") == longest
   })
 }

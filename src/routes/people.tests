@@ -2,7 +2,8 @@ import codec
 import sha256
 import server/scenarios { Reply, anonymous, kill, start, wait }
 import /src/scenes {
-  admin, hire, post_person, qualify_until, set_up_open, signs, with_server, with_token,
+  admin, hire, is_open, newest_entry, opens, post_person, qualify_until, set_up_open, signs,
+  with_both_ready, with_server, with_token,
 }
 
 with scenarios
@@ -94,5 +95,36 @@ test "a token is shown once, and no later reply has it or its hash" {
     for reply in replies {
       expect not reply.contains(token) and not reply.contains(hash)
     }
+  })
+}
+
+test "a qualification that has ended closes nothing, and suspends a signature until it's renewed" {
+  with_both_ready(crew => {
+    expect opens(crew.oli, "valley").status() == 200
+    expect qualify_until("sue", "2020-01-01T00:00:00Z").status() == 201 and is_open("valley")
+    peak = crew.oli.get("/stations/peak")
+    expect peak.text_at("signatures.0.by") == "sue"
+    expect peak.json_at("signatures.0.qualified") == "false"
+    refused = opens(crew.oli, "peak")
+    expect refused.status() == 409 and refused.text_at("error") == "signatures_missing"
+
+    expect qualify_until("sue", "2040-01-01T00:00:00Z").status() == 201
+    expect opens(crew.oli, "peak").status() == 200
+  })
+}
+
+test "adding a person again under the same key shows no token, and leaves the first one working" {
+  with_both_ready(_ => {
+    (keyed, kim) =
+      (admin().with_header("idempotency-key", "k1"), `{"name":"kim","role":"operator"}`)
+    first = keyed.post("/people", kim)
+    expect first.status() == 201
+    token = first.text_at("token")
+
+    again = keyed.post("/people", kim)
+    expect again.status() == 409 and again.text_at("error") == "already_done"
+    expect not again.contains(token) and not again.body.contains(`"token":`)
+    expect newest_entry() == first.int_at("number")
+    expect with_token("kim", token).get("/people").status() == 200
   })
 }

@@ -1,6 +1,9 @@
 import server/scenarios { kill, start, wait }
 import /src/model/wind { Speed }
-import /src/scenes { admin, hire, log_calm, log_wind, set_wind_limit, with_server }
+import /src/scenes {
+  admin, hire, is_open, log_calm, log_wind, opens, set_wind_limit, stopped_by, with_both_ready,
+  with_server,
+}
 
 with scenarios
 
@@ -90,5 +93,18 @@ test "the administrator sets the policy, and the crew logs readings" {
     expect hire("sue", "supervisor").put("/wind/policy", policy).status() == 403
     expect admin().put("/wind/policy", `{"limit_mps":99,"calm_minutes":0}`).status() == 400
     expect log_wind(admin(), 3).status() == 403
+  })
+}
+
+test "a longer calm period closes nothing, and holds up an opening only while it's in force" {
+  with_both_ready(crew => {
+    expect opens(crew.oli, "valley").status() == 200
+    expect stopped_by(admin().put("/wind/policy", `{"limit_mps":15,"calm_minutes":10}`)) == `[]`
+    expect is_open("valley") and crew.oli.get("/stations/valley").text_at("wind") == "settling"
+    early = opens(crew.oli, "peak")
+    expect early.status() == 409 and early.text_at("error") == "wind_not_calm"
+
+    expect admin().put("/wind/policy", `{"limit_mps":15,"calm_minutes":5}`).status() == 201
+    expect opens(crew.oli, "peak").status() == 200
   })
 }
