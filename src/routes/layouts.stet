@@ -7,9 +7,10 @@ import /src/access
 import /src/model/events { LayoutSet }
 import /src/model/layout { Layout, watching_every_section_is_enough }
 import /src/model/names { Name }
-import /src/model/winds { Winds }
 import /src/safety
-import /src/state { database, is_after_gust, is_current, is_hit_by_gust, State, write }
+import /src/state {
+  database, is_after_gust, is_current, is_hit_by_gust, is_unaffected, State, write,
+}
 
 pub fn add_routes(edit router: http.Router<Text>) {
   router.read("GET /layout", show_layout)
@@ -71,65 +72,11 @@ fn replace_layout(edit state: State, layout: Layout, now: Moment) -> List<Name> 
   proof safety.sources_answer_for_layouts(state.winds(), state.layout, winds, layout)
   proof safety.winds_answer_for_layout(state.winds(), state.layout, now)
   proof safety.winds_answer_for_layout(winds, layout, now)
-  changed = stop_changed_stations(edit state, layout, winds, now)
+  changed = state.stop_changed_stations(layout, winds, now)
   state.hold_time(now)
   state.layout = Frozen.of(layout)
   state.set_winds(winds)
 
   // A lower limit can make an anemometer's latest reading a gust.
   (changed + state.stop_if_gusting(now)).sorted()
-}
-
-spec fn is_unaffected(state: State, layout: Layout, winds: Winds, station: Name) -> Bool {
-  safety.is_laid_out_alike(state.layout, layout, station)
-    and winds.has_same_sources(state.winds(), station)
-}
-
-// A station starts its round again if it no longer has the checklist, the sections and the
-// anemometers that it was checked for. Returns the stations that this stops.
-fn stop_changed_stations(
-  edit state: State,
-  layout: Layout,
-  winds: Winds,
-  now: Moment,
-) -> List<Name> {
-  claim every name: Name {
-    if is_unaffected(state, layout, winds, name) {
-      identical(state.rounds.row(name), old state.rounds.row(name))
-    } else {
-      state.rounds.row(name) is none
-    }
-  }
-
-  claim every name: Name {
-    result.has(name)
-      == (is_current(state.winds(), name, old state.rounds.row(name), now)
-        and state.rounds.row(name) is none)
-  }
-
-  var stopped = List<Name>()
-  spec earlier = state.rounds
-  stations = state.rounds.all().keys()
-  for done, name in stations {
-    invariant every other: Name {
-      if stations[done..].has(other) or is_unaffected(state, layout, winds, other) {
-        identical(state.rounds.row(other), earlier.row(other))
-      } else {
-        state.rounds.row(other) is none
-      }
-    }
-
-    is_same =
-      winds.has_same_sources(state.winds(), name) and is_same_station(state.layout, layout, name)
-    if not is_same and state.end_round(name, now) { stopped.push(name) }
-  }
-
-  stopped
-}
-
-fn is_same_station(was: Layout, layout: Layout, name: Name) -> Bool {
-  claim result == safety.is_laid_out_alike(was, layout, name)
-
-  layout.stations.get(name)?.checklist == was.stations.get(name)?.checklist
-    and layout.sections_behind(name) == was.sections_behind(name)
 }

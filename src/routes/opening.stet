@@ -14,7 +14,7 @@ import /src/model/events { CheckDone, DayStartSet, Opened, Remark, ShutDown, Sig
 import /src/model/names { Name }
 import /src/model/rounds { Mark, Obstacle, Permit, Round }
 import /src/safety
-import /src/state { database, is_current, State, write }
+import /src/state { database, State, write }
 
 pub fn add_routes(edit router: http.Router<Text>) {
   router.read("GET /day", show_day_start)
@@ -44,48 +44,12 @@ fn set_day_start(caller: Staff<Text>, request: Request, new: DayStart) -> Respon
     access.check_administrator(tx)
     state.day_start = new.starts_at_utc
     state.day_start_entry = state.entry_count + 1
-    stopped = stop_other_days(edit state, state.time_of(tx))
+    stopped = state.stop_other_days(state.time_of(tx))
     confirm(edit state, tx, :day_start_set(DayStartSet {
       starts_at_utc: new.starts_at_utc,
       stopped,
     }))
   })
-}
-
-// Ends each round that could outlast the next start of a day, because its own day began at another
-// time, or by a clock that was ahead. Returns the stations that this stops.
-fn stop_other_days(edit state: State, now: Moment) -> List<Name> {
-  claim every name: Name {
-    if safety.is_on_time(state, old state.rounds.row(name), now) {
-      identical(state.rounds.row(name), old state.rounds.row(name))
-    } else {
-      state.rounds.row(name) is none
-    }
-  }
-
-  claim every name: Name {
-    result.has(name)
-      == (is_current(state.winds(), name, old state.rounds.row(name), now)
-        and state.rounds.row(name) is none)
-  }
-
-  var stopped = List<Name>()
-  spec earlier = state.rounds
-  stations = state.rounds.all().keys()
-  for done, name in stations {
-    invariant every other: Name {
-      if stations[done..].has(other) or safety.is_on_time(state, earlier.row(other), now) {
-        identical(state.rounds.row(other), earlier.row(other))
-      } else {
-        state.rounds.row(other) is none
-      }
-    }
-
-    day = state.rounds.read(name, round => round.day) else panic("its key was just listed")
-    if not day.began_at(state.day_start, now) and state.end_round(name, now) { stopped.push(name) }
-  }
-
-  stopped
 }
 
 table refusal(obstacle: Obstacle) -> error.Error {
@@ -233,8 +197,7 @@ fn open_station(
 
 data Shutdown is Json { reason: Remark }
 
-// On a closed station, this voids the checks and signatures so far. It ignores idempotency keys,
-// since the station may have reopened since the key was last used.
+// This ignores idempotency keys, since the station may have reopened since the key was last used.
 fn shut_down(
   caller: SignedIn<Text>,
   request: Request,
@@ -245,7 +208,7 @@ fn shut_down(
     access.check_crew(state, tx)
     if not state.layout.stations.has(station) { fail error.not_found("there's no such station") }
     tx.allow_when_full()
-    state.rounds.remove(station)
+    state.shut_down(station)
     confirm(edit state, tx, :shut_down(ShutDown { station, reason: shutdown.reason }))
   })
 }
