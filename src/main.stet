@@ -8,6 +8,7 @@ import server/http
 import server/saved_state
 import server/saved_state_disk
 import ./access
+import ./routes/day_start
 import ./routes/faults
 import ./routes/layouts
 import ./routes/opening
@@ -23,6 +24,7 @@ fn add_routes(edit router: http.Router<Text>) {
   layouts.add_routes(edit router)
   readings.add_routes(edit router)
   faults.add_routes(edit router)
+  day_start.add_routes(edit router)
   opening.add_routes(edit router)
   status.add_routes(edit router)
   record.add_routes(edit router)

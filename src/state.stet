@@ -110,7 +110,8 @@ pub fn State.set_winds(edit self, winds: Winds) {
   @watchers = winds.watchers
 }
 
-// A layout may drop the reading that `time_at` goes by, so this keeps the change's time as it is.
+// Only an earlier release's data needs this. Until it has a `latest_entry_at`, `time_at` goes by
+// its latest reading. A layout may drop that reading, which would move the time in mid-change.
 pub fn State.hold_time(edit self, now: Moment) { @latest_entry_at = now }
 
 pub fn State.is_day_set(self) -> Bool { @day_start_entry is not none }
@@ -148,11 +149,14 @@ pub fn State.obstacles(self, station: Name, now: Moment) -> List<Obstacle> {
   found
 }
 
+// The number that `write_down` will give next, for a change that has to store it beforehand.
+pub fn State.next_entry_number(self) -> Int { @entry_count + 1 }
+
 // Adds an entry to the record, and returns its number.
 pub fn State.write_down(edit self, tx: Tx, take event: Event) -> Int {
   at = @time_of(tx)
   @latest_entry_at = at
-  @entry_count += 1
+  @entry_count = @next_entry_number()
   @record.insert(@entry_count, Entry { at, by: tx.user_id, event })
   @entry_count
 }

@@ -54,7 +54,7 @@ fn report_fault(
     tx.allow_when_full()
 
     // A fault is known by the number of the entry that reports it.
-    fault = state.entry_count + 1
+    fault = state.next_entry_number()
     now = state.time_of(tx)
     description = report.description
     state.faults.insert((section, fault), Fault { at: now, by: tx.user_id, description })

@@ -9,9 +9,16 @@ pub fn check_no_query(request: Request) {
   error.check(query is none | some(""), "this takes no query parameters")
 }
 
+// Returns none if the request has no body. An empty body isn't JSON, so a handler that allows one
+// takes its body twice: as bytes, to see whether there are any, and as fields that aren't read yet.
+pub fn read_if_sent<T: http.Input>(body: http.Body, fields: http.Later<T>) -> T? {
+  if body.bytes.is_empty() { none } else { fields.read() }
+}
+
 // A body of `{}`.
 pub data NoFields is Json {}
 
+// Refuses any body but none or `{}`.
 pub fn check_no_fields(body: http.Body, fields: http.Later<NoFields>) {
-  if not body.bytes.is_empty() { _ = fields.read() }
+  _ = read_if_sent(body, fields)
 }

@@ -1,24 +1,22 @@
-// The routes that take a station through its round.
+// The routes that take a station through its round. Those whose body may be left out take it twice,
+// for the reason that `read_if_sent` gives.
 import error
 import json { Json }
-import time { TimeOfDay }
-import server/http { Request, Response, SignedIn, Staff }
+import server/http { Request, Response, SignedIn }
 import server/rules
 import server/saved_state { Tx }
 import server/verbs { Verbs }
-import ./inputs { NoFields, check_no_fields, check_no_query }
+import ./inputs { NoFields, check_no_fields, check_no_query, read_if_sent }
 import ./record { confirm }
 import ./status { Status, status_of }
 import /src/access
-import /src/model/events { CheckDone, DayStartSet, Opened, Remark, ShutDown, Signed }
+import /src/model/events { CheckDone, Opened, Remark, ShutDown, Signed }
 import /src/model/names { Name }
 import /src/model/rounds { Mark, Obstacle, Permit, Round }
 import /src/safety
-import /src/state { database, State, write }
+import /src/state { State, write }
 
 pub fn add_routes(edit router: http.Router<Text>) {
-  router.read("GET /day", show_day_start)
-  router.write("PUT /day", set_day_start)
   router.write("POST /stations/:station/checks/:item", complete_check)
   router.write("POST /stations/:station/signatures", sign)
   router.write("POST /stations/:station/open", open)
@@ -26,29 +24,6 @@ pub fn add_routes(edit router: http.Router<Text>) {
   // A shutdown has to count even if its sender hangs up.
   router.with(http.Options { slow: :finish }, group => {
     group.write("POST /stations/:station/shutdown", shut_down)
-  })
-}
-
-data DayView { starts_at_utc: TimeOfDay? }
-DayView is Json { writes_null = true }
-
-fn show_day_start(_: SignedIn<Text>) -> DayView {
-  state = database.state()
-  DayView { starts_at_utc: if state.is_day_set() { state.day_start } else { none } }
-}
-
-data DayStart is Json { starts_at_utc: TimeOfDay }
-
-fn set_day_start(caller: Staff<Text>, request: Request, new: DayStart) -> Response {
-  write(request, caller, (state, tx) => {
-    access.check_administrator(tx)
-    state.day_start = new.starts_at_utc
-    state.day_start_entry = state.entry_count + 1
-    stopped = state.stop_other_days(state.time_of(tx))
-    confirm(edit state, tx, :day_start_set(DayStartSet {
-      starts_at_utc: new.starts_at_utc,
-      stopped,
-    }))
   })
 }
 
@@ -139,7 +114,7 @@ fn open(
   opening: http.Later<Opening>,
 ) -> Response {
   check_no_query(request)
-  minutes = if body.bytes.is_empty() { none } else { opening.read().minutes }
+  minutes = read_if_sent(body, opening)?.minutes
   write(request, rules.caller(caller).ignore_idempotency_key(), (state, tx) => {
     access.check_crew(state, tx)
     http.json_of(200, open_station(edit state, tx, station, minutes, state.time_of(tx)))

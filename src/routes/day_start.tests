@@ -2,7 +2,7 @@
 // from 03:00, and the valley and the peak checked and signed.
 import tasks
 import server/scenarios { main_host, move_clock }
-import ./scenes {
+import /src/scenes {
   Crew, admin, do_checks, has_lost_everything, is_open, log_at, opens, shuts_down, signs,
   start_days_at, stopped_by, with_both_ready,
 }
