@@ -1,5 +1,5 @@
 // A service that authorizes cable car stations to open. NOTES.md lists what must always hold, and
-// `State.rules` in state.stet holds every change to it.
+// `State.rules` in rules.stet holds every change to it.
 import cores
 import settings
 import system

@@ -1,4 +1,4 @@
-// What every change to the stored data has to keep true. `State.rules` applies these.
+// What every change to the stored data has to keep true. `State.rules` in rules.stet applies these.
 //
 // The rules don't call `State.obstacles`, `State.current_round` or the routes' other helpers on
 // State, so that one slip can't be in both. Don't merge them, however alike they look.
