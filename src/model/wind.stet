@@ -132,26 +132,26 @@ pub fn Wind.set_policy(edit self, policy: Policy) {
 // ## What the claims mean
 
 // Every reading of one series, in the order that they were logged. Unlike a List in code, it can be
-// of any length, as the record can. The first `elsewhere` of them are from before the anemometer
-// was last given a section, so they say nothing of the wind there.
-pub spec data History { readings: List<Reading>, elsewhere: Int }
+// of any length, as the record can. The first `outdated_count` of them are from before the
+// anemometer was last given a section, so they say nothing of the wind there.
+pub spec data History { readings: List<Reading>, outdated_count: Int }
 
-pub spec fn History.empty() -> History { History { readings: [], elsewhere: 0 } }
+pub spec fn History.empty() -> History { History { readings: [], outdated_count: 0 } }
 
 pub spec fn History.with_reading(self, reading: Reading) -> History {
-  History { readings: @readings + [reading], elsewhere: @elsewhere }
+  History { readings: @readings + [reading], outdated_count: @outdated_count }
 }
 
 pub spec fn History.with_new_section(self) -> History {
-  History { readings: @readings, elsewhere: @readings.size }
+  History { readings: @readings, outdated_count: @readings.size }
 }
 
-// No reading from `start` on was taken elsewhere or is over the limit, and none comes over ten
+// No reading from `start` on is outdated or is over the limit, and none comes over ten
 // minutes after the one before.
 spec fn is_calm_from(history: History, start: Int, limit: Speed) -> Bool {
   readings = history.readings
   0 <= start < readings.size
-    and start >= history.elsewhere
+    and start >= history.outdated_count
     and every i in start..readings.size { readings[i].speed_mps <= limit }
     and every i in start + 1..readings.size { 0s <= readings[i].at - readings[i - 1].at <= 10m }
 }
@@ -169,7 +169,7 @@ pub spec fn shows_calm(history: History, policy: Policy, now: Moment) -> Bool {
 pub spec fn Wind.sums_up(self, history: History) -> Bool {
   readings = history.readings
   @latest == readings.last()
-    and history.elsewhere <= readings.size
+    and history.outdated_count <= readings.size
     and if @calm_since is some(since) {
       @policy is some(policy) and any start in 0..readings.size {
         is_calm_from(history, start, policy.limit_mps) and readings[start].at == since

@@ -156,7 +156,8 @@ pub fn Winds.with_policy(self, policy: Policy, layout: Layout) -> Winds {
 
   var winds = copy self
   winds.line.set_policy(policy)
-  winds.anemometers = Frozen.of(winds.under_limits(@anemometers.keys(), layout))
+  limited = map_by_name(@anemometers.keys(), name => winds.after_new_limit(name, layout))
+  winds.anemometers = Frozen.of(limited)
   winds
 }
 
@@ -189,45 +190,27 @@ pub fn Winds.with_layout(self, layout: Layout, earlier: Layout) -> Winds {
     return Winds { line: @line, anemometers: Frozen.of(Map()), watchers: Frozen.of(Map()) }
   }
 
+  anemometers = map_by_name(layout.anemometers.keys(), name => {
+    @after_new_limit_and_sections(name, layout, earlier)
+  })
+
   Winds {
     line: @line.without_readings(),
-    anemometers: Frozen.of(@anemometers_in(layout, earlier)),
+    anemometers: Frozen.of(anemometers),
     watchers: Frozen.of(watchers_in(layout)),
   }
 }
 
-fn Winds.anemometers_in(self, layout: Layout, earlier: Layout) -> Map<Name, Wind> {
+fn map_by_name(names: [Name], wind_of: fn(Name) -> Wind) -> Map<Name, Wind> {
   claim every name: Name {
-    if layout.anemometers.has(name) {
-      result.get(name) == @anemometer_in(name, layout, earlier)
-    } else {
-      not result.has(name)
-    }
+    if names.has(name) { result.get(name) == wind_of(name) } else { not result.has(name) }
   }
 
-  Map.of(layout.anemometers.keys(), name => (copy name, @anemometer_in(name, layout, earlier)))
-}
-
-fn Winds.anemometer_in(self, name: Name, layout: Layout, earlier: Layout) -> Wind {
-  var wind = @under_limit(name, layout)
-  if layout.has_new_section(name, earlier) { wind.restart_count() }
-  wind
-}
-
-fn Winds.under_limits(self, names: [Name], layout: Layout) -> Map<Name, Wind> {
-  claim every name: Name {
-    if names.has(name) {
-      result.get(name) == @under_limit(name, layout)
-    } else {
-      not result.has(name)
-    }
-  }
-
-  Map.of(names, name => (copy name, @under_limit(name, layout)))
+  Map.of(names, name => (copy name, wind_of(name)))
 }
 
 // Returns the anemometer's readings, if it has any, under the lower of its limit and the policy's.
-fn Winds.under_limit(self, name: Name, layout: Layout) -> Wind {
+fn Winds.after_new_limit(self, name: Name, layout: Layout) -> Wind {
   var wind = @anemometers.get(name) else Wind.new()
   var policy = @line.policy else return wind
   if layout.anemometers.get(name)?.limit_mps is some(own) and own < policy.limit_mps {
@@ -235,6 +218,13 @@ fn Winds.under_limit(self, name: Name, layout: Layout) -> Wind {
   }
 
   wind.set_policy(policy)
+  wind
+}
+
+// The same, but its count starts again if the layout gives it a section.
+fn Winds.after_new_limit_and_sections(self, name: Name, layout: Layout, earlier: Layout) -> Wind {
+  var wind = @after_new_limit(name, layout)
+  if layout.has_new_section(name, earlier) { wind.restart_count() }
   wind
 }
 
