@@ -3,8 +3,8 @@
 import tasks
 import server/scenarios { kill, main_host, move_clock, start }
 import ./scenes {
-  Crew, admin, base, do_checks, has_lost_everything, is_open, line_with, log_at, log_wind, opens,
-  set_anemometers, set_up_watched_line, signs, stopped_by, summit, with_both_open, with_both_ready,
+  Crew, Line, admin, base, both, do_checks, has_lost_everything, is_open, log_at, log_wind, opens,
+  set_anemometers, set_wind_limit, signs, stopped_by, summit, with_line, with_open, with_ready,
   with_server,
 }
 
@@ -23,7 +23,7 @@ fn shown(anemometer: Str) -> Text {
 }
 
 test "a gust stops just the stations that rely on its anemometer, by that one's limit" {
-  with_both_open(crew => {
+  with_open(:watched, both, crew => {
     expect log_at(crew.oli, "summit", "12").json_at("event.gust") == "false"
     gust = log_at(crew.oli, "summit", "12.01")
     expect gust.text_at("event.anemometer") == "summit" and gust.json_at("event.gust") == "true"
@@ -48,7 +48,7 @@ test "a gust stops just the stations that rely on its anemometer, by that one's 
 }
 
 test "a silent anemometer closes its stations, which the next reading from anywhere lists" {
-  with_both_open(crew => {
+  with_open(:watched, both, crew => {
     move_clock(5m)
     expect stopped_by(log_at(crew.oli, "base")) == `[]`
     move_clock(6m)
@@ -70,9 +70,7 @@ test "a silent anemometer closes its stations, which the next reading from anywh
 }
 
 test "a gust voids the signatures of just the closed stations that rely on its anemometer" {
-  with_server(() => {
-    crew = set_up_watched_line()
-    for station in ["valley", "peak"] { crew.check_and_sign(station) }
+  with_ready(:watched, both, crew => {
     expect stopped_by(log_at(crew.oli, "summit", "13")) == `["peak"]`
     peak = crew.oli.get("/stations/peak")
     expect peak.text_at("checks_done.brakes.by") == "oli"
@@ -82,7 +80,7 @@ test "a gust voids the signatures of just the closed stations that rely on its a
 }
 
 test "a reading or a layout that doesn't fit the anemometers changes nothing" {
-  with_both_open(crew => {
+  with_open(:watched, both, crew => {
     record = admin().get("/record").body
     for (reply, status, code) in [
       (log_wind(crew.oli, 30), 400, "anemometer_missing"),
@@ -104,8 +102,8 @@ test "a reading or a layout that doesn't fit the anemometers changes nothing" {
 }
 
 test "a policy or a layout restarts the count of just the anemometers whose limit it lowers" {
-  with_both_open(_ => {
-    expect stopped_by(admin().put("/wind/policy", `{"limit_mps":13,"calm_minutes":5}`)) == `[]`
+  with_open(:watched, both, _ => {
+    expect stopped_by(set_wind_limit(13, calm_minutes: 5)) == `[]`
     expect is_open("valley") and wind_at("valley") == "settling"
     expect shown("base") == "settling under 13.00" and shown("summit") == "calm under 12.00"
 
@@ -122,7 +120,7 @@ test "a policy or a layout restarts the count of just the anemometers whose limi
 const mast = `"mast":{"sections":["upper"]}`
 
 test "an anemometer that's new or put back has no readings, and shuts its stations down" {
-  with_both_open(_ => {
+  with_open(:watched, both, _ => {
     expect stopped_by(set_anemometers([base, summit, mast])) == `["peak"]`
     expect is_open("valley") and has_lost_everything("peak") and wind_at("peak") == "stale"
     expect anemometers_of("peak") == `{"base":"calm","summit":"calm","mast":"stale"}`
@@ -150,7 +148,7 @@ fn Crew.is_held_by_wind(self, station: Str) -> Bool {
 }
 
 test "anemometers that swap sections keep their latest readings, but not their calm" {
-  with_both_open(crew => {
+  with_open(:watched, both, crew => {
     move_clock(1m)
     expect stopped_by(log_at(crew.oli, "base", "30")) == `["peak","valley"]`
     swapped = set_anemometers([base.replace("lower", "upper"), summit.replace("upper", "lower")])
@@ -171,7 +169,7 @@ test "anemometers that swap sections keep their latest readings, but not their c
 }
 
 test "an anemometer that takes over a section in a gust has to show calm there" {
-  with_both_open(crew => {
+  with_open(:watched, both, crew => {
     move_clock(1m)
     expect stopped_by(log_at(crew.oli, "summit", "30")) == `["peak"]`
     expect stopped_by(set_anemometers([base_on_both])) == `[]`
@@ -188,7 +186,7 @@ test "an anemometer that takes over a section in a gust has to show calm there" 
 }
 
 test "gaining a section restarts a count and voids nothing, and losing one restarts nothing" {
-  with_both_ready(crew => {
+  with_ready(:watched, both, crew => {
     move_clock(1m)
     expect stopped_by(set_anemometers([base_on_both, summit])) == `[]`
     expect anemometers_of("peak") == `{"base":"settling","summit":"calm"}`
@@ -208,9 +206,9 @@ test "gaining a section restarts a count and voids nothing, and losing one resta
 }
 
 test "a station that depends on no section relies on every anemometer" {
-  with_both_open(crew => {
+  with_open(:watched, both, crew => {
     depot = `"depot": { "sections": [], "stations": [], "checklist": ["brakes"] }, "peak":`
-    longer = line_with([base, summit]).replace(`"peak":`, depot)
+    longer = Line.watched.layout.replace(`"peak":`, depot)
     expect stopped_by(admin().put("/layout", longer)) == `[]`
     expect anemometers_of("depot") == `{"base":"calm","summit":"calm"}`
     crew.open_up("depot")
@@ -219,8 +217,9 @@ test "a station that depends on no section relies on every anemometer" {
 }
 
 test "each anemometer shows its own readings, and the line has none" {
-  with_server(() => {
-    oli = set_up_watched_line().oli
+  with_line(:watched, crew => {
+    crew.log_calm()
+    oli = crew.oli
     wind = oli.get("/wind")
     expect wind.text_at("condition") == "calm" and wind.json_at("policy.limit_mps") == "15.00"
     expect wind.json_at("calm_since") == "null" and wind.json_at("latest") == "null"
@@ -245,7 +244,7 @@ test "with no policy, an anemometer's own limit isn't in force" {
 }
 
 test "a silent anemometer isn't calm again when a clock that was set back reaches its last reading" {
-  with_both_open(crew => {
+  with_open(:watched, both, crew => {
     move_clock(-30m)
     for _ in 0..7 {
       expect log_at(crew.oli, "base").status() == 201
@@ -259,9 +258,7 @@ test "a silent anemometer isn't calm again when a clock that was set back reache
 }
 
 test "a summit gust that comes just as both stations open leaves only the valley open" {
-  with_server(() => {
-    crew = set_up_watched_line()
-    for station in ["valley", "peak"] { crew.check_and_sign(station) }
+  with_ready(:watched, both, crew => {
     statuses = simulate(only: [], () => tasks.map_index(4, i => match i {
       0 => opens(crew.sue, "peak").status()
       1 => log_at(crew.oli, "summit", "13").status()
@@ -275,7 +272,7 @@ test "a summit gust that comes just as both stations open leaves only the valley
 }
 
 test "a gust by an anemometer's own limit is saved even when the disk is full" {
-  with_both_open(crew => {
+  with_open(:watched, both, crew => {
     main_host().edit_disk(disk => disk.free_bytes = 0)
     expect log_at(crew.oli, "base", "13").status() == 507
     reply = if each(true, false) {

@@ -3,13 +3,13 @@
 import json
 import server/scenarios { BodyType }
 import ./scenes {
-  Crew, admin, do_checks, is_open, newest_entry, report, shuts_down, stopped_by, with_both_ready,
+  Crew, admin, both, do_checks, is_open, newest_entry, report, shuts_down, stopped_by, with_ready,
 }
 
 with scenarios
 
 test "a check that failed isn't done, and a refusal to sign isn't a signature" {
-  with_both_ready(crew => {
+  with_ready(:watched, both, crew => {
     shutdown = shuts_down(crew.oli, "valley").int_at("number")
     check = "/stations/valley/checks/brakes"
     expect crew.oli.post(check, `{"passed":false,"note":"door 2 sticks"}`).status() == 400
@@ -25,7 +25,7 @@ test "a check that failed isn't done, and a refusal to sign isn't a signature" {
 }
 
 test "a check or a signature refuses the same odd bodies as an opening" {
-  with_both_ready(crew => {
+  with_ready(:watched, both, crew => {
     route = each("checks/brakes", "signatures", "open")
     for body in ["null", "[]", "false", " ", "passed=false", `{"passed":null}`, `{}{}`] {
       for body_type in [BodyType.json, BodyType.form, BodyType.text] {
@@ -36,7 +36,7 @@ test "a check or a signature refuses the same odd bodies as an opening" {
 }
 
 test "minutes in the query open nothing" {
-  with_both_ready(crew => {
+  with_ready(:watched, both, crew => {
     (peak, newest) = (crew.oli.get("/stations/peak").body, newest_entry())
     expect crew.oli.post("/stations/peak/open?minutes=30", "").status() == 400
     expect not is_open("peak") and crew.oli.get("/stations/peak").body == peak
@@ -45,7 +45,7 @@ test "minutes in the query open nothing" {
 }
 
 test "a query doesn't keep a fault from being reported, but does keep it from being cleared" {
-  with_both_ready(crew => {
+  with_ready(:watched, both, crew => {
     reported = crew.oli.post("/sections/upper/faults?x=1", `{"description":"a broken strand"}`)
     expect reported.status() == 201 and stopped_by(reported) == `["peak"]`
 
@@ -97,7 +97,7 @@ fn Aside.added_to(self, usual: Str) -> (Text, Text, BodyType) {
 
 test "no approval is taken with anything else in its request" (approval: Approval, aside: Aside) {
   set_time_limit(2m)
-  with_both_ready(crew => {
+  with_ready(:watched, both, crew => {
     (path, usual) = approval.prepare(crew)
     (query, body, body_type) = aside.added_to(usual)
     (stations, newest) = (admin().get("/stations").body, newest_entry())

@@ -8,8 +8,8 @@ import ./diary {
   Term, own_limit, watches,
 }
 import ./scenes {
-  admin, clear, hire_signer, line, log_at, log_wind, opens, opens_for, qualify_until, report,
-  set_up_line, shuts_down, signs, with_server, with_token,
+  admin, clear, hire_signer, log_at, log_wind, long_line, opens, opens_for, qualify_until, report,
+  set_up_without_day_start, shuts_down, signs, with_server, with_token,
 }
 
 with scenarios
@@ -20,11 +20,11 @@ fn time_of(minute: Int) -> Moment {
 }
 
 table stations_of(plan: Plan) -> Text {
-  :usual          => copy line
-  :middle_on_spur => line.replace(`"sections": []`, `"sections": ["spur"]`)
-  :peak_on_valley => line.replace(`["middle"]`, `["valley"]`)
-  :doors_at_lake  => line.replace(`[], "checklist": ["brakes"]`, `[], "checklist": ["brakes", "doors"]`)
-  :lake_adrift    => line.replace(`"sections": ["spur"]`, `"sections": []`)
+  :usual          => copy long_line
+  :middle_on_spur => long_line.replace(`"sections": []`, `"sections": ["spur"]`)
+  :peak_on_valley => long_line.replace(`["middle"]`, `["valley"]`)
+  :doors_at_lake  => long_line.replace(`[], "checklist": ["brakes"]`, `[], "checklist": ["brakes", "doors"]`)
+  :lake_adrift    => long_line.replace(`"sections": ["spur"]`, `"sections": []`)
 }
 
 data SentMast is json.Json { sections: List<Text>, limit_mps: Int? }
@@ -211,7 +211,7 @@ fn compare_step(edit clients: Clients, edit diary: Diary, step: Step) {
 
 fn compare(steps: [Step]) {
   with_server(() => {
-    crew = set_up_line(day_start: none)
+    crew = set_up_without_day_start(:long)
     signers: List<TestClient> = [crew.sue, crew.sam, hire_signer("lea")]
     var clients = Clients { oli: crew.oli, fitter: hire_signer("fitter"), signers }
     var diary = Diary {}

@@ -5,7 +5,7 @@ pub type Section = lower | upper | spur
 pub type Item = brakes | doors
 pub type Signer = sue | sam | lea
 
-// How the layout differs from the usual one in scenes.tests.
+// How the layout differs from the long line in scenes.tests.
 pub type Plan =
   | usual
   | middle_on_spur  // The middle station also depends on the spur.

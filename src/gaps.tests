@@ -2,19 +2,11 @@
 import time
 import server/scenarios { checkpoint, kill, move_clock, start }
 import ./scenes {
-  Crew, admin, is_open, log_wind, opens, report, start_days_at, set_up_short_line, set_wind_limit,
-  short_line, shuts_down, signs, with_server,
+  Crew, Line, admin, is_open, log_wind, opens, report, set_up_without_day_start, set_wind_limit,
+  shuts_down, signs, start_days_at, with_open, with_ready, with_server,
 }
 
 with scenarios
-
-fn with_peak_open(scene: fn(Crew)) {
-  with_server(() => {
-    crew = set_up_short_line()
-    crew.open_up("peak")
-    scene(crew)
-  })
-}
 
 // Logs a calm reading after this pause, and returns the stations that its entry lists.
 fn Crew.stopped_after(self, pause: Duration) -> Text {
@@ -25,7 +17,7 @@ fn Crew.stopped_after(self, pause: Duration) -> Text {
 }
 
 test "a gap shuts an open station down at once, with no entry" {
-  with_peak_open(crew => {
+  with_open(:short, ["peak"], crew => {
     record = admin().get("/record").body
     latest = time.parse(admin().get("/wind").text_at("latest.at")) else panic("that's a time")
     move_clock(latest + 10m - Moment.from_ms(checkpoint().at))
@@ -48,7 +40,7 @@ test "a gap shuts an open station down at once, with no entry" {
 }
 
 test "the reading that ends a gap lists what it closed, and brings nothing back" {
-  with_peak_open(crew => {
+  with_open(:short, ["peak"], crew => {
     expect crew.stopped_after(11m) == `["peak"]`
     expect admin().get("/record?station=peak").text_at("entries.0.event.kind") == "wind_logged"
     expect crew.stopped_after(5m) == `[]`
@@ -61,7 +53,7 @@ test "the reading that ends a gap lists what it closed, and brings nothing back"
 }
 
 test "a check that's done during a gap counts" {
-  with_peak_open(crew => {
+  with_open(:short, ["peak"], crew => {
     move_clock(11m)
     expect crew.oli.post("/stations/peak/checks/brakes", "").status() == 201
     expect crew.stopped_after(1m) == `[]` and crew.stopped_after(5m) == `[]`
@@ -72,9 +64,7 @@ test "a check that's done during a gap counts" {
 }
 
 test "a station that's closed keeps its checks and signatures through a gap" {
-  with_server(() => {
-    crew = set_up_short_line()
-    crew.check_and_sign("valley")
+  with_ready(:short, ["valley"], crew => {
     expect crew.stopped_after(11m) == `[]` and crew.stopped_after(5m) == `[]`
     expect opens(crew.oli, "valley").status() == 200
   })
@@ -82,7 +72,9 @@ test "a station that's closed keeps its checks and signatures through a gap" {
 
 test "a long step back of the clock is a gap, even if it goes back past the start of the day" {
   with_server(() => {
-    crew = set_up_short_line(each("03:00", "09:00"))
+    crew = set_up_without_day_start(:short)
+    expect start_days_at(each("03:00", "09:00")).status() == 201
+    crew.log_calm()
     crew.open_up("peak")
     move_clock(-30m)
     expect not is_open("peak") and crew.oli.get("/stations/peak").text_at("wind") == "stale"
@@ -107,13 +99,13 @@ table Meanwhile  | is_listed: Bool {
 
 test "only the reading lists a station that a gap closed, and not if it's been touched since" {
   meanwhile = each(Meanwhile.all)
-  with_peak_open(crew => {
+  with_open(:short, ["peak"], crew => {
     move_clock(if meanwhile is :day_ends { 18h } else { 11m })
     reply = match meanwhile {
       :shutdown => shuts_down(crew.oli, "peak")
       :fault => report(crew.oli, "lower")
-      :new_checklist => admin().put("/layout", short_line.replace("brakes", "doors"))
-      :same_layout | :day_ends => admin().put("/layout", short_line)
+      :new_checklist => admin().put("/layout", Line.short.layout.replace("brakes", "doors"))
+      :same_layout | :day_ends => admin().put("/layout", Line.short.layout)
       :new_token => admin().post("/people/sue/token", "")
       :new_day_start => start_days_at("04:00")
       :same_day_start => start_days_at("03:00")
@@ -129,9 +121,7 @@ test "only the reading lists a station that a gap closed, and not if it's been t
 
 test "a gust that ends a gap lists what each of them stopped, in order" {
   (opened, signed) = each(("peak", "valley"), ("valley", "peak"))
-  with_server(() => {
-    crew = set_up_short_line()
-    crew.open_up(opened)
+  with_open(:short, [opened], crew => {
     crew.check_and_sign(signed)
     move_clock(11m)
     expect log_wind(crew.oli, 16).json_at("event.stopped") == `["peak","valley"]`

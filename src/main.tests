@@ -4,8 +4,8 @@ import server/access_test { Customer }
 import server/request_search
 import server/scenarios { Reply, main_host, power_loss, start }
 import ./scenes {
-  admin, clear, hire, hire_signer, is_open, line, log_wind, opens, report, set_up_line, set_up_open,
-  set_wind_limit, shuts_down, signs, with_server, Crew, do_checks, log_calm,
+  Crew, admin, clear, do_checks, hire, hire_signer, is_open, log_wind, long_line, opens, report,
+  set_wind_limit, shuts_down, signs, with_line, with_open, with_ready, with_server,
 }
 
 with scenarios
@@ -22,9 +22,7 @@ fn stop_the_peak(crew: Crew, stop: Stop) -> Reply {
 
 test "a station ends up closed if it's stopped just as it opens" {
   stop = each(Stop.all)
-  with_server(() => {
-    crew = set_up_line()
-    crew.prepare(["peak"])
+  with_ready(:long, ["peak"], crew => {
     replies = simulate(only: [], () => tasks.map_index(3, i => {
       if i == 1 { stop_the_peak(crew, stop) } else { opens(crew.sue, "peak") }
     }))
@@ -37,9 +35,8 @@ test "a station ends up closed if it's stopped just as it opens" {
 }
 
 test "one person who signs twice at once has still signed once" {
-  with_server(() => {
-    crew = set_up_line()
-    log_calm(crew.oli)
+  with_line(:long, crew => {
+    crew.log_calm()
     do_checks(crew.oli, "lake")
     statuses = simulate(only: [], () => tasks.map_index(2, _ => signs(crew.sue, "lake").status()))
     expect statuses.sorted() == [201, 409]
@@ -50,8 +47,7 @@ test "one person who signs twice at once has still signed once" {
 test "whatever fails, an acknowledged stop holds, and only a gust's retry is recorded once" {
   set_time_limit(5m)
   stop = each(Stop.all)
-  with_server(() => {
-    usual = set_up_open(["peak"])
+  with_open(:long, ["peak"], usual => {
     crew = Crew { ..usual, oli: usual.oli.with_header("idempotency-key", "stop") }
     reply = simulate(() => stop_the_peak(crew, stop))
     if reply.end is :status(201) { expect not is_open("peak") }
@@ -77,12 +73,12 @@ fn set_up_crew(name: Str) -> Customer {
   _ = admin().post("/people/{name}-spare/token", "")
   _ = admin().delete("/people/{name}-spare/qualification")
   _ = admin().delete("/people/{name}-spare/token")
-  _ = admin().put("/layout", line)
+  _ = admin().put("/layout", long_line)
   _ = admin().put("/day", `{"starts_at_utc":"03:00"}`)
   _ = set_wind_limit(15)
   _ = clear(sue, report(oli, "spur"))
   _ = shuts_down(oli, "lake")
-  Crew { oli, sue, sam }.prepare(["lake"])
+  Crew { line: :long, oli, sue, sam }.prepare(["lake"])
   _ = opens(oli, "lake")
   _ = report(oli, "upper")
 
@@ -113,9 +109,7 @@ test "no sequence of requests breaks a rule or panics" (seed: request_search.See
 
 test "a fault, a gust or a shutdown is saved even when the disk is full" {
   stop = each(Stop.all)
-  with_server(() => {
-    crew = set_up_line()
-    crew.prepare(["peak"])
+  with_ready(:long, ["peak"], crew => {
     if each(true, false) { _ = opens(crew.oli, "peak") } else { _ = shuts_down(crew.oli, "peak") }
 
     // `set_disk_fault(:full)` would also fail writes to the space that the store holds in reserve.
@@ -126,8 +120,8 @@ test "a fault, a gust or a shutdown is saved even when the disk is full" {
 }
 
 test "a lower limit that makes the latest reading a gust is saved even when the disk is full" {
-  with_server(() => {
-    oli = set_up_open(["peak"]).oli
+  with_open(:long, ["peak"], crew => {
+    oli = crew.oli
     main_host().edit_disk(disk => disk.free_bytes = 0)
     expect log_wind(oli, 3).status() == 507
     expect set_wind_limit(2).status() == 201 and not is_open("peak")
@@ -136,9 +130,8 @@ test "a lower limit that makes the latest reading a gust is saved even when the 
 
 test "a signature that's on its way when its token is changed never stands" {
   method = each("POST", "DELETE")
-  with_server(() => {
-    crew = set_up_line()
-    log_calm(crew.oli)
+  with_line(:long, crew => {
+    crew.log_calm()
     do_checks(crew.oli, "lake")
     statuses = simulate(only: [], () => tasks.map_index(2, i => {
       if i == 0 {

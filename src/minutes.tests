@@ -4,8 +4,8 @@ import tasks
 import time
 import server/scenarios { Reply, checkpoint, kill, move_clock, start }
 import ./scenes {
-  Crew, admin, base, do_checks, is_open, log_at, opens, opens_for, report, set_anemometers,
-  set_wind_limit, signs, stopped_by, with_both_ready,
+  Crew, admin, both, do_checks, is_open, log_at, opens, opens_for, report, set_anemometers,
+  set_wind_limit, signs, stopped_by, with_ready,
 }
 
 with scenarios
@@ -38,7 +38,7 @@ fn Crew.let_pass(self, minutes: Int) {
 }
 
 test "a permit runs out after its minutes, with no entry, and closes no other station" {
-  with_both_ready(crew => {
+  with_ready(:watched, both, crew => {
     opened = opens_for(crew.oli, "peak", 30)
     until = time_in(opened, "permit.until")
     expect runs_until(opened, "09:35") and until == time_in(opened, "permit.at") + 30m
@@ -66,7 +66,7 @@ test "a permit runs out after its minutes, with no entry, and closes no other st
 }
 
 test "once a permit has run out, everything has to be done again" {
-  with_both_ready(crew => {
+  with_ready(:watched, both, crew => {
     expect runs_until(opens_for(crew.oli, "peak", 2), "09:07")
     crew.let_pass(3)
     expect opens(crew.oli, "peak").text_at("error") == "checks_unfinished"
@@ -80,7 +80,7 @@ test "once a permit has run out, everything has to be done again" {
 }
 
 test "opening a station that's open leaves its permit as it is, whatever the minutes" {
-  with_both_ready(crew => {
+  with_ready(:watched, both, crew => {
     (peak, valley) = (opens_for(crew.oli, "peak", 30), opens(crew.oli, "valley"))
     crew.let_pass(5)
     record = admin().get("/record").body
@@ -98,7 +98,7 @@ test "opening a station that's open leaves its permit as it is, whatever the min
 }
 
 test "those who open a station at once, for different minutes, are all shown the one permit" {
-  with_both_ready(crew => {
+  with_ready(:watched, both, crew => {
     replies =
       simulate(only: [], () => tasks.map_index(3, i => opens_for(crew.oli, "peak", 10 * (i + 1))))
     peak = crew.oli.get("/stations/peak")
@@ -111,7 +111,7 @@ test "those who open a station at once, for different minutes, are all shown the
 }
 
 test "any other body is refused, and changes nothing" {
-  with_both_ready(crew => {
+  with_ready(:watched, both, crew => {
     before = crew.oli.get("/stations/peak").body
     for minutes in ["0", "-1", "1441", "1.5", `"30"`] {
       expect crew.oli.post("/stations/peak/open", "\{\"minutes\":{minutes}\}").status() == 400
@@ -127,7 +127,7 @@ test "any other body is refused, and changes nothing" {
 }
 
 test "a gust closes a station sooner, and its minutes have no effect on the next opening" {
-  with_both_ready(crew => {
+  with_ready(:watched, both, crew => {
     expect runs_until(opens_for(crew.oli, "peak", 60), "10:05")
     move_clock(2m)
     expect stopped_by(log_at(crew.oli, "summit", "13")) == `["peak"]`
@@ -142,7 +142,7 @@ test "a gust closes a station sooner, and its minutes have no effect on the next
 }
 
 test "a reading doesn't list a permit that has run out, even if a gap had closed it first" {
-  with_both_ready(crew => {
+  with_ready(:watched, both, crew => {
     expect runs_until(opens_for(crew.oli, "peak", 12), "09:17")
     expect runs_until(opens_for(crew.oli, "valley", 60), "10:05")
     move_clock(11m)
@@ -159,7 +159,7 @@ test "a reading doesn't list a permit that has run out, even if a gap had closed
 type Stop = fault | gust | lower_limit | new_layout
 
 test "nor does any other entry" {
-  with_both_ready(crew => {
+  with_ready(:watched, both, crew => {
     expect runs_until(opens_for(crew.oli, "peak", 2), "09:07")
     expect runs_until(opens_for(crew.oli, "valley", 60), "10:05")
     crew.let_pass(3)
@@ -175,7 +175,7 @@ test "nor does any other entry" {
 }
 
 test "no step of the clock brings back a permit that ran out before a reading" {
-  with_both_ready(crew => {
+  with_ready(:watched, both, crew => {
     // The valley doesn't rely on summit, so going back past this reading is no gap there.
     set_clock(time_in(opens_for(crew.oli, "valley", 5), "permit.until"))
     expect stopped_by(log_at(crew.oli, "summit")) == `[]`
@@ -186,7 +186,7 @@ test "no step of the clock brings back a permit that ran out before a reading" {
 }
 
 test "no number of minutes takes a permit past the end of its day" {
-  with_both_ready(crew => {
+  with_ready(:watched, both, crew => {
     expect opens_for(crew.oli, "peak", 1440).text_at("permit.until") == tomorrow
     expect admin().get("/record").text_at("entries.0.event.until") == tomorrow
     crew.let_pass(17 * 60 + 54)

@@ -1,13 +1,93 @@
-// Helpers for the tests that run the real server on a simulated network, disk and clock.
+// Helpers for the tests that run the real server on a simulated network, disk and clock. A scene
+// starts on 2027-03-01, just after 09:00 UTC.
 import json
 import server/scenarios { Reply, TestClient, as_user, move_clock, wait }
 import ./main
+
+// ## The lines
+
+// The peak depends on the middle station, and that on the valley. The lake stands alone.
+pub const long_line = `
+  {
+    "sections": ["lower", "upper", "spur"],
+    "stations": {
+      "valley": { "sections": ["lower"], "stations": [], "checklist": ["brakes", "doors"] },
+      "middle": { "sections": [], "stations": ["valley"], "checklist": ["brakes"] },
+      "peak": { "sections": ["upper"], "stations": ["middle"], "checklist": ["brakes"] },
+      "lake": { "sections": ["spur"], "stations": [], "checklist": ["brakes"] }
+    }
+  }
+  `
+
+pub const base = `"base":{"sections":["lower"]}`
+pub const summit = `"summit":{"sections":["upper"],"limit_mps":12}`
+
+// The valley is on the lower section. The peak is on the upper one, and depends on the valley.
+pub fn short_line(anemometers: [Str]) -> Text {
+  `
+    {
+      "sections": ["lower", "upper"],
+      "stations": {
+        "valley": { "sections": ["lower"], "stations": [], "checklist": ["brakes"] },
+        "peak": { "sections": ["upper"], "stations": ["valley"], "checklist": ["brakes"] }
+      },
+      "anemometers": {ANEMOMETERS}
+    }
+    `.replace("ANEMOMETERS", anemometers.join(","))
+}
+
+pub const both: List<Str> = ["valley", "peak"]
+
+// Each has a wind limit of 15. The watched line is the short one, with anemometers.
+pub table Line | layout: Text               | anemometers: List<Text> | day_start: Str | calm_minutes: Int {
+  long         | copy long_line             | []                      | "00:00"        | 2
+  short        | short_line([])             | []                      | "03:00"        | 5
+  watched      | short_line([base, summit]) | ["base", "summit"]      | "03:00"        | 5
+}
+
+// ## Starting a scene
+// Each `with_` function goes one step further than the one before.
 
 pub const admin_token = "a-token-for-the-administrator-in-tests"
 
 pub fn with_server(scene: fn()) {
   scenarios.run(main.main, settings: ["ADMIN_TOKEN={admin_token}"], scene)
 }
+
+// Oli is an operator, and Sue and Sam are qualified supervisors.
+pub data Crew { line: Line, oli: TestClient, sue: TestClient, sam: TestClient }
+
+pub fn set_up_without_day_start(line: Line) -> Crew {
+  expect admin().put("/layout", line.layout).status() == 201
+  expect set_wind_limit(15, line.calm_minutes).status() == 201
+  Crew { line, oli: hire("oli", "operator"), sue: hire_signer("sue"), sam: hire_signer("sam") }
+}
+
+// The administrator has set everything up, and there are no readings yet.
+pub fn with_line(line: Line, scene: fn(Crew)) {
+  with_server(() => {
+    expect start_days_at(line.day_start).status() == 201
+    scene(set_up_without_day_start(line))
+  })
+}
+
+// It has been calm for just long enough, and these stations are checked and signed.
+pub fn with_ready(line: Line, stations: [Str], scene: fn(Crew)) {
+  with_line(line, crew => {
+    crew.prepare(stations)
+    scene(crew)
+  })
+}
+
+// These stations are open.
+pub fn with_open(line: Line, stations: [Str], scene: fn(Crew)) {
+  with_ready(line, stations, crew => {
+    for station in stations { expect opens(crew.oli, station).status() == 200 }
+    scene(crew)
+  })
+}
+
+// ## The administrator's requests
 
 pub fn with_token(name: Str, token: Str) -> TestClient {
   as_user(name).with_header("authorization", "Bearer {token}")
@@ -23,51 +103,37 @@ pub fn hire(name: Str, role: Str) -> TestClient {
   with_token(name, post_person(name, role).text_at("token"))
 }
 
-// A scene starts on 2027-03-01, just after 09:00 UTC.
 pub fn qualify_until(name: Str, until: Str) -> Reply {
   admin().put("/people/{name}/qualification", json.object().put("until", until).finish())
-}
-
-// The peak depends on the middle station, and that on the valley. The lake stands alone.
-pub const line = `
-  {
-    "sections": ["lower", "upper", "spur"],
-    "stations": {
-      "valley": { "sections": ["lower"], "stations": [], "checklist": ["brakes", "doors"] },
-      "middle": { "sections": [], "stations": ["valley"], "checklist": ["brakes"] },
-      "peak": { "sections": ["upper"], "stations": ["middle"], "checklist": ["brakes"] },
-      "lake": { "sections": ["spur"], "stations": [], "checklist": ["brakes"] }
-    }
-  }
-  `
-
-// The calm has to last two minutes.
-pub fn set_wind_limit(limit: Int) -> Reply {
-  admin().put("/wind/policy", json.object().put("limit_mps", limit).put("calm_minutes", 2).finish())
-}
-
-pub fn log_wind(client: TestClient, speed: Int) -> Reply {
-  client.post("/wind/readings", json.object().put("speed_mps", speed).finish())
-}
-
-pub fn log_calm(client: TestClient) {
-  expect log_wind(client, 3).status() == 201
-  wait(2m)
-  expect log_wind(client, 3).status() == 201
-}
-
-// Lets this many hours pass, with no gap in the readings.
-pub fn stay_calm(client: TestClient, hours: Int) {
-  for _ in 0..hours * 8 {
-    move_clock(1h / 8)
-    expect log_wind(client, 3).status() == 201
-  }
 }
 
 pub fn hire_signer(name: Str) -> TestClient {
   signer = hire(name, "supervisor")
   expect qualify_until(name, "2030-01-01T00:00:00Z").status() == 201
   signer
+}
+
+pub fn start_days_at(at: Str) -> Reply {
+  admin().put("/day", json.object().put("starts_at_utc", at).finish())
+}
+
+pub fn set_wind_limit(limit: Int, calm_minutes: Int = 2) -> Reply {
+  policy = json.object().put("limit_mps", limit).put("calm_minutes", calm_minutes).finish()
+  admin().put("/wind/policy", policy)
+}
+
+pub fn set_anemometers(anemometers: [Str]) -> Reply {
+  admin().put("/layout", short_line(anemometers))
+}
+
+// ## The crew's requests
+
+pub fn log_wind(client: TestClient, speed: Int) -> Reply {
+  client.post("/wind/readings", json.object().put("speed_mps", speed).finish())
+}
+
+pub fn log_at(client: TestClient, anemometer: Str, speed: Str = "4") -> Reply {
+  client.post("/wind/readings", "\{\"anemometer\":\"{anemometer}\",\"speed_mps\":{speed}\}")
 }
 
 pub fn report(client: TestClient, section: Str) -> Reply {
@@ -78,20 +144,6 @@ pub fn report(client: TestClient, section: Str) -> Reply {
 pub fn clear(client: TestClient, reported: Reply) -> Reply {
   (section, fault) = (reported.text_at("event.section"), reported.int_at("event.fault"))
   client.post("/sections/{section}/faults/{fault}/clear", `{"note":"spliced"}`)
-}
-
-// Oli is an operator, and Sue and Sam are qualified supervisors.
-pub data Crew { oli: TestClient, sue: TestClient, sam: TestClient }
-
-fn hire_crew() -> Crew {
-  Crew { oli: hire("oli", "operator"), sue: hire_signer("sue"), sam: hire_signer("sam") }
-}
-
-pub fn set_up_line(day_start: Str? = "00:00") -> Crew {
-  if day_start is some(at) { expect start_days_at(at).status() == 201 }
-  expect admin().put("/layout", line).status() == 201
-  expect set_wind_limit(15).status() == 201
-  hire_crew()
 }
 
 pub fn do_checks(client: TestClient, station: Str) {
@@ -106,17 +158,6 @@ pub fn signs(client: TestClient, station: Str) -> Reply {
   client.post("/stations/{station}/signatures", "")
 }
 
-pub fn Crew.check_and_sign(self, station: Str) {
-  do_checks(@oli, station)
-  expect signs(@sue, station).status() == 201 and signs(@sam, station).status() == 201
-}
-
-// Does all that these stations need, short of opening them.
-pub fn Crew.prepare(self, stations: [Str]) {
-  log_calm(@oli)
-  for station in stations { @check_and_sign(station) }
-}
-
 pub fn opens(client: TestClient, station: Str) -> Reply {
   client.post("/stations/{station}/open", "")
 }
@@ -129,6 +170,45 @@ pub fn shuts_down(client: TestClient, station: Str) -> Reply {
   client.post("/stations/{station}/shutdown", `{"reason":"a door jammed"}`)
 }
 
+// ## Letting time pass
+
+// Logs calm on the whole line now, and again once its calm period has passed.
+pub fn Crew.log_calm(self) {
+  for pause in [0m, 1m * @line.calm_minutes] {
+    wait(pause)
+    if @line.anemometers.is_empty() { expect log_wind(@oli, 4).status() == 201 }
+    for anemometer in @line.anemometers { expect log_at(@oli, anemometer).status() == 201 }
+  }
+}
+
+// Lets this many hours pass, with no gap in the readings.
+pub fn stay_calm(client: TestClient, hours: Int) {
+  for _ in 0..hours * 8 {
+    move_clock(1h / 8)
+    expect log_wind(client, 3).status() == 201
+  }
+}
+
+// ## Getting a station open
+
+pub fn Crew.check_and_sign(self, station: Str) {
+  do_checks(@oli, station)
+  expect signs(@sue, station).status() == 201 and signs(@sam, station).status() == 201
+}
+
+// Does all that these stations need, short of opening them.
+pub fn Crew.prepare(self, stations: [Str]) {
+  @log_calm()
+  for station in stations { @check_and_sign(station) }
+}
+
+pub fn Crew.open_up(self, station: Str) {
+  @check_and_sign(station)
+  expect opens(@oli, station).status() == 200
+}
+
+// ## What the service shows
+
 pub fn is_open(station: Str) -> Bool {
   admin().get("/stations/{station}").json_at("open") == "true"
 }
@@ -138,101 +218,6 @@ pub fn has_lost_everything(station: Str) -> Bool {
   status.json_at("open") == "false"
     and status.json_at("checks_done") == `{}`
     and status.json_at("signatures") == `[]`
-}
-
-// Sets up the line, and opens these stations.
-pub fn set_up_open(stations: [Str]) -> Crew {
-  crew = set_up_line()
-  crew.prepare(stations)
-  for station in stations { expect opens(crew.oli, station).status() == 200 }
-  crew
-}
-
-pub fn start_days_at(at: Str) -> Reply {
-  admin().put("/day", json.object().put("starts_at_utc", at).finish())
-}
-
-pub const short_line = `
-  {
-    "sections": ["lower"],
-    "stations": {
-      "valley": { "sections": ["lower"], "stations": [], "checklist": ["brakes"] },
-      "peak": { "sections": [], "stations": ["valley"], "checklist": ["brakes"] }
-    }
-  }
-  `
-
-// The calm has to last five minutes, and has, by readings at 09:00 and 09:05.
-pub fn set_up_short_line(day_start: Str? = "03:00") -> Crew {
-  if day_start is some(at) { expect start_days_at(at).status() == 201 }
-  expect admin().put("/layout", short_line).status() == 201
-  expect admin().put("/wind/policy", `{"limit_mps":15,"calm_minutes":5}`).status() == 201
-  crew = hire_crew()
-  expect log_wind(crew.oli, 4).status() == 201
-  move_clock(5m)
-  expect log_wind(crew.oli, 4).status() == 201
-  crew
-}
-
-pub fn Crew.open_up(self, station: Str) {
-  @check_and_sign(station)
-  expect opens(@oli, station).status() == 200
-}
-
-pub const base = `"base":{"sections":["lower"]}`
-pub const summit = `"summit":{"sections":["upper"],"limit_mps":12}`
-
-// The valley is on the lower section. The peak is on the upper one, and depends on the valley.
-pub fn line_with(anemometers: [Str]) -> Text {
-  `
-    {
-      "sections": ["lower", "upper"],
-      "stations": {
-        "valley": { "sections": ["lower"], "stations": [], "checklist": ["brakes"] },
-        "peak": { "sections": ["upper"], "stations": ["valley"], "checklist": ["brakes"] }
-      },
-      "anemometers": {ANEMOMETERS}
-    }
-    `.replace("ANEMOMETERS", anemometers.join(","))
-}
-
-pub fn set_anemometers(anemometers: [Str]) -> Reply {
-  admin().put("/layout", line_with(anemometers))
-}
-
-pub fn log_at(client: TestClient, anemometer: Str, speed: Str = "4") -> Reply {
-  client.post("/wind/readings", "\{\"anemometer\":\"{anemometer}\",\"speed_mps\":{speed}\}")
-}
-
-// The calm has to last five minutes, and has, by readings from base and summit at 09:00 and 09:05.
-pub fn set_up_watched_line() -> Crew {
-  expect start_days_at("03:00").status() == 201
-  expect set_anemometers([base, summit]).status() == 201
-  expect admin().put("/wind/policy", `{"limit_mps":15,"calm_minutes":5}`).status() == 201
-  crew = hire_crew()
-  for pause in [0m, 5m] {
-    move_clock(pause)
-    expect log_at(crew.oli, "base").status() == 201 and log_at(crew.oli, "summit").status() == 201
-  }
-
-  crew
-}
-
-// Starts the scene on that line at 09:05, with the valley and the peak checked and signed.
-pub fn with_both_ready(scene: fn(Crew)) {
-  with_server(() => {
-    crew = set_up_watched_line()
-    for station in ["valley", "peak"] { crew.check_and_sign(station) }
-    scene(crew)
-  })
-}
-
-pub fn with_both_open(scene: fn(Crew)) {
-  with_server(() => {
-    crew = set_up_watched_line()
-    for station in ["valley", "peak"] { crew.open_up(station) }
-    scene(crew)
-  })
 }
 
 pub fn newest_entry() -> Int { admin().get("/record").int_at("entries.0.number") }

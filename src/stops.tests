@@ -1,14 +1,14 @@
 // The service can't tell a retry from a new stop, so it carries out each one that it's sent.
 import server/scenarios { Reply, TestClient, kill, start }
 import ./scenes {
-  admin, clear, is_open, log_at, newest_entry, opens, report, shuts_down, stopped_by,
-  with_both_ready,
+  admin, both, clear, is_open, log_at, newest_entry, opens, report, shuts_down, stopped_by,
+  with_ready,
 }
 
 with scenarios
 
 test "a shutdown under a key that was used before closes the station again" {
-  with_both_ready(crew => {
+  with_ready(:watched, both, crew => {
     keyed = crew.oli.with_header("idempotency-key", "stop-peak")
     expect opens(crew.oli, "peak").status() == 200
     first = shuts_down(keyed, "peak")
@@ -22,7 +22,7 @@ test "a shutdown under a key that was used before closes the station again" {
 }
 
 test "a fault under a key that was used before is another fault" {
-  with_both_ready(crew => {
+  with_ready(:watched, both, crew => {
     keyed = crew.oli.with_header("idempotency-key", "f1")
     expect opens(crew.oli, "peak").status() == 200
     first = report(keyed, "upper")
@@ -38,7 +38,7 @@ test "a fault under a key that was used before is another fault" {
 }
 
 test "a reading that's sent twice under one key is recorded once" {
-  with_both_ready(crew => {
+  with_ready(:watched, both, crew => {
     keyed = crew.oli.with_header("idempotency-key", "r1")
     first = log_at(keyed, "base")
     expect first.status() == 201 and log_at(keyed, "base").body == first.body
@@ -77,7 +77,7 @@ type Moves = List<Move> where it.size <= 8
 
 test "every stop is carried out and recorded, whatever its key has been used for" (moves: Moves) {
   set_time_limit(2m)
-  with_both_ready(crew => {
+  with_ready(:watched, both, crew => {
     for place in Place.all { expect opens(crew.oli, place.name).status() == 200 }
 
     // Going round twice repeats each stop, after its stations have reopened.

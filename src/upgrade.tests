@@ -15,8 +15,8 @@ import ./model/rounds { Mark, Permit, Round }
 import ./model/wind { Policy, Reading, Wind }
 import ./model/winds { Watchers, Winds }
 import ./scenes {
-  Crew, admin, admin_token, base, hire_signer, is_open, line_with, log_at, log_wind, opens,
-  opens_for, set_anemometers, signs, start_days_at, stopped_by, summit, with_token,
+  Crew, admin, admin_token, base, hire_signer, is_open, log_at, log_wind, opens, opens_for,
+  set_anemometers, short_line, signs, start_days_at, stopped_by, summit, with_token,
 }
 
 with scenarios
@@ -47,7 +47,7 @@ fn sue_from(at: Moment) -> Person {
 }
 
 fn layout_with(anemometers: [Str]) -> Layout {
-  json.try_decode<Layout>(line_with(anemometers)) else panic("that's a layout")
+  json.try_decode<Layout>(short_line(anemometers)) else panic("that's a layout")
 }
 
 fn opened_round(at: Moment, day_start: TimeOfDay) -> Round {
@@ -232,7 +232,7 @@ test "a permit in older data runs to the end of its day, beside a new one that h
     expect sue.get("/stations/peak").text_at("permit.until") == "2027-03-02T00:00:00.000Z"
     expect sue.get("/record?station=peak").json_at("entries.0.event")
       == `{"kind":"opened","station":"peak","signers":["sue","sam"],"until":"2027-03-02T00:00:00.000Z"}`
-    Crew { oli: sue, sue, sam: hire_signer("sam") }.check_and_sign("valley")
+    Crew { line: :short, oli: sue, sue, sam: hire_signer("sam") }.check_and_sign("valley")
     expect opens_for(sue, "valley", 2).status() == 200
     move_clock(2m)
     expect not is_open("valley") and is_open("peak")

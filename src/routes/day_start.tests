@@ -3,8 +3,8 @@
 import tasks
 import server/scenarios { main_host, move_clock }
 import /src/scenes {
-  Crew, admin, do_checks, has_lost_everything, is_open, log_at, opens, shuts_down, signs,
-  start_days_at, stopped_by, with_both_ready,
+  Crew, admin, both, do_checks, has_lost_everything, is_open, log_at, opens, shuts_down, signs,
+  start_days_at, stopped_by, with_ready,
 }
 
 with scenarios
@@ -18,7 +18,7 @@ fn Crew.come_back_after(self, pause: Duration) {
 }
 
 test "correcting the day's start doesn't let yesterday's signatures open a station" {
-  with_both_ready(crew => {
+  with_ready(:watched, both, crew => {
     expect start_days_at("12:00").status() == 201
     expect shuts_down(crew.oli, "peak").status() == 201
     crew.come_back_after(4h)
@@ -32,7 +32,7 @@ test "correcting the day's start doesn't let yesterday's signatures open a stati
 }
 
 test "setting the day's start shuts down the stations whose days began at another time" {
-  with_both_ready(crew => {
+  with_ready(:watched, both, crew => {
     expect opens(crew.oli, "peak").status() == 200
     expect stopped_by(start_days_at("03:00")) == `[]` and is_open("peak")
 
@@ -54,7 +54,7 @@ test "setting the day's start shuts down the stations whose days began at anothe
 }
 
 test "checks that were made by a clock that was ahead don't outlast setting the day's start" {
-  with_both_ready(crew => {
+  with_ready(:watched, both, crew => {
     crew.come_back_after(24h)
     crew.check_and_sign("peak")
     move_clock(-24h)
@@ -65,7 +65,7 @@ test "checks that were made by a clock that was ahead don't outlast setting the 
 }
 
 test "a station ends up closed if the day's start is changed just as it opens" {
-  with_both_ready(crew => {
+  with_ready(:watched, both, crew => {
     replies = simulate(only: [], () => tasks.map_index(3, i => {
       if i == 1 { start_days_at("12:00") } else { opens(crew.oli, "peak") }
     }))
@@ -76,7 +76,7 @@ test "a station ends up closed if the day's start is changed just as it opens" {
 }
 
 test "a new start of the day is saved even when the disk is full" {
-  with_both_ready(crew => {
+  with_ready(:watched, both, crew => {
     expect opens(crew.oli, "peak").status() == 200
     main_host().edit_disk(disk => disk.free_bytes = 0)
     expect log_at(crew.oli, "base").status() == 507

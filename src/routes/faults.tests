@@ -1,13 +1,14 @@
 import server/scenarios
 import /src/scenes {
-  admin, clear, hire, hire_signer, is_open, line, report, stopped_by, with_both_open, with_server,
+  admin, both, clear, hire, hire_signer, is_open, long_line, report, stopped_by, with_open,
+  with_server,
 }
 
 with scenarios
 
 test "each fault stays open until a qualified supervisor clears it" {
   with_server(() => {
-    _ = admin().put("/layout", line)
+    _ = admin().put("/layout", long_line)
     (oli, sue, sam) = (hire("oli", "operator"), hire_signer("sue"), hire("sam", "supervisor"))
     (first, second) = (report(oli, "lower"), report(sam, "lower"))
     expect oli.get("/faults").int_at("faults.size") == 2
@@ -24,16 +25,17 @@ test "each fault stays open until a qualified supervisor clears it" {
 
 test "a fault needs a known section, which then can't be dropped from the layout" {
   with_server(() => {
-    _ = admin().put("/layout", line)
+    _ = admin().put("/layout", long_line)
     oli = hire("oli", "operator")
     expect report(oli, "lowr").status() == 404
     expect report(oli, "spur").status() == 201
-    expect admin().put("/layout", line.replace("spur", "branch")).text_at("error") == "open_fault"
+    expect admin().put("/layout", long_line.replace("spur", "branch")).text_at("error")
+      == "open_fault"
   })
 }
 
 test "a station is blocked until each of its faults is cleared, under that fault's own section" {
-  with_both_open(crew => {
+  with_open(:watched, both, crew => {
     (first, second) = (report(crew.oli, "upper"), report(crew.oli, "upper"))
     expect stopped_by(first) == `["peak"]` and stopped_by(second) == `[]`
 

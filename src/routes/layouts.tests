@@ -1,8 +1,8 @@
 import json
 import server/scenarios { kill, start }
 import /src/scenes {
-  admin, base, hire, is_open, line, line_with, log_at, set_anemometers, stopped_by, summit,
-  with_both_open, with_server,
+  Line, admin, base, both, hire, is_open, log_at, long_line, set_anemometers, stopped_by, summit,
+  with_open, with_server,
 }
 
 with scenarios
@@ -10,8 +10,8 @@ with scenarios
 test "the administrator records the layout, and it outlasts a crash" {
   with_server(() => {
     oli = hire("oli", "operator")
-    expect oli.put("/layout", line).status() == 403
-    expect admin().put("/layout", line).status() == 201
+    expect oli.put("/layout", long_line).status() == 403
+    expect admin().put("/layout", long_line).status() == 201
     kill()
     start([])
     expect oli.get("/layout").json_at("stations.peak.stations") == `["middle"]`
@@ -28,8 +28,8 @@ test "a layout that could hide a dependency or skip the checks is refused" {
       (`"lake": {`, `"peak": {`),
     )
 
-    expect line.contains(right)
-    expect admin().put("/layout", line.replace(right, wrong)).status() == 400
+    expect long_line.contains(right)
+    expect admin().put("/layout", long_line.replace(right, wrong)).status() == 400
     expect admin().get("/layout").json_at("stations") == `{}`
   })
 }
@@ -90,8 +90,8 @@ test "a layout with no anemometers is shown and recorded without them" {
 }
 
 test "a station that comes to depend on another is shut down, and shares its anemometers" {
-  with_both_open(crew => {
-    circle = line_with([base, summit]).replace(`"stations": []`, `"stations": ["peak"]`)
+  with_open(:watched, both, crew => {
+    circle = Line.watched.layout.replace(`"stations": []`, `"stations": ["peak"]`)
     expect stopped_by(admin().put("/layout", circle)) == `["valley"]` and is_open("peak")
     expect crew.oli.get("/stations/valley").json_at("anemometers")
       == `{"base":"calm","summit":"calm"}`
@@ -101,8 +101,8 @@ test "a station that comes to depend on another is shut down, and shares its ane
 }
 
 test "a station that leaves the layout is shut down, and comes back with nothing" {
-  with_both_open(crew => {
-    var layout = json.decode<Layout>(line_with([base, summit]))
+  with_open(:watched, both, crew => {
+    var layout = json.decode<Layout>(Line.watched.layout)
     expect layout.stations.swap_remove("peak") is not none
     removal = admin().put("/layout", json.encode(layout))
     expect stopped_by(removal) == `["peak"]` and crew.oli.get("/stations/peak").status() == 404

@@ -1,16 +1,16 @@
 import json
 import server/scenarios { kill, move_clock, start, wait }
 import /src/scenes {
-  Crew, admin, clear, do_checks, hire, hire_signer, is_open, line, log_calm, log_wind, opens,
-  qualify_until, report, set_up_line, start_days_at, set_up_open, set_up_short_line, set_wind_limit,
-  shuts_down, signs, stay_calm, with_both_ready, with_server,
+  Crew, admin, both, clear, do_checks, hire, hire_signer, is_open, log_wind, long_line, opens,
+  qualify_until, report, set_up_without_day_start, set_wind_limit, shuts_down, signs, start_days_at,
+  stay_calm, with_line, with_open, with_ready, with_server,
 }
 
 with scenarios
 
 test "the crew works through a station's checklist" {
-  with_server(() => {
-    oli = set_up_line().oli
+  with_line(:long, crew => {
+    oli = crew.oli
     expect admin().post("/stations/valley/checks/brakes", "").status() == 403
     expect oli.post("/stations/valley/checks/brakes", "").status() == 201
     expect oli.post("/stations/valley/checks/brakes", "").text_at("error") == "already_checked"
@@ -25,8 +25,8 @@ test "the crew works through a station's checklist" {
 }
 
 test "checks last until the next day starts" {
-  with_server(() => {
-    oli = set_up_line().oli
+  with_line(:long, crew => {
+    oli = crew.oli
     expect admin().put("/day", `{"starts_at_utc":"03:00"}`).status() == 201
     do_checks(oli, "lake")
     move_clock(17h)
@@ -37,8 +37,7 @@ test "checks last until the next day starts" {
 }
 
 test "a fault blocks the stations that depend on it, and their checks have to be done again" {
-  with_server(() => {
-    crew = set_up_line()
+  with_line(:long, crew => {
     for station in ["valley", "middle", "peak", "lake"] { do_checks(crew.oli, station) }
     fault = report(crew.oli, "lower")
     expect fault.json_at("event.stopped") == `["middle","peak","valley"]`
@@ -52,8 +51,8 @@ test "a fault blocks the stations that depend on it, and their checks have to be
 }
 
 test "a new layout stops just the stations whose checklists or sections it changes" {
-  with_server(() => {
-    oli = set_up_line().oli
+  with_line(:long, crew => {
+    oli = crew.oli
     for station in ["valley", "middle", "peak", "lake"] { do_checks(oli, station) }
     (was, now, stopped) = each(
       ("", "", `[]`),
@@ -62,21 +61,21 @@ test "a new layout stops just the stations whose checklists or sections it chang
       (`"lake"`, `"pond"`, `["lake"]`),
     )
 
-    changed = if was == "" { copy line } else { line.replace(was, now) }
+    changed = if was == "" { copy long_line } else { long_line.replace(was, now) }
     expect admin().put("/layout", changed).json_at("event.stopped") == stopped
   })
 }
 
 test "a qualified supervisor signs once, and only when all else is ready" {
-  with_server(() => {
-    Crew { oli, sue, sam: _ } = set_up_line()
+  with_line(:long, crew => {
+    Crew { oli, sue, .. } = crew
     fault = report(oli, "spur")
     expect signs(sue, "lake").text_at("error") == "fault"
     _ = clear(sue, fault)
     expect signs(sue, "lake").text_at("error") == "checks_unfinished"
     do_checks(oli, "lake")
     expect signs(sue, "lake").text_at("error") == "wind_not_calm"
-    log_calm(oli)
+    crew.log_calm()
 
     for other in [oli, admin(), hire("lea", "supervisor")] {
       expect signs(other, "lake").status() == 403
@@ -91,9 +90,7 @@ test "a qualified supervisor signs once, and only when all else is ready" {
 type Setback = fault | gust | lower_limit
 
 test "signatures lapse if a fault or a gust follows, even once it has passed" {
-  with_server(() => {
-    crew = set_up_line()
-    crew.prepare(["peak"])
+  with_ready(:long, ["peak"], crew => {
     expect crew.oli.get("/stations/peak").json_at("obstacles") == `[]`
     match each(Setback.all) {
       :fault => expect clear(crew.sue, report(crew.oli, "lower")).status() == 201
@@ -104,7 +101,7 @@ test "signatures lapse if a fault or a gust follows, even once it has passed" {
       }
     }
 
-    log_calm(crew.oli)
+    crew.log_calm()
     do_checks(crew.oli, "peak")
     expect crew.oli.get("/stations/peak").json_at("obstacles") == `["signatures_missing"]`
     expect crew.oli.get("/stations/peak").json_at("signatures") == `[]`
@@ -112,9 +109,7 @@ test "signatures lapse if a fault or a gust follows, even once it has passed" {
 }
 
 test "a signature is void once the token that gave it is changed" {
-  with_server(() => {
-    crew = set_up_line()
-    crew.prepare(["lake"])
+  with_ready(:long, ["lake"], crew => {
     expect admin().call(each("POST", "DELETE"), "/people/sue/token", "").status() == 201
     lake = crew.oli.get("/stations/lake")
     expect lake.int_at("signatures.size") == 1 and lake.text_at("signatures.0.by") == "sam"
@@ -122,9 +117,8 @@ test "a signature is void once the token that gave it is changed" {
 }
 
 test "a station opens on two signatures, once, and until its day ends" {
-  with_server(() => {
-    crew = set_up_line()
-    log_calm(crew.oli)
+  with_line(:long, crew => {
+    crew.log_calm()
     do_checks(crew.oli, "lake")
     _ = signs(crew.sue, "lake")
     expect opens(crew.oli, "lake").text_at("error") == "signatures_missing"
@@ -147,8 +141,7 @@ test "a station opens on two signatures, once, and until its day ends" {
 }
 
 test "both signers have to be qualified at the moment of opening" {
-  with_server(() => {
-    crew = set_up_line()
+  with_line(:long, crew => {
     _ = qualify_until("sue", "2027-03-01T09:05:00Z")
     crew.prepare(["lake"])
     if each(true, false) { wait(3m) } else { _ = admin().delete("/people/sue/qualification") }
@@ -160,21 +153,18 @@ test "both signers have to be qualified at the moment of opening" {
 }
 
 test "a gap after the signatures holds the opening up until it has been calm again" {
-  with_server(() => {
-    crew = set_up_line()
-    crew.prepare(["lake"])
+  with_ready(:long, ["lake"], crew => {
     move_clock(11m)
     expect opens(crew.oli, "lake").text_at("error") == "wind_not_calm"
     _ = log_wind(crew.oli, 3)
     expect opens(crew.oli, "lake").text_at("error") == "wind_not_calm"
-    log_calm(crew.oli)
+    crew.log_calm()
     expect opens(crew.oli, "lake").status() == 200
   })
 }
 
 test "a fault closes the stations that depend on it, and clearing it reopens none" {
-  with_server(() => {
-    crew = set_up_open(["valley", "middle", "peak", "lake"])
+  with_open(:long, ["valley", "middle", "peak", "lake"], crew => {
     _ = clear(crew.sue, report(crew.oli, "upper"))
     expect not is_open("peak") and is_open("middle") and is_open("valley")
     _ = clear(crew.sue, report(crew.oli, "lower"))
@@ -183,20 +173,19 @@ test "a fault closes the stations that depend on it, and clearing it reopens non
 }
 
 test "an open station closes if a new layout puts a faulty section behind it" {
-  with_server(() => {
-    _ = report(set_up_open(["peak"]).oli, "spur")
+  with_open(:long, ["peak"], crew => {
+    _ = report(crew.oli, "spur")
     _ = admin()
-      .put("/layout", line.replace(`"sections": ["lower"]`, `"sections": ["lower", "spur"]`))
+      .put("/layout", long_line.replace(`"sections": ["lower"]`, `"sections": ["lower", "spur"]`))
     expect not is_open("peak")
   })
 }
 
 test "after a gust or a shutdown, everything has to be done again" {
-  with_server(() => {
-    crew = set_up_open(["lake"])
+  with_open(:long, ["lake"], crew => {
     stop = if each(true, false) { log_wind(crew.oli, 16) } else { shuts_down(crew.oli, "lake") }
     expect stop.status() == 201 and not is_open("lake")
-    log_calm(crew.oli)
+    crew.log_calm()
     expect crew.oli.get("/stations/lake").json_at("obstacles")
       == `["checks_unfinished","signatures_missing"]`
     crew.prepare(["lake"])
@@ -205,8 +194,7 @@ test "after a gust or a shutdown, everything has to be done again" {
 }
 
 test "a gust counts even if its speed has many decimals" {
-  with_server(() => {
-    crew = set_up_open(["lake"])
+  with_open(:long, ["lake"], crew => {
     crew.prepare(["peak"])
 
     // This is 100 km/h, as a program prints it.
@@ -216,9 +204,7 @@ test "a gust counts even if its speed has many decimals" {
 }
 
 test "a repeated request to open never gets an old permission" {
-  with_server(() => {
-    crew = set_up_line()
-    crew.prepare(["lake"])
+  with_ready(:long, ["lake"], crew => {
     retrying = crew.oli.with_header("idempotency-key", "morning")
     expect opens(retrying, "lake").status() == 200
     _ = log_wind(crew.oli, 16)
@@ -227,8 +213,8 @@ test "a repeated request to open never gets an old permission" {
 }
 
 test "setting the clock back doesn't revive a permission once the next day's readings have begun" {
-  with_server(() => {
-    oli = set_up_open(["lake"]).oli
+  with_open(:long, ["lake"], crew => {
+    oli = crew.oli
     do_checks(oli, "peak")
     move_clock(16h)
     _ = log_wind(oli, 3)
@@ -238,8 +224,7 @@ test "setting the clock back doesn't revive a permission once the next day's rea
 }
 
 test "a small step back of the clock is no gap, in a status or for an opening" {
-  with_server(() => {
-    crew = set_up_open(["peak"])
+  with_open(:long, ["peak"], crew => {
     crew.prepare(["valley"])
     move_clock(-30s)
     if each(false, true) {
@@ -258,8 +243,9 @@ test "a small step back of the clock is no gap, in a status or for an opening" {
 
 test "nothing is checked, signed or opened until the administrator says when the day starts" {
   with_server(() => {
-    crew = set_up_short_line(day_start: none)
-    Crew { oli, sue, sam: _ } = crew
+    crew = set_up_without_day_start(:short)
+    crew.log_calm()
+    Crew { oli, sue, .. } = crew
     for reply in [
       oli.post("/stations/peak/checks/brakes", ""),
       signs(sue, "peak"),
@@ -282,9 +268,7 @@ test "nothing is checked, signed or opened until the administrator says when the
 }
 
 test "a status and an opening agree after two small steps back, with a restart between" {
-  with_server(() => {
-    crew = set_up_line()
-    crew.prepare(["lake"])
+  with_ready(:long, ["lake"], crew => {
     move_clock(-50s)
     kill()
     start([])
@@ -296,8 +280,7 @@ test "a status and an opening agree after two small steps back, with a restart b
 }
 
 test "a status and an opening agree if the clock steps back just after old keys are cleared" {
-  with_server(() => {
-    crew = set_up_line()
+  with_line(:long, crew => {
     _ = log_wind(crew.oli.with_header("idempotency-key", "yesterday"), 3)
     move_clock(24h - 12m)
     crew.prepare(["lake"])
@@ -312,7 +295,7 @@ test "a status and an opening agree if the clock steps back just after old keys 
 }
 
 test "a shutdown needs a reason of up to 4,000 bytes, which the record keeps whole" {
-  with_both_ready(crew => {
+  with_ready(:watched, both, crew => {
     expect opens(crew.oli, "peak").status() == 200
     longest = "é".repeat(2000)
     for (reason, status) in [

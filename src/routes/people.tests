@@ -2,8 +2,8 @@ import codec
 import sha256
 import server/scenarios { Reply, anonymous, kill, start, wait }
 import /src/scenes {
-  admin, hire, is_open, newest_entry, opens, post_person, qualify_until, set_up_open, signs,
-  with_both_ready, with_server, with_token,
+  admin, both, hire, is_open, newest_entry, opens, post_person, qualify_until, signs, with_open,
+  with_ready, with_server, with_token,
 }
 
 with scenarios
@@ -70,8 +70,8 @@ test "nobody qualifies themselves, and only supervisors can be qualified" {
 }
 
 test "a token is shown once, and no later reply has it or its hash" {
-  with_server(() => {
-    oli = set_up_open(["lake"]).oli
+  with_open(:long, ["lake"], crew => {
+    oli = crew.oli
     issued = if each(true, false) {
       post_person("kim", "supervisor")
     } else {
@@ -99,7 +99,7 @@ test "a token is shown once, and no later reply has it or its hash" {
 }
 
 test "a qualification that has ended closes nothing, and suspends a signature until it's renewed" {
-  with_both_ready(crew => {
+  with_ready(:watched, both, crew => {
     expect opens(crew.oli, "valley").status() == 200
     expect qualify_until("sue", "2020-01-01T00:00:00Z").status() == 201 and is_open("valley")
     peak = crew.oli.get("/stations/peak")
@@ -114,7 +114,7 @@ test "a qualification that has ended closes nothing, and suspends a signature un
 }
 
 test "adding a person again under the same key shows no token, and leaves the first one working" {
-  with_both_ready(_ => {
+  with_ready(:watched, both, _ => {
     (keyed, kim) =
       (admin().with_header("idempotency-key", "k1"), `{"name":"kim","role":"operator"}`)
     first = keyed.post("/people", kim)

@@ -1,8 +1,7 @@
 import server/scenarios { kill, start, wait }
 import /src/model/wind { Speed }
 import /src/scenes {
-  admin, hire, is_open, log_calm, log_wind, opens, set_wind_limit, stopped_by, with_both_ready,
-  with_server,
+  admin, both, hire, is_open, log_wind, opens, set_wind_limit, stopped_by, with_ready, with_server,
 }
 
 with scenarios
@@ -25,7 +24,8 @@ test "the count goes on through a restart, until a gap or a gust" {
     _ = log_wind(oli, 3)
     expect oli.get("/wind").text_at("condition") == "settling"
 
-    log_calm(oli)
+    wait(2m)
+    expect log_wind(oli, 3).status() == 201 and oli.get("/wind").text_at("condition") == "calm"
     expect log_wind(oli, 16).json_at("event.gust") == "true"
     expect oli.get("/wind").text_at("condition") == "gust"
   })
@@ -97,14 +97,14 @@ test "the administrator sets the policy, and the crew logs readings" {
 }
 
 test "a longer calm period closes nothing, and holds up an opening only while it's in force" {
-  with_both_ready(crew => {
+  with_ready(:watched, both, crew => {
     expect opens(crew.oli, "valley").status() == 200
-    expect stopped_by(admin().put("/wind/policy", `{"limit_mps":15,"calm_minutes":10}`)) == `[]`
+    expect stopped_by(set_wind_limit(15, calm_minutes: 10)) == `[]`
     expect is_open("valley") and crew.oli.get("/stations/valley").text_at("wind") == "settling"
     early = opens(crew.oli, "peak")
     expect early.status() == 409 and early.text_at("error") == "wind_not_calm"
 
-    expect admin().put("/wind/policy", `{"limit_mps":15,"calm_minutes":5}`).status() == 201
+    expect set_wind_limit(15, calm_minutes: 5).status() == 201
     expect opens(crew.oli, "peak").status() == 200
   })
 }

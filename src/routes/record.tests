@@ -1,5 +1,5 @@
 import server/scenarios { anonymous, power_loss, start }
-import /src/scenes { admin, hire, report, set_up_open, with_server }
+import /src/scenes { admin, hire, report, with_open, with_server }
 
 with scenarios
 
@@ -31,8 +31,8 @@ test "the record can be read by kind" {
 }
 
 test "a station's record shows how it came to open, and what closed it" {
-  with_server(() => {
-    oli = set_up_open(["peak", "lake"]).oli
+  with_open(:long, ["peak", "lake"], crew => {
+    oli = crew.oli
     _ = report(oli, "lower")
 
     peak = oli.get("/record?station=peak")
