@@ -137,11 +137,6 @@ test "an anemometer that's new or put back has no readings, and shuts its statio
 
 const base_on_both = `"base":{"sections":["lower","upper"]}`
 
-fn Crew.log_after(self, pause: Duration, anemometers: [Str]) {
-  move_clock(pause)
-  for anemometer in anemometers { expect stopped_by(log_at(@oli, anemometer)) == `[]` }
-}
-
 fn Crew.is_held_by_wind(self, station: Str) -> Bool {
   reply = signs(@sue, station)
   reply.status() == 409 and reply.text_at("error") == "wind_not_calm"
@@ -161,7 +156,7 @@ test "anemometers that swap sections keep their latest readings, but not their c
     do_checks(crew.oli, "valley")
     for pause in [4m, 5m] {
       expect crew.is_held_by_wind("valley")
-      crew.log_after(pause, ["base", "summit"])
+      expect crew.log_after(pause) == []
     }
 
     crew.open_up("valley")
@@ -178,7 +173,8 @@ test "an anemometer that takes over a section in a gust has to show calm there" 
     do_checks(crew.oli, "peak")
     for pause in [4m, 5m] {
       expect crew.is_held_by_wind("peak")
-      crew.log_after(pause, ["base"])
+      move_clock(pause)
+      expect stopped_by(log_at(crew.oli, "base")) == `[]`
     }
 
     crew.open_up("peak")
@@ -194,7 +190,7 @@ test "gaining a section restarts a count and voids nothing, and losing one resta
       expect admin().get("/stations/{station}").json_at("obstacles") == `["wind_not_calm"]`
     }
 
-    for pause in [4m, 5m] { crew.log_after(pause, ["base", "summit"]) }
+    for pause in [4m, 5m] { expect crew.log_after(pause) == [] }
     wind = admin().get("/wind").body
     for lower in [base_on_both, base] {
       expect stopped_by(set_anemometers([lower, summit])) == `[]`

@@ -2,19 +2,11 @@
 import time
 import server/scenarios { checkpoint, kill, move_clock, start }
 import ./scenes {
-  Crew, Line, admin, is_open, log_wind, opens, report, set_up_without_day_start, set_wind_limit,
+  Line, admin, is_open, log_wind, opens, report, set_up_without_day_start, set_wind_limit,
   shuts_down, signs, start_days_at, with_open, with_ready, with_server,
 }
 
 with scenarios
-
-// Logs a calm reading after this pause, and returns the stations that its entry lists.
-fn Crew.stopped_after(self, pause: Duration) -> Text {
-  move_clock(pause)
-  reply = log_wind(@oli, 4)
-  expect reply.status() == 201 and reply.json_at("event.gust") == "false"
-  reply.json_at("event.stopped")
-}
 
 test "a gap shuts an open station down at once, with no entry" {
   with_open(:short, ["peak"], crew => {
@@ -41,9 +33,9 @@ test "a gap shuts an open station down at once, with no entry" {
 
 test "the reading that ends a gap lists what it closed, and brings nothing back" {
   with_open(:short, ["peak"], crew => {
-    expect crew.stopped_after(11m) == `["peak"]`
+    expect crew.log_after(11m) == ["peak"]
     expect admin().get("/record?station=peak").text_at("entries.0.event.kind") == "wind_logged"
-    expect crew.stopped_after(5m) == `[]`
+    expect crew.log_after(5m) == []
 
     peak = crew.oli.get("/stations/peak")
     expect peak.json_at("open") == "false" and peak.text_at("wind") == "calm"
@@ -56,7 +48,7 @@ test "a check that's done during a gap counts" {
   with_open(:short, ["peak"], crew => {
     move_clock(11m)
     expect crew.oli.post("/stations/peak/checks/brakes", "").status() == 201
-    expect crew.stopped_after(1m) == `[]` and crew.stopped_after(5m) == `[]`
+    expect crew.log_after(1m) == [] and crew.log_after(5m) == []
     expect opens(crew.oli, "peak").text_at("error") == "signatures_missing"
     expect signs(crew.sue, "peak").status() == 201 and signs(crew.sam, "peak").status() == 201
     expect opens(crew.oli, "peak").status() == 200
@@ -65,7 +57,7 @@ test "a check that's done during a gap counts" {
 
 test "a station that's closed keeps its checks and signatures through a gap" {
   with_ready(:short, ["valley"], crew => {
-    expect crew.stopped_after(11m) == `[]` and crew.stopped_after(5m) == `[]`
+    expect crew.log_after(11m) == [] and crew.log_after(5m) == []
     expect opens(crew.oli, "valley").status() == 200
   })
 }
@@ -78,10 +70,8 @@ test "a long step back of the clock is a gap, even if it goes back past the star
     crew.open_up("peak")
     move_clock(-30m)
     expect not is_open("peak") and crew.oli.get("/stations/peak").text_at("wind") == "stale"
-    expect crew.stopped_after(0s) == `["peak"]`
-    for _ in 0..6 {
-      expect crew.stopped_after(5m) == `[]` and not is_open("peak")
-    }
+    expect crew.log_after(0s) == ["peak"]
+    for _ in 0..6 { expect crew.log_after(5m) == [] and not is_open("peak") }
   })
 }
 
@@ -114,7 +104,7 @@ test "only the reading lists a station that a gap closed, and not if it's been t
 
     expect reply.status() == 201 and not reply.body.contains(`"stopped":["peak"]`)
     expect set_wind_limit(15).json_at("event.stopped") == `[]` and not is_open("peak")
-    expect crew.stopped_after(1m) == if meanwhile.is_listed { `["peak"]` } else { `[]` }
+    expect crew.log_after(1m) == if meanwhile.is_listed { ["peak"] } else { [] }
     expect not is_open("peak")
   })
 }

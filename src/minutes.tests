@@ -4,7 +4,7 @@ import tasks
 import time
 import server/scenarios { Reply, checkpoint, kill, move_clock, start }
 import ./scenes {
-  Crew, admin, both, do_checks, is_open, log_at, opens, opens_for, report, set_anemometers,
+  admin, both, do_checks, is_open, log_at, opens, opens_for, report, set_anemometers,
   set_wind_limit, signs, stopped_by, with_ready,
 }
 
@@ -23,27 +23,13 @@ fn time_in(reply: Reply, path: Str) -> Moment {
 
 fn set_clock(to: Moment) { move_clock(to - Moment.from_ms(checkpoint().at)) }
 
-fn Crew.log_both(self) {
-  for anemometer in ["base", "summit"] { expect stopped_by(log_at(@oli, anemometer)) == `[]` }
-}
-
-// Both anemometers report every five minutes, and stop nothing.
-fn Crew.let_pass(self, minutes: Int) {
-  for _ in 0..minutes / 5 {
-    move_clock(5m)
-    @log_both()
-  }
-
-  move_clock(1m * (minutes % 5))
-}
-
 test "a permit runs out after its minutes, with no entry, and closes no other station" {
   with_ready(:watched, both, crew => {
     opened = opens_for(crew.oli, "peak", 30)
     until = time_in(opened, "permit.until")
     expect runs_until(opened, "09:35") and until == time_in(opened, "permit.at") + 30m
     expect opens(crew.oli, "valley").text_at("permit.until") == tomorrow
-    crew.let_pass(29)
+    crew.stay_calm(29m)
     expect is_open("peak") and is_open("valley")
 
     set_clock(until)
@@ -58,7 +44,7 @@ test "a permit runs out after its minutes, with no entry, and closes no other st
     expect peak.json_at("obstacles") == `["checks_unfinished","signatures_missing"]`
     expect peak.text_at("wind") == "calm" and is_open("valley")
 
-    crew.log_both()
+    expect crew.log_after(0s) == []
     record = admin().get("/record?station=peak")
     expect record.text_at("entries.0.event.kind") == "opened"
     expect time_in(record, "entries.0.event.until") == until
@@ -68,7 +54,7 @@ test "a permit runs out after its minutes, with no entry, and closes no other st
 test "once a permit has run out, everything has to be done again" {
   with_ready(:watched, both, crew => {
     expect runs_until(opens_for(crew.oli, "peak", 2), "09:07")
-    crew.let_pass(3)
+    crew.stay_calm(3m)
     expect opens(crew.oli, "peak").text_at("error") == "checks_unfinished"
     do_checks(crew.oli, "peak")
     refused = opens(crew.oli, "peak")
@@ -82,7 +68,7 @@ test "once a permit has run out, everything has to be done again" {
 test "opening a station that's open leaves its permit as it is, whatever the minutes" {
   with_ready(:watched, both, crew => {
     (peak, valley) = (opens_for(crew.oli, "peak", 30), opens(crew.oli, "valley"))
-    crew.let_pass(5)
+    crew.stay_calm(5m)
     record = admin().get("/record").body
     for (station, first) in [("peak", peak), ("valley", valley)] {
       for body in [`{"minutes":120}`, `{"minutes":5}`, ""] {
@@ -131,12 +117,11 @@ test "a gust closes a station sooner, and its minutes have no effect on the next
     expect runs_until(opens_for(crew.oli, "peak", 60), "10:05")
     move_clock(2m)
     expect stopped_by(log_at(crew.oli, "summit", "13")) == `["peak"]`
-    move_clock(3m)
-    crew.log_both()
-    crew.let_pass(5)
+    expect crew.log_after(3m) == []
+    crew.stay_calm(5m)
     crew.check_and_sign("peak")
     expect runs_until(opens_for(crew.oli, "peak", 480), "17:15")
-    crew.let_pass(55)
+    crew.stay_calm(55m)
     expect is_open("peak")
   })
 }
@@ -162,7 +147,7 @@ test "nor does any other entry" {
   with_ready(:watched, both, crew => {
     expect runs_until(opens_for(crew.oli, "peak", 2), "09:07")
     expect runs_until(opens_for(crew.oli, "valley", 60), "10:05")
-    crew.let_pass(3)
+    crew.stay_calm(3m)
     reply = match each(Stop.all) {
       :fault => report(crew.oli, "lower")
       :gust => log_at(crew.oli, "base", "16")
@@ -189,9 +174,9 @@ test "no number of minutes takes a permit past the end of its day" {
   with_ready(:watched, both, crew => {
     expect opens_for(crew.oli, "peak", 1440).text_at("permit.until") == tomorrow
     expect admin().get("/record").text_at("entries.0.event.until") == tomorrow
-    crew.let_pass(17 * 60 + 54)
+    crew.stay_calm(17h + 54m)
     expect is_open("peak")
-    crew.let_pass(1)
+    crew.stay_calm(1m)
     expect not is_open("peak")
   })
 }

@@ -172,21 +172,31 @@ pub fn shuts_down(client: TestClient, station: Str) -> Reply {
 
 // ## Letting time pass
 
-// Logs calm on the whole line now, and again once its calm period has passed.
-pub fn Crew.log_calm(self) {
-  for pause in [0m, 1m * @line.calm_minutes] {
-    wait(pause)
-    if @line.anemometers.is_empty() { expect log_wind(@oli, 4).status() == 201 }
-    for anemometer in @line.anemometers { expect log_at(@oli, anemometer).status() == 201 }
-  }
+// Moves the clock on, and logs 4 m/s on the whole line. Returns the stations that this lists as
+// stopped.
+pub fn Crew.log_after(self, pause: Duration) -> List<Text> {
+  move_clock(pause)
+  if @line.anemometers.is_empty() { return stopped_by_calm(log_wind(@oli, 4)) }
+  @line.anemometers.flat_map(anemometer => stopped_by_calm(log_at(@oli, anemometer)))
 }
 
-// Lets this many hours pass, with no gap in the readings.
-pub fn stay_calm(client: TestClient, hours: Int) {
-  for _ in 0..hours * 8 {
-    move_clock(1h / 8)
-    expect log_wind(client, 3).status() == 201
-  }
+fn stopped_by_calm(reading: Reply) -> List<Text> {
+  expect reading.status() == 201 and reading.json_at("event.gust") == "false"
+  json.try_decode<List<Text>>(stopped_by(reading)) else panic("that's a list of names")
+}
+
+// Logs calm now, and again once the line's calm period has passed.
+pub fn Crew.log_calm(self) {
+  _ = @log_after(0s)
+  wait(1m * @line.calm_minutes)
+  _ = @log_after(0s)
+}
+
+// Lets this much time pass, with a reading after each five minutes, which must stop nothing.
+pub fn Crew.stay_calm(self, span: Duration) {
+  readings = span.ms() / 5m.ms()
+  for _ in 0..readings { expect @log_after(5m) == [] }
+  move_clock(span - 5m * readings)
 }
 
 // ## Getting a station open

@@ -3,30 +3,24 @@
 import tasks
 import server/scenarios { main_host, move_clock }
 import /src/scenes {
-  Crew, admin, both, do_checks, has_lost_everything, is_open, log_at, opens, shuts_down, signs,
+  admin, both, do_checks, has_lost_everything, is_open, log_at, opens, shuts_down, signs,
   start_days_at, stopped_by, with_ready,
 }
 
 with scenarios
 
-// Lets this much time pass, and ends it with five minutes of calm.
-fn Crew.come_back_after(self, pause: Duration) {
-  for part in [pause - 5m, 5m] {
-    move_clock(part)
-    for anemometer in ["base", "summit"] { expect log_at(@oli, anemometer).status() == 201 }
-  }
-}
-
 test "correcting the day's start doesn't let yesterday's signatures open a station" {
   with_ready(:watched, both, crew => {
     expect start_days_at("12:00").status() == 201
     expect shuts_down(crew.oli, "peak").status() == 201
-    crew.come_back_after(4h)
+    move_clock(4h - 5m)
+    crew.log_calm()
     do_checks(crew.oli, "peak")
     expect start_days_at("03:00").status() == 201
     for signer in [crew.sue, crew.sam] { _ = signs(signer, "peak") }
 
-    crew.come_back_after(20h)
+    move_clock(20h - 5m)
+    crew.log_calm()
     expect opens(crew.oli, "peak").status() == 409 and has_lost_everything("peak")
   })
 }
@@ -43,7 +37,8 @@ test "setting the day's start shuts down the stations whose days began at anothe
       expect has_lost_everything(station)
     }
 
-    crew.come_back_after(4h)
+    move_clock(4h - 5m)
+    crew.log_calm()
     do_checks(crew.oli, "peak")
     expect stopped_by(start_days_at("03:00")) == `["peak"]`
     early = signs(crew.sue, "peak")
@@ -55,11 +50,13 @@ test "setting the day's start shuts down the stations whose days began at anothe
 
 test "checks that were made by a clock that was ahead don't outlast setting the day's start" {
   with_ready(:watched, both, crew => {
-    crew.come_back_after(24h)
+    move_clock(24h - 5m)
+    crew.log_calm()
     crew.check_and_sign("peak")
     move_clock(-24h)
     expect stopped_by(start_days_at("03:00")) == `[]`
-    crew.come_back_after(24h + 10m)
+    move_clock(24h + 5m)
+    crew.log_calm()
     expect has_lost_everything("peak")
   })
 }

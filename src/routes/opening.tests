@@ -3,7 +3,7 @@ import server/scenarios { kill, move_clock, start, wait }
 import /src/scenes {
   Crew, admin, both, clear, do_checks, hire, hire_signer, is_open, log_wind, long_line, opens,
   qualify_until, report, set_up_without_day_start, set_wind_limit, shuts_down, signs, start_days_at,
-  stay_calm, with_line, with_open, with_ready, with_server,
+  with_line, with_open, with_ready, with_server,
 }
 
 with scenarios
@@ -133,9 +133,9 @@ test "a station opens on two signatures, once, and until its day ends" {
     expect signs(hire_signer("lea"), "lake").text_at("error") == "already_open"
 
     expect start_days_at("00:00").status() == 201
-    stay_calm(crew.oli, hours: 14)
+    crew.stay_calm(14h)
     expect is_open("lake")
-    stay_calm(crew.oli, hours: 1)
+    crew.stay_calm(1h)
     expect not is_open("lake") and opens(crew.oli, "lake").text_at("error") == "checks_unfinished"
   })
 }
