@@ -2,29 +2,22 @@
 import tasks
 import server/access_test { Customer }
 import server/request_search
-import server/scenarios { Reply, main_host, power_loss, start }
+import server/scenarios { main_host, power_loss, start }
 import ./scenes {
-  Crew, admin, clear, do_checks, hire, hire_signer, is_open, log_wind, long_line, opens, report,
-  set_wind_limit, shuts_down, signs, with_line, with_open, with_ready, with_server,
+  Crew, Stop, admin, clear, do_checks, hire, hire_signer, is_open, log_wind, long_line, opens,
+  report, set_wind_limit, shuts_down, signs, with_line, with_open, with_ready, with_server,
 }
 
 with scenarios
 
-type Stop = fault | gust | shutdown
-
-fn stop_the_peak(crew: Crew, stop: Stop) -> Reply {
-  match stop {
-    :fault => report(crew.oli, "lower")
-    :gust => log_wind(crew.oli, 16)
-    :shutdown => shuts_down(crew.oli, "peak")
-  }
-}
+// The stops that the crew can make.
+const crew_stops: List<Stop> = [:fault, :gust, :shutdown]
 
 test "a station ends up closed if it's stopped just as it opens" {
-  stop = each(Stop.all)
+  stop = each(crew_stops)
   with_ready(:long, ["peak"], crew => {
     replies = simulate(only: [], () => tasks.map_index(3, i => {
-      if i == 1 { stop_the_peak(crew, stop) } else { opens(crew.sue, "peak") }
+      if i == 1 { crew.stop_peak(stop) } else { opens(crew.sue, "peak") }
     }))
 
     expect replies[1].status() == 201 and not is_open("peak")
@@ -46,17 +39,17 @@ test "one person who signs twice at once has still signed once" {
 
 test "whatever fails, an acknowledged stop holds, and only a gust's retry is recorded once" {
   set_time_limit(5m)
-  stop = each(Stop.all)
+  stop = each(crew_stops)
   with_open(:long, ["peak"], usual => {
     crew = Crew { ..usual, oli: usual.oli.with_header("idempotency-key", "stop") }
-    reply = simulate(() => stop_the_peak(crew, stop))
+    reply = simulate(() => crew.stop_peak(stop))
     if reply.end is :status(201) { expect not is_open("peak") }
 
     // The station and its record agree, even if the reply was lost.
     latest = admin().get("/record?station=peak").text_at("entries.0.event.kind")
     expect is_open("peak") == (latest == "opened")
 
-    expect stop_the_peak(crew, stop).status() == 201
+    expect crew.stop_peak(stop).status() == 201
     power_loss()
     start([])
     expect not is_open("peak")
@@ -108,14 +101,14 @@ test "no sequence of requests breaks a rule or panics" (seed: request_search.See
 }
 
 test "a fault, a gust or a shutdown is saved even when the disk is full" {
-  stop = each(Stop.all)
+  stop = each(crew_stops)
   with_ready(:long, ["peak"], crew => {
     if each(true, false) { _ = opens(crew.oli, "peak") } else { _ = shuts_down(crew.oli, "peak") }
 
     // `set_disk_fault(:full)` would also fail writes to the space that the store holds in reserve.
     main_host().edit_disk(disk => disk.free_bytes = 0)
     expect log_wind(crew.oli, 3).status() == 507
-    expect stop_the_peak(crew, stop).status() == 201 and not is_open("peak")
+    expect crew.stop_peak(stop).status() == 201 and not is_open("peak")
   })
 }
 

@@ -4,8 +4,8 @@ import tasks
 import time
 import server/scenarios { Reply, checkpoint, kill, move_clock, start }
 import ./scenes {
-  admin, both, do_checks, is_open, log_at, opens, opens_for, report, set_anemometers,
-  set_wind_limit, signs, stopped_by, with_ready,
+  Stop, admin, both, do_checks, is_open, log_at, opens, opens_for, set_anemometers, set_wind_limit,
+  signs, stopped_by, with_ready,
 }
 
 with scenarios
@@ -141,18 +141,15 @@ test "a reading doesn't list a permit that has run out, even if a gap had closed
   })
 }
 
-type Stop = fault | gust | lower_limit | new_layout
-
 test "nor does any other entry" {
   with_ready(:watched, both, crew => {
     expect runs_until(opens_for(crew.oli, "peak", 2), "09:07")
     expect runs_until(opens_for(crew.oli, "valley", 60), "10:05")
     crew.stay_calm(3m)
-    reply = match each(Stop.all) {
-      :fault => report(crew.oli, "lower")
-      :gust => log_at(crew.oli, "base", "16")
-      :lower_limit => set_wind_limit(3)
-      :new_layout => set_anemometers([])
+    reply = if each(true, false) {
+      crew.stop_peak(each(Stop.fault, Stop.gust, Stop.lower_limit))
+    } else {
+      set_anemometers([])
     }
 
     expect stopped_by(reply) == `["valley"]`

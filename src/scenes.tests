@@ -217,6 +217,20 @@ pub fn Crew.open_up(self, station: Str) {
   expect opens(@oli, station).status() == 200
 }
 
+// ## Stopping the peak
+
+// On any of the lines, each of these closes the peak, or voids its signatures.
+pub type Stop = fault | gust | lower_limit | shutdown
+
+pub fn Crew.stop_peak(self, stop: Stop) -> Reply {
+  match stop {
+    :fault => report(@oli, "lower")
+    :gust => if @line is :watched { log_at(@oli, "base", "16") } else { log_wind(@oli, 16) }
+    :lower_limit => set_wind_limit(3)
+    :shutdown => shuts_down(@oli, "peak")
+  }
+}
+
 // ## What the service shows
 
 pub fn is_open(station: Str) -> Bool {

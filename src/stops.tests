@@ -55,16 +55,16 @@ table Key | text: Text {
 
 type Place = valley | peak
 type Section = lower | upper
-type Stop = shutdown(Place) | fault(Section)
+type StopRequest = shutdown(Place) | fault(Section)
 
-fn Stop.send(self, client: TestClient) -> Reply {
+fn StopRequest.send(self, client: TestClient) -> Reply {
   match self {
     :shutdown(place) => shuts_down(client, place.name)
     :fault(section) => report(client, section.name)
   }
 }
 
-table Stop.is_about(self, place: Place) -> Bool {
+table StopRequest.is_about(self, place: Place) -> Bool {
   :shutdown(:valley) | :valley => true
   :shutdown(:peak)   | :peak   => true
   :fault(:lower)     | _       => true
@@ -72,7 +72,7 @@ table Stop.is_about(self, place: Place) -> Bool {
   _                  | _       => false
 }
 
-type Move = stop(Stop, Key) | reading(Key) | restart
+type Move = stop(StopRequest, Key) | reading(Key) | restart
 type Moves = List<Move> where it.size <= 8
 
 test "every stop is carried out and recorded, whatever its key has been used for" (moves: Moves) {

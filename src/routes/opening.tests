@@ -1,9 +1,9 @@
 import json
 import server/scenarios { kill, move_clock, start, wait }
 import /src/scenes {
-  Crew, admin, both, clear, do_checks, hire, hire_signer, is_open, log_wind, long_line, opens,
+  Crew, Stop, admin, both, clear, do_checks, hire, hire_signer, is_open, log_wind, long_line, opens,
   qualify_until, report, set_up_without_day_start, set_wind_limit, shuts_down, signs, start_days_at,
-  with_line, with_open, with_ready, with_server,
+  stopped_by, with_line, with_open, with_ready, with_server,
 }
 
 with scenarios
@@ -87,19 +87,14 @@ test "a qualified supervisor signs once, and only when all else is ready" {
   })
 }
 
-type Setback = fault | gust | lower_limit
-
 test "signatures lapse if a fault or a gust follows, even once it has passed" {
   with_ready(:long, ["peak"], crew => {
     expect crew.oli.get("/stations/peak").json_at("obstacles") == `[]`
-    match each(Setback.all) {
-      :fault => expect clear(crew.sue, report(crew.oli, "lower")).status() == 201
-      :gust => expect log_wind(crew.oli, 16).json_at("event.stopped") == `["peak"]`
-      :lower_limit => {
-        expect set_wind_limit(2).json_at("event.stopped") == `["peak"]`
-        _ = set_wind_limit(15)
-      }
-    }
+    stop = each(Stop.fault, Stop.gust, Stop.lower_limit)
+    reply = crew.stop_peak(stop)
+    expect stopped_by(reply) == `["peak"]`
+    if stop is :fault { expect clear(crew.sue, reply).status() == 201 }
+    if stop is :lower_limit { _ = set_wind_limit(15) }
 
     crew.log_calm()
     do_checks(crew.oli, "peak")
