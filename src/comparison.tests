@@ -358,7 +358,7 @@ fn anemometer_upsets(place: Place) -> List<List<Step>> {
   ]
 }
 
-test "so does each upset to the anemometers, even while one of them is silent" {
+test "each upset to the anemometers does what the diary says, even while one of them is silent" {
   set_time_limit(5m)
   place = each(Place.peak, Place.lake)
   var steps =
@@ -394,7 +394,7 @@ fn timed_upsets(place: Place) -> List<List<Step>> {
   ]
 }
 
-test "and each upset to a permit with minutes, before and after they're up, and in a gap" {
+test "each upset to a permit with minutes does what the diary says, even once they're up or in a gap" {
   set_time_limit(5m)
   place = each(Place.peak, Place.lake)
   first =

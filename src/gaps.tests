@@ -1,4 +1,4 @@
-// What a gap in the wind readings does to the stations. Each scene is set up by 09:05.
+// What a gap in the wind readings does to the stations. The short line is calm by 09:05.
 import time
 import server/scenarios { checkpoint, kill, move_clock, start }
 import ./scenes {
@@ -115,5 +115,16 @@ test "a gust that ends a gap lists what each of them stopped, in order" {
     crew.check_and_sign(signed)
     move_clock(11m)
     expect log_wind(crew.oli, 16).json_at("event.stopped") == `["peak","valley"]`
+  })
+}
+
+test "a gap after the signatures holds the opening up until it has been calm again" {
+  with_ready(:long, ["lake"], crew => {
+    move_clock(11m)
+    expect opens(crew.oli, "lake").text_at("error") == "wind_not_calm"
+    _ = log_wind(crew.oli, 3)
+    expect opens(crew.oli, "lake").text_at("error") == "wind_not_calm"
+    crew.log_calm()
+    expect opens(crew.oli, "lake").status() == 200
   })
 }

@@ -96,7 +96,7 @@ test "those who open a station at once, for different minutes, are all shown the
   })
 }
 
-test "any other body is refused, and changes nothing" {
+test "an opening with impossible minutes or any other body is refused, and changes nothing" {
   with_ready(:watched, both, crew => {
     before = crew.oli.get("/stations/peak").body
     for minutes in ["0", "-1", "1441", "1.5", `"30"`] {
@@ -141,7 +141,7 @@ test "a reading doesn't list a permit that has run out, even if a gap had closed
   })
 }
 
-test "nor does any other entry" {
+test "no fault, gust, limit or layout lists a station whose permit has run out" {
   with_ready(:watched, both, crew => {
     expect runs_until(opens_for(crew.oli, "peak", 2), "09:07")
     expect runs_until(opens_for(crew.oli, "valley", 60), "10:05")

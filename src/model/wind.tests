@@ -13,7 +13,7 @@ fn wind_after(readings: [(Int, Speed)]) -> Wind {
 
 fn Wind.at(self, minute: Int) -> Condition { @condition(nine_oclock + 1m * minute) }
 
-test "the readings themselves have to span the whole period" {
+test "the readings themselves have to span the whole calm period" {
   expect wind_after([]).at(0) == :stale
   expect wind_after([(0, 3), (10, 3), (19, 3)]).at(25) == :settling
   expect wind_after([(0, 3), (10, 3), (20, 3)]).at(20) == :calm

@@ -1,10 +1,11 @@
-// What setting the start of the day does to the stations. Each scene starts at 09:05, with days
-// from 03:00, and the valley and the peak checked and signed.
+// What the start of the day, and setting it, does to the stations. On the watched line, days start
+// at 03:00, and the stations are ready at 09:05.
 import tasks
 import server/scenarios { main_host, move_clock }
 import /src/scenes {
-  admin, both, do_checks, has_lost_everything, is_open, log_at, opens, shuts_down, signs,
-  start_days_at, stopped_by, with_ready,
+  Crew, admin, both, do_checks, has_lost_everything, is_open, log_at, log_wind, opens,
+  set_up_without_day_start, shuts_down, signs, start_days_at, stopped_by, with_line, with_ready,
+  with_server,
 }
 
 with scenarios
@@ -78,5 +79,43 @@ test "a new start of the day is saved even when the disk is full" {
     main_host().edit_disk(disk => disk.free_bytes = 0)
     expect log_at(crew.oli, "base").status() == 507
     expect stopped_by(start_days_at("12:00")) == `["peak","valley"]` and not is_open("peak")
+  })
+}
+
+test "nothing is checked, signed or opened until the administrator says when the day starts" {
+  with_server(() => {
+    crew = set_up_without_day_start(:short)
+    crew.log_calm()
+    Crew { oli, sue, .. } = crew
+    for reply in [
+      oli.post("/stations/peak/checks/brakes", ""),
+      signs(sue, "peak"),
+      opens(oli, "peak"),
+    ] {
+      expect reply.status() == 409 and reply.text_at("error") == "day_not_set"
+    }
+
+    expect oli.get("/day").json_at("starts_at_utc") == "null"
+    expect oli.get("/stations/peak").json_at("obstacles")
+      == `["day_not_set","checks_unfinished","signatures_missing"]`
+    expect signs(oli, "peak").status() == 403 and opens(admin(), "peak").status() == 403
+    expect signs(sue, "nowhere").status() == 404 and opens(oli, "nowhere").status() == 404
+    expect log_wind(oli, 4).status() == 201 and shuts_down(oli, "peak").status() == 201
+
+    expect start_days_at("00:00").status() == 201
+    expect oli.get("/day").text_at("starts_at_utc") == "00:00:00"
+    crew.open_up("peak")
+  })
+}
+
+test "checks last until the next day starts" {
+  with_line(:long, crew => {
+    oli = crew.oli
+    expect admin().put("/day", `{"starts_at_utc":"03:00"}`).status() == 201
+    do_checks(oli, "lake")
+    move_clock(17h)
+    expect oli.get("/stations/lake").int_at("checks_left.size") == 0
+    move_clock(1h)
+    expect oli.get("/stations/lake").int_at("checks_left.size") == 1
   })
 }

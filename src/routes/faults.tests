@@ -1,7 +1,7 @@
 import server/scenarios
 import /src/scenes {
-  admin, both, clear, hire, hire_signer, is_open, long_line, report, stopped_by, with_open,
-  with_server,
+  admin, both, clear, do_checks, hire, hire_signer, is_open, long_line, report, stopped_by,
+  with_line, with_open, with_server,
 }
 
 with scenarios
@@ -48,5 +48,28 @@ test "a station is blocked until each of its faults is cleared, under that fault
     expect clear(crew.sue, second).status() == 201 and is_open("valley")
     expect crew.oli.get("/stations/peak").json_at("obstacles")
       == `["checks_unfinished","signatures_missing"]`
+  })
+}
+
+test "a fault blocks the stations that depend on it, and their checks have to be done again" {
+  with_line(:long, crew => {
+    for station in ["valley", "middle", "peak", "lake"] { do_checks(crew.oli, station) }
+    fault = report(crew.oli, "lower")
+    expect fault.json_at("event.stopped") == `["middle","peak","valley"]`
+    expect crew.oli.get("/stations/peak").json_at("faulty_sections") == `["lower"]`
+    expect crew.oli.post("/stations/peak/checks/brakes", "").text_at("error") == "fault"
+
+    _ = clear(crew.sue, fault)
+    expect crew.oli.get("/stations/peak").json_at("checks_left") == `["brakes"]`
+    expect crew.oli.get("/stations/lake").json_at("checks_left") == `[]`
+  })
+}
+
+test "a fault closes the stations that depend on it, and clearing it reopens none" {
+  with_open(:long, ["valley", "middle", "peak", "lake"], crew => {
+    _ = clear(crew.sue, report(crew.oli, "upper"))
+    expect not is_open("peak") and is_open("middle") and is_open("valley")
+    _ = clear(crew.sue, report(crew.oli, "lower"))
+    expect not is_open("middle") and not is_open("valley") and is_open("lake")
   })
 }

@@ -1,8 +1,8 @@
 import json
 import server/scenarios { kill, start }
 import /src/scenes {
-  Line, admin, base, both, hire, is_open, log_at, long_line, set_anemometers, stopped_by, summit,
-  with_open, with_server,
+  Line, admin, base, both, do_checks, hire, is_open, log_at, long_line, report, set_anemometers,
+  stopped_by, summit, with_line, with_open, with_server,
 }
 
 with scenarios
@@ -112,5 +112,30 @@ test "a station that leaves the layout is shut down, and comes back with nothing
     expect not is_open("peak") and is_open("valley")
     expect crew.oli.get("/stations/peak").json_at("obstacles")
       == `["checks_unfinished","signatures_missing"]`
+  })
+}
+
+test "a new layout stops just the stations whose checklists or sections it changes" {
+  with_line(:long, crew => {
+    oli = crew.oli
+    for station in ["valley", "middle", "peak", "lake"] { do_checks(oli, station) }
+    (was, now, stopped) = each(
+      ("", "", `[]`),
+      (`"doors"`, `"doors", "lights"`, `["valley"]`),
+      (`"sections": []`, `"sections": ["spur"]`, `["middle","peak"]`),
+      (`"lake"`, `"pond"`, `["lake"]`),
+    )
+
+    changed = if was == "" { copy long_line } else { long_line.replace(was, now) }
+    expect admin().put("/layout", changed).json_at("event.stopped") == stopped
+  })
+}
+
+test "an open station closes if a new layout puts a faulty section behind it" {
+  with_open(:long, ["peak"], crew => {
+    _ = report(crew.oli, "spur")
+    _ = admin()
+      .put("/layout", long_line.replace(`"sections": ["lower"]`, `"sections": ["lower", "spur"]`))
+    expect not is_open("peak")
   })
 }

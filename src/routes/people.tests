@@ -128,3 +128,11 @@ test "adding a person again under the same key shows no token, and leaves the fi
     expect with_token("kim", token).get("/people").status() == 200
   })
 }
+
+test "a signature is void once the token that gave it is changed" {
+  with_ready(:long, ["lake"], crew => {
+    expect admin().call(each("POST", "DELETE"), "/people/sue/token", "").status() == 201
+    lake = crew.oli.get("/stations/lake")
+    expect lake.int_at("signatures.size") == 1 and lake.text_at("signatures.0.by") == "sam"
+  })
+}

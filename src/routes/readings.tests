@@ -1,12 +1,13 @@
 import server/scenarios { kill, start, wait }
 import /src/model/wind { Speed }
 import /src/scenes {
-  admin, both, hire, is_open, log_wind, opens, set_wind_limit, stopped_by, with_ready, with_server,
+  admin, both, hire, is_open, log_wind, opens, set_wind_limit, stopped_by, with_open, with_ready,
+  with_server,
 }
 
 with scenarios
 
-test "the count goes on through a restart, until a gap or a gust" {
+test "the count of calm goes on through a restart, until a gap or a gust" {
   with_server(() => {
     oli = hire("oli", "operator")
     expect oli.get("/wind").text_at("condition") == "no_policy"
@@ -106,5 +107,15 @@ test "a longer calm period closes nothing, and holds up an opening only while it
 
     expect set_wind_limit(15, calm_minutes: 5).status() == 201
     expect opens(crew.oli, "peak").status() == 200
+  })
+}
+
+test "a gust counts even if its speed has many decimals" {
+  with_open(:long, ["lake"], crew => {
+    crew.prepare(["peak"])
+
+    // This is 100 km/h, as a program prints it.
+    expect crew.oli.post("/wind/readings", `{"speed_mps":27.77777777777778}`).status() == 201
+    expect not is_open("lake") and opens(crew.oli, "peak").text_at("error") == "wind_not_calm"
   })
 }
