@@ -1,3 +1,4 @@
+// Starts the server on data that an earlier release saved. Releases are numbered as in saved/.
 import codec
 import json
 import sha256
@@ -21,24 +22,14 @@ import ./scenes {
 
 with scenarios
 
-// The fields that these tests need of the first release's State.
-type FirstState {
-  people: store.Table<Text, Person> = store.Table(),
-  layout: Frozen<Layout> = Frozen.of(Layout.empty()),
-  wind: Wind = Wind.new(),
-  day_start: TimeOfDay = TimeOfDay { hour: 0, minute: 0, second: 0, ms: 0 },
-  rounds: store.Table<Name, Round> = store.Table(),
-  record: store.Table<Int, Entry, store.OnDisk> = store.Table(),
-  entry_count: Int = 0,
-}
+// The data that a test can start from.
+type OlderData =
+  | release_1_day_unset  // The peak has just opened, and nobody has set the day's start.
+  | release_1_day_set    // The same, but the record sets it to 00:00.
+  | release_4_day_moved  // The peak opened with days from 03:00, which then moved to noon.
 
-FirstState is store.Tables
+// ## What the releases share
 
-FirstState is saved_state.Stored {
-  fn rules(_before: FirstState, _after: FirstState, edit _tx: Tx) {}
-}
-
-const first_database = saved_state.Database<FirstState>.new()
 const sues_token = "0123456789abcdef".repeat(4)
 
 fn sue_from(at: Moment) -> Person {
@@ -59,51 +50,59 @@ fn opened_round(at: Moment, day_start: TimeOfDay) -> Round {
   }
 }
 
-// Saves a line whose peak has just opened. If `history` is "set", its record sets the day's start.
-fn save_first_release_data(history: Str) -> u8 {
-  with saved_state.Store = saved_state_disk.open(first_database) {
-    first_database.change(rules.no_caller(), (state, tx) => {
-      at: Moment = tx.now
-      state.people.put("sue", sue_from(at))
-      state.layout = Frozen.of(layout_with([]))
-      state.wind.set_policy(Policy { limit_mps: 15, calm_minutes: 5 })
-      for ago in [5m, 0s] {
-        state.wind.add(Reading { at: at - ago, speed_mps: 4 })
-        logged = WindLogged { speed_mps: 4, gust: false, stopped: [] }
-        state.entry_count += 1
-        state.record.put(state.entry_count, Entry {
-          at: at - ago,
-          by: "sue",
-          event: :wind_logged(logged),
-        })
-      }
+// ## Release 1, which had no anemometers, and started days at 00:00 until it was told otherwise
 
-      round = opened_round(at, state.day_start)
-      state.rounds.put("peak", round)
-      if history == "set" {
-        change = DayStartSet { starts_at_utc: state.day_start }
-        state.record.put(3, Entry { at, by: "administrator", event: :day_start_set(change) })
-        state.entry_count = 3
-      }
-
-      opened = Opened { station: "peak", signers: ("sue", "sam"), until: round.day.end() }
-      state.entry_count += 1
-      state.record.put(state.entry_count, Entry { at, by: "sue", event: :opened(opened) })
-    })
-
-    first_database.close()
-  }
-
-  0
+// The fields that these tests need of its State.
+type Release1State {
+  people: store.Table<Text, Person> = store.Table(),
+  layout: Frozen<Layout> = Frozen.of(Layout.empty()),
+  wind: Wind = Wind.new(),
+  day_start: TimeOfDay = TimeOfDay { hour: 0, minute: 0, second: 0, ms: 0 },
+  rounds: store.Table<Name, Round> = store.Table(),
+  record: store.Table<Int, Entry, store.OnDisk> = store.Table(),
+  entry_count: Int = 0,
 }
 
-// An entry from when setting the day's start stopped no station.
-data OldDayStartSet { starts_at_utc: TimeOfDay }
-type OldEvent = day_start_set(OldDayStartSet)
-data OldEntry { at: Moment, by: Text, event: OldEvent }
+Release1State is store.Tables
 
-// The fields that these tests need of that release's State.
-type LaterState {
+Release1State is saved_state.Stored {
+  fn rules(_before: Release1State, _after: Release1State, edit _tx: Tx) {}
+}
+
+const release_1 = saved_state.Database<Release1State>.new()
+
+fn Release1State.fill(edit self, at: Moment, is_day_set: Bool) {
+  @people.put("sue", sue_from(at))
+  @layout = Frozen.of(layout_with([]))
+  @wind.set_policy(Policy { limit_mps: 15, calm_minutes: 5 })
+  for ago in [5m, 0s] {
+    @wind.add(Reading { at: at - ago, speed_mps: 4 })
+    logged = WindLogged { speed_mps: 4, gust: false, stopped: [] }
+    @entry_count += 1
+    @record.put(@entry_count, Entry { at: at - ago, by: "sue", event: :wind_logged(logged) })
+  }
+
+  round = opened_round(at, @day_start)
+  @rounds.put("peak", round)
+  if is_day_set {
+    change = DayStartSet { starts_at_utc: @day_start }
+    @record.put(3, Entry { at, by: "administrator", event: :day_start_set(change) })
+    @entry_count = 3
+  }
+
+  opened = Opened { station: "peak", signers: ("sue", "sam"), until: round.day.end() }
+  @entry_count += 1
+  @record.put(@entry_count, Entry { at, by: "sue", event: :opened(opened) })
+}
+
+// ## Release 4, in which setting the day's start stopped no station
+
+data Release4DayStartSet { starts_at_utc: TimeOfDay }
+type Release4Event = day_start_set(Release4DayStartSet)
+data Release4Entry { at: Moment, by: Text, event: Release4Event }
+
+// The fields that these tests need of its State.
+type Release4State {
   people: store.Table<Text, Person> = store.Table(),
   layout: Frozen<Layout> = Frozen.of(Layout.empty()),
   wind: Wind = Wind.new(),
@@ -112,70 +111,81 @@ type LaterState {
   day_start: TimeOfDay = TimeOfDay { hour: 0, minute: 0, second: 0, ms: 0 },
   day_start_entry: Int? = none,
   rounds: store.Table<Name, Round> = store.Table(),
-  record: store.Table<Int, OldEntry, store.OnDisk> = store.Table(),
+  record: store.Table<Int, Release4Entry, store.OnDisk> = store.Table(),
   entry_count: Int = 0,
 }
 
-LaterState is store.Tables
+Release4State is store.Tables
 
-LaterState is saved_state.Stored {
-  fn rules(_before: LaterState, _after: LaterState, edit _tx: Tx) {}
+Release4State is saved_state.Stored {
+  fn rules(_before: Release4State, _after: Release4State, edit _tx: Tx) {}
 }
 
-const later_database = saved_state.Database<LaterState>.new()
+const release_4 = saved_state.Database<Release4State>.new()
 
-// Saves a line whose peak opened while days started at 03:00, and whose start was then set to noon.
-fn save_later_release_data() -> u8 {
-  with saved_state.Store = saved_state_disk.open(later_database) {
-    later_database.change(rules.no_caller(), (state, tx) => {
-      at: Moment = tx.now
-      state.people.put("sue", sue_from(at))
-      layout = layout_with([base, summit])
-      var winds = Winds {
-        line: state.wind,
-        anemometers: state.anemometers,
-        watchers: state.watchers,
-      }.with_layout(layout, state.layout)
-        .with_policy(Policy { limit_mps: 15, calm_minutes: 5 }, layout)
-      for ago in [5m, 0s] {
-        for name in layout.anemometers.keys() {
-          winds = winds.with_reading(name, Reading { at: at - ago, speed_mps: 4 })
-        }
+fn Release4State.fill(edit self, at: Moment) {
+  @people.put("sue", sue_from(at))
+  layout = layout_with([base, summit])
+  var winds = Winds { line: @wind, anemometers: @anemometers, watchers: @watchers }
+  winds = winds.with_layout(layout, @layout)
+  winds = winds.with_policy(Policy { limit_mps: 15, calm_minutes: 5 }, layout)
+  for ago in [5m, 0s] {
+    for name in layout.anemometers.keys() {
+      winds = winds.with_reading(name, Reading { at: at - ago, speed_mps: 4 })
+    }
+  }
+
+  @layout = Frozen.of(layout)
+  @wind = winds.line
+  @anemometers = winds.anemometers
+  @watchers = winds.watchers
+  @rounds.put("peak", opened_round(at, @day_start.plus(3h)))
+  for since_midnight in [3h, 12h] {
+    @day_start = TimeOfDay.from_ms_since_midnight(since_midnight.ms())
+    @entry_count += 1
+    @day_start_entry = @entry_count
+    event = Release4Event.day_start_set(Release4DayStartSet { starts_at_utc: @day_start })
+    @record.put(@entry_count, Release4Entry { at, by: "administrator", event })
+  }
+}
+
+// ## Upgrading
+
+fn fill_and_close<S: saved_state.Stored>(
+  release: saved_state.Database<S>,
+  fill: fn(edit S, Moment),
+) {
+  release.change(rules.no_caller(), (state, tx) => fill(edit state, tx.now))
+  release.close()
+}
+
+// Each store is opened here, since a closure sees only the one that's open where it's written.
+fn OlderData.save(self) -> u8 {
+  match self {
+    :release_1_day_unset | :release_1_day_set => {
+      with saved_state.Store = saved_state_disk.open(release_1) {
+        fill_and_close(release_1, (state, at) => state.fill(at, self is :release_1_day_set))
       }
-
-      state.layout = Frozen.of(layout)
-      state.wind = winds.line
-      state.anemometers = winds.anemometers
-      state.watchers = winds.watchers
-      state.rounds.put("peak", opened_round(at, state.day_start.plus(3h)))
-      for since_midnight in [3h, 12h] {
-        state.day_start = TimeOfDay.from_ms_since_midnight(since_midnight.ms())
-        state.entry_count += 1
-        state.day_start_entry = state.entry_count
-        event = OldEvent.day_start_set(OldDayStartSet { starts_at_utc: state.day_start })
-        state.record.put(state.entry_count, OldEntry { at, by: "administrator", event })
+    }
+    :release_4_day_moved => {
+      with saved_state.Store = saved_state_disk.open(release_4) {
+        fill_and_close(release_4, (state, at) => state.fill(at))
       }
-    })
-
-    later_database.close()
+    }
   }
 
   0
 }
 
-fn save_older_data(history: Str) -> u8 {
-  if history == "noon" { save_later_release_data() } else { save_first_release_data(history) }
-}
-
-// Starts the server on one of those, a minute later.
-fn with_older_data(history: Str, scene: fn()) {
+// Has another program save the data, and starts the server on it a minute later.
+fn with_older_data(older: OlderData, scene: fn()) {
   scenarios.run(
     main.main,
     autostart: false,
     settings: ["ADMIN_TOKEN={admin_token}"],
-    other_programs: name => save_older_data(name) catch _ { 1 },
+    other_programs: _ => older.save() catch _ { 1 },
     scene: () => {
-      expect run_command("", program: history).exit_code == 0
+      expect run_command("", program: "earlier-release").exit_code == 0
       move_clock(1m)
       start([])
       if each(false, true) {
@@ -189,11 +199,11 @@ fn with_older_data(history: Str, scene: fn()) {
 }
 
 test "in older data the day's start is set just if the record says so, and no station closes" {
-  history = each("set", "unset")
-  with_older_data(history, () => {
+  older = each(OlderData.release_1_day_set, OlderData.release_1_day_unset)
+  with_older_data(older, () => {
     sue = with_token("sue", sues_token)
     (day, check) = (sue.get("/day"), sue.post("/stations/valley/checks/brakes", ""))
-    if history == "set" {
+    if older is :release_1_day_set {
       expect day.text_at("starts_at_utc") == "00:00:00" and check.status() == 201
     } else {
       expect day.json_at("starts_at_utc") == "null" and check.text_at("error") == "day_not_set"
@@ -206,7 +216,7 @@ test "in older data the day's start is set just if the record says so, and no st
 }
 
 test "older data has a single series, which starts afresh once anemometers have come and gone" {
-  with_older_data("set", () => {
+  with_older_data(:release_1_day_set, () => {
     sue = with_token("sue", sues_token)
     peak = sue.get("/stations/peak")
     expect is_open("peak") and peak.text_at("wind") == "calm"
@@ -227,7 +237,7 @@ test "older data has a single series, which starts afresh once anemometers have 
 }
 
 test "a permit in older data runs to the end of its day, beside a new one that has minutes" {
-  with_older_data("set", () => {
+  with_older_data(:release_1_day_set, () => {
     sue = with_token("sue", sues_token)
     expect sue.get("/stations/peak").text_at("permit.until") == "2027-03-02T00:00:00.000Z"
     expect sue.get("/record?station=peak").json_at("entries.0.event")
@@ -240,7 +250,7 @@ test "a permit in older data runs to the end of its day, beside a new one that h
 }
 
 test "time stands still at older data's latest reading, even for the layout that drops it" {
-  with_older_data("set", () => {
+  with_older_data(:release_1_day_set, () => {
     latest = admin().get("/wind").text_at("latest.at")
     move_clock(-90s)
     reply = set_anemometers([base, summit])
@@ -249,7 +259,7 @@ test "time stands still at older data's latest reading, even for the layout that
 }
 
 test "a station from before an older change of the day's start is open until it's set again" {
-  with_older_data("noon", () => {
+  with_older_data(:release_4_day_moved, () => {
     sue = with_token("sue", sues_token)
     peak = sue.get("/stations/peak")
     expect is_open("peak") and peak.text_at("permit.until") == "2027-03-02T03:00:00.000Z"
