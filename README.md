@@ -1,20 +1,28 @@
 # Cable car opening authority
 
-An HTTP service that gives cable car stations permission to carry passengers, and keeps the record.
+This HTTP service gives cable car stations permission to carry passengers, and keeps the record. An
+administrator describes the line and its people. The *crew*, who are the operators and supervisors,
+do the checks, log the wind and report faults on *sections*, the stretches of cable between stations.
+
 A station opens when no section that it depends on has a fault, its checklist is done, the wind has
-been calm for long enough, and two qualified supervisors have signed. It stays open until a fault, a
-gust, a gap in the wind readings, a shutdown, the end of the minutes that it was opened for or the
-end of the day. Nothing opens until the administrator has said when the day starts. Each station
-goes by the wind at the anemometers that it relies on. NOTES.md has the finer rules.
+been calm for long enough, and two qualified supervisors have signed. Its *permit* lasts until a
+fault, a gust, a gap in the wind readings, a shutdown, the end of the minutes that it was opened for
+or the end of the day. Nothing opens until the administrator has said when the day starts.
+
+NOTES.md has the finer rules, and AGENTS.md says where things are in the code.
 
 ## Running it
+The examples on this page run in order, in one bash shell, starting with no data.
 
     stet build
     export ADMIN_TOKEN=$(openssl rand -hex 32)
-    tmp/main &
+    tmp/main 2> server.log &
+    sleep 1
 
 It listens on 127.0.0.1:8080 and keeps its data in data/. HOST, PORT and DATA change that. Put it
-behind TLS if it's reached from another machine. This takes a station through its first morning:
+behind TLS if it's reached from another machine.
+
+First the administrator adds the people, and describes the line:
 
     call() { curl -sS -X "$2" "127.0.0.1:8080$3" -H "Authorization: Bearer $1" ${4:+--json} ${4:+"$4"}; echo; }
     hire() { call $ADMIN_TOKEN POST /people "{\"name\":\"$1\",\"role\":\"$2\"}" | sed 's/.*"token":"\([^"]*\)".*/\1/'; }
@@ -28,21 +36,60 @@ behind TLS if it's reached from another machine. This takes a station through it
       "valley":{"sections":["lower"],"stations":[],"checklist":["brakes","doors"]},
       "peak":{"sections":["upper"],"stations":["valley"],"checklist":["brakes"]}}}'
 
-    call $OLI POST /stations/peak/checks/brakes
-    call $OLI POST /wind/readings '{"speed_mps":4.5}'
-    sleep 61
-    call $OLI POST /wind/readings '{"speed_mps":5}'
-    call $SUE POST /stations/peak/signatures
-    call $SAM POST /stations/peak/signatures
-    call $OLI POST /stations/peak/open    # "open":true
+Then, each morning, the crew checks a station, logs a minute of calm, signs and opens it:
 
-    call $OLI POST /sections/lower/faults '{"description":"a broken strand"}'
-    call $OLI GET /stations/peak          # "open":false, since the peak depends on the valley
+    get_peak_ready() {
+      call $OLI POST /stations/peak/checks/brakes
+      call $OLI POST /wind/readings '{"speed_mps":4.5}'
+      sleep 61
+      call $OLI POST /wind/readings '{"speed_mps":5}'
+      call $SUE POST /stations/peak/signatures
+      call $SAM POST /stations/peak/signatures
+    }
+
+    get_peak_ready
+    call $OLI POST /stations/peak/open
+
+The last reply is the station's status, which `GET /stations/peak` also shows:
+
+```json
+{
+  "station": "peak",
+  "open": true,
+  "permit": {
+    "at": "2027-01-07T08:13:04.736Z",
+    "by": "oli",
+    "signers": ["sue", "sam"],
+    "until": "2027-01-08T03:00:00.000Z"
+  },
+  "obstacles": [],
+  "faulty_sections": [],
+  "wind": "calm",
+  "anemometers": {},
+  "checks_done": { "brakes": { "at": "2027-01-07T08:12:03.678Z", "by": "oli" } },
+  "checks_left": [],
+  "signatures": [
+    { "at": "2027-01-07T08:13:04.716Z", "by": "sue", "qualified": true },
+    { "at": "2027-01-07T08:13:04.726Z", "by": "sam", "qualified": true }
+  ]
+}
+```
+
+Look for `"open":true`, and for the permit's `until`. A station that's closed has a null `permit`,
+and `obstacles` lists all that it still lacks.
+
+A fault on the lower section closes the peak too, since the peak depends on the valley:
+
+    FAULT=$(call $OLI POST /sections/lower/faults '{"description":"a broken strand"}' | sed 's/.*"fault":\([0-9]*\).*/\1/')
+    call $OLI GET /stations/peak    # "open":false, and "fault" is its first obstacle
     call $OLI GET '/record?station=peak'
+    call $SUE POST /sections/lower/faults/$FAULT/clear '{"note":"spliced"}'
 
 ## Opening for a set time
-The crew can say how long a station will run, from 1 to 1,440 minutes:
+The crew can say how long a station will run, from 1 to 1,440 minutes. The fault voided the peak's
+checks and signatures, so it needs them again first:
 
+    get_peak_ready
     call $OLI POST /stations/peak/open '{"minutes":480}'
 
 - The permit's `until` says when it ends. That's never later than the end of the station's day.
@@ -61,12 +108,17 @@ runs.
 The line above has a single series of readings. To judge each station by the wind on its own
 sections, add anemometers to the layout, and name one in each reading:
 
-    "anemometers":{"base":{"sections":["lower"]},"summit":{"sections":["upper"],"limit_mps":12}}
-
-    call $OLI POST /wind/readings '{"anemometer":"summit","speed_mps":4}'
+    call $ADMIN_TOKEN PUT /layout '{"sections":["lower","upper"],"stations":{
+      "valley":{"sections":["lower"],"stations":[],"checklist":["brakes","doors"]},
+      "peak":{"sections":["upper"],"stations":["valley"],"checklist":["brakes"]}},
+      "anemometers":{"base":{"sections":["lower"]},"summit":{"sections":["upper"],"limit_mps":12}}}'
+    call $OLI POST /wind/readings '{"anemometer":"base","speed_mps":4}'
+    call $OLI POST /wind/readings '{"anemometer":"summit","speed_mps":13}'
+    call $OLI GET /stations/peak    # "anemometers":{"base":"settling","summit":"gust"}
 
 - A station *relies on* each anemometer that watches a section it depends on, directly or through
-  other stations. One that depends on no section relies on all of them.
+  other stations. One that depends on no section relies on all of them. On a line with no
+  anemometers, every station relies on the single series.
 - Each has its own gusts, gaps and count of calm. Its limit is the lower of its own and the
   policy's.
 - One that's given a section it didn't watch starts its count of calm again. Only losing sections
@@ -101,7 +153,7 @@ bring back:
 - A qualification that had run out.
 
 ## Routes
-Every route but `GET /healthz` needs a bearer token. The *crew* is the operators and supervisors.
+Every route but `GET /healthz` needs a bearer token.
 
 | Route | Who | Body, or what it shows |
 |-|-|-|
@@ -124,18 +176,21 @@ Every route but `GET /healthz` needs a bearer token. The *crew* is the operators
 | `GET /people`, `/faults` | everyone | The people, and the open faults, in pages |
 | `GET /record` | everyone | Newest first, in pages. `?station=peak` or `?kind=wind_logged` narrows it |
 
+### Keys and retries
 - A write answers 201 with its entry in the record, and can be retried under an `idempotency-key`
   header for a day. A token or a very large layout isn't sent again, so that retry gets 409
   `already_done`. `open` answers 200, and is decided afresh each time.
 - A shutdown or a fault is carried out each time it's sent, with a new entry, whatever its key. So a
   fault that's sent again is a second fault, which has to be cleared too.
-- Report each anemometer's wind at least every five minutes. Over ten is a gap, and a reading is
-  timed when its turn to be saved comes, which can be a while after it's sent.
 - Each new reading needs a new key, or none. One that repeats an earlier reading and its key gets
   that one's entry, and doesn't count, even if it's a gust.
+- A request that's refused changes nothing. Send a gust, a fault or a shutdown until it gets 201.
+
+### Other things that a caller needs to know
+- Report each anemometer's wind at least every five minutes. Over ten is a gap, and a reading is
+  timed when its turn to be saved comes, which can be a while after it's sent.
 - A check or a signature with any other body gets 400. So does a check, a signature, an opening or
   the clearing of a fault with any query parameter. If a check fails, don't send it.
-- A request that's refused changes nothing. Send a gust, a fault or a shutdown until it gets 201.
 - A refusal looks like `{"error":"wind_not_calm","message":"…"}`. A station that isn't ready gets 409
   with `day_not_set`, `fault`, `checks_unfinished`, `wind_not_calm` or `signatures_missing`.
 - A page has up to `?limit=` rows (50, or at most 200). Pass its `next` as `?from=` for the rest.
