@@ -28,6 +28,19 @@ fn show_layout(_: SignedIn<Text>, request: Request) -> Layout {
 }
 
 fn set_layout(caller: Staff<Text>, request: Request, layout: Layout) -> Response {
+  check_layout(layout)
+  write(request, caller, (state, tx) => {
+    access.check_administrator(tx)
+    check_faults_stay_on_line(state, layout)
+    stopped = replace_layout(edit state, layout, state.time_of(tx))
+    confirm(edit state, tx, :layout_set(LayoutSet { layout, stopped }))
+  })
+}
+
+// These two checks have claims so that the rules' proofs needn't look inside them.
+fn check_layout(layout: Layout) {
+  claim if succeeds { layout.measures_every_station() }
+
   error.check(
     layout.is_complete(),
     "a station or an anemometer depends on something that isn't in the layout",
@@ -35,17 +48,20 @@ fn set_layout(caller: Staff<Text>, request: Request, layout: Layout) -> Response
   )
   error.check(layout.is_watched(), "a section has no anemometer", code: "unwatched_section")
   proof watching_every_section_is_enough(layout)
-  write(request, caller, (state, tx) => {
-    access.check_administrator(tx)
-    if state.layout.sections.any(
-      section => state.has_fault(section) and not layout.sections.has(section)
-    ) {
-      fail error.conflict("a section with an open fault can't be removed", code: "open_fault")
-    }
+}
 
-    stopped = replace_layout(edit state, layout, state.time_of(tx))
-    confirm(edit state, tx, :layout_set(LayoutSet { layout, stopped }))
-  })
+fn check_faults_stay_on_line(state: State, layout: Layout) {
+  claim if succeeds and safety.faults_are_on_line(state) {
+    every section: Name, fault: Int {
+      if state.faults.row((section, fault)) is not none { layout.sections.has(section) }
+    }
+  }
+
+  if state.layout.sections.any(
+    section => state.has_fault(section) and not layout.sections.has(section)
+  ) {
+    fail error.conflict("a section with an open fault can't be removed", code: "open_fault")
+  }
 }
 
 // Returns the stations that this stops.
@@ -60,6 +76,25 @@ fn replace_layout(edit state: State, layout: Layout, now: Moment) -> List<Name> 
       state.rounds.row(name) is none
         and result.has(name)
           == is_current((old state).winds(), name, old state.rounds.row(name), now)
+    }
+  }
+
+  // The next two follow from that, but the proofs about the record don't find them unaided.
+  // Each station that's listed had a round that still counted, and lost it or its signatures.
+  claim every name in result {
+    old state.rounds.row(name) is some(was)
+      and safety.stands((old state).winds(), name, was, now)
+      and if state.rounds.row(name) is some(round) {
+        round.signatures.is_empty() and not was.signatures.is_empty()
+      }
+  }
+
+  // A station that's still open wasn't touched.
+  claim every name: Name {
+    if state.rounds.row(name) is some(round) and round.permit is not none {
+      identical(state.rounds.row(name), old state.rounds.row(name))
+        and not result.has(name)
+        and safety.is_laid_out_alike(old state.layout, state.layout, name)
     }
   }
 
