@@ -33,7 +33,7 @@ which those are, and what a wrong clock can bring back despite these rules.
 ## Other rules
 
 ### People and signatures
-- A supervisor signs only when all else is ready, and may sign for checks that they did themselves.
+- A supervisor may sign for checks that they did themselves.
 - Withdrawing a qualification only suspends a signature, which counts again if its signer is
   qualified again that day. Replacing or revoking their token voids it. Neither closes a station.
 - Revoking a token also ends the qualification. Its openings, checks, readings and cleared faults

@@ -2,7 +2,7 @@
 
 This HTTP service gives cable car stations permission to carry passengers, and keeps the record. An
 administrator describes the line and its people. The *crew*, who are the operators and supervisors,
-do the checks, log the wind and report faults on *sections*, the stretches of cable between stations.
+do the checks, log the wind and report faults. A *section* is a stretch of cable between stations.
 
 A station opens when no section that it depends on has a fault, its checklist is done, the wind has
 been calm for long enough, and two qualified supervisors have signed. Its *permit* lasts until a
@@ -186,124 +186,79 @@ Every route but `GET /healthz` needs a bearer token.
   that one's entry, and doesn't count, even if it's a gust.
 - A request that's refused changes nothing. Send a gust, a fault or a shutdown until it gets 201.
 
-### Other things that a caller needs to know
+### Readings, refusals and pages
 - Report each anemometer's wind at least every five minutes. Over ten is a gap, and a reading is
   timed when its turn to be saved comes, which can be a while after it's sent.
-- A check or a signature with any other body gets 400. So does a check, a signature, an opening or
-  the clearing of a fault with any query parameter. If a check fails, don't send it.
+- A check or a signature with any body but none or `{}` gets 400. So does a check, a signature, an
+  opening or the clearing of a fault with any query parameter. If a check fails, don't send it.
 - A refusal looks like `{"error":"wind_not_calm","message":"…"}`. A station that isn't ready gets 409
   with `day_not_set`, `fault`, `checks_unfinished`, `wind_not_calm` or `signatures_missing`.
 - A page has up to `?limit=` rows (50, or at most 200). Pass its `next` as `?from=` for the rest.
 
 ## What's proved
-These limits apply to all of the rules below:
+The compiler proves the rules below, within these limits:
 - They assume that sign-in, the store and the machine's clock work.
-- They're proved for data that this release has saved from empty. An earlier release's data is only
+- They hold for data that this release has saved from empty. An earlier release's data is only
   tested, and data that was edited in some other way is neither proved nor tested.
 - A gust, a fault or a shutdown means one that was saved. That the service accepts them is only
   tested.
-- They go by the time that a change is given. That this is the clock's time, held still as described
-  above, is only tested.
+- They go by the time that a change is given. That this is the clock's time is only tested.
 
-On a line with no anemometers, read the single series as one on which every station relies.
+**No route opens a station that isn't ready.**
+- Signing and opening need the day's start to be set, the whole checklist done that day, no fault
+  behind the station, and calm.
+- Only a qualified supervisor signs, in their own name. Opening needs that day's signatures of two
+  different people who are both still qualified.
+- Calm means that the record shows it for the whole period, with no gust or gap, at each anemometer
+  that the station relies on, since that one was last given a section. There's always at least one,
+  or the single series.
 
-**Opening.** For every route:
-- A station that depends on a faulty section, directly or through any number of others, has no
-  permit, signatures or checks. While an anemometer's latest reading is a gust, no station that
-  relies on it has a permit or signatures.
-- A signature is taken only from a supervisor who's qualified at that moment, for a closed station
-  whose whole checklist was done that day, while the wind is calm.
-- A permit needs the same checklist and calm, and that day's signatures of two different people who
-  are both qualified at that moment.
-- Neither is given unless the record has an entry that sets the start of the day.
-- Calm means that for every anemometer that the station relies on, its own readings *in the record*
-  span the whole period that was last recorded, with none over its limit, no gap of over ten
-  minutes, and the latest at most ten minutes old. Readings from before it was last out of the
-  layout, or was last given a section that it didn't watch, don't count. Every station relies on at
-  least one.
-- Each check, signature, permit and fault bears the name of its caller and the time of the change.
-- A check, signature or permit is never carried into another day. Once it's removed, it has to be
-  given again.
-- A station's day starts at the time that was last set. Once the start is set, no earlier check,
-  signature or permit outlasts the next time that it comes round.
-- A permit's minutes are set only as it's given. They never change, or pass to the next opening.
+**No route lets anything outlast what should end it.**
+- A fault behind a station or a shutdown leaves it no permit, signatures or checks. So does a layout
+  that changes its checklist, sections or anemometers, or a start of the day that isn't its own.
+- A gust leaves no permit or signatures at the stations that rely on its anemometer, and a changed
+  token leaves none of that person's signatures.
+- A station that loses its permit starts again from nothing, and nothing is carried into another
+  day. A permit's minutes never change, or pass to the next opening.
+- A reading removes for good each permit that a gap has ended or that has run out.
+- A gust or a gap takes nothing from a station that doesn't rely on that anemometer.
 
-**Closing.** For every route:
-- A shutdown leaves the station no permit, signatures or checks. So does anything else that takes
-  its permit away, such as a gust, and so does a new layout that changes its checklist, its sections
-  or the anemometers that it relies on.
-- After a gap, the next reading from any anemometer removes the permit of each station that relies
-  on the silent one. A station that a gap closed starts again with no checks or signatures.
-- A station that starts again after its permit's `until` has no signatures, and no earlier checks. A
-  reading at or after `until` removes the permit, so no step of the clock brings it back.
-- Apart from those cases, a reading, a policy or a layout takes a station's permit or signatures
-  only if there's a gust at an anemometer that it relies on. Even then, a closed station keeps its
-  checks.
-- Setting the day's start leaves nothing to a station whose day began at another time of day, and
-  takes nothing from one whose day began at that time.
-- Changing a person's token takes their signature off every station. One that's open stays open.
-
-**Who may act.** For every route:
-- Only the administrator changes people, the layout, the wind policy or the start of the day. Nobody
-  is removed or changes role, and a section with an open fault stays in the layout.
-- Only a qualified supervisor clears a fault. Only the crew checks, logs, reports, opens or shuts
-  down.
-
-**The record.** For every route:
-- Each change to the above adds one entry, under the next number, in the caller's name. No entry is
-  edited or removed.
-- What an entry says is what was saved, such as an opening's station, signers and `until`, a
-  reading's anemometer and speed, and the stations that were stopped. None is listed as stopped for
-  a permit whose `until` has come.
-- Nothing changes that the entry doesn't say, with two exceptions. A changed token voids signatures
+**Only the right people act, and the record says so.**
+- Only the administrator changes the setup, only a qualified supervisor clears a fault, and only the
+  crew checks, logs, reports, opens or shuts down. Nobody is removed or changes role.
+- Each change adds one entry, in its caller's name, that says what was saved. No entry is edited or
+  removed.
+- Nothing changes that its entry doesn't say, with two exceptions. A changed token voids signatures
   without naming their stations, and what another day, a gap or a permit that ran out has left
   behind may be dropped.
 
-**What the crew sees.** Of the status that `GET /stations`, `GET /stations/:station` and `open` make:
-- It says `open`, and shows the permit, exactly when the station has a permit for the day under way
-  that hasn't run out, and no gap at an anemometer that it relies on has ended it. It never says
-  `open` at or after the permit's `until`, or unless each of those anemometers has a reading from
-  the last ten minutes.
-- It never says so unless the record has that station's opening, less than 24 hours old and not yet
-  run out, with no shutdown of it, gust at one of its anemometers or fault behind it recorded since.
-- `open` finds a station not ready exactly when its status at that moment shows an obstacle. Once
-  the day's start is set, a station is ready if it has no fault behind it, all of its checks, two
-  qualified signatures and a wind that the service counts as calm. A request can still fail for its
-  caller, its body or a full disk.
-- A new permit runs from that moment for just the minutes that `open` was given, or to the end of
-  its day if that's sooner or there were none. One that's already running is left as it is. Reading
-  the minutes from the request is only tested.
+**A status is right about whether the station is open.**
+- It says `open` exactly when the station has a permit for the day under way that neither its
+  `until` nor a gap has ended. The record then has that opening, and no later shutdown, gust or
+  fault that bears on it.
+- `open` finds a station not ready exactly when its status shows an obstacle, and opens one that's
+  ready, in a wind that the service counts as calm. A request can still fail for its caller, its
+  body or a full disk.
+- A new permit runs for just the minutes that `open` was given, or to the end of its day if that's
+  sooner or there were none. One that's already running is left as it is.
 
-Most of the rules for every route are also checked as each change is saved. These rest on their
-proofs alone: what a fault, a gust, a new layout or a new start of the day closes, who relies on
-which anemometer, what a reading removes after `until`, and the rules about the record as a whole.
+Many of these are also checked as each change is saved. src/rules.stet shows which are, and which
+rest on their proofs alone.
 
 ## What's only tested
-- That a route records what its request sent, such as a shutdown's reason or a repair's note, and
-  sends its status or entry as the right JSON.
-- That a gust, a fault or a shutdown is accepted, even on a full disk or after a day of keyed
-  readings, and that a speed with many decimals falls on the right side of the limit.
-- That a shutdown or a fault is carried out whatever its idempotency key.
-- That a status and a write agree on the time after the clock is set back, even across a restart.
-- That a gap leaves a closed station alone, that checks done during it count, and that the next
-  reading lists every station that it should.
-- That a silent anemometer's count stays ended after a step of the clock, once another has reported.
-- That an earlier release's data keeps its single series and its counts of calm, and its permits
-  their `until` unless the day's start is set again.
-- That a check, a signature, an opening and the clearing of a fault refuse any query parameter, and
-  any other body than those above.
-- That the start of the day is found in an earlier release's data, and that checks are refused until
-  it's set.
-- That lowering a limit or gaining a section restarts just that anemometer's count, that losing one
-  restarts none, that raising a limit excuses no earlier gust, and that a station isn't otherwise
-  closed without cause.
-- The rest of a status, such as `obstacles`, `anemometers` and `checks_left`, and the other replies,
-  including finding entries by station or kind.
-- That calm readings do come to count as calm, and that other fair requests are accepted. Generated
-  days are compared with a plain model, refusal by refusal and status by status, as the layout, the
-  anemometers, the wind policy, the start of the day, tokens, qualifications and the clock change,
-  and as permits run out.
-- That a layout is refused if it names an unknown station or section, or leaves a section unwatched,
-  and which error a layout or a reading gets.
-- Sign-in, that a new token differs from the old, and that no later reply shows a token or its hash.
-- Races, crashes, a full disk, and the largest layout.
+- **Requests and replies.** The tests check that a route reads and records what was sent, such as a
+  speed, a reason or the minutes, and that it refuses a bad body, query or layout. They also cover
+  the JSON of each reply, the rest of a status, paging and searching the record.
+- **Accepting what's fair.** A gust, a fault or a shutdown is accepted even on a full disk or after
+  a day of keyed readings, and a fault or a shutdown whatever its key. Calm readings do come to
+  count as calm, and other fair requests are accepted.
+- **The finer rules.** These include which changes restart a count of calm, what a gap leaves to a
+  closed station, that a reading lists every station that it should, and that no station closes
+  without cause. Generated days are compared with a plain model, refusal by refusal and status by
+  status.
+- **The clock.** A status and a write agree on the time after a step back, even across a restart,
+  and a silent anemometer's count stays ended.
+- **Upgrades.** An earlier release's data keeps its open stations, its readings and counts of calm,
+  and the day's start if that was set.
+- **Sign-in.** A new token differs from the old, and no later reply shows a token or its hash.
+- **Hard conditions.** The tests try races, crashes, a full disk and the largest layout.
