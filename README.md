@@ -191,8 +191,8 @@ Every route but `GET /healthz` needs a bearer token.
   timed when its turn to be saved comes, which can be a while after it's sent.
 - A check or a signature with any body but none or `{}` gets 400. So does a check, a signature, an
   opening or the clearing of a fault with any query parameter. If a check fails, don't send it.
-- A refusal looks like `{"error":"wind_not_calm","message":"…"}`. A station that isn't ready gets 409
-  with `day_not_set`, `fault`, `checks_unfinished`, `wind_not_calm` or `signatures_missing`.
+- A refusal looks like `{"error":"wind_not_calm","message":"…"}`. A station that isn't ready gets
+  409 with `day_not_set`, `fault`, `checks_unfinished`, `wind_not_calm` or `signatures_missing`.
 - A page has up to `?limit=` rows (50, or at most 200). Pass its `next` as `?from=` for the rest.
 
 ## What's proved
