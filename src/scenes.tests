@@ -1,7 +1,7 @@
 // Helpers for the tests that run the real server on a simulated network, disk and clock. A scene
 // starts on 2027-03-01, just after 09:00 UTC.
 import json
-import server/scenarios { Reply, TestClient, as_user, move_clock, wait }
+import server/scenarios { Reply, TestClient, as_user, move_clock }
 import ./main
 
 // ## The lines
@@ -185,11 +185,10 @@ fn stopped_by_calm(reading: Reply) -> List<Text> {
   json.try_decode<List<Text>>(stopped_by(reading)) else panic("that's a list of names")
 }
 
-// Logs calm now, and again once the line's calm period has passed.
+// Logs calm now, and again once the line's calm period has passed. Using `wait` here would
+// make each run long, and so leave the race tests fewer orders to try.
 pub fn Crew.log_calm(self) {
-  _ = @log_after(0s)
-  wait(1m * @line.calm_minutes)
-  _ = @log_after(0s)
+  for pause in [0m, 1m * @line.calm_minutes] { _ = @log_after(pause) }
 }
 
 // Lets this much time pass, with a reading after each five minutes, which must stop nothing.
